@@ -1,0 +1,135 @@
+// Reads and writes formulas as they're spelled, without knowing about ions.
+import scan
+import unicode
+import ./elements { Element }
+import ./mistakes { Mistake }
+
+// Nine digits, so that a subscript times a subscript or a charge always fits in an Int.
+pub const max_count = 999_999_999
+
+pub type Count = Int where 1 <= it <= max_count
+
+// A symbol and its subscript, such as O4.
+pub data Term { element: Element, count: Count = 1 }
+
+pub type Part = bare(Term) | bracketed(List<Term>, Count)
+
+const digits = ascii_set("0123456789")
+const small_letters = ascii_set_where(c => c is 'a'..='z')
+const states: List<Text> = ["(s)", "(l)", "(g)", "(aq)"]
+
+pub fn parse(text: Str) -> List<Part> {
+  plain = with_plain_digits(unicode.trim(text))
+  if plain.is_empty() { fail Mistake(:notation, "the formula is empty") }
+  if states.any(state => plain.ends_with(state)) {
+    fail Mistake(:notation, "leave out the state, such as (aq)")
+  }
+
+  var input = scan.new(plain), parts = List<Part>()
+  while not input.is_at_end() {
+    parts.push(
+      if input.eat("(") { parse_bracketed(edit input) } else { :bare(parse_term(edit input)) }
+    )
+  }
+
+  parts
+}
+
+// Text that's pasted from a document often has real subscripts, as in H₂O.
+fn with_plain_digits(text: Str) -> Text {
+  var plain = ""
+  for character in text.chars {
+    if character is '₀'..='₉' {
+      plain.add_int(Int(character) - Int('₀'))
+    } else {
+      plain.push_char(character)
+    }
+  }
+
+  plain
+}
+
+// The opening bracket has already been read.
+fn parse_bracketed(edit input: scan.Scanner) -> Part {
+  var terms = List<Term>()
+  while not input.eat(")") { terms.push(parse_term(edit input)) }
+  if terms.is_empty() {
+    fail Mistake(:brackets, "there's nothing between the brackets")
+  }
+
+  :bracketed(terms, parse_subscript(edit input))
+}
+
+fn parse_term(edit input: scan.Scanner) -> Term {
+  // Only the inside of a bracket asks for a term at the end of the text.
+  first = input.peek() else fail Mistake(:brackets, "a bracket is opened and never closed")
+  if first is not 'A'..='Z' { fail not_a_symbol(first) }
+
+  start = input.offset()
+  _ = input.next()
+  input.skip_while(small_letters)
+  symbol = input.text_since(start)
+  element = elements.from_symbol(symbol)
+    else fail Mistake(:symbol, "no element has the symbol {symbol} (letter case matters)")
+  Term { element, count: parse_subscript(edit input) }
+}
+
+fn not_a_symbol(found: Char) -> Mistake {
+  match found {
+    'a'..='z' => Mistake(:symbol, "a symbol begins with a capital letter, and {found} isn't one")
+    '0'..='9' => Mistake(:subscript, "a number goes after the symbol that it counts")
+    '(' => Mistake(:brackets, "brackets can't go inside brackets")
+    ')' => Mistake(:brackets, "a bracket is closed that was never opened")
+    '[' | ']' | '{' | '}' => Mistake(:brackets, "only round brackets are used")
+    '+' | '-' | '−' | '^' | '⁺' | '⁻' => Mistake(:charge, "charges aren't written in a formula")
+    else => mistakes.stray(found, "a formula")
+  }
+}
+
+fn parse_subscript(edit input: scan.Scanner) -> Count {
+  written = input.eat_while(digits)
+  if written.is_empty() { return 1 }
+  if written == "1" { fail Mistake(:subscript, "a subscript of 1 is left out") }
+  if written.starts_with("0") {
+    fail Mistake(:subscript, "a subscript can't begin with a zero (oxygen is the letter O)")
+  }
+
+  parse_count(written) else fail Mistake(:subscript, "a subscript has more than nine digits")
+}
+
+fn parse_count(written: Str) -> Count? { Count.of(try written.parse_digits(10)) }
+
+pub fn subscript(count: Int) -> Text {
+  if count == 1 { "" } else { "{count}" }
+}
+
+pub fn write_terms(terms: [Term]) -> Text {
+  terms.map(term => "{term.element.symbol}{subscript(term.count)}").join("")
+}
+
+pub fn write(parts: [Part]) -> Text {
+  parts
+    .map(part => match part {
+      :bare(term) => write_terms([term])
+      :bracketed(terms, count) => "({write_terms(terms)}){subscript(count)}"
+    })
+    .join("")
+}
+
+// Returns none if any part is in brackets.
+pub fn bare_terms(parts: [Part]) -> List<Term>? {
+  var terms = List<Term>()
+  for part in parts {
+    :bare(term) = part else return none
+    terms.push(term)
+  }
+
+  terms
+}
+
+// Counts the atoms of each element.
+pub fn tally(terms: [Term]) -> Map<Element, Int> {
+  var atoms = Map<Element, Int>()
+  for term in terms { atoms.get_or_insert(term.element, 0) += term.count }
+  atoms
+}
