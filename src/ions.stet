@@ -1,0 +1,103 @@
+// The instructor's table of ions, and the rule for which of them take a roman numeral.
+import ./elements { Element }
+import ./notation { Term }
+
+pub const max_charge = 3999  // This is the largest roman numeral.
+
+pub type Charge = Int where -max_charge <= it <= max_charge and it != 0
+pub type Numeral = Int where 1 <= it <= max_charge
+pub type Spelling = List<Term> where it.size > 0
+
+// A name has no brackets, so a table can't bring in a numeral of its own.
+pub type Name = Text where it.size > 0 and it.bytes.all(b => b is 'a'..='z' | ' ')
+
+// The program writes `spelling` and `name`, and also accepts the others.
+pub data Ion {
+  spelling: Spelling,
+  charge: Charge,
+  name: Name,
+  other_spellings: List<Spelling> = [],
+  other_names: List<Name> = [],
+}
+
+pub type Cation = Ion where it.charge > 0 and has_whole_charges(it)
+pub type Anion = Ion where it.charge < 0
+
+pub fn Ion.spellings(self) -> List<Spelling> { [@spelling] + @other_spellings }
+pub fn Ion.names(self) -> List<Name> { [@name] + @other_names }
+pub fn Ion.formula(self) -> Text { notation.write_terms(@spelling) }
+pub fn Ion.is_single_atom(self) -> Bool { @spelling is [term] and term.count == 1 }
+
+// Returns the metal of a positive ion that has nothing else in it, such as Fe or Hg2. A metalloid
+// counts, since the table treats it as one.
+pub fn Ion.metal(self) -> Element? {
+  [term] = @spelling else return none
+  if @charge > 0 and term.element.kind != :nonmetal { term.element } else { none }
+}
+
+fn has_whole_charges(ion: Ion) -> Bool {
+  ion.metal() is none or ion.charge % ion.spelling[0].count == 0
+}
+
+// A numeral gives the charge on each atom, so Hg2 with a charge of 2+ is mercury(I).
+pub fn Ion.charge_per_atom(self) -> Int { @charge / @spelling[0].count }
+
+pub fn Ion.is_same_metal(self, other: Ion) -> Bool {
+  @metal() is not none and @metal() == other.metal()
+}
+
+pub fn write_charge(charge: Int) -> Text { if charge < 0 { "{-charge}-" } else { "{charge}+" } }
+
+pub type Table { pub readonly cations: List<Cation> = [], pub readonly anions: List<Anion> = [] }
+
+pub fn Table.new() -> Table { Table {} }
+
+// Says why an ion can't be in the table.
+pub data Refusal { message: Text }
+
+pub fn Table.add(edit self, take ion: Ion) {
+  if ion.charge < 0 {
+    for listed in @anions { check_apart(ion, listed) }
+    @anions.push(ion)
+    return
+  }
+
+  if not has_whole_charges(ion) {
+    fail Refusal { message: "each atom of a metal needs a whole charge" }
+  }
+
+  if ion.names().any(name => name.has(' ')) {
+    fail Refusal { message: "a positive ion's name has to be one word" }
+  }
+
+  for listed in @cations { check_apart(ion, listed) }
+  @cations.push(ion)
+}
+
+// Fails unless a name, with its numeral, can tell the two ions apart.
+fn check_apart(ion: Ion, listed: Ion) {
+  if ion.is_same_metal(listed) {
+    if ion.charge_per_atom() == listed.charge_per_atom() {
+      fail Refusal { message: "{listed.name} is already listed with this charge" }
+    }
+
+    if ion.name != listed.name {
+      fail Refusal { message: "each charge of this metal needs the same first name, {listed.name}" }
+    }
+  } else if ion.charge == listed.charge and share_a_spelling(ion, listed) {
+    fail Refusal { message: "this ion is already listed, as {listed.name}" }
+  } else if ion.names().first_where(name => listed.names().has(name)) is some(name) {
+    fail Refusal { message: "{name} is already an ion's name, and only a metal has several charges" }
+  }
+}
+
+fn share_a_spelling(a: Ion, b: Ion) -> Bool {
+  a.spellings().any(spelling => b.spellings().has(spelling))
+}
+
+pub fn Table.numeral(self, cation: Cation) -> Numeral? {
+  metal = try cation.metal()
+  charge = cation.charge_per_atom()
+  has_several = @cations.any(other => other.metal() == metal and other.charge_per_atom() != charge)
+  if has_several { charge } else { none }
+}
