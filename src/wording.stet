@@ -1,0 +1,47 @@
+// Takes a name apart as it's worded, without knowing about ions.
+import unicode
+import ./ions { Numeral }
+import ./mistakes { Mistake }
+import ./roman
+
+// The words are in small letters, and `rest` has one space between its words.
+pub data Wording { first: Text, numeral: Numeral?, rest: Text }
+
+pub fn parse(text: Str) -> Wording {
+  (before, after) = text.cut('(')
+  var words = parse_words(before), numeral: Numeral? = none
+  if after is some(bracketed) {
+    if words.size != 1 {
+      fail Mistake(:charge, "a numeral goes right after the metal's name")
+    }
+
+    (inside, some(tail)) =
+      bracketed.cut(')') else fail Mistake(:brackets, "a bracket is opened and never closed")
+    numeral = roman.parse(unicode.trim(inside))
+      else fail Mistake(:charge, "the charge has to be a roman numeral")
+    words.append(parse_words(tail))
+  }
+
+  if words.is_empty() { fail Mistake(:notation, "the name is empty") }
+  if words.any(word => word.bytes.all(b => b is 'i' | 'v' | 'x')) {
+    fail Mistake(:brackets, "a numeral goes in round brackets")
+  }
+
+  Wording { first: words[0], numeral, rest: words[1..].join(" ") }
+}
+
+fn parse_words(text: Str) -> List<Text> {
+  for character in text.chars {
+    match character {
+      'a'..='z' | 'A'..='Z' => {}
+      '(' | ')' | '[' | ']' =>
+        fail Mistake(:brackets, "a name has one pair of round brackets at most")
+      else => if not character.is_space() { fail mistakes.stray(character, "a name") }
+    }
+  }
+
+  unicode
+    .split_where(text, c => c.is_space())
+    .filter(word => not word.is_empty())
+    .map(word => word.lower_ascii())
+}

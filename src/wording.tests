@@ -1,0 +1,25 @@
+import ./mistakes { Topic }
+
+fn topic_of(text: Str) -> Topic? {
+  _ = parse(text) catch mistake { return mistake.topic }
+  none
+}
+
+test "case and spacing mean nothing in a name" {
+  text = each("iron(III) hydrogen sulfate", " Iron ( iii )Hydrogen\u{a0} SULFATE\n")
+  expect parse(text) == Wording { first: "iron", numeral: 3, rest: "hydrogen sulfate" }
+}
+
+test topic_of {
+  "sodium chloride"     => none
+  "iron(3) oxide"       => :charge
+  "iron() oxide"        => :charge
+  "iron oxide(III)"     => :charge
+  "(III) oxide"         => :charge
+  "iron III oxide"      => :brackets
+  "iron(III oxide"      => :brackets
+  "iron[III] oxide"     => :brackets
+  "iron(II)(III) oxide" => :brackets
+  "Fe2O3"               => :notation
+  " "                   => :notation
+}
