@@ -25,6 +25,7 @@ pub type Anion = Ion where it.charge < 0
 
 pub fn Ion.spellings(self) -> List<Spelling> { [@spelling] + @other_spellings }
 pub fn Ion.names(self) -> List<Name> { [@name] + @other_names }
+pub fn Ion.is_named(self, words: Str) -> Bool { @names().any(name => name == words) }
 pub fn Ion.formula(self) -> Text { notation.write_terms(@spelling) }
 pub fn Ion.is_single_atom(self) -> Bool { @spelling is [term] and term.count == 1 }
 
@@ -46,11 +47,22 @@ pub fn Ion.is_same_metal(self, other: Ion) -> Bool {
   @metal() is not none and @metal() == other.metal()
 }
 
-pub fn write_charge(charge: Int) -> Text { if charge < 0 { "{-charge}-" } else { "{charge}+" } }
+pub fn write_charge(charge: Int) -> Text {
+  if charge < 0 { "{-charge}-" } else { "{charge}+" }
+}
+
+// Lists the charges that a metal's atoms can have, as in "2+ or 3+".
+pub fn write_charges(cations: [Cation]) -> Text {
+  cations.map(cation => cation.charge_per_atom()).sorted().map(write_charge).join(" or ")
+}
 
 pub type Table { pub readonly cations: List<Cation> = [], pub readonly anions: List<Anion> = [] }
 
 pub fn Table.new() -> Table { Table {} }
+
+pub fn Table.cations_named(self, word: Str) -> List<Cation> {
+  @cations.filter(cation => cation.is_named(word))
+}
 
 // Says why an ion can't be in the table.
 pub data Refusal { message: Text }
@@ -87,7 +99,9 @@ fn check_apart(ion: Ion, listed: Ion) {
   } else if ion.charge == listed.charge and share_a_spelling(ion, listed) {
     fail Refusal { message: "this ion is already listed, as {listed.name}" }
   } else if ion.names().first_where(name => listed.names().has(name)) is some(name) {
-    fail Refusal { message: "{name} is already an ion's name, and only a metal has several charges" }
+    fail Refusal {
+      message: "{name} is already an ion's name, and only a metal has several charges",
+    }
   }
 }
 

@@ -1,0 +1,45 @@
+// Goes between an ionic compound and its name.
+import ./ions { Anion, Cation, Numeral, Table }
+import ./mistakes { Mistake }
+import ./roman
+import ./salts { Salt }
+import ./wording { Wording }
+
+pub fn cation_name(ion_table: Table, cation: Cation) -> Text {
+  numeral = ion_table.numeral(cation) else return cation.name
+  "{cation.name}({roman.write(numeral)})"
+}
+
+pub fn write(ion_table: Table, salt: Salt) -> Text {
+  "{cation_name(ion_table, salt.cation)} {salt.anion.name}"
+}
+
+pub fn parse(ion_table: Table, name: Wording) -> Salt {
+  Salt(find_cation(ion_table, name.first, name.numeral), find_anion(ion_table, name.rest))
+}
+
+// A word that several ions share, such as iron, needs a numeral. Any other, such as sodium or
+// ferric, takes none.
+pub fn find_cation(ion_table: Table, word: Str, numeral: Numeral?) -> Cation {
+  named = ion_table.cations_named(word)
+  if named.is_empty() {
+    fail Mistake(:ion, "{word} isn't a positive ion in the table")
+  }
+
+  if named is [only] {
+    if numeral is none { return only }
+    fail Mistake(:charge, "{word} has only one charge in the table, so it takes no numeral")
+  }
+
+  charges = ions.write_charges(named)
+  charge =
+    numeral else fail Mistake(:charge, "{word} can be {charges}, so it needs a roman numeral")
+  named.first_where(cation => cation.charge_per_atom() == charge)
+    else fail Mistake(:charge, "{word} can be {charges}, but not {ions.write_charge(charge)}")
+}
+
+pub fn find_anion(ion_table: Table, words: Str) -> Anion {
+  if words.is_empty() { fail Mistake(:ion, "the negative ion is missing") }
+  ion_table.anions.first_where(anion => anion.is_named(words))
+    else fail Mistake(:ion, "{words} isn't a negative ion in the table")
+}

@@ -1,0 +1,39 @@
+// Ionic compounds. Every ionic formula that the program writes comes from a Salt.
+import ./ions { Anion, Cation, Ion }
+import ./notation { Count, Part, Term }
+
+pub type IonCount = Int where 1 <= it <= ions.max_charge
+
+pub type Salt {
+  pub readonly cation: Cation,
+  pub readonly anion: Anion,
+  pub readonly cation_count: IonCount,
+  pub readonly anion_count: IonCount,
+}
+  // The charges total exactly zero.
+  claim @cation_count * @cation.charge + @anion_count * @anion.charge == 0
+
+pub fn Salt.new(take cation: Cation, take anion: Anion) -> Salt {
+  claim result.cation == old cation and result.anion == old anion
+
+  positive = cation.charge
+  negative = -anion.charge
+  common = positive.gcd(negative)
+  Salt { cation, anion, cation_count: negative / common, anion_count: positive / common }
+}
+
+pub fn Salt.parts(self) -> List<Part> {
+  ion_parts(@cation, @cation_count) + ion_parts(@anion, @anion_count)
+}
+
+pub fn Salt.formula(self) -> Text { notation.write(@parts()) }
+
+// Brackets go around a group of atoms, and only when there's more than one of that group.
+pub fn ion_parts(ion: Ion, count: IonCount) -> List<Part> {
+  if count == 1 { return ion.spelling.map(term => Part.bare(term)) }
+  if ion.is_single_atom() {
+    return [:bare(Term { element: ion.spelling[0].element, count })]
+  }
+
+  [:bracketed(ion.spelling, count)]
+}
