@@ -1,0 +1,111 @@
+// Finds the ways to read a formula as two of the table's ions. It also finds those that are badly
+// bracketed or unbalanced, so that a mistake can be explained.
+import ./ions { Ion, Spelling, Table }
+import ./mistakes { Mistake }
+import ./notation { Count, Part, Term }
+
+// One end of a formula, read as some number of one ion.
+pub data Side { ion: Ion, count: Count, has_right_brackets: Bool }
+
+pub fn Side.total_charge(self) -> Int { @count * @ion.charge }
+
+pub fn Side.bracket_mistake(self) -> Mistake? {
+  if @has_right_brackets { return none }
+  name = @ion.name
+  Mistake(
+    :brackets,
+    if @ion.is_single_atom() {
+      "{name} is a single atom, so it takes no brackets"
+    } else if @count == 1 {
+      "there's only one {name} ion, so it takes no brackets"
+    } else {
+      "for more than one {name} ion, put {@ion.formula()} in brackets, with the subscript outside"
+    },
+  )
+}
+
+pub data Reading { positive: Side, negative: Side }
+
+pub fn Reading.is_balanced(self) -> Bool {
+  @positive.total_charge() + @negative.total_charge() == 0
+}
+
+pub fn readings(ion_table: Table, parts: [Part]) -> List<Reading> {
+  var found = List<Reading>()
+  for at in 1..parts.size {
+    for positive in sides(ion_table.cations, parts[..at]) {
+      for negative in sides(ion_table.anions, parts[at..]) {
+        found.push(Reading { positive, negative })
+      }
+    }
+  }
+
+  found
+}
+
+// Returns each of the ions that all of `parts` could stand for.
+pub fn sides(candidates: [Ion], parts: [Part]) -> List<Side> {
+  var found = List<Side>()
+  for ion in candidates {
+    for spelling in ion.spellings() {
+      if read_side(ion, spelling, parts) is some(side) { found.push(side) }
+    }
+  }
+
+  found
+}
+
+fn read_side(ion: Ion, spelling: Spelling, parts: [Part]) -> Side? {
+  if parts is [:bracketed(terms, outside)] {
+    inside = try repeats(terms, spelling)
+    has_right_brackets = inside == 1 and outside > 1 and not ion.is_single_atom()
+    return Side { ion, count: try Count.of(inside * outside), has_right_brackets }
+  }
+
+  if parts.size != spelling.size { return none }
+  count = try repeats(try notation.bare_terms(parts), spelling)
+  Side { ion, count, has_right_brackets: count == 1 or ion.is_single_atom() }
+}
+
+// Returns how many of an ion the terms stand for. A student who leaves the brackets out of (NO3)2
+// writes either NO32 or N2O6.
+fn repeats(terms: [Term], spelling: Spelling) -> Count? {
+  if terms.map(term => term.element) != spelling.map(term => term.element) { return none }
+  run_together(terms, spelling) else multiplied_out(terms, spelling)
+}
+
+fn run_together(terms: [Term], spelling: Spelling) -> Count? {
+  written = notation.write_terms(terms)
+  extra_digits = try written.strip_prefix(notation.write_terms(spelling))
+  if extra_digits == "1" or extra_digits.starts_with("0") { return none }
+  Count.of(try extra_digits.parse_digits(10))
+}
+
+fn multiplied_out(terms: [Term], spelling: Spelling) -> Count? {
+  count = try Count.of(terms[0].count / spelling[0].count)
+  for at, term in terms {
+    if term.count != count * spelling[at].count { return none }
+  }
+
+  count
+}
+
+test "each end of a formula is matched with the table's ions" {
+  nitrate = Ion {
+    spelling: [Term { element: :nitrogen }, Term { element: :oxygen, count: 3 }],
+    charge: -1,
+    name: "nitrate",
+  }
+
+  (text, count, has_right_brackets) = each(
+    ("NO3", 1, true),
+    ("(NO3)2", 2, true),
+    ("(NO3)", 1, false),
+    ("NO32", 2, false),
+    ("N2O6", 2, false),
+    ("(NO32)", 2, false),
+  )
+  expect sides([nitrate], notation.parse(text))
+    == [Side { ion: nitrate, count, has_right_brackets }]
+  expect sides([nitrate], notation.parse(each("NO2", "NO31", "N2O3", "O3N", "N(O3)", "No3"))) == []
+}
