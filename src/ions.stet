@@ -1,6 +1,6 @@
 // The instructor's table of ions, and the rule for which of them take a roman numeral.
 import ./elements { Element }
-import ./notation { Term }
+import ./notation { Count, Term }
 
 pub const max_charge = 3999  // This is the largest roman numeral.
 
@@ -36,12 +36,15 @@ pub fn Ion.metal(self) -> Element? {
   if @charge > 0 and term.element.kind != :nonmetal { term.element } else { none }
 }
 
-fn has_whole_charges(ion: Ion) -> Bool {
-  ion.metal() is none or ion.charge % ion.spelling[0].count == 0
-}
+fn has_whole_charges(ion: Ion) -> Bool { ion.charge % ion.metal_atoms() == 0 }
 
 // A numeral gives the charge on each atom, so Hg2 with a charge of 2+ is mercury(I).
-pub fn Ion.charge_per_atom(self) -> Int { @charge / @spelling[0].count }
+pub fn Ion.charge_per_atom(self) -> Int { @charge / @metal_atoms() }
+
+// Any ion but a metal's counts as one unit.
+pub fn Ion.metal_atoms(self) -> Count {
+  if @metal() is none { 1 } else { @spelling[0].count }
+}
 
 pub fn Ion.is_same_metal(self, other: Ion) -> Bool {
   @metal() is not none and @metal() == other.metal()

@@ -30,6 +30,7 @@ V     4+  vanadium
 V     5+  vanadium
 Cr    2+  chromium
 Cr    3+  chromium
+Cr    4+  chromium
 Cr    6+  chromium
 Mn    2+  manganese
 Mn    3+  manganese

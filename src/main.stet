@@ -1,8 +1,10 @@
 // The command line. This is the only module that reads or prints anything.
 import cli
 import io
+import ./deduction
 import ./ion_file
 import ./ions { Table }
+import ./notation
 import ./salt_names
 import ./wording
 
@@ -13,6 +15,7 @@ data Options {
 }
 
 type Command =
+  | name(formula: Text)   // write the name for a formula
   | formula(name: Words)  // write the formula for a name
   | ions                  // print the table of ions
 
@@ -40,6 +43,10 @@ fn load_table(file: cli.File?) -> LoadedTable {
 
 fn run(command: Command, loaded: LoadedTable) -> u8 {
   match command {
+    :name(formula) => {
+      salt = deduction.identify(loaded.ion_table, notation.parse(formula))
+      Console.print(salt_names.write(loaded.ion_table, salt))
+    }
     :formula(words) => {
       Console.print(salt_names.parse(loaded.ion_table, wording.parse(words.join(" "))).formula())
     }

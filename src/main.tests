@@ -14,6 +14,13 @@ fn refuses(message: Str) -> CommandResult {
   CommandResult { exit_code: 2, stderr: "formulas: {message}\n" }
 }
 
+test "a formula becomes a name, with a numeral only if the table calls for one" with scenarios {
+  with_tool(() => {
+    expect run_command("name 'Fe2(SO4)3'") == prints("iron(III) sulfate")
+    expect run_command("name FeCl3 --ions small") == prints("iron chloride")
+  })
+}
+
 test "a name becomes a formula, with or without quotes" with scenarios {
   with_tool(() => {
     expect run_command("formula 'iron(III) sulfate'") == prints("Fe2(SO4)3")

@@ -30,6 +30,10 @@ pub fn Reading.is_balanced(self) -> Bool {
   @positive.total_charge() + @negative.total_charge() == 0
 }
 
+pub fn Reading.has_right_brackets(self) -> Bool {
+  @positive.has_right_brackets and @negative.has_right_brackets
+}
+
 pub fn readings(ion_table: Table, parts: [Part]) -> List<Reading> {
   var found = List<Reading>()
   for at in 1..parts.size {
@@ -43,8 +47,24 @@ pub fn readings(ion_table: Table, parts: [Part]) -> List<Reading> {
   found
 }
 
+pub fn is_backwards(ion_table: Table, parts: [Part]) -> Bool {
+  for at in 1..parts.size {
+    if sides(ion_table.anions, parts[..at]).is_empty() { continue }
+    if not sides(ion_table.cations, parts[at..]).is_empty() { return true }
+  }
+
+  false
+}
+
+// Returns each of the ions that the formula could begin with.
+pub fn leading(candidates: [Ion], parts: [Part]) -> List<Side> {
+  var found = List<Side>()
+  for at in 1..=parts.size { found.append(sides(candidates, parts[..at])) }
+  found
+}
+
 // Returns each of the ions that all of `parts` could stand for.
-pub fn sides(candidates: [Ion], parts: [Part]) -> List<Side> {
+fn sides(candidates: [Ion], parts: [Part]) -> List<Side> {
   var found = List<Side>()
   for ion in candidates {
     for spelling in ion.spellings() {
