@@ -2,6 +2,7 @@
 import unicode
 import ./ions { Charge, Ion, Name, Refusal, Spelling, Table }
 import ./notation
+import ./wording
 
 const built_in_bytes: [u8] = embed "ions.txt"
 
@@ -62,6 +63,12 @@ fn parse_spelling(text: Str) -> Spelling {
 }
 
 fn parse_name(text: Str) -> Name {
-  Name.of(text.trim().lower_ascii())
+  name = Name.of(text.trim().lower_ascii())
     else fail Refusal { message: "a name needs letters alone, with no numeral" }
+  reads_back = (wording.parse("sodium {name}").rest == name) catch _ { false }
+  if not reads_back {
+    fail Refusal { message: "{name} would be read as a numeral or as water" }
+  }
+
+  name
 }

@@ -1,12 +1,9 @@
 // The command line. This is the only module that reads or prints anything.
 import cli
 import io
-import ./deduction
+import ./compounds
 import ./ion_file
 import ./ions { Table }
-import ./notation
-import ./salt_names
-import ./wording
 
 // Translates between inorganic formulas and their names.
 data Options {
@@ -42,14 +39,10 @@ fn load_table(file: cli.File?) -> LoadedTable {
 }
 
 fn run(command: Command, loaded: LoadedTable) -> u8 {
+  ion_table = loaded.ion_table
   match command {
-    :name(formula) => {
-      salt = deduction.identify(loaded.ion_table, notation.parse(formula))
-      Console.print(salt_names.write(loaded.ion_table, salt))
-    }
-    :formula(words) => {
-      Console.print(salt_names.parse(loaded.ion_table, wording.parse(words.join(" "))).formula())
-    }
+    :name(formula) => Console.print(compounds.from_formula(ion_table, formula).name(ion_table))
+    :formula(words) => Console.print(compounds.from_name(ion_table, words.join(" ")).formula())
     :ions => for line in loaded.text.lines() { Console.print(line) }
   }
 

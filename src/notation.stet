@@ -36,7 +36,7 @@ pub fn parse(text: Str) -> List<Part> {
 }
 
 // Text that's pasted from a document often has real subscripts, as in H₂O.
-fn with_plain_digits(text: Str) -> Text {
+pub fn with_plain_digits(text: Str) -> Text {
   var plain = ""
   for character in text.chars {
     if character is '₀'..='₉' {
@@ -82,6 +82,7 @@ fn not_a_symbol(found: Char) -> Mistake {
     ')' => Mistake(:brackets, "a bracket is closed that was never opened")
     '[' | ']' | '{' | '}' => Mistake(:brackets, "only round brackets are used")
     '+' | '-' | '−' | '^' | '⁺' | '⁻' => Mistake(:charge, "charges aren't written in a formula")
+    ' ' => Mistake(:notation, "a formula has no spaces, and attached water follows a dot")
     else => mistakes.stray(found, "a formula")
   }
 }

@@ -1,11 +1,12 @@
 // Takes a name apart as it's worded, without knowing about ions.
 import unicode
+import ./hydrates { Water }
 import ./ions { Numeral }
 import ./mistakes { Mistake }
 import ./roman
 
 // The words are in small letters, and `rest` has one space between its words.
-pub data Wording { first: Text, numeral: Numeral?, rest: Text }
+pub data Wording { first: Text, numeral: Numeral?, rest: Text, water: Water }
 
 pub fn parse(text: Str) -> Wording {
   (before, after) = text.cut('(')
@@ -27,7 +28,9 @@ pub fn parse(text: Str) -> Wording {
     fail Mistake(:brackets, "a numeral goes in round brackets")
   }
 
-  Wording { first: words[0], numeral, rest: words[1..].join(" ") }
+  water = if words is [_, .., last] { hydrates.parse_word(last) else :dry } else { Water.dry }
+  if water != :dry { _ = words.pop() }
+  Wording { first: words[0], numeral, rest: words[1..].join(" "), water }
 }
 
 fn parse_words(text: Str) -> List<Text> {

@@ -7,7 +7,7 @@ fn topic_of(text: Str) -> Topic? {
 
 test "case and spacing mean nothing in a name" {
   text = each("iron(III) hydrogen sulfate", " Iron ( iii )Hydrogen\u{a0} SULFATE\n")
-  expect parse(text) == Wording { first: "iron", numeral: 3, rest: "hydrogen sulfate" }
+  expect parse(text) == Wording { first: "iron", numeral: 3, rest: "hydrogen sulfate", water: :dry }
 }
 
 test topic_of {

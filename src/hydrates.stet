@@ -1,0 +1,69 @@
+// Attached water, which follows a dot in a formula and is the last word of a name.
+import unicode
+import ./mistakes { Mistake }
+import ./notation
+import ./prefixes { Prefixed }
+
+pub type Water = dry | half | whole(Prefixed)
+
+// Returns the formula before the dot, and the water after it.
+pub fn split_formula(text: Str) -> (Text, Water) {
+  plain = notation.with_plain_digits(text)
+  (before, rest) = unicode.split_prefix_where(plain, c => not is_dot(c))
+  (dot, _) = rest.decode_char(0) else return (before, :dry)
+  amount = unicode.trim(rest[dot.utf8_size()..]).strip_suffix("H2O")
+    else fail Mistake(:water, "only H2O, with the letter O, can follow the dot")
+  (before, parse_amount(unicode.trim(amount)))
+}
+
+// Few keyboards have the raised dot.
+fn is_dot(character: Char) -> Bool { character is '·' | '.' | '*' | '•' | '⋅' | '∙' }
+
+fn parse_amount(amount: Str) -> Water {
+  if amount.is_empty() { return :whole(1) }
+  if amount is "½" | "1/2" | "0.5" { return :half }
+  if amount.parse_digits(10) is some(number) and Prefixed.of(number) is some(count) {
+    if not amount.starts_with("0") { return :whole(count) }
+  }
+
+  fail Mistake(:water, "the amount of water has to be 1/2, or from 1 to {prefixes.max_count}")
+}
+
+// Returns none for a word that isn't about water.
+pub fn parse_word(word: Str) -> Water? {
+  prefix = try word.strip_suffix("hydrate")
+  if prefix == "hemi" { return :half }
+  count = prefixes.parse(prefix)
+    else fail Mistake(:water, "hydrate needs a prefix that counts the water, such as mono or penta")
+  :whole(count)
+}
+
+pub fn Water.formula_ending(self) -> Text {
+  match self {
+    :dry => ""
+    :half => "·½H2O"
+    :whole(count) => "·{notation.subscript(count)}H2O"
+  }
+}
+
+pub fn Water.name_ending(self) -> Text {
+  match self {
+    :dry => ""
+    :half => " hemihydrate"
+    :whole(count) => " {prefixes.write(count)}hydrate"
+  }
+}
+
+test "each amount of water reads back the same" (water: Water) {
+  expect split_formula("CuSO4{water.formula_ending()}") == ("CuSO4", water)
+  expect (parse_word(water.name_ending().trim()) else :dry) == water
+}
+
+test "the dot and the amount can be typed in several ways" {
+  expect split_formula(each("X.5H2O", "X*5H2O", "X• 5 H₂O ")) == ("X", :whole(5))
+  expect split_formula(each("X.0.5H2O", "X.1/2H2O")) == ("X", :half)
+  expect split_formula(
+    each("X.", "X.5H20", "X.5h2o", "X.0H2O", "X.05H2O", "X.100H2O", "X..5H2O", "X.6NH3")
+  ) fails Mistake { topic: :water, .. }
+  expect parse_word(each("hydrate", "pentohydrate")) fails Mistake { topic: :water, .. }
+}

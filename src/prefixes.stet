@@ -1,0 +1,49 @@
+// The Greek prefixes that count atoms and attached water.
+
+pub const max_count = 99
+
+pub type Prefixed = Int where 1 <= it <= max_count
+
+const units: List<Text> = [
+  "", "hen", "do", "tri", "tetra", "penta", "hexa", "hepta", "octa", "nona",
+]
+
+const tens: List<Text> = [
+  "", "deca", "cosa", "triaconta", "tetraconta", "pentaconta", "hexaconta", "heptaconta",
+  "octaconta", "nonaconta",
+]
+
+// The units come before the tens, as in octadeca for 18.
+pub fn write(count: Prefixed) -> Text {
+  match count {
+    1 => "mono"
+    2 => "di"
+    11 => "undeca"
+    20 => "icosa"
+    21 => "henicosa"
+    else => units[count % 10] + tens[count / 10]
+  }
+}
+
+pub fn parse(text: Str) -> Prefixed? {
+  for count in 1..=max_count {
+    if write(count) == text { return count }
+  }
+
+  none
+}
+
+test write {
+  1  => "mono"
+  5  => "penta"
+  10 => "deca"
+  12 => "dodeca"
+  18 => "octadeca"
+  24 => "tetracosa"
+  31 => "hentriaconta"
+}
+
+test "each count has its own prefix" {
+  for count in 1..=max_count { expect parse(write(count)) == count }
+  expect parse("") is none
+}
