@@ -2,25 +2,50 @@
 import ./deduction
 import ./hydrates { Water }
 import ./ions { Table }
+import ./molecules { Molecule }
 import ./notation
 import ./salt_names
 import ./salts { Salt }
 import ./wording
 
-pub data Compound { salt: Salt, water: Water }
+pub type Substance = ionic(Salt) | molecular(Molecule)
+pub data Compound { substance: Substance, water: Water }
 
 pub fn from_formula(ion_table: Table, text: Str) -> Compound {
   (dry, water) = hydrates.split_formula(text)
-  Compound { salt: deduction.identify(ion_table, notation.parse(dry)), water }
+  parts = notation.parse(dry)
+  substance: Substance = match molecules.from_parts(ion_table, parts) {
+    some(molecule) => :molecular(molecule)
+    none => :ionic(deduction.identify(ion_table, parts))
+  }
+
+  Compound { substance, water }
 }
 
 pub fn from_name(ion_table: Table, text: Str) -> Compound {
   name = wording.parse(text)
-  Compound { salt: salt_names.parse(ion_table, name), water: name.water }
+  substance: Substance = match molecules.from_name(ion_table, name) {
+    some(molecule) => :molecular(molecule)
+    none => :ionic(salt_names.parse(ion_table, name))
+  }
+
+  Compound { substance, water: name.water }
 }
 
-pub fn Compound.formula(self) -> Text { @salt.formula() + @water.formula_ending() }
+pub fn Compound.formula(self) -> Text {
+  dry = match @substance {
+    :ionic(salt) => salt.formula()
+    :molecular(molecule) => molecule.formula()
+  }
+
+  dry + @water.formula_ending()
+}
 
 pub fn Compound.name(self, ion_table: Table) -> Text {
-  salt_names.write(ion_table, @salt) + @water.name_ending()
+  dry = match @substance {
+    :ionic(salt) => salt_names.write(ion_table, salt)
+    :molecular(molecule) => molecule.name()
+  }
+
+  dry + @water.name_ending()
 }

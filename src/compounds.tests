@@ -1,4 +1,8 @@
+import sim
+import ./elements { Element }
 import ./ion_file
+import ./mistakes { Mistake }
+import ./prefixes { Prefixed }
 
 fn built_in() -> Table { ion_file.parse(ion_file.built_in_text()) }
 
@@ -20,7 +24,7 @@ test "every pair of built-in ions comes back from its name and from its formula"
   var read_as_oxides = List<Text>()
   for cation in ion_table.cations {
     for anion in ion_table.anions {
-      compound = Compound { salt: Salt(cation, anion), water: :dry }
+      compound = Compound { substance: :ionic(Salt(cation, anion)), water: :dry }
       expect from_name(ion_table, compound.name(ion_table)) == compound
       read_back = from_formula(ion_table, compound.formula())
       if read_back != compound {
@@ -31,4 +35,68 @@ test "every pair of built-in ions comes back from its name and from its formula"
   }
 
   expect read_as_oxides == ["TiO2", "VO2", "CrO2", "MnO2", "SnO2", "PtO2", "PbO2"]
+}
+
+test "a molecule is translated both ways" {
+  ion_table = built_in()
+  expect_pair(ion_table, "CO", "carbon monoxide")
+  expect_pair(ion_table, "N2O5", "dinitrogen pentoxide")
+  expect_pair(ion_table, "P4O10", "tetraphosphorus decoxide")
+  expect_pair(ion_table, "NI3", "nitrogen triiodide")
+  expect_pair(ion_table, "XeF4", "xenon tetrafluoride")
+  expect_pair(ion_table, "SiO2", "silicon dioxide")
+  expect_pair(ion_table, "H2O", "water")
+  expect_pair(ion_table, "HF", "hydrogen fluoride")
+  expect from_name(ion_table, "dinitrogen pentaoxide").formula() == "N2O5"
+  expect from_name(ion_table, "dihydrogen monoxide").formula() == "H2O"
+}
+
+test "a faulty molecule is refused" {
+  ion_table = built_in()
+  expect from_name(ion_table, each("nitrogen oxide", "monocarbon dioxide")) fails Mistake {
+    topic: :prefix,
+    ..,
+  }
+
+  expect from_name(ion_table, each("carbon", "carbon dioxygen", "oxygen dioxide")) fails Mistake {
+    topic: :element,
+    ..,
+  }
+
+  expect from_name(ion_table, "carbon(IV) oxide") fails Mistake { topic: :charge, .. }
+  expect from_formula(ion_table, each("OO", "FXe")) fails Mistake { topic: :element, .. }
+  expect from_formula(ion_table, "C100H202") fails Mistake { topic: :subscript, .. }
+  expect from_formula(ion_table, each("Hf", "WF6")) fails Mistake { topic: :ion, .. }
+}
+
+test "a metalloid is a metal if the table lists it" {
+  expect_pair(built_in(), "SbCl3", "antimony trichloride")
+  ion_table = ion_file.parse("Sb 3+ antimony\nSb 5+ antimony\nCl - chloride")
+  expect_pair(ion_table, "SbCl3", "antimony(III) chloride")
+  expect from_name(ion_table, "antimony dichloride") fails Mistake { .. }
+}
+
+test "a table with the hydrogen ion leaves molecules alone" {
+  ion_table = ion_file.parse("H + hydrogen\nO 2- oxide\nNO3 - nitrate")
+  expect_pair(ion_table, "HNO3", "hydrogen nitrate")
+  expect_pair(ion_table, "H2O", "water")
+  expect_pair(ion_table, "HO2", "hydrogen dioxide")
+}
+
+test "every molecule that has a name comes back from it" (
+  first_count: Prefixed,
+  second_count: Prefixed,
+) {
+  ion_table = Table()
+  nonmetals = Element.all.filter(element => element.kind != :metal)
+  first = nonmetals[Sim.below(nonmetals.size)]
+  second = nonmetals[Sim.below(nonmetals.size)]
+  formula = "{first.symbol}{notation.subscript(first_count)}{second.symbol}{notation.subscript(second_count)}"
+  compound = from_formula(ion_table, formula) catch mistake {
+    expect mistake.topic == :element
+    expect first == second or second.symbol is "He" | "Ne" | "Ar" | "Kr" | "Xe" | "Rn" | "Ts" | "Og"
+    return
+  }
+
+  expect from_name(ion_table, compound.name(ion_table)).formula() == formula
 }

@@ -67,6 +67,16 @@ pub fn Table.cations_named(self, word: Str) -> List<Cation> {
   @cations.filter(cation => cation.is_named(word))
 }
 
+pub fn Table.has_ions_named(self, positive: Str, negative: Str) -> Bool {
+  @cations.any(cation => cation.is_named(positive))
+    and @anions.any(anion => anion.is_named(negative))
+}
+
+// A metalloid counts as a metal if the table gives it a positive ion.
+pub fn Table.is_metal(self, element: Element) -> Bool {
+  element.kind == :metal or @cations.any(cation => cation.metal() == element)
+}
+
 // Says why an ion can't be in the table.
 pub data Refusal { message: Text }
 

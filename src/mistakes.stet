@@ -1,6 +1,6 @@
 // What can be wrong with a formula or a name, whether it's a question or a student's answer.
 
-pub type Topic = ion | charge | subscript | brackets | water | symbol | notation
+pub type Topic = ion | charge | subscript | brackets | water | element | prefix | symbol | notation
 
 // A message never repeats a whole formula or a numeral that the user typed. If it did, the program
 // would be printing an unbalanced formula, or a numeral on a metal that takes none.

@@ -33,6 +33,12 @@ pub fn parse(text: Str) -> Prefixed? {
   none
 }
 
+// Also accepts a prefix that has lost its last vowel before the stem's, as in pentoxide.
+pub fn parse_before(text: Str, stem: Str) -> Prefixed? {
+  if not (stem.starts_with("o") or stem.starts_with("a")) { return parse(text) }
+  parse(text) else parse("{text}a") else parse("{text}o")
+}
+
 test write {
   1  => "mono"
   5  => "penta"
