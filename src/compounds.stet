@@ -32,14 +32,14 @@ pub fn from_name(ion_table: Table, text: Str) -> Compound {
   Compound { substance, water: name.water }
 }
 
-pub fn Compound.formula(self) -> Text {
-  dry = match @substance {
+pub fn Substance.formula(self) -> Text {
+  match self {
     :ionic(salt) => salt.formula()
     :molecular(molecule) => molecule.formula()
   }
-
-  dry + @water.formula_ending()
 }
+
+pub fn Compound.formula(self) -> Text { @substance.formula() + @water.formula_ending() }
 
 pub fn Compound.name(self, ion_table: Table) -> Text {
   dry = match @substance {

@@ -48,9 +48,7 @@ fn why_no_salt(ion_table: Table, reading: Reading) -> Mistake {
     return mistake
   }
 
-  if reading.is_balanced() {
-    return Mistake(:subscript, "the charges balance, but the subscripts aren't in lowest terms")
-  }
+  if reading.is_balanced() and reading.subscript_mistake() is some(mistake) { return mistake }
 
   cation = positive.ion
   needed = -negative.total_charge()
@@ -74,9 +72,7 @@ fn why_no_salt(ion_table: Table, reading: Reading) -> Mistake {
 }
 
 fn why_no_reading(ion_table: Table, parts: [Part]) -> Mistake {
-  if splitting.is_backwards(ion_table, parts) {
-    return Mistake(:ion, "the positive ion is written first")
-  }
+  if splitting.is_backwards(ion_table, parts) { return splitting.backwards_mistake() }
 
   if parts is [:bare(term)] {
     return Mistake(:ion, "that's the element {term.element.name}, and not a compound")

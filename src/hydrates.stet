@@ -54,6 +54,26 @@ pub fn Water.name_ending(self) -> Text {
   }
 }
 
+pub fn mark(wanted: Water, given: Water) -> List<Mistake> {
+  claim result.is_empty() == (given == wanted)
+
+  if given == wanted { return [] }
+  [
+    Mistake(
+      :water,
+      "your answer has {given.description()}, but the compound has {wanted.description()}",
+    ),
+  ]
+}
+
+fn Water.description(self) -> Text {
+  match self {
+    :dry => "no water"
+    :half => "½ H2O (hemihydrate)"
+    :whole(count) => "{count} H2O ({prefixes.write(count)}hydrate)"
+  }
+}
+
 test "each amount of water reads back the same" (water: Water) {
   expect split_formula("CuSO4{water.formula_ending()}") == ("CuSO4", water)
   expect (parse_word(water.name_ending().trim()) else :dry) == water

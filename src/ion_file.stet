@@ -31,7 +31,8 @@ fn parse_ion(words: [Str]) -> Ion {
 
   spellings = words[..at].join(" ").split(',').map(parse_spelling)
   names = words[at + 1..].join(" ").split(',').map(parse_name)
-  if spellings.any(other => notation.tally(other) != notation.tally(spellings[0])) {
+  tallies = spellings.map(spelling => notation.tally(notation.bare_parts(spelling)))
+  if tallies.any(tally => tally != tallies[0]) {
     fail Refusal { message: "each formula of an ion needs the same atoms" }
   }
 

@@ -2,8 +2,10 @@
 import cli
 import io
 import ./compounds
+import ./formula_marking
 import ./ion_file
 import ./ions { Table }
+import ./mistakes { Mistake }
 
 // Translates between inorganic formulas and their names.
 data Options {
@@ -12,9 +14,10 @@ data Options {
 }
 
 type Command =
-  | name(formula: Text)   // write the name for a formula
-  | formula(name: Words)  // write the formula for a name
-  | ions                  // print the table of ions
+  | name(formula: Text)                      // write the name for a formula
+  | formula(name: Words)                     // write the formula for a name
+  | check_formula(name: Text, answer: Text)  // mark a student's formula for a name
+  | ions                                     // print the table of ions
 
 type Words = List<Text> where it.size > 0
 
@@ -43,10 +46,27 @@ fn run(command: Command, loaded: LoadedTable) -> u8 {
   match command {
     :name(formula) => Console.print(compounds.from_formula(ion_table, formula).name(ion_table))
     :formula(words) => Console.print(compounds.from_name(ion_table, words.join(" ")).formula())
+    :check_formula(name, answer) => {
+      wanted = compounds.from_name(ion_table, name)
+      found = formula_marking.mark(ion_table, wanted, answer)
+      return print_marks(found, "The formula is {wanted.formula()}")
+    }
     :ions => for line in loaded.text.lines() { Console.print(line) }
   }
 
   0
+}
+
+fn print_marks(found: [Mistake], correction: Str) -> u8 {
+  if found.is_empty() {
+    Console.print("Correct")
+    return 0
+  }
+
+  Console.print("Wrong")
+  for mistake in found { Console.print("  {mistake}") }
+  Console.print(correction)
+  1
 }
 
 fn refuse(message: Str) -> u8 {

@@ -47,3 +47,15 @@ test "a table that can't be read is reported" with scenarios {
     )
   })
 }
+
+test "a student's formula is marked, and a faulty question is refused" with scenarios {
+  with_tool(() => {
+    expect run_command("check-formula 'iron(III) sulfate' 'Fe2(SO4)3'") == prints("Correct")
+    expect run_command("check-formula 'iron(III) sulfate' FeSO4") == CommandResult {
+      exit_code: 1,
+      stdout: "Wrong\n  charge: your formula has iron as 2+, but the name says 3+\nThe formula is Fe2(SO4)3\n",
+    }
+
+    expect run_command("check-formula sodium Na") == refuses("ion: the negative ion is missing")
+  })
+}

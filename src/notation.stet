@@ -14,6 +14,15 @@ pub data Term { element: Element, count: Count = 1 }
 
 pub type Part = bare(Term) | bracketed(List<Term>, Count)
 
+pub fn Part.terms(self) -> List<Term> {
+  match self {
+    :bare(term) => [term]
+    :bracketed(terms, _) => terms
+  }
+}
+
+pub fn bare_parts(terms: [Term]) -> List<Part> { terms.map(term => Part.bare(term)) }
+
 const digits = ascii_set("0123456789")
 const small_letters = ascii_set_where(c => c is 'a'..='z')
 const states: List<Text> = ["(s)", "(l)", "(g)", "(aq)"]
@@ -128,9 +137,13 @@ pub fn bare_terms(parts: [Part]) -> List<Term>? {
   terms
 }
 
-// Counts the atoms of each element.
-pub fn tally(terms: [Term]) -> Map<Element, Int> {
-  var atoms = Map<Element, Int>()
-  for term in terms { atoms.get_or_insert(term.element, 0) += term.count }
+// Counts the atoms of each element. A few of the largest subscripts would overflow an Int.
+pub fn tally(parts: [Part]) -> Map<Element, i128> {
+  var atoms = Map<Element, i128>()
+  for part in parts {
+    outside = if part is :bracketed(_, count) { count } else { 1 }
+    for term in part.terms() { atoms.get_or_insert(term.element, 0) += term.count * outside }
+  }
+
   atoms
 }

@@ -30,7 +30,7 @@ pub fn Salt.formula(self) -> Text { notation.write(@parts()) }
 
 // Brackets go around a group of atoms, and only when there's more than one of that group.
 pub fn ion_parts(ion: Ion, count: IonCount) -> List<Part> {
-  if count == 1 { return ion.spelling.map(term => Part.bare(term)) }
+  if count == 1 { return notation.bare_parts(ion.spelling) }
   if ion.is_single_atom() {
     return [:bare(Term { element: ion.spelling[0].element, count })]
   }

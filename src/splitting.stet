@@ -9,6 +9,11 @@ pub data Side { ion: Ion, count: Count, has_right_brackets: Bool }
 
 pub fn Side.total_charge(self) -> Int { @count * @ion.charge }
 
+// Shows how the total comes about, as in "2 Fe at 3+ is 6+".
+pub fn Side.sum(self) -> Text {
+  "{@count} {@ion.formula()} at {ions.write_charge(@ion.charge)} is {ions.write_charge(@total_charge())}"
+}
+
 pub fn Side.bracket_mistake(self) -> Mistake? {
   if @has_right_brackets { return none }
   name = @ion.name
@@ -34,6 +39,18 @@ pub fn Reading.has_right_brackets(self) -> Bool {
   @positive.has_right_brackets and @negative.has_right_brackets
 }
 
+pub fn Reading.subscript_mistake(self) -> Mistake? {
+  if not @is_balanced() {
+    return Mistake(:subscript, "the charges don't cancel: {@positive.sum()}, but {@negative.sum()}")
+  }
+
+  if @positive.count.gcd(@negative.count) > 1 {
+    return Mistake(:subscript, "the charges balance, but the subscripts aren't in lowest terms")
+  }
+
+  none
+}
+
 pub fn readings(ion_table: Table, parts: [Part]) -> List<Reading> {
   var found = List<Reading>()
   for at in 1..parts.size {
@@ -56,10 +73,19 @@ pub fn is_backwards(ion_table: Table, parts: [Part]) -> Bool {
   false
 }
 
+pub fn backwards_mistake() -> Mistake { Mistake(:ion, "the positive ion is written first") }
+
 // Returns each of the ions that the formula could begin with.
 pub fn leading(candidates: [Ion], parts: [Part]) -> List<Side> {
   var found = List<Side>()
   for at in 1..=parts.size { found.append(sides(candidates, parts[..at])) }
+  found
+}
+
+// Returns each of the ions that the formula could end with.
+pub fn trailing(candidates: [Ion], parts: [Part]) -> List<Side> {
+  var found = List<Side>()
+  for at in 0..parts.size { found.append(sides(candidates, parts[at..])) }
   found
 }
 

@@ -1,0 +1,170 @@
+// Says what's wrong with the formula that a student wrote for a name.
+import unicode
+import ./compounds { Compound, Substance }
+import ./elements { Element }
+import ./hydrates
+import ./ions { Ion, Table }
+import ./mistakes { Mistake }
+import ./molecules { Atoms, Molecule }
+import ./notation { Part }
+import ./salts { Salt }
+import ./splitting { Reading }
+
+// Returns no mistakes if the answer is right.
+pub fn mark(ion_table: Table, wanted: Compound, answer: Str) -> List<Mistake> {
+  (dry, water) = hydrates.split_formula(answer) catch mistake { return [mistake] }
+  mark_substance(ion_table, wanted.substance, unicode.trim(dry))
+    + hydrates.mark(wanted.water, water)
+}
+
+fn mark_substance(ion_table: Table, wanted: Substance, answer: Str) -> List<Mistake> {
+  right = wanted.formula()
+  if answer != right and answer.equals_no_case_ascii(right) {
+    return [
+      Mistake(
+        :symbol,
+        "the letters are right, but not their case (Co is cobalt, and CO is carbon and oxygen)",
+      ),
+    ]
+  }
+
+  parts = notation.parse(answer) catch mistake { return [mistake] }
+  match wanted {
+    :ionic(salt) => mark_salt(ion_table, salt, parts)
+    :molecular(molecule) => mark_molecule(molecule, parts)
+  }
+}
+
+fn mark_salt(ion_table: Table, salt: Salt, parts: [Part]) -> List<Mistake> {
+  if is_reduced_from(parts, salt.parts()) {
+    formulas = "{salt.cation.formula()} and {salt.anion.formula()}"
+    return [
+      Mistake(
+        :subscript,
+        "an ion's own subscripts are never reduced, and these ions are {formulas}",
+      ),
+    ]
+  }
+
+  explanations = splitting.readings(ion_table, parts).map(reading => mark_reading(salt, reading))
+  explanations.min_by(unlikeliness) else mark_unreadable(ion_table, salt, parts)
+}
+
+// The explanation with the fewest mistakes is the likeliest. In a tie, CaO2 is calcium oxide with a
+// bad subscript and not a peroxide, while FeO is iron with the wrong charge and not a bad
+// subscript.
+fn unlikeliness(found: List<Mistake>) -> (Int, Int, Int) {
+  (
+    found.size,
+    found.count(mistake => mistake.topic == :ion),
+    found.count(mistake => mistake.topic == :subscript),
+  )
+}
+
+fn mark_reading(salt: Salt, reading: Reading) -> List<Mistake> {
+  Reading { positive, negative } = reading
+  var found = List<Mistake>()
+  if positive.ion != salt.cation { found.push(wrong_cation(salt.cation, positive.ion)) }
+  if negative.ion != salt.anion { found.push(wrong_ion(salt.anion, negative.ion)) }
+
+  // The subscripts are judged by the student's own ions, so that one slip isn't counted twice.
+  if reading.subscript_mistake() is some(mistake) { found.push(mistake) }
+  if positive.bracket_mistake() is some(mistake) { found.push(mistake) }
+  if negative.bracket_mistake() is some(mistake) { found.push(mistake) }
+  found
+}
+
+fn wrong_cation(wanted: Ion, given: Ion) -> Mistake {
+  if not wanted.is_same_metal(given) { return wrong_ion(wanted, given) }
+  used = ions.write_charge(given.charge_per_atom())
+  named = ions.write_charge(wanted.charge_per_atom())
+  Mistake(:charge, "your formula has {wanted.name} as {used}, but the name says {named}")
+}
+
+fn wrong_ion(wanted: Ion, given: Ion) -> Mistake {
+  Mistake(:ion, "{given.formula()} is {given.name}, but {wanted.name} is {wanted.formula()}")
+}
+
+// Explains an answer that can't be split into two of the table's ions.
+fn mark_unreadable(ion_table: Table, salt: Salt, parts: [Part]) -> List<Mistake> {
+  if splitting.is_backwards(ion_table, parts) { return [splitting.backwards_mistake()] }
+  if has_stray_brackets(salt, parts) {
+    return [Mistake(:brackets, "brackets go around the whole of one ion, and nothing else")]
+  }
+
+  var found = List<Mistake>()
+  if splitting.leading(ion_table.cations_named(salt.cation.name), parts).is_empty() {
+    found.push(
+      Mistake(
+        :ion,
+        "the formula should begin with {salt.cation.name}, which is {salt.cation.formula()}",
+      )
+    )
+  }
+
+  if splitting.trailing([salt.anion], parts).is_empty() {
+    found.push(
+      Mistake(
+        :ion,
+        "the formula should end with {salt.anion.name}, which is {salt.anion.formula()}",
+      )
+    )
+  }
+
+  if found.is_empty() {
+    found.push(
+      Mistake(
+        :ion,
+        "the formula should have just {salt.cation.name} and {salt.anion.name}, once each",
+      )
+    )
+  }
+
+  found
+}
+
+// Catches (CaOH)2 and Fe2S(O4)3, where the symbols are right and the brackets cut across the ions.
+fn has_stray_brackets(salt: Salt, parts: [Part]) -> Bool {
+  positive = symbols(salts.ion_parts(salt.cation, 1))
+  negative = symbols(salts.ion_parts(salt.anion, 1))
+  groups = parts.filter(part => part is :bracketed(_, _)).map(part => symbols([part]))
+  symbols(parts) == positive + negative
+    and groups.any(group => group != positive and group != negative)
+}
+
+fn symbols(parts: [Part]) -> List<Element> {
+  parts.flat_map(part => part.terms().map(term => term.element))
+}
+
+// Catches HgCl for Hg2Cl2, and NaO for Na2O2.
+fn is_reduced_from(given: [Part], right: [Part]) -> Bool {
+  few = notation.tally(given)
+  many = notation.tally(right)
+  if few.size != many.size { return false }
+  ratios = many.filter_map((element, count) => {
+    fewer = try few.get(element)
+    if count % fewer == 0 { count / fewer } else { none }
+  })
+
+  ratios.size == many.size and ratios.all(ratio => ratio > 1 and ratio == ratios[0])
+}
+
+fn mark_molecule(molecule: Molecule, parts: [Part]) -> List<Mistake> {
+  terms = notation.bare_terms(parts)
+    else return [Mistake(:brackets, "a molecule of two elements takes no brackets")]
+  if terms is [first, second]
+      and first.element == molecule.first.element
+      and second.element == molecule.second.element {
+    return mark_count(molecule.first, first.count) + mark_count(molecule.second, second.count)
+  }
+
+  order =
+    [molecule.first, molecule.second].map(atoms => "{atoms.element.name} ({atoms.element.symbol})")
+  [Mistake(:element, "the formula should have {order.join(" and then ")}")]
+}
+
+fn mark_count(wanted: Atoms, given: Int) -> List<Mistake> {
+  if given == wanted.count { return [] }
+  counted = wanted.count.with_noun("atom", "atoms")
+  [Mistake(:subscript, "there should be {counted} of {wanted.element.name}, not {given}")]
+}

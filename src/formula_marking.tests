@@ -1,0 +1,56 @@
+import ./ion_file
+
+fn marks(name: Str, answer: Str) -> List<Mistake> {
+  ion_table = ion_file.parse(ion_file.built_in_text())
+  mark(ion_table, compounds.from_name(ion_table, name), answer)
+}
+
+fn topics(name: Str, answer: Str) -> Text {
+  marks(name, answer).map(mistake => mistake.topic.name).join(" ")
+}
+
+test topics {
+  "iron(III) sulfate", "Fe₂(SO₄)₃"                => ""
+  "iron(III) sulfate", "Fe2(SO3)3"                => "ion"
+  "iron(III) sulfate", "Fe2(SO5)3"                => "ion"
+  "iron(III) sulfate", "Ir2(SO4)3"                => "ion"
+  "iron(III) sulfate", "(SO4)3Fe2"                => "ion"
+  "iron(III) sulfate", "FeSO4"                    => "charge"
+  "iron(III) sulfate", "FeSO3"                    => "charge ion"
+  "iron(III) sulfate", "Fe3(SO4)2"                => "subscript"
+  "iron(III) sulfate", "Fe4(SO4)6"                => "subscript"
+  "iron(III) sulfate", "Fe2SO43"                  => "brackets"
+  "iron(III) sulfate", "Fe2S3O12"                 => "brackets"
+  "iron(III) sulfate", "Fe2S(O4)3"                => "brackets"
+  "iron(III) sulfate", "(Fe)2(SO4)3"              => "brackets"
+  "iron(III) sulfate", "Fe2(SO4"                  => "brackets"
+  "iron(III) sulfate", ""                         => "notation"
+  "calcium hydroxide", "CaOH"                     => "subscript"
+  "calcium hydroxide", "CaOH3"                    => "subscript brackets"
+  "calcium hypochlorite", "CaClO2"                => "brackets"
+  "sodium hypochlorite", "NaClO3"                 => "ion"
+  "calcium oxide", "CaO2"                         => "subscript"
+  "copper(II) oxide", "Cu2O2"                     => "subscript"
+  "lead(II) oxide", "PbO2"                        => "charge"
+  "sodium peroxide", "NaO"                        => "subscript"
+  "sodium peroxide", "Na2O"                       => "ion"
+  "mercury(I) chloride", "HgCl"                   => "subscript"
+  "mercury(I) chloride", "HgCl2"                  => "charge"
+  "sodium chloride", "NaKCl"                      => "ion"
+  "sodium acetate", "NaCH3COO"                    => ""
+  "cobalt(II) chloride", "COCl2"                  => "symbol"
+  "copper(II) sulfate pentahydrate", "CuSO4.5H2O" => ""
+  "copper(II) sulfate pentahydrate", "Cu2SO4"     => "charge water"
+  "carbon monoxide", "CO"                         => ""
+  "carbon monoxide", "Co"                         => "symbol"
+  "carbon monoxide", "OC"                         => "element"
+  "dinitrogen tetroxide", "NO2"                   => "subscript subscript"
+  "carbon dioxide", "C(O)2"                       => "brackets"
+}
+
+test "a mistake says what was written and what was needed" {
+  expect marks("sodium sulfate", "NaSO3").map(mistake => mistake.message) == [
+    "SO3 is sulfite, but sulfate is SO4",
+    "the charges don't cancel: 1 Na at 1+ is 1+, but 1 SO3 at 2- is 2-",
+  ]
+}
