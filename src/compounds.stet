@@ -6,7 +6,7 @@ import ./molecules { Molecule }
 import ./notation
 import ./salt_names
 import ./salts { Salt }
-import ./wording
+import ./wording { Wording }
 
 pub type Substance = ionic(Salt) | molecular(Molecule)
 pub data Compound { substance: Substance, water: Water }
@@ -24,12 +24,14 @@ pub fn from_formula(ion_table: Table, text: Str) -> Compound {
 
 pub fn from_name(ion_table: Table, text: Str) -> Compound {
   name = wording.parse(text)
-  substance: Substance = match molecules.from_name(ion_table, name) {
+  Compound { substance: substance_named(ion_table, name), water: name.water }
+}
+
+pub fn substance_named(ion_table: Table, name: Wording) -> Substance {
+  match molecules.from_name(ion_table, name) {
     some(molecule) => :molecular(molecule)
     none => :ionic(salt_names.parse(ion_table, name))
   }
-
-  Compound { substance, water: name.water }
 }
 
 pub fn Substance.formula(self) -> Text {

@@ -6,6 +6,7 @@ import ./formula_marking
 import ./ion_file
 import ./ions { Table }
 import ./mistakes { Mistake }
+import ./name_marking
 
 // Translates between inorganic formulas and their names.
 data Options {
@@ -14,10 +15,11 @@ data Options {
 }
 
 type Command =
-  | name(formula: Text)                      // write the name for a formula
-  | formula(name: Words)                     // write the formula for a name
-  | check_formula(name: Text, answer: Text)  // mark a student's formula for a name
-  | ions                                     // print the table of ions
+  | name(formula: Text)                       // write the name for a formula
+  | formula(name: Words)                      // write the formula for a name
+  | check_name(formula: Text, answer: Words)  // mark a student's name for a formula
+  | check_formula(name: Text, answer: Text)   // mark a student's formula for a name
+  | ions                                      // print the table of ions
 
 type Words = List<Text> where it.size > 0
 
@@ -46,6 +48,11 @@ fn run(command: Command, loaded: LoadedTable) -> u8 {
   match command {
     :name(formula) => Console.print(compounds.from_formula(ion_table, formula).name(ion_table))
     :formula(words) => Console.print(compounds.from_name(ion_table, words.join(" ")).formula())
+    :check_name(formula, answer) => {
+      wanted = compounds.from_formula(ion_table, formula)
+      found = name_marking.mark(ion_table, wanted, answer.join(" "))
+      return print_marks(found, "The name is {wanted.name(ion_table)}")
+    }
     :check_formula(name, answer) => {
       wanted = compounds.from_name(ion_table, name)
       found = formula_marking.mark(ion_table, wanted, answer)

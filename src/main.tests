@@ -59,3 +59,13 @@ test "a student's formula is marked, and a faulty question is refused" with scen
     expect run_command("check-formula sodium Na") == refuses("ion: the negative ion is missing")
   })
 }
+
+test "a student's name is marked" with scenarios {
+  with_tool(() => {
+    expect run_command("check-name NaCl sodium chloride") == prints("Correct")
+    expect run_command("check-name NaClO3 sodium chlorite") == CommandResult {
+      exit_code: 1,
+      stdout: "Wrong\n  ion: ClO3 is chlorate, but chlorite is ClO2\nThe name is sodium chlorate\n",
+    }
+  })
+}

@@ -28,6 +28,14 @@ pub fn Salt.parts(self) -> List<Part> {
 
 pub fn Salt.formula(self) -> Text { notation.write(@parts()) }
 
+// Says how a metal's charge follows from the need for balance.
+pub fn Salt.deduction(self) -> Text {
+  total = ions.write_charge(@anion_count * @anion.charge)
+  atoms = @cation_count * @cation.metal_atoms()
+  metal = if atoms == 1 { "the {@cation.name}" } else { "each of the {atoms} {@cation.name} atoms" }
+  "the {@anion.name} comes to {total}, so {metal} is {ions.write_charge(@cation.charge_per_atom())}"
+}
+
 // Brackets go around a group of atoms, and only when there's more than one of that group.
 pub fn ion_parts(ion: Ion, count: IonCount) -> List<Part> {
   if count == 1 { return notation.bare_parts(ion.spelling) }

@@ -1,0 +1,90 @@
+// Says what's wrong with the name that a student wrote for a formula.
+import ./compounds { Compound }
+import ./hydrates
+import ./ions { Ion, Table }
+import ./mistakes { Mistake }
+import ./molecules { Atoms, Molecule, Place }
+import ./prefixes
+import ./salt_names
+import ./salts { Salt }
+import ./wording { Wording }
+
+// Returns no mistakes if the answer is right.
+pub fn mark(ion_table: Table, wanted: Compound, answer: Str) -> List<Mistake> {
+  name = wording.parse(answer) catch mistake { return [mistake] }
+  found = match wanted.substance {
+    :ionic(salt) =>
+      mark_cation(ion_table, salt, name) + mark_anion(ion_table, salt.anion, name.rest)
+    :molecular(molecule) => mark_molecule(ion_table, molecule, name)
+  }
+
+  found + hydrates.mark(wanted.water, name.water)
+}
+
+fn mark_cation(ion_table: Table, salt: Salt, name: Wording) -> List<Mistake> {
+  named = ion_table.cations_named(name.first)
+  if not named.any(cation => cation == salt.cation or cation.is_same_metal(salt.cation)) {
+    return [wrong_word(salt.cation, name.first, named.first())]
+  }
+
+  given = salt_names.find_cation(ion_table, name.first, name.numeral) catch mistake {
+    return [mistake]
+  }
+
+  if given == salt.cation { return [] }
+  [Mistake(:charge, "{salt.deduction()}, not {ions.write_charge(given.charge_per_atom())}")]
+}
+
+fn mark_anion(ion_table: Table, wanted: Ion, words: Str) -> List<Mistake> {
+  if wanted.is_named(words) { return [] }
+  [wrong_word(wanted, words, ion_table.anions.first_where(anion => anion.is_named(words)))]
+}
+
+// `given` is the ion that the student's words stand for, if there is one.
+fn wrong_word(wanted: Ion, words: Str, given: Ion?) -> Mistake {
+  right = "{wanted.formula()} is {wanted.name}"
+  if given is some(ion) {
+    return Mistake(:ion, "{right}, but {words} is {ion.formula()}")
+  }
+
+  if words.is_empty() { return Mistake(:ion, "{right}, which is missing") }
+  if words.strip_suffix(wanted.name) is some(before)
+      and prefixes.parse_before(before, wanted.name) is not none {
+    return Mistake(:prefix, "prefixes don't count ions, so write {wanted.name} and not {words}")
+  }
+
+  Mistake(:ion, "{right}, not {words}")
+}
+
+fn mark_molecule(ion_table: Table, molecule: Molecule, name: Wording) -> List<Mistake> {
+  // This accepts the names that have no prefixes, such as water.
+  is_right = (compounds.substance_named(ion_table, name).formula() == molecule.formula()) catch _ {
+    false
+  }
+
+  if is_right { return [] }
+
+  var found =
+    mark_word(:first, molecule.first, name.first) + mark_word(:second, molecule.second, name.rest)
+  if name.numeral is not none { found.push(molecules.numeral_mistake()) }
+  found
+}
+
+fn mark_word(place: Place, wanted: Atoms, text: Str) -> List<Mistake> {
+  right = molecules.word(place, wanted)
+  given = molecules.read_word(place, text)
+  if given?.element != wanted.element {
+    return [
+      Mistake(:element, "the {place.name} element is {wanted.element.name}, written {right} here"),
+    ]
+  }
+
+  if place is :first and wanted.count == 1 {
+    if given?.prefix is none { return [] }
+    return [Mistake(:prefix, "one atom of the first element takes no prefix, so write {right}")]
+  }
+
+  if given?.prefix == wanted.count { return [] }
+  counted = wanted.count.with_noun("atom", "atoms")
+  [Mistake(:prefix, "for {counted} of {wanted.element.name}, write {right}")]
+}

@@ -1,0 +1,48 @@
+import ./ion_file
+
+fn marks(formula: Str, answer: Str) -> List<Mistake> {
+  ion_table = ion_file.parse(ion_file.built_in_text())
+  mark(ion_table, compounds.from_formula(ion_table, formula), answer)
+}
+
+fn topics(formula: Str, answer: Str) -> Text {
+  marks(formula, answer).map(mistake => mistake.topic.name).join(" ")
+}
+
+test topics {
+  "Fe2(SO4)3", "Iron (III) sulfate"               => ""
+  "Fe2(SO4)3", "ferric sulfate"                   => ""
+  "Fe2(SO4)3", "ferrous sulfate"                  => "charge"
+  "Fe2(SO4)3", "iron sulfate"                     => "charge"
+  "Fe2(SO4)3", "iron(V) sulfate"                  => "charge"
+  "Fe2(SO4)3", "iron(II) sulfide"                 => "charge ion"
+  "Fe2(SO4)3", "cobalt(III) sulfate"              => "ion"
+  "Fe2(SO4)3", "iron(III)"                        => "ion"
+  "Fe2(SO4)3", "iron III sulfate"                 => "brackets"
+  "Fe2(SO4)3", "diiron trisulfate"                => "prefix prefix"
+  "Fe2(SO4)3", ""                                 => "notation"
+  "NaCl", "sodium(I) chloride"                    => "charge"
+  "NaCl", "sodium chlorine"                       => "ion"
+  "K2CrO4", "potassium dichromate"                => "ion"
+  "Hg2Cl2", "mercury(II) chloride"                => "charge"
+  "CuSO4.5H2O", "copper(II) sulfate pentahydrate" => ""
+  "CuSO4.5H2O", "copper(II) sulfate"              => "water"
+  "CuSO4.5H2O", "copper(II) sulfate hexahydrate"  => "water"
+  "CO", "carbon monoxide"                         => ""
+  "CO", "carbon oxide"                            => "prefix"
+  "CO", "monocarbon monoxide"                     => "prefix"
+  "CO", "cobalt"                                  => "element element"
+  "CO", "carbon(II) monoxide"                     => "charge"
+  "N2O4", "nitrogen dioxide"                      => "prefix prefix"
+  "N2O4", "dinitrogen tetraoxide"                 => ""
+  "H2O", "water"                                  => ""
+  "H2O", "dihydrogen monoxide"                    => ""
+  "H2O", "hydrogen peroxide"                      => "prefix element"
+}
+
+test "a mistake shows how the charge is worked out" {
+  expect marks("Fe2(SO4)3", "iron(II) sulfite").map(mistake => mistake.message) == [
+    "the sulfate comes to 6-, so each of the 2 iron atoms is 3+, not 2+",
+    "SO4 is sulfate, but sulfite is SO3",
+  ]
+}
