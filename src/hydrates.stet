@@ -66,7 +66,7 @@ pub fn mark(wanted: Water, given: Water) -> List<Mistake> {
   ]
 }
 
-fn Water.description(self) -> Text {
+pub fn Water.description(self) -> Text {
   match self {
     :dry => "no water"
     :half => "½ H2O (hemihydrate)"

@@ -54,6 +54,11 @@ pub fn write_charge(charge: Int) -> Text {
   if charge < 0 { "{-charge}-" } else { "{charge}+" }
 }
 
+// Shows how a total charge comes about, as in "2 Fe at 3+ is 6+".
+pub fn Ion.write_total(self, count: Count) -> Text {
+  "{count} {@formula()} at {write_charge(@charge)} is {write_charge(count * @charge)}"
+}
+
 // Lists the charges that a metal's atoms can have, as in "2+ or 3+".
 pub fn write_charges(cations: [Cation]) -> Text {
   cations.map(cation => cation.charge_per_atom()).sorted().map(write_charge).join(" or ")

@@ -7,6 +7,7 @@ import ./ion_file
 import ./ions { Table }
 import ./mistakes { Mistake }
 import ./name_marking
+import ./working
 
 // Translates between inorganic formulas and their names.
 data Options {
@@ -15,15 +16,20 @@ data Options {
 }
 
 type Command =
-  | name(formula: Text)                       // write the name for a formula
-  | formula(name: Words)                      // write the formula for a name
+  | name(formula: Text, Detail)               // write the name for a formula
+  | formula(name: Words, Detail)              // write the formula for a name
   | check_name(formula: Text, answer: Words)  // mark a student's name for a formula
   | check_formula(name: Text, answer: Text)   // mark a student's formula for a name
   | ions                                      // print the table of ions
 
+data Detail {
+  explain: Bool,  // show the working
+}
+
 type Words = List<Text> where it.size > 0
 
 Options is cli.Cli { ions as "--ions FILE", command as "COMMAND" }
+Detail is cli.Cli { explain as "-e --explain" }
 
 // The table's text is kept so that it can be printed with its comments.
 data LoadedTable { text: Text, ion_table: Table }
@@ -46,8 +52,16 @@ fn load_table(file: cli.File?) -> LoadedTable {
 fn run(command: Command, loaded: LoadedTable) -> u8 {
   ion_table = loaded.ion_table
   match command {
-    :name(formula) => Console.print(compounds.from_formula(ion_table, formula).name(ion_table))
-    :formula(words) => Console.print(compounds.from_name(ion_table, words.join(" ")).formula())
+    :name(formula, detail) => {
+      compound = compounds.from_formula(ion_table, formula)
+      Console.print(compound.name(ion_table))
+      if detail.explain { print_steps(working.toward_name(ion_table, compound)) }
+    }
+    :formula(words, detail) => {
+      compound = compounds.from_name(ion_table, words.join(" "))
+      Console.print(compound.formula())
+      if detail.explain { print_steps(working.toward_formula(ion_table, compound)) }
+    }
     :check_name(formula, answer) => {
       wanted = compounds.from_formula(ion_table, formula)
       found = name_marking.mark(ion_table, wanted, answer.join(" "))
@@ -62,6 +76,10 @@ fn run(command: Command, loaded: LoadedTable) -> u8 {
   }
 
   0
+}
+
+fn print_steps(steps: [Text]) {
+  for step in steps { Console.print("  {step}") }
 }
 
 fn print_marks(found: [Mistake], correction: Str) -> u8 {

@@ -69,3 +69,36 @@ test "a student's name is marked" with scenarios {
     }
   })
 }
+
+test "--explain shows the working" with scenarios {
+  with_tool(() => {
+    expect run_command("name --explain 'Fe2(SO4)3.9H2O'") == prints("""
+      iron(III) sulfate nonahydrate
+        sulfate is SO4, with a charge of 2-
+        the sulfate comes to 6-, so each of the 2 iron atoms is 3+
+        iron can be 2+ or 3+, so a numeral says which
+        the attached water is 9 H2O (nonahydrate)
+      """)
+    expect run_command("name -e K2O") == prints("""
+      potassium oxide
+        potassium is K, with a charge of 1+
+        oxide is O, with a charge of 2-
+        the charges cancel: 2 K at 1+ is 2+, and 1 O at 2- is 2-
+        potassium has only one charge, so it takes no numeral
+      """)
+    expect run_command("formula -e cupric nitrate") == prints("""
+      Cu(NO3)2
+        copper(II) is Cu, with a charge of 2+
+        nitrate is NO3, with a charge of 1-
+        the charges cancel: 1 Cu at 2+ is 2+, and 2 NO3 at 1- is 2-
+        NO3 goes in brackets, since it's a group and there's more than one
+      """)
+    expect run_command("formula -e ammonia") == prints("""
+      NH3
+        neither element is a metal, so prefixes count the atoms
+        nitrogen is 1 N
+        trihydride is 3 H
+        its usual name is ammonia
+      """)
+  })
+}

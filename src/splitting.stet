@@ -9,11 +9,6 @@ pub data Side { ion: Ion, count: Count, has_right_brackets: Bool }
 
 pub fn Side.total_charge(self) -> Int { @count * @ion.charge }
 
-// Shows how the total comes about, as in "2 Fe at 3+ is 6+".
-pub fn Side.sum(self) -> Text {
-  "{@count} {@ion.formula()} at {ions.write_charge(@ion.charge)} is {ions.write_charge(@total_charge())}"
-}
-
 pub fn Side.bracket_mistake(self) -> Mistake? {
   if @has_right_brackets { return none }
   name = @ion.name
@@ -41,7 +36,9 @@ pub fn Reading.has_right_brackets(self) -> Bool {
 
 pub fn Reading.subscript_mistake(self) -> Mistake? {
   if not @is_balanced() {
-    return Mistake(:subscript, "the charges don't cancel: {@positive.sum()}, but {@negative.sum()}")
+    positive = @positive.ion.write_total(@positive.count)
+    negative = @negative.ion.write_total(@negative.count)
+    return Mistake(:subscript, "the charges don't cancel: {positive}, but {negative}")
   }
 
   if @positive.count.gcd(@negative.count) > 1 {
