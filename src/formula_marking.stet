@@ -36,6 +36,11 @@ fn mark_substance(ion_table: Table, wanted: Substance, answer: Str) -> List<Mist
 }
 
 fn mark_salt(ion_table: Table, salt: Salt, parts: [Part]) -> List<Mistake> {
+  // An answer only passes if there's a right way to read it.
+  claim if result.is_empty() {
+    any reading in splitting.readings(ion_table, parts) { is_right(salt, reading) }
+  }
+
   if is_reduced_from(parts, salt.parts()) {
     formulas = "{salt.cation.formula()} and {salt.anion.formula()}"
     return [
@@ -61,7 +66,20 @@ fn unlikeliness(found: List<Mistake>) -> (Int, Int, Int) {
   )
 }
 
+// The right ions, balanced, in lowest terms and rightly bracketed.
+spec fn is_right(salt: Salt, reading: Reading) -> Bool {
+  Reading { positive, negative } = reading
+  positive.ion == salt.cation
+    and negative.ion == salt.anion
+    and positive.count * salt.cation.charge + negative.count * salt.anion.charge == 0
+    and salts.in_lowest_terms(positive.count, negative.count)
+    and positive.has_right_brackets
+    and negative.has_right_brackets
+}
+
 fn mark_reading(salt: Salt, reading: Reading) -> List<Mistake> {
+  claim result.is_empty() == is_right(salt, reading)
+
   Reading { positive, negative } = reading
   var found = List<Mistake>()
   if positive.ion != salt.cation { found.push(wrong_cation(salt.cation, positive.ion)) }

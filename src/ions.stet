@@ -128,6 +128,17 @@ fn share_a_spelling(a: Ion, b: Ion) -> Bool {
 }
 
 pub fn Table.numeral(self, cation: Cation) -> Numeral? {
+  // There's a numeral exactly when the table gives the same metal another charge.
+  claim (result is not none)
+    == (cation.spelling is [term] and term.element.kind != :nonmetal and any other in @cations {
+      other.spelling is [listed]
+        and listed.element == term.element
+        and other.charge / listed.count != cation.charge / term.count
+    })
+
+  // The numeral accounts for all of the ion's charge.
+  claim if result is some(numeral) { numeral * cation.spelling[0].count == cation.charge }
+
   metal = try cation.metal()
   charge = cation.charge_per_atom()
   has_several = @cations.any(other => other.metal() == metal and other.charge_per_atom() != charge)

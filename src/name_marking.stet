@@ -22,6 +22,12 @@ pub fn mark(ion_table: Table, wanted: Compound, answer: Str) -> List<Mistake> {
 }
 
 fn mark_cation(ion_table: Table, salt: Salt, name: Wording) -> List<Mistake> {
+  // Another ion's name never passes, and nor does a wrong numeral.
+  claim if result.is_empty() { salt.cation.is_named(name.first) }
+  claim if result.is_empty() and name.numeral is some(given) {
+    given == salt.cation.charge_per_atom()
+  }
+
   named = ion_table.cations_named(name.first)
   if not named.any(cation => cation == salt.cation or cation.is_same_metal(salt.cation)) {
     return [wrong_word(salt.cation, name.first, named.first())]

@@ -11,6 +11,9 @@ pub fn cation_name(ion_table: Table, cation: Cation) -> Text {
 }
 
 pub fn write(ion_table: Table, salt: Salt) -> Text {
+  // Nothing but a numeral is ever in brackets.
+  claim result.has('(') == (ion_table.numeral(salt.cation) is not none)
+
   "{cation_name(ion_table, salt.cation)} {salt.anion.name}"
 }
 
@@ -21,6 +24,17 @@ pub fn parse(ion_table: Table, name: Wording) -> Salt {
 // A word that several ions share, such as iron, needs a numeral. Any other, such as sodium or
 // ferric, takes none.
 pub fn find_cation(ion_table: Table, word: Str, numeral: Numeral?) -> Cation {
+  // The ion is the table's, and has the name and the charge that were asked for.
+  claim if succeeds { ion_table.cations.has(result) and result.is_named(word) }
+  claim if succeeds and numeral is some(asked) { result.charge_per_atom() == asked }
+
+  // A charge is never guessed.
+  claim if succeeds and numeral is none {
+    every other in ion_table.cations {
+      if other.is_named(word) { other == result }
+    }
+  }
+
   named = ion_table.cations_named(word)
   if named.is_empty() {
     fail Mistake(:ion, "{word} isn't a positive ion in the table")

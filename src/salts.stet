@@ -1,4 +1,5 @@
 // Ionic compounds. Every ionic formula that the program writes comes from a Salt.
+import ./elements { Element }
 import ./ions { Anion, Cation, Ion }
 import ./notation { Count, Part, Term }
 
@@ -13,16 +14,68 @@ pub type Salt {
   // The charges total exactly zero.
   claim @cation_count * @cation.charge + @anion_count * @anion.charge == 0
 
+  // The counts are in lowest terms.
+  claim in_lowest_terms(@cation_count, @anion_count)
+
+pub spec fn in_lowest_terms(a: Int, b: Int) -> Bool {
+  every divisor: Int {
+    if divisor > 1 { a % divisor != 0 or b % divisor != 0 }
+  }
+}
+
+// If both quotients had a divisor, the gcd times that divisor would be a greater common divisor.
+proof fn no_divisor_is_left(a: IonCount, b: IonCount, divisor: Int) {
+  require divisor > 1
+  claim (a / a.gcd(b)) % divisor != 0 or (b / a.gcd(b)) % divisor != 0
+
+  common = a.gcd(b)
+  if (a / common) % divisor == 0 and (b / common) % divisor == 0 {
+    greater = common * divisor
+    prove a == greater * (a / common / divisor)
+    prove b == greater * (b / common / divisor)
+    prove greater > common
+    prove a % greater == 0 and b % greater == 0
+    prove common % greater == 0
+  }
+}
+
 pub fn Salt.new(take cation: Cation, take anion: Anion) -> Salt {
   claim result.cation == old cation and result.anion == old anion
 
   positive = cation.charge
   negative = -anion.charge
   common = positive.gcd(negative)
+  prove every divisor: Int {
+    if divisor > 1 {
+      (positive / common) % divisor != 0 or (negative / common) % divisor != 0
+    }
+  } by {
+    if divisor > 1 { no_divisor_is_left(positive, negative, divisor) }
+  }
+
   Salt { cation, anion, cation_count: negative / common, anion_count: positive / common }
 }
 
+spec fn atoms_in_terms(terms: [Term], element: Element) -> Int {
+  terms.sum(term => if term.element == element { term.count } else { 0 })
+}
+
+// How many atoms of an element a chemist would count in a formula.
+spec fn atoms_in(parts: [Part], element: Element) -> Int {
+  parts.sum(part => match part {
+    :bare(term) => if term.element == element { term.count } else { 0 }
+    :bracketed(terms, count) => count * atoms_in_terms(terms, element)
+  })
+}
+
 pub fn Salt.parts(self) -> List<Part> {
+  // The subscripts and brackets show exactly the ions that were balanced.
+  claim every element: Element {
+    atoms_in(result, element)
+      == @cation_count * atoms_in_terms(@cation.spelling, element)
+        + @anion_count * atoms_in_terms(@anion.spelling, element)
+  }
+
   ion_parts(@cation, @cation_count) + ion_parts(@anion, @anion_count)
 }
 
@@ -38,6 +91,10 @@ pub fn Salt.deduction(self) -> Text {
 
 // Brackets go around a group of atoms, and only when there's more than one of that group.
 pub fn ion_parts(ion: Ion, count: IonCount) -> List<Part> {
+  claim every element: Element {
+    atoms_in(result, element) == count * atoms_in_terms(ion.spelling, element)
+  }
+
   if count == 1 { return notation.bare_parts(ion.spelling) }
   if ion.is_single_atom() {
     return [:bare(Term { element: ion.spelling[0].element, count })]
