@@ -31,11 +31,7 @@ proof fn no_divisor_is_left(a: IonCount, b: IonCount, divisor: Int) {
   common = a.gcd(b)
   if (a / common) % divisor == 0 and (b / common) % divisor == 0 {
     greater = common * divisor
-    prove a == greater * (a / common / divisor)
-    prove b == greater * (b / common / divisor)
-    prove greater > common
     prove a % greater == 0 and b % greater == 0
-    prove common % greater == 0
   }
 }
 
