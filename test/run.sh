@@ -21,6 +21,27 @@ expect_text() {
 expect_exit 0 "$PROGRAM" formula 'iron(III) sulfate'
 expect_text out 'Fe2(SO4)3'
 
+expect_exit 0 "$PROGRAM" name 'CuSO₄·5H₂O'
+expect_text out 'copper(II) sulfate pentahydrate'
+
+expect_exit 1 "$PROGRAM" check-formula 'calcium hydroxide' CaOH2
+expect_text out 'brackets:'
+
+# After --, an answer can't be taken for an option, which would exit with 0.
+expect_exit 1 "$PROGRAM" check-name -- NaCl --help
+
+# These are near the longest argument that Linux allows.
+long_formula=$(yes NaCl | head -n 30000 | tr -d '\n')
+expect_exit 2 "$PROGRAM" name "$long_formula"
+expect_exit 1 "$PROGRAM" check-formula 'sodium chloride' "$long_formula"
+expect_exit 1 "$PROGRAM" check-name NaCl "$(yes sodium | head -n 17000)"
+
+# One metal with every charge that a numeral can show.
+seq 3999 | sed 's/.*/Fe &+ iron/' > huge
+echo 'O 3998- oxide' >> huge
+expect_exit 0 "$PROGRAM" --ions huge name Fe3998O3999
+expect_text out 'iron(MMMCMXCIX) oxide'
+
 # An instructor starts from the built-in table, and adds to it.
 "$PROGRAM" ions > table
 echo 'MoO4 2- molybdate' >> table
