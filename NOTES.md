@@ -12,3 +12,20 @@
 4. A name and its formula mean the same compound, water and all. If the table leaves it open, I'm told so.
 5. A right answer is never marked wrong, and a wrong answer is never marked right.
 6. When my answer is wrong, I'm told which part: the ion, the charge, a subscript or the brackets.
+
+## Other rules
+- `name` and `formula` refuse a faulty question, such as Ca(Cl)2, Ca2S2 or sodium(I) chloride, and say what's wrong with it.
+- A message never repeats a faulty formula or numeral, so that rules 1 and 2 hold for messages too.
+- lead(II) peroxide is written PbO2, but it's marked wrong as a name for PbO2. The same goes for the other peroxides that read as oxides.
+- A numeral is the charge on each atom, so Hg2 with a charge of 2+ is mercury(I). An ion's own subscripts are never reduced.
+- Brackets go around a group of atoms only when there's more than one of it, so Na(OH) is wrong. They're round, and never nested.
+- A subscript of 1, a leading number, a written charge and a state such as (aq) are all mistakes. Real subscripts, as in H₂O, are fine.
+- A name that only one ion has, such as ferric, takes no numeral.
+- If a wrong formula can be read in several ways, the reading with the fewest mistakes is reported. Its subscripts are judged by the ions that the student used.
+- An answer that can't be read at all is wrong, and only its first fault is reported.
+- A formula of two nonmetals is always named as a molecule, in the order that it's written.
+- A molecule's first element takes no mono, and its second always takes a prefix. Both pentoxide and pentaoxide are right.
+- Water, ammonia, methane, hydrogen peroxide, HF, HCl, HBr, HI, H2S, H2Se, H2Te, BN and SiC get their usual names. Their names with prefixes are right too.
+- Attached water is a half (hemihydrate) or a whole number, and hydrate always needs a prefix.
+- In the table, an ion's formula has no brackets, a name has only the letters a to z, and a positive ion's name is one word. Only a metal may have several charges under one name, and each of its lines has the same first name.
+- Prefixes count up to 99, a charge goes up to 3999, which is the largest roman numeral, and a subscript has up to nine digits.
