@@ -14,6 +14,11 @@ fn refuses(message: Str) -> CommandResult {
   CommandResult { exit_code: 2, stderr: "formulas: {message}\n" }
 }
 
+fn marks_wrong(lines: [Str], correction: Str) -> CommandResult {
+  marks = lines.map(line => "  {line}\n").join("")
+  CommandResult { exit_code: 1, stdout: "Wrong\n{marks}{correction}\n" }
+}
+
 test "a formula becomes a name, with a numeral only if the table calls for one" with scenarios {
   with_tool(() => {
     expect run_command("name 'Fe2(SO4)3'") == prints("iron(III) sulfate")
@@ -67,6 +72,31 @@ test "a student's name is marked" with scenarios {
       exit_code: 1,
       stdout: "Wrong\n  ion: ClO3 is chlorate, but chlorite is ClO2\nThe name is sodium chlorate\n",
     }
+  })
+}
+
+test "a wrong name is explained against the molecule's usual name" with scenarios {
+  with_tool(() => {
+    expect run_command("check-name H2S 'hydrogen sulfate'") == marks_wrong(
+      ["element: the second element is sulfur, written sulfide here"],
+      "The name is hydrogen sulfide",
+    )
+    expect run_command("check-name HCl 'monohydrogen chlorine'") == marks_wrong(
+      [
+        "prefix: the usual name has no prefix, so write hydrogen",
+        "element: the second element is chlorine, written chloride here",
+      ],
+      "The name is hydrogen chloride",
+    )
+    expect run_command("check-name H2O2 'hydrogen oxide'") == marks_wrong(
+      ["element: the second element is oxygen, written peroxide here"],
+      "The name is hydrogen peroxide",
+    )
+    expect run_command("check-name NH3 ammonium") == marks_wrong(
+      ["element: this compound goes by its usual name, ammonia"],
+      "The name is ammonia",
+    )
+    expect run_command("check-name H2S 'dihydrogen monosulfide'") == prints("Correct")
   })
 }
 
