@@ -61,9 +61,11 @@ pub fn Molecule.parts(self) -> List<Part> {
 
 pub fn Molecule.formula(self) -> Text { notation.write(@parts()) }
 
-pub fn Molecule.name(self) -> Text {
+pub fn Molecule.name(self) -> Text { @usual_name() else @prefix_name() }
+
+pub fn Molecule.usual_name(self) -> Text? {
   formula = @formula()
-  Familiar.all.first_where(familiar => familiar.formula == formula)?.title else @prefix_name()
+  Familiar.all.first_where(familiar => familiar.formula == formula)?.title
 }
 
 pub fn Molecule.prefix_name(self) -> Text { "{word(:first, @first)} {word(:second, @second)}" }

@@ -54,8 +54,7 @@ fn wrong_word(wanted: Ion, words: Str, given: Ion?) -> Mistake {
   }
 
   if words.is_empty() { return Mistake(:ion, "{right}, which is missing") }
-  if words.strip_suffix(wanted.name) is some(before)
-      and prefixes.parse_before(before, wanted.name) is not none {
+  if prefixes.is_prefixed(words, wanted.name) {
     return Mistake(:prefix, "prefixes don't count ions, so write {wanted.name} and not {words}")
   }
 
@@ -72,18 +71,40 @@ fn mark_molecule(ion_table: Table, molecule: Molecule, name: Wording) -> List<Mi
 
   var found =
     mark_word(:first, molecule.first, name.first) + mark_word(:second, molecule.second, name.rest)
+
+  // The full name with prefixes is right too, but other words are held to the name that's shown.
+  if not found.is_empty() and molecule.usual_name() is some(usual) {
+    found = mark_usual_name(molecule, usual, name)
+  }
+
   if name.numeral is not none { found.push(molecules.numeral_mistake()) }
   found
+}
+
+fn mark_usual_name(molecule: Molecule, usual: Str, name: Wording) -> List<Mistake> {
+  (first, rest) = usual.cut(' ')
+  if rest is some(second) {
+    return mark_usual_word(:first, molecule.first, first, name.first)
+      + mark_usual_word(:second, molecule.second, second, name.rest)
+  }
+
+  if name.first == usual and name.rest.is_empty() { return [] }
+  [Mistake(:element, "this compound goes by its usual name, {usual}")]
+}
+
+fn mark_usual_word(place: Place, wanted: Atoms, right: Str, text: Str) -> List<Mistake> {
+  if text == right { return [] }
+  if prefixes.is_prefixed(text, right) {
+    return [Mistake(:prefix, "the usual name has no prefix, so write {right}")]
+  }
+
+  [wrong_element(place, wanted, right)]
 }
 
 fn mark_word(place: Place, wanted: Atoms, text: Str) -> List<Mistake> {
   right = molecules.word(place, wanted)
   given = molecules.read_word(place, text)
-  if given?.element != wanted.element {
-    return [
-      Mistake(:element, "the {place.name} element is {wanted.element.name}, written {right} here"),
-    ]
-  }
+  if given?.element != wanted.element { return [wrong_element(place, wanted, right)] }
 
   if place is :first and wanted.count == 1 {
     if given?.prefix is none { return [] }
@@ -93,4 +114,8 @@ fn mark_word(place: Place, wanted: Atoms, text: Str) -> List<Mistake> {
   if given?.prefix == wanted.count { return [] }
   counted = wanted.count.with_noun("atom", "atoms")
   [Mistake(:prefix, "for {counted} of {wanted.element.name}, write {right}")]
+}
+
+fn wrong_element(place: Place, wanted: Atoms, right: Str) -> Mistake {
+  Mistake(:element, "the {place.name} element is {wanted.element.name}, written {right} here")
 }

@@ -37,7 +37,37 @@ test topics {
   "N2O4", "dinitrogen tetraoxide"                 => ""
   "H2O", "water"                                  => ""
   "H2O", "dihydrogen monoxide"                    => ""
-  "H2O", "hydrogen peroxide"                      => "prefix element"
+  "H2O", "hydrogen peroxide"                      => "element"
+  "H2O", "hydrogen oxide"                         => "element"
+  "H2O", "water vapor"                            => "element"
+  "H2O", "water(II)"                              => "charge"
+  "CH4", "dimethane"                              => "element"
+  "NH3.H2O", "ammonia"                            => "water"
+  "NH3.H2O", "ammonium(I) dihydrate"              => "element charge water"
+  "H2O2", "dihydrogen dioxide"                    => ""
+  "H2O2", "dihydrogen peroxide"                   => "prefix"
+  "H2O2", "hydrogen dioxide"                      => "element"
+  "H2S", "Hydrogen SULFIDE"                       => ""
+  "H2S", "dihydrogen disulfide"                   => "prefix prefix"
+  "H2S", "hydrogen"                               => "element"
+  "H2S", "sulfide hydrogen"                       => "element element"
+  "H2S", "hydrogen sulfide gas"                   => "element"
+  "H2S", "hydrogen(I) sulfide"                    => "charge"
+  "H2S", "dihydrogen(I) monosulfide"              => "charge"
+  "H2S", "dihydrogen monosulfide monohydrate"     => "water"
+  "H2S", "dihydrogen(I) sulfate monohydrate"      => "prefix element charge water"
+}
+
+test "a usual name's first word is explained like its second" {
+  expect marks("SiC", "sulfur dicarbide").map(mistake => mistake.message) == [
+    "the first element is silicon, written silicon here",
+    "the usual name has no prefix, so write carbide",
+  ]
+}
+
+test "the table's own name for a molecule with a usual name is right" {
+  ion_table = ion_file.parse("H + hydrogen\nS 2- sulfide, sulphide")
+  expect mark(ion_table, compounds.from_formula(ion_table, "H2S"), "hydrogen sulphide") == []
 }
 
 test "a mistake shows how the charge is worked out" {

@@ -39,6 +39,11 @@ pub fn parse_before(text: Str, stem: Str) -> Prefixed? {
   parse(text) else parse("{text}a") else parse("{text}o")
 }
 
+// Whether the text is the stem with a counting prefix in front.
+pub fn is_prefixed(text: Str, stem: Str) -> Bool {
+  text.strip_suffix(stem) is some(before) and parse_before(before, stem) is not none
+}
+
 test write {
   1  => "mono"
   5  => "penta"
