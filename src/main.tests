@@ -65,6 +65,23 @@ test "a student's formula is marked, and a faulty question is refused" with scen
   })
 }
 
+test "attached water with no dot gets one line, which asks for the dot" with scenarios {
+  no_dot = "water: attached water follows a dot, and a full stop will do"
+  with_tool(() => {
+    for answer in ["CuSO45H2O", "CuSO4(H2O)5", "CuSO4(5H2O)", "CuSO4 5H2O", "CuSO4+5H2O"] {
+      expect run_command("check-formula 'copper(II) sulfate pentahydrate' '{answer}'")
+        == marks_wrong([no_dot], "The formula is CuSO4·5H2O")
+    }
+
+    expect run_command("check-formula 'barium chloride dihydrate' 'BaCl2(H2O)2'")
+      == marks_wrong([no_dot], "The formula is BaCl2·2H2O")
+    expect run_command("check-formula 'copper(II) sulfate pentahydrate' CuSO4") == marks_wrong(
+      ["water: your answer has no water, but the compound has 5 H2O (pentahydrate)"],
+      "The formula is CuSO4·5H2O",
+    )
+  })
+}
+
 test "a student's name is marked" with scenarios {
   with_tool(() => {
     expect run_command("check-name NaCl sodium chloride") == prints("Correct")
