@@ -2,6 +2,7 @@
 import sim
 import ./compounds { Compound }
 import ./elements { Element }
+import ./formula_marking
 import ./hydrates { Water }
 import ./ion_file
 import ./ions { Table }
@@ -101,5 +102,58 @@ test "if I get one word wrong, only that word is blamed" (slip: Slip, water: Wat
     expect found.size == 1
     advised = advised_words(found[0].message)
     expect advised.is_empty() or advised.has(words_of(shown)[at])
+  }
+}
+
+// Draws a way to end a formula in its water, with no dot.
+fn draw_water_ending() -> Text {
+  amount = sim.one_of(["", "1", "2", "5", "18", "100", "₅", "₁₀", "½", "1/2"])
+  water = sim.one_of(["H2O", "H₂O"])
+  endings: List<Text> = [
+    "{amount}{water}",
+    "{amount} {water}",
+    "({water}){amount}",
+    "({amount}{water})",
+    "{amount}({water})",
+  ]
+
+  "{sim.one_of(endings)}{sim.one_of(["", "", " ", "\t\u{a0}"])}"
+}
+
+test "if my formula for a hydrate ends in its water, I'm never told that it has none" (
+  water: Water,
+  noise: Text,
+) {
+  ion_table = built_in()
+  for wanted in draw_compounds(ion_table, water) {
+    dot = sim.one_of(["", "", "·", "."])
+    answer = "{wanted.substance.formula()}{noise}{dot}{draw_water_ending()}"
+    found = formula_marking.mark(ion_table, wanted, answer)
+    expect found.all(mistake => not mistake.message.contains("your answer has no water"))
+  }
+}
+
+test "a hydrate's water with no dot gets that line alone, whatever comes before it" (water: Water) {
+  ion_table = built_in()
+  drawn = draw_compounds(ion_table, water)
+  for wanted in drawn {
+    start = sim.one_of([wanted, sim.one_of(drawn)]).substance.formula()
+    answer = "{start}{sim.one_of(["", " ", "+", " - ", ",", "x"])}{draw_water_ending()}"
+    lines = formula_marking.mark(ion_table, wanted, answer).map(mistake => mistake.text())
+    no_dot = "water: attached water follows a dot, and a full stop will do"
+    if water == :dry {
+      expect not lines.is_empty() and not lines.has(no_dot)
+    } else {
+      expect lines == [no_dot]
+    }
+  }
+}
+
+test "a right formula for the dry compound is told just that it has no water" (water: Water) {
+  ion_table = built_in()
+  for wanted in draw_compounds(ion_table, water) {
+    found = formula_marking.mark(ion_table, wanted, wanted.substance.formula())
+    expect found.size == if water == :dry { 0 } else { 1 }
+    expect found.all(mistake => mistake.message.starts_with("your answer has no water"))
   }
 }
