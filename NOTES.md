@@ -2,6 +2,7 @@
 
 ## Open questions
 - **Are the words of a full name blamed if something else is wrong?** They aren't, since they're right. For H2S, `dihydrogen(I) monosulfide` is told only about its numeral, and `dihydrogen monosulfide monohydrate` only about its water.
+- **Does water in square brackets, or with a slip in it, count as the end of a formula?** It doesn't, so `CuSO4[H2O]5`, `CuSO45h2o` and `CuSO45H20` are told that they have no water. And a decimal point counts as the dot, so `CaSO4 0.5H2O` is read as having 5 H2O.
 - **Does "letter case is never guessed" cover names?** It's taken to be about symbols. Case means nothing in a name, so `Iron(iii) Sulfate` is read as iron(III) sulfate.
 - **Which name does a formula get if the table splits it in two ways?** PbO2 balances as lead(IV) oxide and as lead(II) peroxide. The reading whose negative ion is a single atom wins, as in textbooks. Any other tie is refused, and the readings are listed.
 - **Is a metalloid a metal?** It is if the table lists it as a positive ion. So SbCl3 is antimony(III) chloride with one table, and antimony trichloride with another.
@@ -12,8 +13,9 @@
 3. Letter case in a formula is never guessed: Co is cobalt, and CO is carbon and oxygen.
 4. A name and its formula mean the same compound, water and all. If the table leaves it open, I'm told so.
 5. A right answer is never marked wrong, and a wrong answer is never marked right.
-6. When my answer is wrong, I'm told which part: the ion, the charge, a subscript or the brackets.
+6. When my answer is wrong, I'm told which part: the ion, the charge, a subscript or the brackets. If my attached water has no dot, I'm told that first.
 7. When the marks tell me to write a word, it's a word of the name that I'm then shown.
+8. If my formula for a hydrate ends in its water, I'm never told that it has none.
 
 ## Other rules
 - `name` and `formula` refuse a faulty question, such as Ca(Cl)2, Ca2S2 or sodium(I) chloride, and say what's wrong with it.
@@ -30,5 +32,6 @@
 - Water, ammonia, methane, hydrogen peroxide, HF, HCl, HBr, HI, H2S, H2Se, H2Te, BN and SiC get their usual names. Their names with prefixes are right too.
 - A wrong name for one of those is explained against the usual name. Of two words, one that matches gets no line, one with a counting prefix in front gets a prefix line, and anything else gets an element line. All that follows the first word counts as the second. For water, ammonia and methane, wrong words get one element line in all. Lines about a numeral and about water follow.
 - Attached water is a half (hemihydrate) or a whole number, and hydrate always needs a prefix.
+- An answer ends in its water if it ends in H2O, or in H2O and a closing round bracket, with or without a subscript, which may be ½ or 1/2. But a right formula for the dry compound has no water, even if it ends like that.
 - In the table, an ion's formula has no brackets, a name has only the letters a to z, and a positive ion's name is one word. Only a metal may have several charges under one name, and each of its lines has the same first name.
 - Prefixes count up to 99, a charge goes up to 3999, which is the largest roman numeral, and a subscript has up to nine digits.

@@ -32,6 +32,15 @@ The question comes first, and then the student's answer.
     $ formulas check-name CO 'carbon monoxide'
     Correct
 
+A wrong name for a molecule that has a usual name, such as hydrogen sulfide or ammonia, is explained against that name.
+
+If an answer for a hydrate ends in its water but has no dot, nobody can tell where the last subscript stops and the water begins. So the rest of that answer isn't marked until it has its dot.
+
+    $ formulas check-formula 'copper(II) sulfate pentahydrate' CuSO45H2O
+    Wrong
+      water: attached water follows a dot, and a full stop will do
+    The formula is CuSO4·5H2O
+
 Each mistake is labeled ion, charge, subscript, brackets, water, element, prefix, symbol or notation. The exit code is 0 for a translation or a right answer, 1 for a wrong answer, and 2 if the question, the table or the command line is at fault. In a marking script, put `--` before the question, so that an answer such as `--help` isn't taken for an option.
 
 ## Using your own table of ions

@@ -13,8 +13,17 @@ import ./splitting { Reading }
 // Returns no mistakes if the answer is right.
 pub fn mark(ion_table: Table, wanted: Compound, answer: Str) -> List<Mistake> {
   (dry, water) = hydrates.split_formula(answer) catch mistake { return [mistake] }
-  mark_substance(ion_table, wanted.substance, unicode.trim(dry))
-    + hydrates.mark(wanted.water, water)
+  formula = unicode.trim(dry)
+  found = mark_substance(ion_table, wanted.substance, formula)
+
+  // With no dot, nobody can tell where the last subscript stops and the water begins, so the rest
+  // isn't marked. But if the whole is right for the dry compound, its H2O isn't attached water.
+  lacks_dot = wanted.water != :dry and water == :dry and hydrates.ends_in_water(formula)
+  if lacks_dot and not found.is_empty() {
+    return [Mistake(:water, "attached water follows a dot, and a full stop will do")]
+  }
+
+  found + hydrates.mark(wanted.water, water)
 }
 
 fn mark_substance(ion_table: Table, wanted: Substance, answer: Str) -> List<Mistake> {

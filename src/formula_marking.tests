@@ -10,42 +10,46 @@ fn topics(name: Str, answer: Str) -> Text {
 }
 
 test topics {
-  "iron(III) sulfate", "Fe₂(SO₄)₃"                => ""
-  "iron(III) sulfate", "Fe2(SO3)3"                => "ion"
-  "iron(III) sulfate", "Fe2(SO5)3"                => "ion"
-  "iron(III) sulfate", "Ir2(SO4)3"                => "ion"
-  "iron(III) sulfate", "(SO4)3Fe2"                => "ion"
-  "iron(III) sulfate", "FeSO4"                    => "charge"
-  "iron(III) sulfate", "FeSO3"                    => "charge ion"
-  "iron(III) sulfate", "Fe3(SO4)2"                => "subscript"
-  "iron(III) sulfate", "Fe4(SO4)6"                => "subscript"
-  "iron(III) sulfate", "Fe2SO43"                  => "brackets"
-  "iron(III) sulfate", "Fe2S3O12"                 => "brackets"
-  "iron(III) sulfate", "Fe2S(O4)3"                => "brackets"
-  "iron(III) sulfate", "(Fe)2(SO4)3"              => "brackets"
-  "iron(III) sulfate", "Fe2(SO4"                  => "brackets"
-  "iron(III) sulfate", ""                         => "notation"
-  "calcium hydroxide", "CaOH"                     => "subscript"
-  "calcium hydroxide", "CaOH3"                    => "subscript brackets"
-  "calcium hypochlorite", "CaClO2"                => "brackets"
-  "sodium hypochlorite", "NaClO3"                 => "ion"
-  "calcium oxide", "CaO2"                         => "subscript"
-  "copper(II) oxide", "Cu2O2"                     => "subscript"
-  "lead(II) oxide", "PbO2"                        => "charge"
-  "sodium peroxide", "NaO"                        => "subscript"
-  "sodium peroxide", "Na2O"                       => "ion"
-  "mercury(I) chloride", "HgCl"                   => "subscript"
-  "mercury(I) chloride", "HgCl2"                  => "charge"
-  "sodium chloride", "NaKCl"                      => "ion"
-  "sodium acetate", "NaCH3COO"                    => ""
-  "cobalt(II) chloride", "COCl2"                  => "symbol"
-  "copper(II) sulfate pentahydrate", "CuSO4.5H2O" => ""
-  "copper(II) sulfate pentahydrate", "Cu2SO4"     => "charge water"
-  "carbon monoxide", "CO"                         => ""
-  "carbon monoxide", "Co"                         => "symbol"
-  "carbon monoxide", "OC"                         => "element"
-  "dinitrogen tetroxide", "NO2"                   => "subscript subscript"
-  "carbon dioxide", "C(O)2"                       => "brackets"
+  "iron(III) sulfate", "Fe₂(SO₄)₃"                   => ""
+  "iron(III) sulfate", "Fe2(SO3)3"                   => "ion"
+  "iron(III) sulfate", "Fe2(SO5)3"                   => "ion"
+  "iron(III) sulfate", "Ir2(SO4)3"                   => "ion"
+  "iron(III) sulfate", "(SO4)3Fe2"                   => "ion"
+  "iron(III) sulfate", "FeSO4"                       => "charge"
+  "iron(III) sulfate", "FeSO3"                       => "charge ion"
+  "iron(III) sulfate", "Fe3(SO4)2"                   => "subscript"
+  "iron(III) sulfate", "Fe4(SO4)6"                   => "subscript"
+  "iron(III) sulfate", "Fe2SO43"                     => "brackets"
+  "iron(III) sulfate", "Fe2S3O12"                    => "brackets"
+  "iron(III) sulfate", "Fe2S(O4)3"                   => "brackets"
+  "iron(III) sulfate", "(Fe)2(SO4)3"                 => "brackets"
+  "iron(III) sulfate", "Fe2(SO4"                     => "brackets"
+  "iron(III) sulfate", ""                            => "notation"
+  "calcium hydroxide", "CaOH"                        => "subscript"
+  "calcium hydroxide", "CaOH3"                       => "subscript brackets"
+  "calcium hypochlorite", "CaClO2"                   => "brackets"
+  "sodium hypochlorite", "NaClO3"                    => "ion"
+  "calcium oxide", "CaO2"                            => "subscript"
+  "copper(II) oxide", "Cu2O2"                        => "subscript"
+  "lead(II) oxide", "PbO2"                           => "charge"
+  "sodium peroxide", "NaO"                           => "subscript"
+  "sodium peroxide", "Na2O"                          => "ion"
+  "mercury(I) chloride", "HgCl"                      => "subscript"
+  "mercury(I) chloride", "HgCl2"                     => "charge"
+  "sodium chloride", "NaKCl"                         => "ion"
+  "sodium acetate", "NaCH3COO"                       => ""
+  "cobalt(II) chloride", "COCl2"                     => "symbol"
+  "copper(II) sulfate pentahydrate", "CuSO4.5H2O"    => ""
+  "copper(II) sulfate pentahydrate", "Cu2SO4"        => "charge water"
+  "copper(II) sulfate pentahydrate", "Cu2SO4.5H2O"   => "charge"
+  "copper(II) sulfate pentahydrate", "CuSO4H2O.5H2O" => "ion"
+  "copper(II) sulfate pentahydrate", "Cu2SO4(H₂O)₅ " => "water"
+  "copper(II) sulfate", "CuSO45H2O"                  => "ion"
+  "carbon monoxide", "CO"                            => ""
+  "carbon monoxide", "Co"                            => "symbol"
+  "carbon monoxide", "OC"                            => "element"
+  "dinitrogen tetroxide", "NO2"                      => "subscript subscript"
+  "carbon dioxide", "C(O)2"                          => "brackets"
 }
 
 test "a mistake says what was written and what was needed" {
@@ -53,4 +57,17 @@ test "a mistake says what was written and what was needed" {
     "SO3 is sulfite, but sulfate is SO4",
     "the charges don't cancel: 1 Na at 1+ is 1+, but 1 SO3 at 2- is 2-",
   ]
+}
+
+test "a right formula for the dry compound has no water, even if it ends in H2O" {
+  ion_table = ion_file.parse("Na + sodium\nCa 2+ calcium\nCH2O, COH2 - first\nNOH2, NH2O - second")
+  (name, answer) = each(
+    ("water", "H₂O "),
+    ("sodium first", "NaCH2O"),
+    ("calcium first", "Ca(CH2O)2"),
+    ("calcium second", "Ca(NH2O)2"),
+  )
+  found = mark(ion_table, compounds.from_name(ion_table, "{name} dihydrate"), answer)
+  expect found.map(mistake => mistake.message)
+    == ["your answer has no water, but the compound has 2 H2O (dihydrate)"]
 }

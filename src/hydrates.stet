@@ -21,12 +21,21 @@ fn is_dot(character: Char) -> Bool { character is '·' | '.' | '*' | '•' | '�
 
 fn parse_amount(amount: Str) -> Water {
   if amount.is_empty() { return :whole(1) }
-  if amount is "½" | "1/2" | "0.5" { return :half }
+  if is_half(amount) { return :half }
   if amount.parse_digits(10) is some(number) and Prefixed.of(number) is some(count) {
     if not amount.starts_with("0") { return :whole(count) }
   }
 
   fail Mistake(:water, "the amount of water has to be 1/2, or from 1 to {prefixes.max_count}")
+}
+
+fn is_half(amount: Str) -> Bool { amount is "½" | "1/2" | "0.5" }
+
+// Catches CuSO45H2O, CuSO4(5H2O) and CuSO4(H2O)5, in a trimmed formula with plain digits.
+pub fn ends_in_water(formula: Str) -> Bool {
+  if formula.ends_with("H2O") { return true }
+  (before, some(subscript)) = formula.cut_last(')') else return false
+  before.ends_with("H2O") and (subscript.bytes.all(b => b.is_digit()) or is_half(subscript))
 }
 
 // Returns none for a word that isn't about water.
@@ -86,4 +95,20 @@ test "the dot and the amount can be typed in several ways" {
     each("X.", "X.5H20", "X.5h2o", "X.0H2O", "X.05H2O", "X.100H2O", "X..5H2O", "X.6NH3")
   ) fails Mistake { topic: :water, .. }
   expect parse_word(each("hydrate", "pentohydrate")) fails Mistake { topic: :water, .. }
+}
+
+test ends_in_water {
+  "H2O"            => true
+  "Ca(NO3)24H2O"   => true
+  "CuSO4(5H2O)"    => true
+  "CuSO4(H2O)5"    => true
+  "CaSO4(H2O)½"    => true
+  ""               => false
+  "Ca(NO3)2"       => false
+  "CuSO4H2O5"      => false
+  "CuSO45H20"      => false
+  "CuSO45h2o"      => false
+  "CuSO4[H2O]5"    => false
+  "Cu(H2O)5SO4"    => false
+  "Cu(H2O)6(NO3)2" => false
 }

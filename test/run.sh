@@ -35,6 +35,10 @@ long_formula=$(yes NaCl | head -n 30000 | tr -d '\n')
 expect_exit 2 "$PROGRAM" name "$long_formula"
 expect_exit 1 "$PROGRAM" check-formula 'sodium chloride' "$long_formula"
 expect_exit 1 "$PROGRAM" check-name NaCl "$(yes sodium | head -n 17000)"
+expect_exit 1 "$PROGRAM" check-name H2S "$(yes hydrogen | head -n 13000)"
+expect_text out 'written sulfide here'
+expect_exit 1 "$PROGRAM" check-formula 'sodium chloride dihydrate' "$long_formula(H2O)2"
+expect_text out 'attached water follows a dot'
 
 # One metal with every charge that a numeral can show.
 seq 3999 | sed 's/.*/Fe &+ iron/' > huge
