@@ -3,9 +3,6 @@
 ## Open questions
 - **Are the words of a full name blamed if something else is wrong?** They aren't, since they're right. For H2S, `dihydrogen(I) monosulfide` is told only about its numeral, and `dihydrogen monosulfide monohydrate` only about its water.
 - **Does water in square brackets, or with a slip in it, count as the end of a formula?** It doesn't, so `CuSO4[H2O]5`, `CuSO45h2o` and `CuSO45H20` are told that they have no water. And a decimal point counts as the dot, so `CaSO4 0.5H2O` is read as having 5 H2O.
-- **Does "letter case is never guessed" cover names?** It's taken to be about symbols. Case means nothing in a name, so `Iron(iii) Sulfate` is read as iron(III) sulfate.
-- **Which name does a formula get if the table splits it in two ways?** PbO2 balances as lead(IV) oxide and as lead(II) peroxide. The reading whose negative ion is a single atom wins, as in textbooks. Any other tie is refused, and the readings are listed.
-- **Is a metalloid a metal?** It is if the table lists it as a positive ion. So SbCl3 is antimony(III) chloride with one table, and antimony trichloride with another.
 
 ## Rules that must always hold
 1. Every ionic formula that I'm shown has charges that total exactly zero, in the smallest whole numbers.
@@ -18,6 +15,9 @@
 8. If my formula for a hydrate ends in its water, I'm never told that it has none.
 
 ## Other rules
+- Case means nothing in a name, so `Iron(iii) Sulfate` is read as iron(III) sulfate.
+- If the table splits a formula in two ways, the reading whose negative ion is a single atom wins, so PbO2 is lead(IV) oxide. Any other tie is refused, and the readings are listed.
+- A metalloid is a metal if the table lists it as a positive ion. So SbCl3 is antimony(III) chloride with one table, and antimony trichloride with another.
 - `name` and `formula` refuse a faulty question, such as Ca(Cl)2, Ca2S2 or sodium(I) chloride, and say what's wrong with it.
 - A message never repeats a faulty formula or numeral, so that rules 1 and 2 hold for messages too.
 - lead(II) peroxide is written PbO2, but it's marked wrong as a name for PbO2. The same goes for the other peroxides that read as oxides.

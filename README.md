@@ -66,4 +66,4 @@ These are proved, for every table:
 - A student's ionic formula passes only if it can be split into the right ions, balanced and in lowest terms. Splitting it, and judging its brackets, are only tested.
 - A student's name for the positive ion passes only if it's one of that ion's names, and any numeral is its charge. Reading the name is only tested.
 
-The rest is only tested, including reading the table, deducing a charge from a formula, molecules, water, that right answers pass, and which label a mistake gets. The tests take every pair of built-in ions there and back, and compare ionic translating and marking with a plain model on generated tables.
+The rest is only tested, including reading the table, deducing a charge from a formula, molecules, water, that right answers pass, and which label a mistake gets. The tests take every pair of built-in ions there and back, and compare ionic translating and marking with a plain model on generated tables. On drawn compounds, they also check that a word which a student is told to write is in the name that's shown, and that water at the end of a hydrate's formula is never missed.
