@@ -4,57 +4,60 @@ import sim
 import ./compounds
 import ./formula_marking
 import ./ion_file
+import ./mistakes { Mistake }
 import ./name_marking
 
-table Positive | formula: Str | charge: Int | word: Str  | numeral: Str | is_group: Bool = false {
-  sodium       | "Na"         | 1           | "sodium"   | "I"
-  iron_two     | "Fe"         | 2           | "iron"     | "II"
-  iron_three   | "Fe"         | 3           | "iron"     | "III"
-  tin_two      | "Sn"         | 2           | "tin"      | "II"
-  tin_four     | "Sn"         | 4           | "tin"      | "IV"
-  chromium     | "Cr"         | 6           | "chromium" | "VI"
-  mercury_one  | "Hg2"        | 2           | "mercury"  | "I"          | true
-  mercury_two  | "Hg"         | 2           | "mercury"  | "II"
-  ammonium     | "NH4"        | 1           | "ammonium" | "I"          | true
+// As in the instructor's file, other formulas and names follow a comma.
+pub table Positive | formulas: Str | charge: Int | words: Str | numeral: Str
+    | is_group: Bool = false {
+  sodium      | "Na"       | 1 | "sodium, natrium"         | "I"
+  iron_two    | "Fe"       | 2 | "iron, ferrous"           | "II"
+  iron_three  | "Fe"       | 3 | "iron, ferric"            | "III"
+  copper_one  | "Cu"       | 1 | "copper, cuprum, cuprous" | "I"
+  copper_two  | "Cu"       | 2 | "copper, cuprum"          | "II"
+  cobalt      | "Co"       | 2 | "cobalt"                  | "II"
+  tin_two     | "Sn"       | 2 | "tin"                     | "II"
+  tin_four    | "Sn"       | 4 | "tin"                     | "IV"
+  chromium    | "Cr"       | 6 | "chromium"                | "VI"
+  mercury_one | "Hg2"      | 2 | "mercury"                 | "I" | true
+  mercury_two | "Hg"       | 2 | "mercury"                 | "II"
+  ammonium    | "NH4, H4N" | 1 | "ammonium"                | "I" | true
 }
 
-table Negative     | formula: Str | charge: Int | word: Str  | is_group: Bool = true {
-  chloride         | "Cl"         | -1          | "chloride" | false
-  oxide            | "O"          | -2          | "oxide"    | false
-  nitride          | "N"          | -3          | "nitride"  | false
-  hydroxide        | "OH"         | -1          | "hydroxide"
-  hypochlorite     | "ClO"        | -1          | "hypochlorite"
-  chlorite         | "ClO2"       | -1          | "chlorite"
-  sulfate          | "SO4"        | -2          | "sulfate"
-  hydrogen_sulfate | "HSO4"       | -1          | "hydrogen sulfate"
-  phosphate        | "PO4"        | -3          | "phosphate"
-  diphosphate      | "P2O7"       | -4          | "diphosphate"
+// Peroxide ties with oxide in SnO2, and manganate with permanganate in CuMnO4.
+pub table Negative | formulas: Str    | charge: Int | words: Str | is_group: Bool = true {
+  chloride         | "Cl"             | -1          | "chloride" | false
+  oxide            | "O"              | -2          | "oxide"    | false
+  nitride          | "N"              | -3          | "nitride"  | false
+  peroxide         | "O2"             | -2          | "peroxide"
+  hydroxide        | "OH"             | -1          | "hydroxide"
+  hypochlorite     | "ClO, OCl"       | -1          | "hypochlorite"
+  chlorite         | "ClO2"           | -1          | "chlorite"
+  acetate          | "C2H3O2, CH3COO" | -1          | "acetate, ethanoate"
+  permanganate     | "MnO4"           | -1          | "permanganate"
+  manganate        | "MnO4"           | -2          | "manganate"
+  sulfate          | "SO4"            | -2          | "sulfate"
+  hydrogen_sulfate | "HSO4"           | -1          | "hydrogen sulfate, bisulfate"
+  phosphate        | "PO4"            | -3          | "phosphate"
+  diphosphate      | "P2O7"           | -4          | "diphosphate"
 }
 
-// A compound to ask about, and the other positive ions in the table.
-data Question { positive: Positive, negative: Negative, others: List<Positive> }
+pub fn choices(list: Str) -> List<Text> { list.split(',').map(choice => "{choice.trim()}") }
 
-fn Question.listed(self) -> List<Positive> { Set.of(@others + [@positive]).keys() }
-
-fn Question.table_text(self) -> Text {
-  positives = @listed().map(ion => "{ion.formula} {ion.charge}+ {ion.word}\n")
-  negatives = Negative.all.map(ion => "{ion.formula} {ion.charge} {ion.word}\n")
-  (positives + negatives).join("")
+pub fn counted(formula: Str, count: Int, has_brackets: Bool) -> Text {
+  digits: Text = if count == 1 { "" } else { "{count}" }
+  if has_brackets { "({formula}){digits}" } else { "{formula}{digits}" }
 }
 
-fn Question.name(self) -> Text {
-  has_several = @listed().count(ion => ion.word == @positive.word) > 1
-  numeral: Text = if has_several { "({@positive.numeral})" } else { "" }
-  "{@positive.word}{numeral} {@negative.word}"
-}
+// An ionic compound.
+pub data Pair { positive: Positive, negative: Negative }
 
 // Finds the smallest counts that total zero by trying them in order.
-fn Question.formula(self) -> Text {
+pub fn Pair.counts(self) -> (Int, Int) {
   for positives in 1..=6 {
     for negatives in 1..=6 {
       if positives * @positive.charge + negatives * @negative.charge == 0 {
-        return counted(@positive.formula, positives, @positive.is_group and positives > 1)
-          + counted(@negative.formula, negatives, @negative.is_group and negatives > 1)
+        return (positives, negatives)
       }
     }
   }
@@ -62,45 +65,143 @@ fn Question.formula(self) -> Text {
   panic("no charge is above 6")
 }
 
-fn counted(formula: Str, count: Int, has_brackets: Bool) -> Text {
-  digits: Text = if count == 1 { "" } else { "{count}" }
-  if has_brackets { "({formula}){digits}" } else { "{formula}{digits}" }
+// Returns every right formula. The first is the one that's written.
+pub fn Pair.formulas(self) -> List<Text> {
+  (positives, negatives) = @counts()
+  choices(@positive.formulas).flat_map(start => choices(@negative.formulas).map(end => {
+    counted(start, positives, @positive.is_group and positives > 1)
+      + counted(end, negatives, @negative.is_group and negatives > 1)
+  }))
+}
+
+// A table has some of the positive ions, and all of the negative ones.
+pub data Listing { positives: List<Positive> }
+
+pub fn Listing.text(self) -> Text {
+  positives = @positives.map(ion => "{ion.formulas} {ion.charge}+ {ion.words}\n")
+  negatives = Negative.all.map(ion => "{ion.formulas} {ion.charge} {ion.words}\n")
+  (positives + negatives).join("")
+}
+
+pub fn Listing.pairs(self) -> List<Pair> {
+  @positives.flat_map(positive => Negative.all.map(negative => Pair { positive, negative }))
+}
+
+// Returns every right name. The first is the one that's written.
+pub fn Listing.names(self, pair: Pair) -> List<Text> {
+  choices(pair.positive.words).flat_map(word => {
+    is_shared = @positives.count(ion => choices(ion.words).has(word)) > 1
+    numeral: Text = if is_shared { "({pair.positive.numeral})" } else { "" }
+    choices(pair.negative.words).map(end => "{word}{numeral} {end}")
+  })
+}
+
+// Returns the compounds that a formula may stand for, by trying every pair of ions.
+fn Listing.meanings(self, formula: Str) -> List<Pair> {
+  pairs = @pairs().filter(pair => pair.formulas().has(formula))
+  simple = pairs.filter(pair => not pair.negative.is_group)
+  if simple.size == 1 { simple } else { pairs }
+}
+
+// Generated lists are short, so only `all_but` often makes a table with ties.
+pub type Others = just(List<Positive>) | all_but(List<Positive>)
+
+// A compound to ask about, and the other positive ions in the table.
+pub data Question { pair: Pair, others: Others }
+
+pub fn Question.listing(self) -> Listing {
+  others = match @others {
+    :just(listed) => listed
+    :all_but(left_out) => Positive.all.filter(ion => not left_out.has(ion))
+  }
+
+  Listing { positives: Set.of(others + [@pair.positive]).keys() }
+}
+
+pub fn Question.names(self) -> List<Text> { @listing().names(@pair) }
+
+// A formula is named if it has one meaning. If it has several, they're all listed.
+fn expect_naming(listing: Listing, formula: Str) {
+  ion_table = ion_file.parse(listing.text())
+  meanings = listing.meanings(formula)
+  names = meanings.map(pair => listing.names(pair)[0])
+  named = compounds.from_formula(ion_table, formula) catch mistake {
+    expect names.size != 1
+    readings = mistake.message.strip_prefix("the table doesn't settle whether this is ")
+    expect (readings?.split_text(" or ").map(name => "{name}").sorted() else []) == names.sorted()
+    return
+  }
+
+  expect [named.name(ion_table)] == names
+  expect named.formula() == meanings[0].formulas()[0]
 }
 
 test "both directions agree with the model" (question: Question) {
-  ion_table = ion_file.parse(question.table_text())
-  expect compounds.from_name(ion_table, question.name()).formula() == question.formula()
-  expect compounds.from_formula(ion_table, question.formula()).name(ion_table) == question.name()
+  listing = question.listing()
+  ion_table = ion_file.parse(listing.text())
+  for name in question.names() {
+    compound = compounds.from_name(ion_table, name)
+    expect compound.formula() == question.pair.formulas()[0]
+    expect compound.name(ion_table) == question.names()[0]
+  }
+
+  for formula in question.pair.formulas() { expect_naming(listing, formula) }
 }
 
-test "the model's formula is the only one that's marked right" (question: Question) {
-  ion_table = ion_file.parse(question.table_text())
-  wanted = compounds.from_name(ion_table, question.name())
-  expect formula_marking.mark(ion_table, wanted, question.formula()) == []
+test "every tie in the fullest table is settled as the model says" {
+  listing = Listing { positives: Positive.all }
+  formulas = listing.pairs().flat_map(pair => pair.formulas())
+  ties = Set.of(formulas.filter(formula => formulas.count(other => other == formula) > 1)).keys()
+  expect ties == ["CuMnO4", "SnO2", "Sn(MnO4)2"]
+  for formula in ties { expect_naming(listing, formula) }
+}
 
-  positive = sim.one_of([question.positive, question.positive, sim.one_of(Positive.all)])
-  negative = sim.one_of([question.negative, question.negative, sim.one_of(Negative.all)])
-  answer = counted(positive.formula, 1 + Sim.below(3), Sim.below(3) == 0)
-    + counted(negative.formula, 1 + Sim.below(4), Sim.below(2) == 0)
+// Each of the question's ions is kept two times in three.
+fn draw_near(pair: Pair) -> Pair {
+  Pair {
+    positive: sim.one_of([pair.positive, pair.positive, sim.one_of(Positive.all)]),
+    negative: sim.one_of([pair.negative, pair.negative, sim.one_of(Negative.all)]),
+  }
+}
+
+test "the model's formulas are the only ones that are marked right" (question: Question) {
+  listing = question.listing()
+  ion_table = ion_file.parse(listing.text())
+  wanted = compounds.from_name(ion_table, sim.one_of(question.names()))
+  right = question.pair.formulas()
+  for formula in right {
+    expect formula_marking.mark(ion_table, wanted, formula) == []
+  }
+
+  Pair { positive, negative } = draw_near(question.pair)
+  answer = counted(sim.one_of(choices(positive.formulas)), 1 + Sim.below(3), Sim.below(3) == 0)
+    + counted(sim.one_of(choices(negative.formulas)), 1 + Sim.below(4), Sim.below(2) == 0)
   found = formula_marking.mark(ion_table, wanted, answer)
-  expect found.is_empty() == (answer == question.formula())
+  expect found.is_empty() == right.has(answer)
 
   // The marks never print a faulty formula, and nor is one ever given a name.
   expect found.all(mistake => not mistake.message.contains(answer))
-  named = compounds.from_formula(ion_table, answer) catch _ { return }
-  expect named.formula() == answer
+  expect_naming(listing, answer)
 }
 
-test "the model's name is the only one that's marked right" (question: Question) {
-  ion_table = ion_file.parse(question.table_text())
-  wanted = compounds.from_formula(ion_table, question.formula())
-  expect name_marking.mark(ion_table, wanted, question.name()) == []
+test "the model's names are the only ones that are marked right" (question: Question) {
+  listing = question.listing()
+  ion_table = ion_file.parse(listing.text())
+  formula = sim.one_of(question.pair.formulas())
+  [meant] = listing.meanings(formula) else {
+    expect compounds.from_formula(ion_table, formula) fails Mistake { topic: :ion, .. }
+    return
+  }
 
-  positive = sim.one_of([question.positive, question.positive, sim.one_of(Positive.all)])
-  negative = sim.one_of([question.negative, question.negative, sim.one_of(Negative.all)])
-  answer = "{positive.word}{sim.one_of(["", "(I)", "(II)", "(III)", "(IV)"])} {negative.word}"
+  wanted = compounds.from_formula(ion_table, formula)
+  right = listing.names(meant)
+  for name in right { expect name_marking.mark(ion_table, wanted, name) == [] }
+
+  Pair { positive, negative } = draw_near(question.pair)
+  numeral = sim.one_of(["", "(I)", "(II)", "(III)", "(IV)"])
+  answer = "{sim.one_of(choices(positive.words))}{numeral} {sim.one_of(choices(negative.words))}"
   found = name_marking.mark(ion_table, wanted, answer)
-  expect found.is_empty() == (answer == question.name())
+  expect found.is_empty() == right.has(answer)
   expect found.all(mistake => not mistake.message.contains("(I"))
 }
 
@@ -127,12 +228,12 @@ table Piece    | text: Str {
 }
 
 test "no input makes the program panic" (pieces: List<Piece>, noise: Text, question: Question) {
-  ion_table = ion_file.parse(question.table_text())
+  ion_table = ion_file.parse(question.listing().text())
   for text in [pieces.map(piece => piece.text).join(""), noise] {
     _ = ion_file.parse("{text} 2+ {text}") catch _ {}
     _ = compounds.from_formula(ion_table, text).name(ion_table) catch _ {}
     _ = compounds.from_name(ion_table, text).formula() catch _ {}
-    for name in [question.name(), "carbon dioxide monohydrate"] {
+    for name in [question.names()[0], "carbon dioxide monohydrate"] {
       wanted = compounds.from_name(ion_table, name)
       _ = formula_marking.mark(ion_table, wanted, text)
       _ = name_marking.mark(ion_table, wanted, text)
