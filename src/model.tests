@@ -49,6 +49,21 @@ pub fn counted(formula: Str, count: Int, has_brackets: Bool) -> Text {
   if has_brackets { "({formula}){digits}" } else { "{formula}{digits}" }
 }
 
+// Attached water, as it ends a formula and a name.
+pub table Hydrate | written: Str | typed: Str | word: Str {
+  dry             | ""           | ""         | ""
+  half            | "·½H2O"      | ".1/2H2O"  | " hemihydrate"
+  one             | "·H2O"       | ".H2O"     | " monohydrate"
+  two             | "·2H2O"      | " * 2 H₂O" | " dihydrate"
+  five            | "·5H2O"      | ".5H2O"    | " pentahydrate"
+  twelve          | "·12H2O"     | ".12H2O"   | " dodecahydrate"
+}
+
+pub fn Hydrate.draw_ending(self) -> Text { sim.one_of([@written, @typed]) }
+
+// The water is kept two times in three.
+pub fn Hydrate.draw_near(self) -> Hydrate { sim.one_of([self, self, sim.one_of(Hydrate.all)]) }
+
 // An ionic compound.
 pub data Pair { positive: Positive, negative: Negative }
 
@@ -107,7 +122,7 @@ fn Listing.meanings(self, formula: Str) -> List<Pair> {
 pub type Others = just(List<Positive>) | all_but(List<Positive>)
 
 // A compound to ask about, and the other positive ions in the table.
-pub data Question { pair: Pair, others: Others }
+pub data Question { pair: Pair, water: Hydrate, others: Others }
 
 pub fn Question.listing(self) -> Listing {
   others = match @others {
@@ -118,22 +133,24 @@ pub fn Question.listing(self) -> Listing {
   Listing { positives: Set.of(others + [@pair.positive]).keys() }
 }
 
-pub fn Question.names(self) -> List<Text> { @listing().names(@pair) }
+pub fn Question.names(self) -> List<Text> {
+  @listing().names(@pair).map(name => name + @water.word)
+}
 
 // A formula is named if it has one meaning. If it has several, they're all listed.
-fn expect_naming(listing: Listing, formula: Str) {
+fn expect_naming(listing: Listing, formula: Str, water: Hydrate) {
   ion_table = ion_file.parse(listing.text())
   meanings = listing.meanings(formula)
   names = meanings.map(pair => listing.names(pair)[0])
-  named = compounds.from_formula(ion_table, formula) catch mistake {
+  named = compounds.from_formula(ion_table, formula + water.draw_ending()) catch mistake {
     expect names.size != 1
     readings = mistake.message.strip_prefix("the table doesn't settle whether this is ")
     expect (readings?.split_text(" or ").map(name => "{name}").sorted() else []) == names.sorted()
     return
   }
 
-  expect [named.name(ion_table)] == names
-  expect named.formula() == meanings[0].formulas()[0]
+  expect [named.name(ion_table)] == names.map(name => name + water.word)
+  expect named.formula() == meanings[0].formulas()[0] + water.written
 }
 
 test "both directions agree with the model" (question: Question) {
@@ -141,19 +158,19 @@ test "both directions agree with the model" (question: Question) {
   ion_table = ion_file.parse(listing.text())
   for name in question.names() {
     compound = compounds.from_name(ion_table, name)
-    expect compound.formula() == question.pair.formulas()[0]
+    expect compound.formula() == question.pair.formulas()[0] + question.water.written
     expect compound.name(ion_table) == question.names()[0]
   }
 
-  for formula in question.pair.formulas() { expect_naming(listing, formula) }
+  for formula in question.pair.formulas() { expect_naming(listing, formula, question.water) }
 }
 
-test "every tie in the fullest table is settled as the model says" {
+test "every tie in the fullest table is settled as the model says" (water: Hydrate) {
   listing = Listing { positives: Positive.all }
   formulas = listing.pairs().flat_map(pair => pair.formulas())
   ties = Set.of(formulas.filter(formula => formulas.count(other => other == formula) > 1)).keys()
   expect ties == ["CuMnO4", "SnO2", "Sn(MnO4)2"]
-  for formula in ties { expect_naming(listing, formula) }
+  for formula in ties { expect_naming(listing, formula, water) }
 }
 
 // Each of the question's ions is kept two times in three.
@@ -170,18 +187,20 @@ test "the model's formulas are the only ones that are marked right" (question: Q
   wanted = compounds.from_name(ion_table, sim.one_of(question.names()))
   right = question.pair.formulas()
   for formula in right {
-    expect formula_marking.mark(ion_table, wanted, formula) == []
+    expect formula_marking.mark(ion_table, wanted, formula + question.water.draw_ending()) == []
   }
 
   Pair { positive, negative } = draw_near(question.pair)
   answer = counted(sim.one_of(choices(positive.formulas)), 1 + Sim.below(3), Sim.below(3) == 0)
     + counted(sim.one_of(choices(negative.formulas)), 1 + Sim.below(4), Sim.below(2) == 0)
-  found = formula_marking.mark(ion_table, wanted, answer)
-  expect found.is_empty() == right.has(answer)
+  water = question.water.draw_near()
+  found = formula_marking.mark(ion_table, wanted, answer + water.draw_ending())
+  expect found.is_empty() == (right.has(answer) and water == question.water)
+  expect found.any(mistake => mistake.topic == :water) == (water != question.water)
 
   // The marks never print a faulty formula, and nor is one ever given a name.
   expect found.all(mistake => not mistake.message.contains(answer))
-  expect_naming(listing, answer)
+  expect_naming(listing, answer, water)
 }
 
 test "the model's names are the only ones that are marked right" (question: Question) {
@@ -193,15 +212,19 @@ test "the model's names are the only ones that are marked right" (question: Ques
     return
   }
 
-  wanted = compounds.from_formula(ion_table, formula)
+  wanted = compounds.from_formula(ion_table, formula + question.water.draw_ending())
   right = listing.names(meant)
-  for name in right { expect name_marking.mark(ion_table, wanted, name) == [] }
+  for name in right {
+    expect name_marking.mark(ion_table, wanted, name + question.water.word) == []
+  }
 
   Pair { positive, negative } = draw_near(question.pair)
   numeral = sim.one_of(["", "(I)", "(II)", "(III)", "(IV)"])
   answer = "{sim.one_of(choices(positive.words))}{numeral} {sim.one_of(choices(negative.words))}"
-  found = name_marking.mark(ion_table, wanted, answer)
-  expect found.is_empty() == right.has(answer)
+  water = question.water.draw_near()
+  found = name_marking.mark(ion_table, wanted, answer + water.word)
+  expect found.is_empty() == (right.has(answer) and water == question.water)
+  expect found.any(mistake => mistake.topic == :water) == (water != question.water)
   expect found.all(mistake => not mistake.message.contains("(I"))
 }
 
