@@ -41,6 +41,14 @@ pub fn Substance.formula(self) -> Text {
   }
 }
 
+// Returns every formula that's right, and not just the one that's written.
+pub fn Substance.formulas(self) -> List<Text> {
+  match self {
+    :ionic(salt) => salt.formulas()
+    :molecular(molecule) => [molecule.formula()]
+  }
+}
+
 pub fn Compound.formula(self) -> Text { @substance.formula() + @water.formula_ending() }
 
 pub fn Compound.name(self, ion_table: Table) -> Text {

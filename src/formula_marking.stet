@@ -27,8 +27,9 @@ pub fn mark(ion_table: Table, wanted: Compound, answer: Str) -> List<Mistake> {
 }
 
 fn mark_substance(ion_table: Table, wanted: Substance, answer: Str) -> List<Mistake> {
-  right = wanted.formula()
-  if answer != right and answer.equals_no_case_ascii(right) {
+  right = wanted.formulas()
+  if right.any(formula => formula == answer) { return [] }
+  if right.any(formula => answer.equals_no_case_ascii(formula)) {
     return [
       Mistake(
         :symbol,
@@ -152,11 +153,13 @@ fn mark_unreadable(ion_table: Table, salt: Salt, parts: [Part]) -> List<Mistake>
 
 // Catches (CaOH)2 and Fe2S(O4)3, where the symbols are right and the brackets cut across the ions.
 fn has_stray_brackets(salt: Salt, parts: [Part]) -> Bool {
-  positive = symbols(salts.ion_parts(salt.cation, 1))
-  negative = symbols(salts.ion_parts(salt.anion, 1))
+  written = symbols(parts)
   groups = parts.filter(part => part is :bracketed(_, _)).map(part => symbols([part]))
-  symbols(parts) == positive + negative
-    and groups.any(group => group != positive and group != negative)
+  salt.cation.spellings().any(start => salt.anion.spellings().any(end => {
+    positive = start.map(term => term.element)
+    negative = end.map(term => term.element)
+    written == positive + negative and groups.any(group => group != positive and group != negative)
+  }))
 }
 
 fn symbols(parts: [Part]) -> List<Element> {

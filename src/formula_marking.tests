@@ -28,6 +28,7 @@ test topics {
   "calcium hydroxide", "CaOH"                        => "subscript"
   "calcium hydroxide", "CaOH3"                       => "subscript brackets"
   "calcium hypochlorite", "CaClO2"                   => "brackets"
+  "calcium hypochlorite", "(CaOCl)2"                 => "brackets"
   "sodium hypochlorite", "NaClO3"                    => "ion"
   "calcium oxide", "CaO2"                            => "subscript"
   "copper(II) oxide", "Cu2O2"                        => "subscript"
@@ -38,6 +39,7 @@ test topics {
   "mercury(I) chloride", "HgCl2"                     => "charge"
   "sodium chloride", "NaKCl"                         => "ion"
   "sodium acetate", "NaCH3COO"                       => ""
+  "sodium acetate", "NaCH3CoO"                       => "symbol"
   "cobalt(II) chloride", "COCl2"                     => "symbol"
   "copper(II) sulfate pentahydrate", "CuSO4.5H2O"    => ""
   "copper(II) sulfate pentahydrate", "Cu2SO4"        => "charge water"
@@ -70,4 +72,10 @@ test "a right formula for the dry compound has no water, even if it ends in H2O"
   found = mark(ion_table, compounds.from_name(ion_table, "{name} dihydrate"), answer)
   expect found.map(mistake => mistake.message)
     == ["your answer has no water, but the compound has 2 H2O (dihydrate)"]
+}
+
+test "a second spelling is right, even if only its case sets it apart from the first" {
+  ion_table = ion_file.parse("Na + sodium\nCoCO, COCo - carbonylcobaltate")
+  wanted = compounds.from_name(ion_table, "sodium carbonylcobaltate")
+  expect mark(ion_table, wanted, each("NaCoCO", "NaCOCo")) == []
 }

@@ -27,7 +27,7 @@ pub fn Ion.spellings(self) -> List<Spelling> { [@spelling] + @other_spellings }
 pub fn Ion.names(self) -> List<Name> { [@name] + @other_names }
 pub fn Ion.is_named(self, words: Str) -> Bool { @names().any(name => name == words) }
 pub fn Ion.formula(self) -> Text { notation.write_terms(@spelling) }
-pub fn Ion.is_single_atom(self) -> Bool { @spelling is [term] and term.count == 1 }
+pub fn Ion.is_single_atom(self) -> Bool { notation.is_single_atom(@spelling) }
 
 // Returns the metal of a positive ion that has nothing else in it, such as Fe or Hg2. A metalloid
 // counts, since the table treats it as one.

@@ -23,6 +23,8 @@ pub fn Part.terms(self) -> List<Term> {
 
 pub fn bare_parts(terms: [Term]) -> List<Part> { terms.map(term => Part.bare(term)) }
 
+pub fn is_single_atom(terms: [Term]) -> Bool { terms is [term] and term.count == 1 }
+
 const digits = ascii_set("0123456789")
 const small_letters = ascii_set_where(c => c is 'a'..='z')
 const states: List<Text> = ["(s)", "(l)", "(g)", "(aq)"]

@@ -1,6 +1,6 @@
 // Ionic compounds. Every ionic formula that the program writes comes from a Salt.
 import ./elements { Element }
-import ./ions { Anion, Cation, Ion }
+import ./ions { Anion, Cation, Spelling }
 import ./notation { Count, Part, Term }
 
 pub type IonCount = Int where 1 <= it <= ions.max_charge
@@ -72,10 +72,24 @@ pub fn Salt.parts(self) -> List<Part> {
         + @anion_count * atoms_in_terms(@anion.spelling, element)
   }
 
-  ion_parts(@cation, @cation_count) + ion_parts(@anion, @anion_count)
+  ion_parts(@cation.spelling, @cation_count) + ion_parts(@anion.spelling, @anion_count)
 }
 
 pub fn Salt.formula(self) -> Text { notation.write(@parts()) }
+
+// Returns the formula in each of the spellings that the table accepts.
+pub fn Salt.formulas(self) -> List<Text> {
+  var found = List<Text>()
+  for positive in @cation.spellings() {
+    for negative in @anion.spellings() {
+      found.push(
+        notation.write(ion_parts(positive, @cation_count) + ion_parts(negative, @anion_count))
+      )
+    }
+  }
+
+  found
+}
 
 // Says how a metal's charge follows from the need for balance.
 pub fn Salt.deduction(self) -> Text {
@@ -86,15 +100,15 @@ pub fn Salt.deduction(self) -> Text {
 }
 
 // Brackets go around a group of atoms, and only when there's more than one of that group.
-pub fn ion_parts(ion: Ion, count: IonCount) -> List<Part> {
+pub fn ion_parts(spelling: Spelling, count: IonCount) -> List<Part> {
   claim every element: Element {
-    atoms_in(result, element) == count * atoms_in_terms(ion.spelling, element)
+    atoms_in(result, element) == count * atoms_in_terms(spelling, element)
   }
 
-  if count == 1 { return notation.bare_parts(ion.spelling) }
-  if ion.is_single_atom() {
-    return [:bare(Term { element: ion.spelling[0].element, count })]
+  if count == 1 { return notation.bare_parts(spelling) }
+  if notation.is_single_atom(spelling) {
+    return [:bare(Term { element: spelling[0].element, count })]
   }
 
-  [:bracketed(ion.spelling, count)]
+  [:bracketed(spelling, count)]
 }

@@ -1,0 +1,175 @@
+// Makes one kind of slip in a right formula, and checks that it gets that label and no other.
+import sim
+import ./compounds
+import ./formula_marking
+import ./ion_file
+import ./mistakes { Mistake, Topic }
+import ./model { Pair, Question, choices, counted }
+import ./molecule_model { Binary }
+
+// One ion as a student writes it.
+data Written { formula: Text, count: Int, is_group: Bool }
+
+fn Written.needs_brackets(self) -> Bool { @is_group and @count > 1 }
+fn Written.text(self) -> Text { counted(@formula, @count, @needs_brackets()) }
+
+// Writes a compound rightly, in any of its spellings.
+fn draw_right(pair: Pair) -> (Written, Written) {
+  Pair { positive, negative } = pair
+  (positives, negatives) = pair.counts()
+  (
+    Written {
+      formula: sim.one_of(choices(positive.formulas)),
+      count: positives,
+      is_group: positive.is_group,
+    },
+    Written {
+      formula: sim.one_of(choices(negative.formulas)),
+      count: negatives,
+      is_group: negative.is_group,
+    },
+  )
+}
+
+fn labels(question: Question, name: Str, dry_answer: Str) -> List<Topic> {
+  ion_table = ion_file.parse(question.listing().text())
+  wanted = compounds.from_name(ion_table, name + question.water.word)
+  found = formula_marking.mark(ion_table, wanted, dry_answer + question.water.draw_ending())
+  found.map(mistake => mistake.topic)
+}
+
+fn salt_labels(question: Question, dry_answer: Str) -> List<Topic> {
+  labels(question, question.listing().names(question.pair)[0], dry_answer)
+}
+
+// Returns the compounds that differ from the question's only in the metal's charge.
+fn with_other_charges(question: Question) -> List<Pair> {
+  metal = choices(question.pair.positive.words)[0]
+  question.listing().positives
+    .filter(ion => ion != question.pair.positive and choices(ion.words)[0] == metal)
+    .map(positive => Pair { ..question.pair, positive })
+}
+
+test "a formula for the metal's other charge is a slip of charge" (question: Question) {
+  for other in with_other_charges(question) {
+    for answer in other.formulas() { expect salt_labels(question, answer) == [:charge] }
+  }
+}
+
+test "the right ions in other numbers are a slip of subscript" (question: Question) {
+  (start, end) = draw_right(question.pair)
+  answer = Written { ..start, count: 1 + Sim.below(6) }.text()
+    + Written { ..end, count: 1 + Sim.below(12) }.text()
+  expected: List<Topic> = if question.pair.formulas().has(answer) {
+    []
+  } else if with_other_charges(question).any(other => other.formulas().has(answer)) {
+    [:charge]
+  } else {
+    [:subscript]
+  }
+
+  expect salt_labels(question, answer) == expected
+}
+
+// Returns each way to bracket an ion wrongly, while keeping its atoms.
+fn Written.misbracketed(self) -> List<Text> {
+  digits = counted("", @count, false)
+  var ways: List<Text> = [
+    "[{@formula}]{digits}",
+    "({@formula}{digits}",
+    "{@formula}){digits}",
+    "(({@formula})){digits}",
+  ]
+  ways.push(counted(@formula, @count, not @needs_brackets()))
+  if @count > 1 { ways.push("({@formula}{digits})") }
+  ways
+}
+
+test "brackets that are missing, needless or broken are a slip of brackets" (question: Question) {
+  (start, end) = draw_right(question.pair)
+  answers = start.misbracketed().map(text => text + end.text())
+    + end.misbracketed().map(text => start.text() + text)
+  for answer in answers { expect salt_labels(question, answer) == [:brackets] }
+}
+
+test "brackets around both ions are a slip of brackets" (question: Question) {
+  (start, end) = draw_right(question.pair)
+  answer = counted(start.formula + end.formula, end.count, true)
+  expect salt_labels(question, answer) == [:brackets]
+}
+
+test "a slip of brackets doesn't hide a slip of charge" (question: Question) {
+  for other in with_other_charges(question) {
+    (start, end) = draw_right(other)
+    answer = start.text() + counted(end.formula, end.count, not end.needs_brackets())
+
+    // The reading with the fewest mistakes wins, so CuClO2 is copper(I) chlorite if that's closer.
+    is_other_ion =
+      model.Negative.all.any(negative => Pair { ..question.pair, negative }.formulas().has(answer))
+    expected: List<Topic> = if is_other_ion { [:ion] } else { [:charge, :brackets] }
+    expect salt_labels(question, answer) == expected
+  }
+}
+
+// Changes the case of one letter, and of each of the others one time in four.
+fn draw_miscased(formula: Str) -> Text {
+  letters = List.filled_by(formula.size, at => at).filter(at => formula[at].is_letter())
+  chosen = sim.one_of(letters)
+  var text = ""
+  for at, byte in formula.bytes {
+    is_changed = letters.has(at) and (at == chosen or Sim.below(4) == 0)
+    text.push_char(Char(if is_changed { byte ^ 0x20 } else { byte }))
+  }
+
+  text
+}
+
+test "a letter in the wrong case is a slip of symbol" (question: Question, molecule: Binary) {
+  answer = draw_miscased(sim.one_of(question.pair.formulas()))
+  expect salt_labels(question, answer) == [:symbol]
+  expect labels(question, molecule.names()[0], draw_miscased(molecule.formula())) == [:symbol]
+}
+
+test "a question in the wrong case is refused" (question: Question, molecule: Binary) {
+  ion_table = ion_file.parse(question.listing().text())
+  for formula in question.pair.formulas() + [molecule.formula()] {
+    expect compounds.from_formula(ion_table, draw_miscased(formula)) fails Mistake { .. }
+  }
+}
+
+test "two compounds that differ only in case stay different" {
+  ion_table = ion_file.parse("Co 2+ cobalt\nCO 2+ carbonyl\nCl - chloride")
+  (name, formula, other) =
+    each(("cobalt chloride", "CoCl2", "COCl2"), ("carbonyl chloride", "COCl2", "CoCl2"))
+  wanted = compounds.from_formula(ion_table, formula)
+  expect wanted.name(ion_table) == name
+  expect formula_marking.mark(ion_table, wanted, formula) == []
+  expect formula_marking.mark(ion_table, wanted, other).map(mistake => mistake.topic) == [:symbol]
+}
+
+test "a molecule's slips of subscript and of brackets get those labels" (
+  question: Question,
+  molecule: Binary,
+) {
+  name = molecule.names()[0]
+  first = Written {
+    formula: molecule.first.symbol,
+    count: molecule.first_prefix.count,
+    is_group: false,
+  }
+
+  second = Written {
+    formula: molecule.second.symbol,
+    count: molecule.second_prefix.count,
+    is_group: false,
+  }
+
+  for text in second.misbracketed() {
+    expect labels(question, name, first.text() + text) == [:brackets]
+  }
+
+  (first_count, second_count) = (1 + Sim.below(10), 1 + Sim.below(10))
+  answer = counted(first.formula, first_count, false) + counted(second.formula, second_count, false)
+  slips = [first_count != first.count, second_count != second.count].count(is_wrong => is_wrong)
+  expect labels(question, name, answer) == List.filled(slips, Topic.subscript)
+}
