@@ -2,6 +2,7 @@
 import ./deduction
 import ./hydrates { Water }
 import ./ions { Table }
+import ./mistakes { Mistake }
 import ./molecules { Molecule }
 import ./notation
 import ./salt_names
@@ -19,7 +20,19 @@ pub fn from_formula(ion_table: Table, text: Str) -> Compound {
     none => :ionic(deduction.identify(ion_table, parts))
   }
 
-  Compound { substance, water }
+  compound = Compound { substance, water }
+  check_name_comes_back(ion_table, compound)
+  compound
+}
+
+// A table can give an ionic compound a molecule's name. With ions named hydrogen and disulfide,
+// hydrogen disulfide is H2S2, and so it can't be given as the name of HS2.
+fn check_name_comes_back(ion_table: Table, compound: Compound) {
+  name = compound.name(ion_table)
+  comes_back = (from_name(ion_table, name).formula() == compound.formula()) catch _ { false }
+  if not comes_back {
+    fail Mistake(:ion, "with this table, another compound is also named {name}")
+  }
 }
 
 pub fn from_name(ion_table: Table, text: Str) -> Compound {

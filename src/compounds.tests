@@ -1,7 +1,6 @@
 import sim
 import ./elements { Element }
 import ./ion_file
-import ./mistakes { Mistake }
 import ./prefixes { Prefixed }
 
 fn built_in() -> Table { ion_file.parse(ion_file.built_in_text()) }
@@ -81,6 +80,23 @@ test "a table with the hydrogen ion leaves molecules alone" {
   expect_pair(ion_table, "HNO3", "hydrogen nitrate")
   expect_pair(ion_table, "H2O", "water")
   expect_pair(ion_table, "HO2", "hydrogen dioxide")
+}
+
+test "a formula is refused if its name would mean another compound" {
+  (text, formula, name) = each(
+    ("H + hydrogen\nS2 2- disulfide", "HS2", "hydrogen disulfide"),
+    ("H3O + hydrogen\nCl - chloride", "H3OCl", "hydrogen chloride"),
+  )
+  expect from_formula(ion_file.parse(text), formula) fails Mistake { topic: :ion, message }
+    and message == "with this table, another compound is also named {name}"
+}
+
+test "a name that's both a molecule's and a pair of ions' is kept if they agree" {
+  ion_table = ion_file.parse("H + hydrogen\nI3 - triiodide\nS2 2- disulfide\nCl - chloride")
+  expect_pair(ion_table, "HI3", "hydrogen triiodide")
+  expect_pair(ion_table, "HCl", "hydrogen chloride")
+  expect_pair(ion_table, "H2S2", "dihydrogen disulfide")
+  expect from_name(ion_table, "hydrogen disulfide").formula() == "H2S2"
 }
 
 test "every molecule that has a name comes back from it" (
