@@ -62,9 +62,24 @@ pub fn Substance.formulas(self) -> List<Text> {
   }
 }
 
-pub fn Compound.formula(self) -> Text { @substance.formula() + @water.formula_ending() }
+pub fn Compound.formula(self) -> Text {
+  claim if @substance is :ionic(salt) {
+    result.bytes
+      == salt.text(salt.cation.spelling, salt.anion.spelling) + @water.formula_ending().bytes
+  }
+
+  @substance.formula() + @water.formula_ending()
+}
 
 pub fn Compound.name(self, ion_table: Table) -> Text {
+  claim if @substance is :ionic(salt) {
+    result.bytes == salt_names.name_text(ion_table, salt) + @water.name_ending().bytes
+  }
+
+  // A molecule's name has no numeral, and nor does the word for the water.
+  claim result.has('(')
+    == (@substance is :ionic(salt) and ion_table.numeral(salt.cation) is not none)
+
   dry = match @substance {
     :ionic(salt) => salt_names.write(ion_table, salt)
     :molecular(molecule) => molecule.name()

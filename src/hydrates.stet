@@ -56,6 +56,8 @@ pub fn Water.formula_ending(self) -> Text {
 }
 
 pub fn Water.name_ending(self) -> Text {
+  claim mistakes.is_words(result.bytes)
+
   match self {
     :dry => ""
     :half => " hemihydrate"

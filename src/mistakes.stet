@@ -2,6 +2,11 @@
 
 pub type Topic = ion | charge | subscript | brackets | water | element | prefix | symbol | notation
 
+// Small letters and spaces, which can't spell a formula or a numeral.
+pub spec fn is_words(text: [u8]) -> Bool {
+  every b in text { b is 'a'..='z' | ' ' }
+}
+
 // A message never repeats a whole formula or a numeral that the user typed. If it did, the program
 // would be printing an unbalanced formula, or a numeral on a metal that takes none.
 pub data Mistake { topic: Topic, message: Text }

@@ -35,6 +35,8 @@ table ide_name(element: Element) -> Str? {
 }
 
 pub fn Place.stem(self, element: Element) -> Str? {
+  claim if result is some(stem) { mistakes.is_words(stem.bytes) }
+
   if self is :first { element.name } else { ide_name(element) }
 }
 
@@ -61,9 +63,15 @@ pub fn Molecule.parts(self) -> List<Part> {
 
 pub fn Molecule.formula(self) -> Text { notation.write(@parts()) }
 
-pub fn Molecule.name(self) -> Text { @usual_name() else @prefix_name() }
+pub fn Molecule.name(self) -> Text {
+  claim mistakes.is_words(result.bytes)
+
+  @usual_name() else @prefix_name()
+}
 
 pub fn Molecule.usual_name(self) -> Text? {
+  claim if result is some(name) { mistakes.is_words(name.bytes) }
+
   formula = @formula()
   Familiar.all.first_where(familiar => familiar.formula == formula)?.title
 }
@@ -71,6 +79,8 @@ pub fn Molecule.usual_name(self) -> Text? {
 pub fn Molecule.prefix_name(self) -> Text { "{word(:first, @first)} {word(:second, @second)}" }
 
 pub fn word(place: Place, atoms: Atoms) -> Text {
+  claim mistakes.is_words(result.bytes)
+
   stem = place.stem(atoms.element) else panic("a molecule's second element has a name in -ide")
   if place is :first and atoms.count == 1 { return stem }
   prefix = prefixes.write(atoms.count)

@@ -25,12 +25,34 @@ pub fn bare_parts(terms: [Term]) -> List<Part> { terms.map(term => Part.bare(ter
 
 pub fn is_single_atom(terms: [Term]) -> Bool { terms is [term] and term.count == 1 }
 
+// How a chemist writes a formula: each symbol exactly as it is, and no subscript of 1.
+pub spec fn subscript_text(count: Int) -> [u8] {
+  if count == 1 { [] } else { signed_decimal(count) }
+}
+
+pub spec fn term_text(term: Term) -> [u8] { term.element.symbol.bytes + subscript_text(term.count) }
+pub spec fn terms_text(terms: [Term]) -> [u8] { terms.flat_map(term => term_text(term)) }
+
+pub spec fn part_text(part: Part) -> [u8] {
+  match part {
+    :bare(term) => term_text(term)
+    :bracketed(terms, count) => ['('] + terms_text(terms) + [')'] + subscript_text(count)
+  }
+}
+
+pub spec fn parts_text(parts: [Part]) -> [u8] { parts.flat_map(part => part_text(part)) }
+
 const digits = ascii_set("0123456789")
 const small_letters = ascii_set_where(c => c is 'a'..='z')
 const states: List<Text> = ["(s)", "(l)", "(g)", "(aq)"]
 
-pub fn parse(text: Str) -> List<Part> {
-  plain = with_plain_digits(unicode.trim(text))
+pub fn parse(text: Str) -> List<Part> { parse_plain(with_plain_digits(unicode.trim(text))) }
+
+// Reads a formula that has been trimmed, and has plain digits.
+pub fn parse_plain(plain: Str) -> List<Part> {
+  // What's read is what was typed, letter for letter, so no case is guessed and nothing is skipped.
+  claim if succeeds { parts_text(result) == plain.bytes }
+
   if plain.is_empty() { fail Mistake(:notation, "the formula is empty") }
   if states.any(state => plain.ends_with(state)) {
     fail Mistake(:notation, "leave out the state, such as (aq)")
@@ -38,6 +60,8 @@ pub fn parse(text: Str) -> List<Part> {
 
   var input = scan.new(plain), parts = List<Part>()
   while not input.is_at_end() {
+    invariant input.text == plain and parts_text(parts) + input.rest.bytes == plain.bytes
+
     parts.push(
       if input.eat("(") { parse_bracketed(edit input) } else { :bare(parse_term(edit input)) }
     )
@@ -62,8 +86,20 @@ pub fn with_plain_digits(text: Str) -> Text {
 
 // The opening bracket has already been read.
 fn parse_bracketed(edit input: scan.Scanner) -> Part {
+  proved require input.text.ends_with(input.rest)
+  claim input.text == old input.text
+  claim if succeeds {
+    part_text(result) + input.rest.bytes == ['('] + (old input).rest.bytes
+  }
+
   var terms = List<Term>()
-  while not input.eat(")") { terms.push(parse_term(edit input)) }
+  while not input.eat(")") {
+    invariant input.text == old input.text
+      and terms_text(terms) + input.rest.bytes == (old input).rest.bytes
+
+    terms.push(parse_term(edit input))
+  }
+
   if terms.is_empty() {
     fail Mistake(:brackets, "there's nothing between the brackets")
   }
@@ -72,6 +108,12 @@ fn parse_bracketed(edit input: scan.Scanner) -> Part {
 }
 
 fn parse_term(edit input: scan.Scanner) -> Term {
+  proved require input.text.ends_with(input.rest)
+  claim input.text == old input.text
+  claim if succeeds {
+    term_text(result) + input.rest.bytes == (old input).rest.bytes
+  }
+
   // Only the inside of a bracket asks for a term at the end of the text.
   first = input.peek() else fail Mistake(:brackets, "a bracket is opened and never closed")
   if first is not 'A'..='Z' { fail not_a_symbol(first) }
@@ -99,7 +141,13 @@ fn not_a_symbol(found: Char) -> Mistake {
 }
 
 fn parse_subscript(edit input: scan.Scanner) -> Count {
+  claim input.text == old input.text
+  claim if succeeds {
+    subscript_text(result) + input.rest.bytes == (old input).rest.bytes
+  }
+
   written = input.eat_while(digits)
+  proof one_decimal(written.bytes)
   if written.is_empty() { return 1 }
   if written == "1" { fail Mistake(:subscript, "a subscript of 1 is left out") }
   if written.starts_with("0") {
@@ -116,10 +164,14 @@ pub fn subscript(count: Int) -> Text {
 }
 
 pub fn write_terms(terms: [Term]) -> Text {
+  claim result.bytes == terms_text(terms)
+
   terms.map(term => "{term.element.symbol}{subscript(term.count)}").join("")
 }
 
 pub fn write(parts: [Part]) -> Text {
+  claim result.bytes == parts_text(parts)
+
   parts
     .map(part => match part {
       :bare(term) => write_terms([term])

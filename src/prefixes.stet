@@ -1,4 +1,5 @@
 // The Greek prefixes that count atoms and attached water.
+import ./mistakes
 
 pub const max_count = 99
 
@@ -15,6 +16,8 @@ const tens: List<Text> = [
 
 // The units come before the tens, as in octadeca for 18.
 pub fn write(count: Prefixed) -> Text {
+  claim mistakes.is_words(result.bytes)
+
   match count {
     1 => "mono"
     2 => "di"

@@ -5,12 +5,26 @@ import ./roman
 import ./salts { Salt }
 import ./wording { Wording }
 
+// The ion's name, and the charge on each atom if the table calls for a numeral.
+pub spec fn cation_text(ion_table: Table, cation: Cation) -> [u8] {
+  if ion_table.numeral(cation) is none { return cation.name.bytes }
+  cation.name.bytes + ['('] + roman.numeral_text(cation.charge / cation.spelling[0].count) + [')']
+}
+
+pub spec fn name_text(ion_table: Table, salt: Salt) -> [u8] {
+  cation_text(ion_table, salt.cation) + [' '] + salt.anion.name.bytes
+}
+
 pub fn cation_name(ion_table: Table, cation: Cation) -> Text {
+  claim result.bytes == cation_text(ion_table, cation)
+
   numeral = ion_table.numeral(cation) else return cation.name
   "{cation.name}({roman.write(numeral)})"
 }
 
 pub fn write(ion_table: Table, salt: Salt) -> Text {
+  claim result.bytes == name_text(ion_table, salt)
+
   // Nothing but a numeral is ever in brackets.
   claim result.has('(') == (ion_table.numeral(salt.cation) is not none)
 

@@ -75,10 +75,41 @@ pub fn Salt.parts(self) -> List<Part> {
   ion_parts(@cation.spelling, @cation_count) + ion_parts(@anion.spelling, @anion_count)
 }
 
-pub fn Salt.formula(self) -> Text { notation.write(@parts()) }
+// How a chemist writes some number of one ion.
+pub spec fn ion_text(spelling: [Term], count: Int) -> [u8] {
+  text = notation.terms_text(spelling)
+  if count == 1 { return text }
+  is_group = spelling.size > 1 or spelling.any(term => term.count > 1)
+  (if is_group { ['('] + text + [')'] } else { text }) + signed_decimal(count)
+}
+
+pub spec fn Salt.text(self, positive: [Term], negative: [Term]) -> [u8] {
+  ion_text(positive, @cation_count) + ion_text(negative, @anion_count)
+}
+
+// Whether the text is the salt's formula, in any spelling that the table accepts.
+pub spec fn Salt.is_written_as(self, text: [u8]) -> Bool {
+  any positive in @cation.spellings() {
+    any negative in @anion.spellings() { text == @text(positive, negative) }
+  }
+}
+
+pub fn Salt.formula(self) -> Text {
+  // The text shows the counts that were balanced, each on its own ion.
+  claim result.bytes == @text(@cation.spelling, @anion.spelling)
+
+  notation.write(@parts())
+}
 
 // Returns the formula in each of the spellings that the table accepts.
 pub fn Salt.formulas(self) -> List<Text> {
+  claim every text in result { @is_written_as(text.bytes) }
+  claim every positive in @cation.spellings() {
+    every negative in @anion.spellings() {
+      any text in result { text.bytes == @text(positive, negative) }
+    }
+  }
+
   var found = List<Text>()
   for positive in @cation.spellings() {
     for negative in @anion.spellings() {
@@ -104,6 +135,8 @@ pub fn ion_parts(spelling: Spelling, count: IonCount) -> List<Part> {
   claim every element: Element {
     atoms_in(result, element) == count * atoms_in_terms(spelling, element)
   }
+
+  claim notation.parts_text(result) == ion_text(spelling, count)
 
   if count == 1 { return notation.bare_parts(spelling) }
   if notation.is_single_atom(spelling) {
