@@ -12,7 +12,27 @@ import ./wording { Wording }
 pub type Substance = ionic(Salt) | molecular(Molecule)
 pub data Compound { substance: Substance, water: Water }
 
+// Whether the text is the substance's formula, in any spelling that the table accepts.
+pub spec fn Substance.is_written_as(self, text: [u8]) -> Bool {
+  match self {
+    :ionic(salt) => salt.is_written_as(text)
+    :molecular(molecule) => text == molecule.text()
+  }
+}
+
 pub fn from_formula(ion_table: Table, text: Str) -> Compound {
+  // The compound has the formula that was typed, letter for letter, and the water that was typed.
+  claim if succeeds {
+    hydrates.split_formula(text) returns (dry, water)
+      and result.substance.is_written_as(notation.tidied(dry).bytes)
+      and result.water == water
+  }
+
+  // Its name leads back to its formula.
+  claim if succeeds {
+    from_name(ion_table, result.name(ion_table)).formula() == result.formula()
+  }
+
   (dry, water) = hydrates.split_formula(text)
   parts = notation.parse(dry)
   substance: Substance = match molecules.from_parts(ion_table, parts) {
@@ -56,6 +76,11 @@ pub fn Substance.formula(self) -> Text {
 
 // Returns every formula that's right, and not just the one that's written.
 pub fn Substance.formulas(self) -> List<Text> {
+  claim every text in result { @is_written_as(text.bytes) }
+  claim every text: Text {
+    if @is_written_as(text.bytes) { result.has(text) }
+  }
+
   match self {
     :ionic(salt) => salt.formulas()
     :molecular(molecule) => [molecule.formula()]

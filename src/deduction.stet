@@ -6,10 +6,21 @@ import ./salt_names
 import ./salts { Salt }
 import ./splitting { Reading }
 
+// The salt is made of the table's ions, and has the formula that was typed.
+spec fn is_meant_by(salt: Salt, ion_table: Table, parts: [Part]) -> Bool {
+  ion_table.cations.has(salt.cation)
+    and ion_table.anions.has(salt.anion)
+    and salt.is_written_as(notation.parts_text(parts))
+}
+
 pub fn identify(ion_table: Table, parts: [Part]) -> Salt {
+  claim if succeeds { is_meant_by(result, ion_table, parts) }
+
   readings = splitting.readings(ion_table, parts)
   var found = List<Salt>()
   for reading in readings {
+    invariant every salt in found { is_meant_by(salt, ion_table, parts) }
+
     if salt_of(reading) is some(salt) { found.push_unique(salt) }
   }
 

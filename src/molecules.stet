@@ -58,10 +58,19 @@ table Familiar | formula: Str | title: Str {
 }
 
 pub fn Molecule.parts(self) -> List<Part> {
+  claim notation.parts_text(result) == @text()
+
   [@first, @second].map(atoms => Part.bare(Term { element: atoms.element, count: atoms.count }))
 }
 
-pub fn Molecule.formula(self) -> Text { notation.write(@parts()) }
+pub spec fn Atoms.text(self) -> [u8] { @element.symbol.bytes + notation.subscript_text(@count) }
+pub spec fn Molecule.text(self) -> [u8] { @first.text() + @second.text() }
+
+pub fn Molecule.formula(self) -> Text {
+  claim result.bytes == @text()
+
+  notation.write(@parts())
+}
 
 pub fn Molecule.name(self) -> Text {
   claim mistakes.is_words(result.bytes)
@@ -92,6 +101,8 @@ pub fn word(place: Place, atoms: Atoms) -> Text {
 
 // Returns none unless the formula is two nonmetals and nothing else.
 pub fn from_parts(ion_table: Table, parts: [Part]) -> Molecule? {
+  claim if succeeds and result is some(molecule) { molecule.parts() == parts }
+
   [:bare(first), :bare(second)] = parts else return none
   if ion_table.is_metal(first.element) or ion_table.is_metal(second.element) { return none }
   pair(atoms_of(first), atoms_of(second))

@@ -46,7 +46,9 @@ const digits = ascii_set("0123456789")
 const small_letters = ascii_set_where(c => c is 'a'..='z')
 const states: List<Text> = ["(s)", "(l)", "(g)", "(aq)"]
 
-pub fn parse(text: Str) -> List<Part> { parse_plain(with_plain_digits(unicode.trim(text))) }
+pub fn parse(text: Str) -> List<Part> { parse_plain(tidied(text)) }
+
+pub fn tidied(text: Str) -> Text { with_plain_digits(unicode.trim(text)) }
 
 // Reads a formula that has been trimmed, and has plain digits.
 pub fn parse_plain(plain: Str) -> List<Part> {
@@ -182,6 +184,10 @@ pub fn write(parts: [Part]) -> Text {
 
 // Returns none if any part is in brackets.
 pub fn bare_terms(parts: [Part]) -> List<Term>? {
+  claim if result is some(terms) { parts == bare_parts(terms) }
+  claim if result is some(terms) { parts_text(parts) == terms_text(terms) }
+  claim (result is none) == parts.any(part => part is :bracketed(_, _))
+
   var terms = List<Term>()
   for part in parts {
     :bare(term) = part else return none

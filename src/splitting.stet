@@ -3,9 +3,15 @@
 import ./ions { Ion, Spelling, Table }
 import ./mistakes { Mistake }
 import ./notation { Count, Part, Term }
+import ./salts
 
 // One end of a formula, read as some number of one ion.
 pub data Side { ion: Ion, count: Count, has_right_brackets: Bool }
+
+// Whether the text is that many of the ion, in one of its spellings.
+pub spec fn Side.is_written_as(self, text: [u8]) -> Bool {
+  any spelling in @ion.spellings() { text == salts.ion_text(spelling, @count) }
+}
 
 pub fn Side.total_charge(self) -> Int { @count * @ion.charge }
 
@@ -25,6 +31,14 @@ pub fn Side.bracket_mistake(self) -> Mistake? {
 }
 
 pub data Reading { positive: Side, negative: Side }
+
+pub spec fn Reading.is_written_as(self, text: [u8]) -> Bool {
+  any positive in @positive.ion.spellings() {
+    any negative in @negative.ion.spellings() {
+      text == salts.ion_text(positive, @positive.count) + salts.ion_text(negative, @negative.count)
+    }
+  }
+}
 
 pub fn Reading.is_balanced(self) -> Bool {
   @positive.total_charge() + @negative.total_charge() == 0
@@ -48,11 +62,29 @@ pub fn Reading.subscript_mistake(self) -> Mistake? {
   none
 }
 
+// The reading's ions are the table's, and if its brackets are right, it's the whole formula.
+pub spec fn Reading.fits(self, ion_table: Table, parts: [Part]) -> Bool {
+  ion_table.cations.any(cation => @positive.ion == cation)
+    and ion_table.anions.any(anion => @negative.ion == anion)
+    and (not @has_right_brackets() or @is_written_as(notation.parts_text(parts)))
+}
+
 pub fn readings(ion_table: Table, parts: [Part]) -> List<Reading> {
+  claim every reading in result { reading.fits(ion_table, parts) }
+
   var found = List<Reading>()
   for at in 1..parts.size {
+    invariant every reading in found { reading.fits(ion_table, parts) }
+
+    prove notation.parts_text(parts)
+      == notation.parts_text(parts[..at]) + notation.parts_text(parts[at..])
     for positive in sides(ion_table.cations, parts[..at]) {
+      invariant every reading in found { reading.fits(ion_table, parts) }
+
       for negative in sides(ion_table.anions, parts[at..]) {
+        invariant every reading in found { reading.fits(ion_table, parts) }
+
+        prove Reading { positive, negative }.fits(ion_table, parts)
         found.push(Reading { positive, negative })
       }
     }
@@ -88,6 +120,11 @@ pub fn trailing(candidates: [Ion], parts: [Part]) -> List<Side> {
 
 // Returns each of the ions that all of `parts` could stand for.
 fn sides(candidates: [Ion], parts: [Part]) -> List<Side> {
+  claim every side in result { candidates.has(side.ion) }
+  claim every side in result {
+    if side.has_right_brackets { side.is_written_as(notation.parts_text(parts)) }
+  }
+
   var found = List<Side>()
   for ion in candidates {
     for spelling in ion.spellings() {
@@ -99,28 +136,44 @@ fn sides(candidates: [Ion], parts: [Part]) -> List<Side> {
 }
 
 fn read_side(ion: Ion, spelling: Spelling, parts: [Part]) -> Side? {
+  claim if result is some(side) { side.ion == ion }
+  claim if result is some(side) and side.has_right_brackets {
+    notation.parts_text(parts) == salts.ion_text(spelling, side.count)
+  }
+
   if parts is [:bracketed(terms, outside)] {
     inside = try repeats(terms, spelling)
-    has_right_brackets = inside == 1 and outside > 1 and not ion.is_single_atom()
+    has_right_brackets = inside == 1 and outside > 1 and not notation.is_single_atom(spelling)
     return Side { ion, count: try Count.of(inside * outside), has_right_brackets }
   }
 
   if parts.size != spelling.size { return none }
   count = try repeats(try notation.bare_terms(parts), spelling)
-  Side { ion, count, has_right_brackets: count == 1 or ion.is_single_atom() }
+  Side { ion, count, has_right_brackets: count == 1 or notation.is_single_atom(spelling) }
 }
 
 // Returns how many of an ion the terms stand for. A student who leaves the brackets out of (NO3)2
 // writes either NO32 or N2O6.
 fn repeats(terms: [Term], spelling: Spelling) -> Count? {
+  claim if result == 1 { terms == spelling }
+  claim if result is some(count) and notation.is_single_atom(spelling) {
+    terms == [Term { element: spelling[0].element, count }]
+  }
+
   if terms.map(term => term.element) != spelling.map(term => term.element) { return none }
   run_together(terms, spelling) else multiplied_out(terms, spelling)
 }
 
 fn run_together(terms: [Term], spelling: Spelling) -> Count? {
+  claim if result is some(count) {
+    count > 1
+      and notation.terms_text(terms) == notation.terms_text(spelling) + signed_decimal(count)
+  }
+
   written = notation.write_terms(terms)
   extra_digits = try written.strip_prefix(notation.write_terms(spelling))
   if extra_digits == "1" or extra_digits.starts_with("0") { return none }
+  proof one_decimal(extra_digits.bytes)
   Count.of(try extra_digits.parse_digits(10))
 }
 
