@@ -12,6 +12,12 @@ import ./splitting { Reading }
 
 // Returns no mistakes if the answer is right.
 pub fn mark(ion_table: Table, wanted: Compound, answer: Str) -> List<Mistake> {
+  // An answer passes exactly when it's the compound's formula, with the compound's water.
+  claim result.is_empty()
+    == (hydrates.split_formula(answer) returns (dry, water)
+      and wanted.substance.is_written_as(unicode.trim(dry).bytes)
+      and water == wanted.water)
+
   (dry, water) = hydrates.split_formula(answer) catch mistake { return [mistake] }
   formula = unicode.trim(dry)
   found = mark_substance(ion_table, wanted.substance, formula)
@@ -27,6 +33,8 @@ pub fn mark(ion_table: Table, wanted: Compound, answer: Str) -> List<Mistake> {
 }
 
 fn mark_substance(ion_table: Table, wanted: Substance, answer: Str) -> List<Mistake> {
+  claim result.is_empty() == wanted.is_written_as(answer.bytes)
+
   right = wanted.formulas()
   if right.any(formula => formula == answer) { return [] }
   if right.any(formula => answer.equals_no_case_ascii(formula)) {
@@ -38,7 +46,7 @@ fn mark_substance(ion_table: Table, wanted: Substance, answer: Str) -> List<Mist
     ]
   }
 
-  parts = notation.parse(answer) catch mistake { return [mistake] }
+  parts = notation.parse_plain(answer) catch mistake { return [mistake] }
   match wanted {
     :ionic(salt) => mark_salt(ion_table, salt, parts)
     :molecular(molecule) => mark_molecule(molecule, parts)
@@ -49,6 +57,14 @@ fn mark_salt(ion_table: Table, salt: Salt, parts: [Part]) -> List<Mistake> {
   // An answer only passes if there's a right way to read it.
   claim if result.is_empty() {
     any reading in splitting.readings(ion_table, parts) { is_right(salt, reading) }
+  }
+
+  claim if result.is_empty() { salt.is_written_as(notation.parts_text(parts)) }
+
+  prove every reading in splitting.readings(ion_table, parts) {
+    if is_right(salt, reading) { salt.is_written_as(notation.parts_text(parts)) }
+  } by {
+    salts.counts_are_unique(salt, reading.positive.count, reading.negative.count)
   }
 
   if is_reduced_from(parts, salt.parts()) {
@@ -180,6 +196,8 @@ fn is_reduced_from(given: [Part], right: [Part]) -> Bool {
 }
 
 fn mark_molecule(molecule: Molecule, parts: [Part]) -> List<Mistake> {
+  claim result.is_empty() == (parts == molecule.parts())
+
   terms = notation.bare_terms(parts)
     else return [Mistake(:brackets, "a molecule of two elements takes no brackets")]
   if terms is [first, second]
