@@ -14,6 +14,8 @@ pub data Compound { substance: Substance, water: Water }
 
 // Whether the text is the substance's formula, in any spelling that the table accepts.
 pub spec fn Substance.is_written_as(self, text: [u8]) -> Bool {
+  claim if result { notation.is_formula_text(text) }
+
   match self {
     :ionic(salt) => salt.is_written_as(text)
     :molecular(molecule) => text == molecule.text()
@@ -68,6 +70,8 @@ pub fn substance_named(ion_table: Table, name: Wording) -> Substance {
 }
 
 pub fn Substance.formula(self) -> Text {
+  claim @is_written_as(result.bytes)
+
   match self {
     :ionic(salt) => salt.formula()
     :molecular(molecule) => molecule.formula()
@@ -92,6 +96,8 @@ pub fn Compound.formula(self) -> Text {
     result.bytes
       == salt.text(salt.cation.spelling, salt.anion.spelling) + @water.formula_ending().bytes
   }
+
+  claim result.bytes == @substance.formula().bytes + @water.ending_text()
 
   @substance.formula() + @water.formula_ending()
 }

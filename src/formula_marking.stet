@@ -18,6 +18,14 @@ pub fn mark(ion_table: Table, wanted: Compound, answer: Str) -> List<Mistake> {
       and wanted.substance.is_written_as(unicode.trim(dry).bytes)
       and water == wanted.water)
 
+  // So it passes if it's written as the program would write it, in any of the table's spellings.
+  claim every right: Text {
+    if wanted.substance.is_written_as(right.bytes)
+        and answer.bytes == right.bytes + wanted.water.ending_text() {
+      result.is_empty()
+    }
+  }
+
   (dry, water) = hydrates.split_formula(answer) catch mistake { return [mistake] }
   formula = unicode.trim(dry)
   found = mark_substance(ion_table, wanted.substance, formula)
@@ -30,6 +38,13 @@ pub fn mark(ion_table: Table, wanted: Compound, answer: Str) -> List<Mistake> {
   }
 
   found + hydrates.mark(wanted.water, water)
+}
+
+// The formula that's shown as the right answer passes, water and all.
+pub proof fn shown_formula_passes(ion_table: Table, wanted: Compound) {
+  claim if wanted.formula() returns shown and mark(ion_table, wanted, shown) returns found {
+    found.is_empty()
+  }
 }
 
 fn mark_substance(ion_table: Table, wanted: Substance, answer: Str) -> List<Mistake> {

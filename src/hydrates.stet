@@ -6,22 +6,87 @@ import ./prefixes { Prefixed }
 
 pub type Water = dry | half | whole(Prefixed)
 
+spec fn Water.amount_text(self) -> [u8] {
+  if self is :whole(count) { notation.subscript_text(count) } else { "½".bytes }
+}
+
+pub spec fn Water.ending_text(self) -> [u8] {
+  if self is :dry { [] } else { "·".bytes + @amount_text() + "H2O" }
+}
+
 // Returns the formula before the dot, and the water after it.
 pub fn split_formula(text: Str) -> (Text, Water) {
+  // Nothing is dropped from a formula that has no water.
+  claim if succeeds { notation.with_plain_digits(text).starts_with(result.0) }
+  claim if succeeds {
+    (result.1 == :dry) == (result.0 == notation.with_plain_digits(text))
+  }
+
+  // Water is read back as it's written.
+  claim every dry: Text {
+    every water: Water {
+      if notation.is_formula_text(dry.bytes) and text.bytes == dry.bytes + water.ending_text() {
+        succeeds and result.0 == dry and result.1 == water
+      }
+    }
+  }
+
   plain = notation.with_plain_digits(text)
-  (before, rest) = unicode.split_prefix_where(plain, c => not is_dot(c))
-  (dot, _) = rest.decode_char(0) else return (before, :dry)
-  amount = unicode.trim(rest[dot.utf8_size()..]).strip_suffix("H2O")
+  (before, after) = cut_at_dot(plain)
+  ending = after else return (before, :dry)
+  (before, parse_ending(ending))
+}
+
+fn cut_at_dot(text: Str) -> (Text, Str?) {
+  claim text.starts_with(result.0) and (result.1 is none) == (result.0 == text)
+  claim if notation.is_formula_text(text.bytes) { result.0 == text and result.1 is none }
+  claim every at in 0..text.size {
+    if notation.is_formula_text(text.bytes[..at]) and text.bytes[at..].starts_with("·") {
+      result.0.bytes == text.bytes[..at]
+        and result.1 is some(after)
+        and after.bytes == text.bytes[at + 2..]
+    }
+  }
+
+  var before = ""
+  for character in text.chars {
+    invariant before.bytes + _rest.bytes == text.bytes
+    invariant every at in 0..before.size { not text.bytes[at..].starts_with("·") }
+
+    if is_dot(character) { return (before, text[before.size + character.utf8_size()..]) }
+    before.push_char(character)
+  }
+
+  (before, none)
+}
+
+fn parse_ending(text: Str) -> Water {
+  claim if succeeds { result != :dry }
+  claim every water: Water {
+    if water != :dry and text.bytes == water.amount_text() + "H2O" { succeeds and result == water }
+  }
+
+  amount = unicode.trim(text).strip_suffix("H2O")
     else fail Mistake(:water, "only H2O, with the letter O, can follow the dot")
-  (before, parse_amount(unicode.trim(amount)))
+  parse_amount(unicode.trim(amount))
 }
 
 // Few keyboards have the raised dot.
 fn is_dot(character: Char) -> Bool { character is '·' | '.' | '*' | '•' | '⋅' | '∙' }
 
 fn parse_amount(amount: Str) -> Water {
+  // No other amount is taken for this one.
+  claim if succeeds and result is :whole(count) {
+    amount.bytes == signed_decimal(count) or (count == 1 and amount.is_empty())
+  }
+
+  claim every water: Water {
+    if water != :dry and amount.bytes == water.amount_text() { succeeds and result == water }
+  }
+
   if amount.is_empty() { return :whole(1) }
   if is_half(amount) { return :half }
+  proof one_decimal(amount.bytes)
   if amount.parse_digits(10) is some(number) and Prefixed.of(number) is some(count) {
     if not amount.starts_with("0") { return :whole(count) }
   }
@@ -48,6 +113,8 @@ pub fn parse_word(word: Str) -> Water? {
 }
 
 pub fn Water.formula_ending(self) -> Text {
+  claim result.bytes == @ending_text()
+
   match self {
     :dry => ""
     :half => "·½H2O"

@@ -23,7 +23,14 @@ pub data Ion {
 pub type Cation = Ion where it.charge > 0 and has_whole_charges(it)
 pub type Anion = Ion where it.charge < 0
 
-pub fn Ion.spellings(self) -> List<Spelling> { [@spelling] + @other_spellings }
+pub spec fn Ion.accepted(self) -> [Spelling] { [@spelling] + @other_spellings }
+
+pub fn Ion.spellings(self) -> List<Spelling> {
+  claim result == @accepted()
+
+  [@spelling] + @other_spellings
+}
+
 pub fn Ion.names(self) -> List<Name> { [@name] + @other_names }
 pub fn Ion.is_named(self, words: Str) -> Bool { @names().any(name => name == words) }
 pub fn Ion.formula(self) -> Text { notation.write_terms(@spelling) }

@@ -30,8 +30,17 @@ pub spec fn subscript_text(count: Int) -> [u8] {
   if count == 1 { [] } else { signed_decimal(count) }
 }
 
-pub spec fn term_text(term: Term) -> [u8] { term.element.symbol.bytes + subscript_text(term.count) }
-pub spec fn terms_text(terms: [Term]) -> [u8] { terms.flat_map(term => term_text(term)) }
+pub spec fn term_text(term: Term) -> [u8] {
+  claim is_alphanumeric(result)
+
+  term.element.symbol.bytes + subscript_text(term.count)
+}
+
+pub spec fn terms_text(terms: [Term]) -> [u8] {
+  claim is_alphanumeric(result)
+
+  terms.flat_map(term => term_text(term))
+}
 
 pub spec fn part_text(part: Part) -> [u8] {
   match part {
@@ -41,6 +50,14 @@ pub spec fn part_text(part: Part) -> [u8] {
 }
 
 pub spec fn parts_text(parts: [Part]) -> [u8] { parts.flat_map(part => part_text(part)) }
+
+pub spec fn is_alphanumeric(text: [u8]) -> Bool {
+  every b in text { b is 'A'..='Z' | 'a'..='z' | '0'..='9' }
+}
+
+pub spec fn is_formula_text(text: [u8]) -> Bool {
+  every b in text { b is 'A'..='Z' | 'a'..='z' | '0'..='9' | '(' | ')' }
+}
 
 const digits = ascii_set("0123456789")
 const small_letters = ascii_set_where(c => c is 'a'..='z')
@@ -74,8 +91,13 @@ pub fn parse_plain(plain: Str) -> List<Part> {
 
 // Text that's pasted from a document often has real subscripts, as in H₂O.
 pub fn with_plain_digits(text: Str) -> Text {
+  // Each real subscript begins with this byte.
+  claim if not text.bytes.has(0xe2) { result == text }
+
   var plain = ""
   for character in text.chars {
+    invariant text.bytes.has(0xe2) or plain.bytes + _rest.bytes == text.bytes
+
     if character is '₀'..='₉' {
       plain.add_int(Int(character) - Int('₀'))
     } else {

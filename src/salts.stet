@@ -109,6 +109,8 @@ pub fn Salt.parts(self) -> List<Part> {
 
 // How a chemist writes some number of one ion.
 pub spec fn ion_text(spelling: [Term], count: Int) -> [u8] {
+  claim if count > 0 { notation.is_formula_text(result) }
+
   text = notation.terms_text(spelling)
   if count == 1 { return text }
   is_group = spelling.size > 1 or spelling.any(term => term.count > 1)
@@ -121,8 +123,8 @@ pub spec fn Salt.text(self, positive: [Term], negative: [Term]) -> [u8] {
 
 // Whether the text is the salt's formula, in any spelling that the table accepts.
 pub spec fn Salt.is_written_as(self, text: [u8]) -> Bool {
-  any positive in @cation.spellings() {
-    any negative in @anion.spellings() { text == @text(positive, negative) }
+  any positive in @cation.accepted() {
+    any negative in @anion.accepted() { text == @text(positive, negative) }
   }
 }
 
@@ -136,8 +138,8 @@ pub fn Salt.formula(self) -> Text {
 // Returns the formula in each of the spellings that the table accepts.
 pub fn Salt.formulas(self) -> List<Text> {
   claim every text in result { @is_written_as(text.bytes) }
-  claim every positive in @cation.spellings() {
-    every negative in @anion.spellings() {
+  claim every positive in @cation.accepted() {
+    every negative in @anion.accepted() {
       any text in result { text.bytes == @text(positive, negative) }
     }
   }

@@ -10,7 +10,7 @@ pub data Side { ion: Ion, count: Count, has_right_brackets: Bool }
 
 // Whether the text is that many of the ion, in one of its spellings.
 pub spec fn Side.is_written_as(self, text: [u8]) -> Bool {
-  any spelling in @ion.spellings() { text == salts.ion_text(spelling, @count) }
+  any spelling in @ion.accepted() { text == salts.ion_text(spelling, @count) }
 }
 
 pub fn Side.total_charge(self) -> Int { @count * @ion.charge }
@@ -33,8 +33,8 @@ pub fn Side.bracket_mistake(self) -> Mistake? {
 pub data Reading { positive: Side, negative: Side }
 
 pub spec fn Reading.is_written_as(self, text: [u8]) -> Bool {
-  any positive in @positive.ion.spellings() {
-    any negative in @negative.ion.spellings() {
+  any positive in @positive.ion.accepted() {
+    any negative in @negative.ion.accepted() {
       text == salts.ion_text(positive, @positive.count) + salts.ion_text(negative, @negative.count)
     }
   }
