@@ -30,6 +30,8 @@ pub fn from_formula(ion_table: Table, text: Str) -> Compound {
       and result.water == water
   }
 
+  claim if succeeds and result.substance is :ionic(salt) { salt.is_in(ion_table) }
+
   // Its name leads back to its formula.
   claim if succeeds {
     from_name(ion_table, result.name(ion_table)).formula() == result.formula()
@@ -58,6 +60,17 @@ fn check_name_comes_back(ion_table: Table, compound: Compound) {
 }
 
 pub fn from_name(ion_table: Table, text: Str) -> Compound {
+  // The compound has the name that was typed, and the water that was typed.
+  claim if succeeds {
+    wording.parse(text) returns name and result.water == name.water
+  }
+
+  claim if succeeds and result.substance is :ionic(salt) {
+    salt.is_in(ion_table)
+      and wording.parse(text) returns name
+      and salt_names.is_name_of(ion_table, salt, name)
+  }
+
   name = wording.parse(text)
   Compound { substance: substance_named(ion_table, name), water: name.water }
 }

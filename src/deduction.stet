@@ -8,9 +8,7 @@ import ./splitting { Reading }
 
 // The salt is made of the table's ions, and has the formula that was typed.
 spec fn is_meant_by(salt: Salt, ion_table: Table, parts: [Part]) -> Bool {
-  ion_table.cations.has(salt.cation)
-    and ion_table.anions.has(salt.anion)
-    and salt.is_written_as(notation.parts_text(parts))
+  salt.is_in(ion_table) and salt.is_written_as(notation.parts_text(parts))
 }
 
 pub fn identify(ion_table: Table, parts: [Part]) -> Salt {

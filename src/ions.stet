@@ -32,7 +32,17 @@ pub fn Ion.spellings(self) -> List<Spelling> {
 }
 
 pub fn Ion.names(self) -> List<Name> { [@name] + @other_names }
-pub fn Ion.is_named(self, words: Str) -> Bool { @names().any(name => name == words) }
+
+pub fn Ion.is_named(self, words: Str) -> Bool {
+  claim result == @answers_to(words.bytes)
+
+  @names().any(name => name == words)
+}
+
+pub spec fn Ion.answers_to(self, words: [u8]) -> Bool {
+  @name.bytes == words or any name in @other_names { name.bytes == words }
+}
+
 pub fn Ion.formula(self) -> Text { notation.write_terms(@spelling) }
 pub fn Ion.is_single_atom(self) -> Bool { notation.is_single_atom(@spelling) }
 
@@ -72,6 +82,49 @@ pub fn write_charges(cations: [Cation]) -> Text {
 }
 
 pub type Table { pub readonly cations: List<Cation> = [], pub readonly anions: List<Anion> = [] }
+  // A name, with its numeral, never means two ions.
+  claim every i, a in @cations {
+    every j, b in @cations {
+      if i != j { are_apart(a, b) }
+    }
+  }
+  claim every i, a in @anions {
+    every j, b in @anions {
+      if i != j { not share_a_name(a, b) }
+    }
+  }
+
+spec fn share_a_name(a: Ion, b: Ion) -> Bool {
+  b.answers_to(a.name.bytes) or any name in a.other_names { b.answers_to(name.bytes) }
+}
+
+// Only a metal has a name for several charges, and then it's the first name of each.
+spec fn are_apart(a: Ion, b: Ion) -> Bool {
+  if a.is_same_metal(b) {
+    a.name == b.name and a.charge_per_atom() != b.charge_per_atom()
+  } else {
+    not share_a_name(a, b)
+  }
+}
+
+// Whether the word is also the name of another positive ion, so that it needs a numeral.
+pub spec fn Table.is_shared(self, word: [u8], cation: Cation) -> Bool {
+  any other in @cations { other != cation and other.answers_to(word) }
+}
+
+// Whether a word and a numeral are a right name for the positive ion.
+pub spec fn Table.is_name_of(self, cation: Cation, word: [u8], numeral: Numeral?) -> Bool {
+  cation.answers_to(word) and match numeral {
+    some(charge) => @is_shared(word, cation) and charge == cation.charge_per_atom()
+    none => not @is_shared(word, cation)
+  }
+}
+
+// The name that's written for a positive ion is a right one.
+pub proof fn written_name_is_right(ion_table: Table, cation: Cation) {
+  require ion_table.cations.has(cation)
+  claim ion_table.is_name_of(cation, cation.name.bytes, ion_table.numeral(cation))
+}
 
 pub fn Table.new() -> Table { Table {} }
 
@@ -113,6 +166,8 @@ pub fn Table.add(edit self, take ion: Ion) {
 
 // Fails unless a name, with its numeral, can tell the two ions apart.
 fn check_apart(ion: Ion, listed: Ion) {
+  claim if succeeds { are_apart(ion, listed) and are_apart(listed, ion) }
+
   if ion.is_same_metal(listed) {
     if ion.charge_per_atom() == listed.charge_per_atom() {
       fail Refusal { message: "{listed.name} is already listed with this charge" }

@@ -35,7 +35,7 @@ table ide_name(element: Element) -> Str? {
 }
 
 pub fn Place.stem(self, element: Element) -> Str? {
-  claim if result is some(stem) { mistakes.is_words(stem.bytes) }
+  claim if result is some(stem) { mistakes.is_words(stem.bytes) and not stem.has(' ') }
 
   if self is :first { element.name } else { ide_name(element) }
 }
@@ -88,7 +88,7 @@ pub fn Molecule.usual_name(self) -> Text? {
 pub fn Molecule.prefix_name(self) -> Text { "{word(:first, @first)} {word(:second, @second)}" }
 
 pub fn word(place: Place, atoms: Atoms) -> Text {
-  claim mistakes.is_words(result.bytes)
+  claim mistakes.is_words(result.bytes) and not result.has(' ')
 
   stem = place.stem(atoms.element) else panic("a molecule's second element has a name in -ide")
   if place is :first and atoms.count == 1 { return stem }

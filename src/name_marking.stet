@@ -11,6 +11,22 @@ import ./wording { Wording }
 
 // Returns no mistakes if the answer is right.
 pub fn mark(ion_table: Table, wanted: Compound, answer: Str) -> List<Mistake> {
+  // An ionic compound's name passes exactly when its words, its numeral and its water are right.
+  claim if wanted.substance is :ionic(salt) and salt.is_in(ion_table) {
+    result.is_empty()
+      == (wording.parse(answer) returns name
+        and salt_names.is_name_of(ion_table, salt, name)
+        and name.water == wanted.water)
+  }
+
+  // A molecule's name passes if it has the words that are shown, and never with the wrong water.
+  claim if wanted.substance is :molecular(molecule)
+      and wording.parse(answer) returns name
+      and name.numeral is none
+      and name.is_worded_as(molecule.name().bytes) {
+    result.is_empty() == (name.water == wanted.water)
+  }
+
   name = wording.parse(answer) catch mistake { return [mistake] }
   found = match wanted.substance {
     :ionic(salt) =>
@@ -26,6 +42,10 @@ fn mark_cation(ion_table: Table, salt: Salt, name: Wording) -> List<Mistake> {
   claim if result.is_empty() { salt.cation.is_named(name.first) }
   claim if result.is_empty() and name.numeral is some(given) {
     given == salt.cation.charge_per_atom()
+  }
+
+  claim if salt.is_in(ion_table) {
+    result.is_empty() == ion_table.is_name_of(salt.cation, name.first.bytes, name.numeral)
   }
 
   named = ion_table.cations_named(name.first)
@@ -62,6 +82,9 @@ fn wrong_word(wanted: Ion, words: Str, given: Ion?) -> Mistake {
 }
 
 fn mark_molecule(ion_table: Table, molecule: Molecule, name: Wording) -> List<Mistake> {
+  // The words of the name that's shown pass.
+  claim if name.numeral is none and name.is_worded_as(molecule.name().bytes) { result.is_empty() }
+
   // This accepts the names that have no prefixes, such as water.
   is_right = (compounds.substance_named(ion_table, name).formula() == molecule.formula()) catch _ {
     false
@@ -103,6 +126,8 @@ fn mark_usual_word(place: Place, wanted: Atoms, right: Str, text: Str) -> List<M
 
 fn mark_word(place: Place, wanted: Atoms, text: Str) -> List<Mistake> {
   right = molecules.word(place, wanted)
+  if text == right { return [] }
+
   given = molecules.read_word(place, text)
   if given?.element != wanted.element { return [wrong_element(place, wanted, right)] }
 

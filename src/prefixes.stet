@@ -16,7 +16,7 @@ const tens: List<Text> = [
 
 // The units come before the tens, as in octadeca for 18.
 pub fn write(count: Prefixed) -> Text {
-  claim mistakes.is_words(result.bytes)
+  claim mistakes.is_words(result.bytes) and not result.has(' ')
 
   match count {
     1 => "mono"

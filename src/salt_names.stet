@@ -31,8 +31,31 @@ pub fn write(ion_table: Table, salt: Salt) -> Text {
   "{cation_name(ion_table, salt.cation)} {salt.anion.name}"
 }
 
+// Whether the name is a right one for the salt, apart from its water.
+pub spec fn is_name_of(ion_table: Table, salt: Salt, name: Wording) -> Bool {
+  ion_table.is_name_of(salt.cation, name.first.bytes, name.numeral)
+    and salt.anion.answers_to(name.rest.bytes)
+}
+
 pub fn parse(ion_table: Table, name: Wording) -> Salt {
-  Salt(find_cation(ion_table, name.first, name.numeral), find_anion(ion_table, name.rest))
+  // A name is understood exactly when it's right for a salt of the table, and it means only that
+  // one.
+  claim if succeeds {
+    result.is_in(ion_table) and is_name_of(ion_table, result, name)
+  }
+
+  claim every salt: Salt {
+    if salt.is_in(ion_table) and is_name_of(ion_table, salt, name) { succeeds and result == salt }
+  }
+
+  found = Salt(find_cation(ion_table, name.first, name.numeral), find_anion(ion_table, name.rest))
+  prove every salt: Salt {
+    if salt.cation == found.cation and salt.anion == found.anion { salt == found }
+  } by {
+    salts.counts_are_unique(found, salt.cation_count, salt.anion_count)
+  }
+
+  found
 }
 
 // A word that several ions share, such as iron, needs a numeral. Any other, such as sodium or
@@ -47,6 +70,11 @@ pub fn find_cation(ion_table: Table, word: Str, numeral: Numeral?) -> Cation {
     every other in ion_table.cations {
       if other.is_named(word) { other == result }
     }
+  }
+
+  // A right name always finds its ion, and no other name does.
+  claim every cation in ion_table.cations {
+    ion_table.is_name_of(cation, word.bytes, numeral) == (succeeds and result == cation)
   }
 
   named = ion_table.cations_named(word)
@@ -67,6 +95,11 @@ pub fn find_cation(ion_table: Table, word: Str, numeral: Numeral?) -> Cation {
 }
 
 pub fn find_anion(ion_table: Table, words: Str) -> Anion {
+  claim if succeeds { ion_table.anions.has(result) }
+  claim every anion in ion_table.anions {
+    anion.answers_to(words.bytes) == (succeeds and result == anion)
+  }
+
   if words.is_empty() { fail Mistake(:ion, "the negative ion is missing") }
   ion_table.anions.first_where(anion => anion.is_named(words))
     else fail Mistake(:ion, "{words} isn't a negative ion in the table")

@@ -1,6 +1,6 @@
 // Ionic compounds. Every ionic formula that the program writes comes from a Salt.
 import ./elements { Element }
-import ./ions { Anion, Cation, Spelling }
+import ./ions { Anion, Cation, Spelling, Table }
 import ./notation { Count, Part, Term }
 
 pub type IonCount = Int where 1 <= it <= ions.max_charge
@@ -82,6 +82,10 @@ pub fn Salt.new(take cation: Cation, take anion: Anion) -> Salt {
   }
 
   Salt { cation, anion, cation_count: negative / common, anion_count: positive / common }
+}
+
+pub spec fn Salt.is_in(self, ion_table: Table) -> Bool {
+  ion_table.cations.has(@cation) and ion_table.anions.has(@anion)
 }
 
 spec fn atoms_in_terms(terms: [Term], element: Element) -> Int {

@@ -8,6 +8,12 @@ import ./roman
 // The words are in small letters, and `rest` has one space between its words.
 pub data Wording { first: Text, numeral: Numeral?, rest: Text, water: Water }
 
+// Whether the text is these words, with a space after the first if there are more.
+pub spec fn Wording.is_worded_as(self, text: [u8]) -> Bool {
+  not @first.has(' ')
+    and text == if @rest.is_empty() { @first.bytes } else { @first.bytes + [' '] + @rest.bytes }
+}
+
 pub fn parse(text: Str) -> Wording {
   (before, after) = text.cut('(')
   var words = parse_words(before), numeral: Numeral? = none
