@@ -2,7 +2,7 @@
 import ./deduction
 import ./hydrates { Water }
 import ./ions { Table }
-import ./mistakes { Mistake }
+import ./mistakes
 import ./molecules { Molecule }
 import ./notation
 import ./salt_names
@@ -55,7 +55,7 @@ fn check_name_comes_back(ion_table: Table, compound: Compound) {
   name = compound.name(ion_table)
   comes_back = (from_name(ion_table, name).formula() == compound.formula()) catch _ { false }
   if not comes_back {
-    fail Mistake(:ion, "with this table, another compound is also named {name}")
+    fail mistakes.unsettled("with this table, another compound is also named", [name])
   }
 }
 

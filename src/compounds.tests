@@ -1,6 +1,7 @@
 import sim
 import ./elements { Element }
 import ./ion_file
+import ./mistakes { Mistake }
 import ./prefixes { Prefixed }
 
 fn built_in() -> Table { ion_file.parse(ion_file.built_in_text()) }

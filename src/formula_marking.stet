@@ -82,15 +82,7 @@ fn mark_salt(ion_table: Table, salt: Salt, parts: [Part]) -> List<Mistake> {
     salts.counts_are_unique(salt, reading.positive.count, reading.negative.count)
   }
 
-  if is_reduced_from(parts, salt.parts()) {
-    formulas = "{salt.cation.formula()} and {salt.anion.formula()}"
-    return [
-      Mistake(
-        :subscript,
-        "an ion's own subscripts are never reduced, and these ions are {formulas}",
-      ),
-    ]
-  }
+  if is_reduced_from(parts, salt.parts()) { return [reduced_mistake(salt)] }
 
   explanations = splitting.readings(ion_table, parts).map(reading => mark_reading(salt, reading))
   explanations.min_by(unlikeliness) else mark_unreadable(ion_table, salt, parts)
@@ -131,6 +123,12 @@ fn mark_reading(salt: Salt, reading: Reading) -> List<Mistake> {
   if positive.bracket_mistake() is some(mistake) { found.push(mistake) }
   if negative.bracket_mistake() is some(mistake) { found.push(mistake) }
   found
+}
+
+fn reduced_mistake(salt: Salt) -> Mistake {
+  formulas = "{salt.cation.formula()} and {salt.anion.formula()}"
+  prove not formulas.has('(')
+  Mistake(:subscript, "an ion's own subscripts are never reduced, and these ions are {formulas}")
 }
 
 fn wrong_cation(wanted: Ion, given: Ion) -> Mistake {
@@ -221,9 +219,15 @@ fn mark_molecule(molecule: Molecule, parts: [Part]) -> List<Mistake> {
     return mark_count(molecule.first, first.count) + mark_count(molecule.second, second.count)
   }
 
-  order =
-    [molecule.first, molecule.second].map(atoms => "{atoms.element.name} ({atoms.element.symbol})")
-  [Mistake(:element, "the formula should have {order.join(" and then ")}")]
+  order = "{with_symbol(molecule.first.element)} and then {with_symbol(molecule.second.element)}"
+  prove mistakes.is_prose(order.bytes)
+  [Mistake(:element, "the formula should have {order}")]
+}
+
+fn with_symbol(element: Element) -> Text {
+  claim mistakes.is_prose(result.bytes)
+
+  "{element.name} ({element.symbol})"
 }
 
 fn mark_count(wanted: Atoms, given: Int) -> List<Mistake> {

@@ -145,6 +145,8 @@ pub fn mark(wanted: Water, given: Water) -> List<Mistake> {
 }
 
 pub fn Water.description(self) -> Text {
+  claim mistakes.is_prose(result.bytes)
+
   match self {
     :dry => "no water"
     :half => "½ H2O (hemihydrate)"

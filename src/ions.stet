@@ -43,7 +43,12 @@ pub spec fn Ion.answers_to(self, words: [u8]) -> Bool {
   @name.bytes == words or any name in @other_names { name.bytes == words }
 }
 
-pub fn Ion.formula(self) -> Text { notation.write_terms(@spelling) }
+pub fn Ion.formula(self) -> Text {
+  claim result.bytes == notation.terms_text(@spelling)
+
+  notation.write_terms(@spelling)
+}
+
 pub fn Ion.is_single_atom(self) -> Bool { notation.is_single_atom(@spelling) }
 
 // Returns the metal of a positive ion that has nothing else in it, such as Fe or Hg2. A metalloid
@@ -67,17 +72,29 @@ pub fn Ion.is_same_metal(self, other: Ion) -> Bool {
   @metal() is not none and @metal() == other.metal()
 }
 
+pub spec fn charge_text(charge: Int) -> [u8] {
+  claim not result.has('(')
+
+  if charge < 0 { signed_decimal(-charge) + ['-'] } else { signed_decimal(charge) + ['+'] }
+}
+
 pub fn write_charge(charge: Int) -> Text {
+  claim result.bytes == charge_text(charge)
+
   if charge < 0 { "{-charge}-" } else { "{charge}+" }
 }
 
 // Shows how a total charge comes about, as in "2 Fe at 3+ is 6+".
 pub fn Ion.write_total(self, count: Count) -> Text {
+  claim not result.has('(')
+
   "{count} {@formula()} at {write_charge(@charge)} is {write_charge(count * @charge)}"
 }
 
 // Lists the charges that a metal's atoms can have, as in "2+ or 3+".
 pub fn write_charges(cations: [Cation]) -> Text {
+  claim not result.has('(')
+
   cations.map(cation => cation.charge_per_atom()).sorted().map(write_charge).join(" or ")
 }
 

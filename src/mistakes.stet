@@ -9,9 +9,27 @@ pub spec fn is_words(text: [u8]) -> Bool {
 
 // A message never repeats a whole formula or a numeral that the user typed. If it did, the program
 // would be printing an unbalanced formula, or a numeral on a metal that takes none.
-pub data Mistake { topic: Topic, message: Text }
+pub type Mistake { pub readonly topic: Topic, pub readonly message: Text }
 
-pub fn Mistake.new(topic: Topic, take message: Text) -> Mistake { Mistake { topic, message } }
+// The bracket in iron(III) or Ca(OH)2 comes straight after a letter. In prose it never does.
+pub spec fn is_prose(text: [u8]) -> Bool {
+  every at, b in text {
+    if b == '(' { at > 0 and text[at - 1] is ' ' | '"' }
+  }
+}
+
+pub fn Mistake.new(topic: Topic, take message: Text) -> Mistake {
+  proved require is_prose(message.bytes)
+
+  Mistake { topic, message }
+}
+
+// Ends in the names of the compounds that the table can't tell apart, which keep their numerals.
+pub fn unsettled(lead: Str, names: [Text]) -> Mistake {
+  proved require is_prose(lead.bytes)
+
+  Mistake { topic: :ion, message: "{lead} {names.join(" or ")}" }
+}
 
 pub Mistake is Shown {
   fn text(self) -> Text { "{@topic.name}: {@message}" }
@@ -19,6 +37,8 @@ pub Mistake is Shown {
 
 // Describes a character that has no place in the input, in a way that's safe for a terminal.
 pub fn stray(character: Char, place: Str) -> Mistake {
+  proved require is_words(place.bytes)
+
   shown = if character.is_unsafe_to_print() { "a control character" } else { "\"{character}\"" }
   Mistake(:notation, "{shown} doesn't belong in {place}")
 }

@@ -62,12 +62,16 @@ fn mark_cation(ion_table: Table, salt: Salt, name: Wording) -> List<Mistake> {
 }
 
 fn mark_anion(ion_table: Table, wanted: Ion, words: Str) -> List<Mistake> {
+  proved require mistakes.is_words(words.bytes)
+
   if wanted.is_named(words) { return [] }
   [wrong_word(wanted, words, ion_table.anions.first_where(anion => anion.is_named(words)))]
 }
 
 // `given` is the ion that the student's words stand for, if there is one.
 fn wrong_word(wanted: Ion, words: Str, given: Ion?) -> Mistake {
+  proved require mistakes.is_words(words.bytes)
+
   right = "{wanted.formula()} is {wanted.name}"
   if given is some(ion) {
     return Mistake(:ion, "{right}, but {words} is {ion.formula()}")
@@ -105,6 +109,8 @@ fn mark_molecule(ion_table: Table, molecule: Molecule, name: Wording) -> List<Mi
 }
 
 fn mark_usual_name(molecule: Molecule, usual: Str, name: Wording) -> List<Mistake> {
+  proved require mistakes.is_words(usual.bytes)
+
   (first, rest) = usual.cut(' ')
   if rest is some(second) {
     return mark_usual_word(:first, molecule.first, first, name.first)
@@ -116,6 +122,8 @@ fn mark_usual_name(molecule: Molecule, usual: Str, name: Wording) -> List<Mistak
 }
 
 fn mark_usual_word(place: Place, wanted: Atoms, right: Str, text: Str) -> List<Mistake> {
+  proved require mistakes.is_words(right.bytes)
+
   if text == right { return [] }
   if prefixes.is_prefixed(text, right) {
     return [Mistake(:prefix, "the usual name has no prefix, so write {right}")]
@@ -142,5 +150,7 @@ fn mark_word(place: Place, wanted: Atoms, text: Str) -> List<Mistake> {
 }
 
 fn wrong_element(place: Place, wanted: Atoms, right: Str) -> Mistake {
+  proved require mistakes.is_words(right.bytes)
+
   Mistake(:element, "the {place.name} element is {wanted.element.name}, written {right} here")
 }

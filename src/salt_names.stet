@@ -61,6 +61,8 @@ pub fn parse(ion_table: Table, name: Wording) -> Salt {
 // A word that several ions share, such as iron, needs a numeral. Any other, such as sodium or
 // ferric, takes none.
 pub fn find_cation(ion_table: Table, word: Str, numeral: Numeral?) -> Cation {
+  proved require mistakes.is_words(word.bytes)
+
   // The ion is the table's, and has the name and the charge that were asked for.
   claim if succeeds { ion_table.cations.has(result) and result.is_named(word) }
   claim if succeeds and numeral is some(asked) { result.charge_per_atom() == asked }
@@ -78,6 +80,14 @@ pub fn find_cation(ion_table: Table, word: Str, numeral: Numeral?) -> Cation {
   }
 
   named = ion_table.cations_named(word)
+  prove every cation in ion_table.cations { named.has(cation) == cation.answers_to(word.bytes) }
+  prove every cation in named { ion_table.is_shared(word.bytes, cation) == (named.size > 1) }
+  prove every a in named {
+    every b in named {
+      if a.charge_per_atom() == b.charge_per_atom() { a == b }
+    }
+  }
+
   if named.is_empty() {
     fail Mistake(:ion, "{word} isn't a positive ion in the table")
   }
@@ -95,6 +105,8 @@ pub fn find_cation(ion_table: Table, word: Str, numeral: Numeral?) -> Cation {
 }
 
 pub fn find_anion(ion_table: Table, words: Str) -> Anion {
+  proved require mistakes.is_words(words.bytes)
+
   claim if succeeds { ion_table.anions.has(result) }
   claim every anion in ion_table.anions {
     anion.answers_to(words.bytes) == (succeeds and result == anion)

@@ -162,6 +162,8 @@ pub fn Salt.formulas(self) -> List<Text> {
 
 // Says how a metal's charge follows from the need for balance.
 pub fn Salt.deduction(self) -> Text {
+  claim not result.has('(')
+
   total = ions.write_charge(@anion_count * @anion.charge)
   atoms = @cation_count * @cation.metal_atoms()
   metal = if atoms == 1 { "the {@cation.name}" } else { "each of the {atoms} {@cation.name} atoms" }

@@ -18,16 +18,18 @@ pub fn Side.total_charge(self) -> Int { @count * @ion.charge }
 pub fn Side.bracket_mistake(self) -> Mistake? {
   if @has_right_brackets { return none }
   name = @ion.name
-  Mistake(
-    :brackets,
-    if @ion.is_single_atom() {
-      "{name} is a single atom, so it takes no brackets"
-    } else if @count == 1 {
-      "there's only one {name} ion, so it takes no brackets"
-    } else {
-      "for more than one {name} ion, put {@ion.formula()} in brackets, with the subscript outside"
-    },
-  )
+  formula = @ion.formula()
+  prove not name.has('(') and not formula.has('(')
+  message = if @ion.is_single_atom() {
+    "{name} is a single atom, so it takes no brackets"
+  } else if @count == 1 {
+    "there's only one {name} ion, so it takes no brackets"
+  } else {
+    "for more than one {name} ion, put {formula} in brackets, with the subscript outside"
+  }
+
+  prove not message.has('(')
+  Mistake(:brackets, message)
 }
 
 pub data Reading { positive: Side, negative: Side }

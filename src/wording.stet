@@ -6,7 +6,14 @@ import ./mistakes { Mistake }
 import ./roman
 
 // The words are in small letters, and `rest` has one space between its words.
-pub data Wording { first: Text, numeral: Numeral?, rest: Text, water: Water }
+pub type Wording {
+  pub readonly first: Text,
+  pub readonly numeral: Numeral?,
+  pub readonly rest: Text,
+  pub readonly water: Water,
+}
+  // So a message can repeat them, and they can't bring in a formula or a numeral.
+  claim mistakes.is_words(@first.bytes) and mistakes.is_words(@rest.bytes)
 
 // Whether the text is these words, with a space after the first if there are more.
 pub spec fn Wording.is_worded_as(self, text: [u8]) -> Bool {
@@ -40,17 +47,25 @@ pub fn parse(text: Str) -> Wording {
 }
 
 fn parse_words(text: Str) -> List<Text> {
+  claim if succeeds {
+    every word in result { mistakes.is_words(word.bytes) }
+  }
+
+  var plain = ""
   for character in text.chars {
+    invariant mistakes.is_words(plain.bytes)
+
     match character {
-      'a'..='z' | 'A'..='Z' => {}
+      'a'..='z' | 'A'..='Z' => plain.push_char(character.lower_ascii())
       '(' | ')' | '[' | ']' =>
         fail Mistake(:brackets, "a name has one pair of round brackets at most")
-      else => if not character.is_space() { fail mistakes.stray(character, "a name") }
+      else => if character.is_space() {
+        plain.push(' ')
+      } else {
+        fail mistakes.stray(character, "a name")
+      }
     }
   }
 
-  unicode
-    .split_where(text, c => c.is_space())
-    .filter(word => not word.is_empty())
-    .map(word => word.lower_ascii())
+  plain.words().map(word => "{word}")
 }
