@@ -45,6 +45,7 @@ pub spec fn Ion.answers_to(self, words: [u8]) -> Bool {
 
 pub fn Ion.formula(self) -> Text {
   claim result.bytes == notation.terms_text(@spelling)
+  claim not result.has('(')
 
   notation.write_terms(@spelling)
 }
@@ -84,8 +85,19 @@ pub fn write_charge(charge: Int) -> Text {
   if charge < 0 { "{-charge}-" } else { "{charge}+" }
 }
 
+pub spec fn Ion.total_text(self, count: Int, total: Int) -> [u8] {
+  signed_decimal(count)
+    + " "
+    + notation.terms_text(@spelling)
+    + " at "
+    + charge_text(@charge)
+    + " is "
+    + charge_text(total)
+}
+
 // Shows how a total charge comes about, as in "2 Fe at 3+ is 6+".
 pub fn Ion.write_total(self, count: Count) -> Text {
+  claim result.bytes == @total_text(count, count * @charge)
   claim not result.has('(')
 
   "{count} {@formula()} at {write_charge(@charge)} is {write_charge(count * @charge)}"

@@ -7,7 +7,30 @@ import ./ion_file
 import ./ions { Table }
 import ./mistakes { Mistake }
 import ./name_marking
+import ./deduction
+import ./molecules
+import ./notation
+import ./roman
+import ./salt_names
+import ./salts
+import ./splitting
 import ./working
+
+// Formulas and numerals are only written by the functions whose text is proved.
+claim never uses notation.write except [
+  salts.Salt.formula,
+  salts.Salt.formulas,
+  molecules.Molecule.formula,
+]
+
+claim never uses notation.write_terms except [
+  notation.write,
+  ions.Ion.formula,
+  splitting.run_together,
+]
+
+claim never uses roman.write except [salt_names.cation_name, roman.parse]
+claim never uses mistakes.unsettled except [deduction.identify, compounds.check_name_comes_back]
 
 // Translates between inorganic formulas and their names.
 data Options {
@@ -50,6 +73,30 @@ fn load_table(file: cli.File?) -> LoadedTable {
 }
 
 fn run(command: Command, loaded: LoadedTable) -> u8 {
+  // The first line that's printed is the translation.
+  claim if succeeds and command is :name(formula, _) {
+    io.printed() is some(out)
+      and out.starts_with(
+        "{compounds.from_formula(loaded.ion_table, formula).name(loaded.ion_table)}\n"
+      )
+  }
+
+  claim if succeeds and command is :formula(words, _) {
+    io.printed() is some(out)
+      and out.starts_with("{compounds.from_name(loaded.ion_table, words.join(" ")).formula()}\n")
+  }
+
+  // The exit code is 0 exactly when the answer to that question has no mistakes.
+  claim if succeeds and command is :check_name(formula, answer) {
+    wanted = compounds.from_formula(loaded.ion_table, formula)
+    (result == 0) == name_marking.mark(loaded.ion_table, wanted, answer.join(" ")).is_empty()
+  }
+
+  claim if succeeds and command is :check_formula(name, answer) {
+    wanted = compounds.from_name(loaded.ion_table, name)
+    (result == 0) == formula_marking.mark(loaded.ion_table, wanted, answer).is_empty()
+  }
+
   ion_table = loaded.ion_table
   match command {
     :name(formula, detail) => {
@@ -83,6 +130,15 @@ fn print_steps(steps: [Text]) {
 }
 
 fn print_marks(found: [Mistake], correction: Str) -> u8 {
+  claim if found.is_empty() {
+    result == 0 and io.printed() == "Correct\n"
+  } else {
+    result == 1
+      and io.printed() is some(out)
+      and out.starts_with("Wrong\n")
+      and out.ends_with("{correction}\n")
+  }
+
   if found.is_empty() {
     Console.print("Correct")
     return 0

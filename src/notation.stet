@@ -59,6 +59,8 @@ pub spec fn is_formula_text(text: [u8]) -> Bool {
   every b in text { b is 'A'..='Z' | 'a'..='z' | '0'..='9' | '(' | ')' }
 }
 
+spec fn capitals_in(text: [u8]) -> Int { text.count(b => b is 'A'..='Z') }
+
 const digits = ascii_set("0123456789")
 const small_letters = ascii_set_where(c => c is 'a'..='z')
 const states: List<Text> = ["(s)", "(l)", "(g)", "(aq)"]
@@ -71,6 +73,9 @@ pub fn tidied(text: Str) -> Text { with_plain_digits(unicode.trim(text)) }
 pub fn parse_plain(plain: Str) -> List<Part> {
   // What's read is what was typed, letter for letter, so no case is guessed and nothing is skipped.
   claim if succeeds { parts_text(result) == plain.bytes }
+
+  // A refusal doesn't repeat the formula. It has one capital at most, and a compound needs two.
+  claim if fails Mistake { message, .. } { capitals_in(message.bytes) <= 1 }
 
   if plain.is_empty() { fail Mistake(:notation, "the formula is empty") }
   if states.any(state => plain.ends_with(state)) {
@@ -112,6 +117,7 @@ pub fn with_plain_digits(text: Str) -> Text {
 fn parse_bracketed(edit input: scan.Scanner) -> Part {
   proved require input.text.ends_with(input.rest)
   claim input.text == old input.text
+  claim if fails Mistake { message, .. } { capitals_in(message.bytes) <= 1 }
   claim if succeeds {
     part_text(result) + input.rest.bytes == ['('] + (old input).rest.bytes
   }
@@ -134,6 +140,7 @@ fn parse_bracketed(edit input: scan.Scanner) -> Part {
 fn parse_term(edit input: scan.Scanner) -> Term {
   proved require input.text.ends_with(input.rest)
   claim input.text == old input.text
+  claim if fails Mistake { message, .. } { capitals_in(message.bytes) <= 1 }
   claim if succeeds {
     term_text(result) + input.rest.bytes == (old input).rest.bytes
   }
@@ -146,12 +153,16 @@ fn parse_term(edit input: scan.Scanner) -> Term {
   _ = input.next()
   input.skip_while(small_letters)
   symbol = input.text_since(start)
+  prove capitals_in(symbol.bytes[1..]) == 0
+  prove capitals_in(symbol.bytes) <= 1
   element = elements.from_symbol(symbol)
     else fail Mistake(:symbol, "no element has the symbol {symbol} (letter case matters)")
   Term { element, count: parse_subscript(edit input) }
 }
 
 fn not_a_symbol(found: Char) -> Mistake {
+  claim capitals_in(result.message.bytes) <= 1
+
   match found {
     'a'..='z' => Mistake(:symbol, "a symbol begins with a capital letter, and {found} isn't one")
     '0'..='9' => Mistake(:subscript, "a number goes after the symbol that it counts")
@@ -166,6 +177,7 @@ fn not_a_symbol(found: Char) -> Mistake {
 
 fn parse_subscript(edit input: scan.Scanner) -> Count {
   claim input.text == old input.text
+  claim if fails Mistake { message, .. } { capitals_in(message.bytes) <= 1 }
   claim if succeeds {
     subscript_text(result) + input.rest.bytes == (old input).rest.bytes
   }

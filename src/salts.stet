@@ -162,6 +162,13 @@ pub fn Salt.formulas(self) -> List<Text> {
 
 // Says how a metal's charge follows from the need for balance.
 pub fn Salt.deduction(self) -> Text {
+  // The charge that's shown for each atom cancels the total that's shown.
+  spec per_atom = @cation.charge_per_atom()
+  spec cancelled = -(@cation_count * @cation.metal_atoms() * per_atom)
+  claim ("the " + @anion.name.bytes + " comes to " + ions.charge_text(cancelled)).is_prefix_of(
+    result.bytes
+  )
+  claim result.bytes.ends_with(" is " + ions.charge_text(per_atom))
   claim not result.has('(')
 
   total = ions.write_charge(@anion_count * @anion.charge)
