@@ -4,7 +4,7 @@ import ./mistakes { Mistake }
 import ./notation { Part }
 import ./salt_names
 import ./salts { Salt }
-import ./splitting { Reading }
+import ./splitting { Reading, Side }
 
 // The salt is made of the table's ions, and has the formula that was typed.
 spec fn is_meant_by(salt: Salt, ion_table: Table, parts: [Part]) -> Bool {
@@ -14,12 +14,28 @@ spec fn is_meant_by(salt: Salt, ion_table: Table, parts: [Part]) -> Bool {
 pub fn identify(ion_table: Table, parts: [Part]) -> Salt {
   claim if succeeds { is_meant_by(result, ion_table, parts) }
 
-  readings = splitting.readings(ion_table, parts)
-  var found = List<Salt>()
-  for reading in readings {
-    invariant every salt in found { is_meant_by(salt, ion_table, parts) }
+  // No other salt has that formula, unless this is the only one whose negative ion is one atom.
+  claim every other: Salt {
+    if succeeds and is_meant_by(other, ion_table, parts) and other != result {
+      result.anion.is_single_atom() and not other.anion.is_single_atom()
+    }
+  }
 
-    if salt_of(reading) is some(salt) { found.push_unique(salt) }
+  // A salt's formula is only refused if another salt has it too.
+  claim every salt: Salt {
+    if fails and is_meant_by(salt, ion_table, parts) {
+      any other: Salt { other != salt and is_meant_by(other, ion_table, parts) }
+    }
+  }
+
+  readings = splitting.readings(ion_table, parts)
+  found = salts_of(readings)
+  prove every salt in found { is_meant_by(salt, ion_table, parts) }
+  prove every salt: Salt {
+    if is_meant_by(salt, ion_table, parts) { found.has(salt) }
+  } by {
+    has_a_reading(salt, ion_table, parts)
+    prove readings.has(reading_of(salt))
   }
 
   if found is [only] { return only }
@@ -34,9 +50,63 @@ pub fn identify(ion_table: Table, parts: [Part]) -> Salt {
   fail mistakes.unsettled("the table doesn't settle whether this is", names)
 }
 
+spec fn reading_of(salt: Salt) -> Reading {
+  Reading {
+    positive: Side { ion: salt.cation, count: salt.cation_count, has_right_brackets: true },
+    negative: Side { ion: salt.anion, count: salt.anion_count, has_right_brackets: true },
+  }
+}
+
+// The text can be read in only one way, so the parts divide where the text does.
+proof fn has_a_reading(salt: Salt, ion_table: Table, parts: [Part]) {
+  require is_meant_by(salt, ion_table, parts)
+  claim any at in 1..parts.size { reading_of(salt).is_right_at(ion_table, parts, at) }
+
+  prove every positive in salt.cation.accepted() {
+    every negative in salt.anion.accepted() {
+      if notation.parts_text(parts) == salt.text(positive, negative) {
+        reading_of(salt)
+          .is_right_at(ion_table, parts, salts.layout(positive, salt.cation_count).size)
+      }
+    }
+  } by {
+    start = salts.layout(positive, salt.cation_count)
+    end = salts.layout(negative, salt.anion_count)
+    prove notation.parts_text(start + end) == salt.text(positive, negative)
+    notation.text_has_one_reading(parts, start + end)
+    prove parts[..start.size] == start and parts[start.size..] == end
+  }
+}
+
+fn salts_of(readings: [Reading]) -> List<Salt> {
+  claim every salt: Salt { result.has(salt) == readings.has(reading_of(salt)) }
+  claim every i, a in result {
+    every j, b in result {
+      if i != j { a != b }
+    }
+  }
+
+  var found = List<Salt>()
+  for at, reading in readings {
+    invariant every salt: Salt { found.has(salt) == readings[..at].has(reading_of(salt)) }
+    invariant every i, a in found {
+      every j, b in found {
+        if i != j { a != b }
+      }
+    }
+
+    if salt_of(reading) is some(salt) { found.push_unique(salt) }
+  }
+
+  found
+}
+
 // Returns the salt only if the reading is how it should be written.
 fn salt_of(reading: Reading) -> Salt? {
+  claim every meant: Salt { (result == meant) == (reading == reading_of(meant)) }
+
   salt = Salt(reading.positive.ion, reading.negative.ion)
+  proof salts.ions_settle_salt(salt)
   has_counts =
     reading.positive.count == salt.cation_count and reading.negative.count == salt.anion_count
   if has_counts and reading.has_right_brackets() { salt } else { none }

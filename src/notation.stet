@@ -1,4 +1,6 @@
 // Reads and writes formulas as they're spelled, without knowing about ions.
+part proofs/notation
+
 import scan
 import unicode
 import ./elements { Element }
@@ -57,6 +59,19 @@ pub spec fn is_alphanumeric(text: [u8]) -> Bool {
 
 pub spec fn is_formula_text(text: [u8]) -> Bool {
   every b in text { b is 'A'..='Z' | 'a'..='z' | '0'..='9' | '(' | ')' }
+}
+
+pub spec fn as_parts(terms: [Term]) -> [Part] {
+  claim parts_text(result) == terms_text(terms)
+
+  proof flat_map_same(
+    terms.map(term => Part.bare(term)),
+    part => part_text(part),
+    terms,
+    term => term_text(term),
+  )
+
+  terms.map(term => Part.bare(term))
 }
 
 spec fn capitals_in(text: [u8]) -> Int { text.count(b => b is 'A'..='Z') }

@@ -49,12 +49,7 @@ pub fn parse(ion_table: Table, name: Wording) -> Salt {
   }
 
   found = Salt(find_cation(ion_table, name.first, name.numeral), find_anion(ion_table, name.rest))
-  prove every salt: Salt {
-    if salt.cation == found.cation and salt.anion == found.anion { salt == found }
-  } by {
-    salts.counts_are_unique(found, salt.cation_count, salt.anion_count)
-  }
-
+  proof salts.ions_settle_salt(found)
   found
 }
 

@@ -67,6 +67,15 @@ pub proof fn counts_are_unique(salt: Salt, cations: Count, anions: Count) {
   lowest_divides(salt.cation_count, salt.anion_count, cations, anions)
 }
 
+// So two ions make only one salt.
+pub proof fn ions_settle_salt(salt: Salt) {
+  claim every other: Salt {
+    if other.cation == salt.cation and other.anion == salt.anion { other == salt }
+  } by {
+    counts_are_unique(salt, other.cation_count, other.anion_count)
+  }
+}
+
 pub fn Salt.new(take cation: Cation, take anion: Anion) -> Salt {
   claim result.cation == old cation and result.anion == old anion
 
@@ -119,6 +128,15 @@ pub spec fn ion_text(spelling: [Term], count: Int) -> [u8] {
   if count == 1 { return text }
   is_group = spelling.size > 1 or spelling.any(term => term.count > 1)
   (if is_group { ['('] + text + [')'] } else { text }) + signed_decimal(count)
+}
+
+// The same, as parts.
+pub spec fn layout(spelling: Spelling, count: Count) -> [Part] {
+  claim result.size > 0 and notation.parts_text(result) == ion_text(spelling, count)
+
+  if count == 1 { return notation.as_parts(spelling) }
+  if spelling is [term] and term.count == 1 { return [:bare(Term { ..term, count })] }
+  [:bracketed(spelling, count)]
 }
 
 pub spec fn Salt.text(self, positive: [Term], negative: [Term]) -> [u8] {

@@ -13,6 +13,13 @@ pub spec fn Side.is_written_as(self, text: [u8]) -> Bool {
   any spelling in @ion.accepted() { text == salts.ion_text(spelling, @count) }
 }
 
+// Whether the parts are that many of one of the candidates, rightly bracketed.
+pub spec fn Side.is_right_for(self, candidates: [Ion], parts: [Part]) -> Bool {
+  @has_right_brackets
+    and candidates.has(@ion)
+    and any spelling in @ion.accepted() { parts == salts.layout(spelling, @count) }
+}
+
 pub fn Side.total_charge(self) -> Int { @count * @ion.charge }
 
 pub fn Side.bracket_mistake(self) -> Mistake? {
@@ -71,28 +78,62 @@ pub spec fn Reading.fits(self, ion_table: Table, parts: [Part]) -> Bool {
     and (not @has_right_brackets() or @is_written_as(notation.parts_text(parts)))
 }
 
+// Whether the reading is a right one for the formula, when that's cut in two at `at`.
+pub spec fn Reading.is_right_at(self, ion_table: Table, parts: [Part], at: Int) -> Bool {
+  0 < at < parts.size
+    and @positive.is_right_for(ion_table.cations, parts[..at])
+    and @negative.is_right_for(ion_table.anions, parts[at..])
+}
+
+spec fn has_readings_before(found: [Reading], ion_table: Table, parts: [Part], end: Int) -> Bool {
+  every reading: Reading {
+    every at in 1..end {
+      if reading.is_right_at(ion_table, parts, at) { found.has(reading) }
+    }
+  }
+}
+
 pub fn readings(ion_table: Table, parts: [Part]) -> List<Reading> {
   claim every reading in result { reading.fits(ion_table, parts) }
+
+  // No right reading is missed.
+  claim every reading: Reading {
+    every at in 1..parts.size {
+      if reading.is_right_at(ion_table, parts, at) { result.has(reading) }
+    }
+  }
 
   var found = List<Reading>()
   for at in 1..parts.size {
     invariant every reading in found { reading.fits(ion_table, parts) }
+    invariant has_readings_before(found, ion_table, parts, at)
 
-    prove notation.parts_text(parts)
-      == notation.parts_text(parts[..at]) + notation.parts_text(parts[at..])
-    for positive in sides(ion_table.cations, parts[..at]) {
-      invariant every reading in found { reading.fits(ion_table, parts) }
-
-      for negative in sides(ion_table.anions, parts[at..]) {
-        invariant every reading in found { reading.fits(ion_table, parts) }
-
-        prove Reading { positive, negative }.fits(ion_table, parts)
-        found.push(Reading { positive, negative })
-      }
-    }
+    found.append(readings_at(ion_table, parts, at))
   }
 
   found
+}
+
+fn readings_at(ion_table: Table, parts: [Part], at: Size) -> List<Reading> {
+  require at < parts.size
+  claim every reading in result { reading.fits(ion_table, parts) }
+  claim every reading: Reading {
+    if reading.is_right_at(ion_table, parts, at) { result.has(reading) }
+  }
+
+  prove notation.parts_text(parts)
+    == notation.parts_text(parts[..at]) + notation.parts_text(parts[at..])
+  positives = sides(ion_table.cations, parts[..at])
+  if positives.is_empty() { return [] }
+  pair_up(positives, sides(ion_table.anions, parts[at..]))
+}
+
+fn pair_up(positives: [Side], negatives: [Side]) -> List<Reading> {
+  claim every reading: Reading {
+    result.has(reading) == (positives.has(reading.positive) and negatives.has(reading.negative))
+  }
+
+  positives.flat_map(positive => negatives.map(negative => Reading { positive, negative }))
 }
 
 pub fn is_backwards(ion_table: Table, parts: [Part]) -> Bool {
@@ -123,22 +164,38 @@ pub fn trailing(candidates: [Ion], parts: [Part]) -> List<Side> {
 // Returns each of the ions that all of `parts` could stand for.
 fn sides(candidates: [Ion], parts: [Part]) -> List<Side> {
   claim every side in result { candidates.has(side.ion) }
+  claim every side: Side {
+    if side.is_right_for(candidates, parts) { result.has(side) }
+  }
+
   claim every side in result {
     if side.has_right_brackets { side.is_written_as(notation.parts_text(parts)) }
   }
 
-  var found = List<Side>()
-  for ion in candidates {
-    for spelling in ion.spellings() {
-      if read_side(ion, spelling, parts) is some(side) { found.push(side) }
-    }
+  candidates.flat_map(ion => sides_of(ion, parts))
+}
+
+fn sides_of(ion: Ion, parts: [Part]) -> List<Side> {
+  claim every side in result { side.ion == ion }
+  claim every side: Side {
+    if side.is_right_for([ion], parts) { result.has(side) }
   }
 
-  found
+  claim every side in result {
+    if side.has_right_brackets { side.is_written_as(notation.parts_text(parts)) }
+  }
+
+  ion.spellings().filter_map(spelling => read_side(ion, spelling, parts))
 }
 
 fn read_side(ion: Ion, spelling: Spelling, parts: [Part]) -> Side? {
   claim if result is some(side) { side.ion == ion }
+  claim every count: Count {
+    if parts == salts.layout(spelling, count) {
+      result == Side { ion, count, has_right_brackets: true }
+    }
+  }
+
   claim if result is some(side) and side.has_right_brackets {
     notation.parts_text(parts) == salts.ion_text(spelling, side.count)
   }
@@ -157,7 +214,8 @@ fn read_side(ion: Ion, spelling: Spelling, parts: [Part]) -> Side? {
 // Returns how many of an ion the terms stand for. A student who leaves the brackets out of (NO3)2
 // writes either NO32 or N2O6.
 fn repeats(terms: [Term], spelling: Spelling) -> Count? {
-  claim if result == 1 { terms == spelling }
+  claim (result == 1) == (terms == spelling)
+  claim if terms is [term] and spelling == [Term { element: term.element }] { result == term.count }
   claim if result is some(count) and notation.is_single_atom(spelling) {
     terms == [Term { element: spelling[0].element, count }]
   }
