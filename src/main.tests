@@ -140,6 +140,12 @@ test "--explain shows the working" with scenarios {
         the charges cancel: 1 Cu at 2+ is 2+, and 2 NO3 at 1- is 2-
         NO3 goes in brackets, since it's a group and there's more than one
       """)
+    expect run_command("name -e N2O5") == prints("""
+      dinitrogen pentoxide
+        neither element is a metal, so prefixes count the atoms
+        dinitrogen is 2 N
+        pentoxide is 5 O
+      """)
     expect run_command("formula -e ammonia") == prints("""
       NH3
         neither element is a metal, so prefixes count the atoms
