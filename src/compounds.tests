@@ -51,6 +51,39 @@ test "a molecule is translated both ways" {
   expect from_name(ion_table, "dihydrogen monoxide").formula() == "H2O"
 }
 
+test "each of the thirteen usual names is translated both ways" {
+  (formula, name) = each(
+    ("H2O", "water"),
+    ("NH3", "ammonia"),
+    ("CH4", "methane"),
+    ("H2O2", "hydrogen peroxide"),
+    ("HF", "hydrogen fluoride"),
+    ("HCl", "hydrogen chloride"),
+    ("HBr", "hydrogen bromide"),
+    ("HI", "hydrogen iodide"),
+    ("H2S", "hydrogen sulfide"),
+    ("H2Se", "hydrogen selenide"),
+    ("H2Te", "hydrogen telluride"),
+    ("BN", "boron nitride"),
+    ("SiC", "silicon carbide"),
+  )
+  expect_pair(built_in(), formula, name)
+}
+
+test "every word that a molecule's name can have reads back as its element and its count" {
+  for place in molecules.Place.all {
+    for element in Element.all.filter(
+      element => element.kind != :metal and place.stem(element) is not none
+    ) {
+      for count in 1..=99 {
+        found =
+          molecules.read_word(place, molecules.word(place, molecules.Atoms { element, count }))
+        expect found?.element == element and (found?.prefix else 1) == count
+      }
+    }
+  }
+}
+
 test "a faulty molecule is refused" {
   ion_table = built_in()
   expect from_name(ion_table, each("nitrogen oxide", "monocarbon dioxide")) fails Mistake {
