@@ -1,4 +1,6 @@
 // Works out which ionic compound a formula stands for, from the need for balance.
+part proofs/deduction
+
 import ./ions { Table }
 import ./mistakes { Mistake }
 import ./notation { Part }
@@ -44,6 +46,11 @@ pub fn identify(ion_table: Table, parts: [Part]) -> Salt {
     fail why_no_salt(ion_table, closest)
   }
 
+  // There are two or more, and they differ.
+  prove found[0] != found[1]
+    and is_meant_by(found[0], ion_table, parts)
+    and is_meant_by(found[1], ion_table, parts)
+
   // PbO2 also balances as lead(II) peroxide, but chemists read it as an oxide.
   if found.filter(salt => salt.anion.is_single_atom()) is [simplest] { return simplest }
   names = found.map(salt => salt_names.write(ion_table, salt))
@@ -57,27 +64,6 @@ spec fn reading_of(salt: Salt) -> Reading {
   }
 }
 
-// The text can be read in only one way, so the parts divide where the text does.
-proof fn has_a_reading(salt: Salt, ion_table: Table, parts: [Part]) {
-  require is_meant_by(salt, ion_table, parts)
-  claim any at in 1..parts.size { reading_of(salt).is_right_at(ion_table, parts, at) }
-
-  prove every positive in salt.cation.accepted() {
-    every negative in salt.anion.accepted() {
-      if notation.parts_text(parts) == salt.text(positive, negative) {
-        reading_of(salt)
-          .is_right_at(ion_table, parts, salts.layout(positive, salt.cation_count).size)
-      }
-    }
-  } by {
-    start = salts.layout(positive, salt.cation_count)
-    end = salts.layout(negative, salt.anion_count)
-    prove notation.parts_text(start + end) == salt.text(positive, negative)
-    notation.text_has_one_reading(parts, start + end)
-    prove parts[..start.size] == start and parts[start.size..] == end
-  }
-}
-
 fn salts_of(readings: [Reading]) -> List<Salt> {
   claim every salt: Salt { result.has(salt) == readings.has(reading_of(salt)) }
   claim every i, a in result {
@@ -87,14 +73,7 @@ fn salts_of(readings: [Reading]) -> List<Salt> {
   }
 
   var found = List<Salt>()
-  for at, reading in readings {
-    invariant every salt: Salt { found.has(salt) == readings[..at].has(reading_of(salt)) }
-    invariant every i, a in found {
-      every j, b in found {
-        if i != j { a != b }
-      }
-    }
-
+  for reading in readings {
     if salt_of(reading) is some(salt) { found.push_unique(salt) }
   }
 

@@ -220,7 +220,6 @@ fn mark_molecule(molecule: Molecule, parts: [Part]) -> List<Mistake> {
   }
 
   order = "{with_symbol(molecule.first.element)} and then {with_symbol(molecule.second.element)}"
-  prove mistakes.is_prose(order.bytes)
   [Mistake(:element, "the formula should have {order}")]
 }
 

@@ -2,13 +2,13 @@
 import cli
 import io
 import ./compounds
+import ./deduction
 import ./formula_marking
 import ./ion_file
 import ./ions { Table }
 import ./mistakes { Mistake }
-import ./name_marking
-import ./deduction
 import ./molecules
+import ./name_marking
 import ./notation
 import ./roman
 import ./salt_names
@@ -86,15 +86,20 @@ fn run(command: Command, loaded: LoadedTable) -> u8 {
       and out.starts_with("{compounds.from_name(loaded.ion_table, words.join(" ")).formula()}\n")
   }
 
-  // The exit code is 0 exactly when the answer to that question has no mistakes.
+  // The exit code is 0 exactly when the answer has no mistakes. If not, the right one comes last.
   claim if succeeds and command is :check_name(formula, answer) {
     wanted = compounds.from_formula(loaded.ion_table, formula)
     (result == 0) == name_marking.mark(loaded.ion_table, wanted, answer.join(" ")).is_empty()
+      and (result == 0
+        or io.printed() is some(out)
+          and out.ends_with("The name is {wanted.name(loaded.ion_table)}\n"))
   }
 
   claim if succeeds and command is :check_formula(name, answer) {
     wanted = compounds.from_name(loaded.ion_table, name)
     (result == 0) == formula_marking.mark(loaded.ion_table, wanted, answer).is_empty()
+      and (result == 0
+        or io.printed() is some(out) and out.ends_with("The formula is {wanted.formula()}\n"))
   }
 
   ion_table = loaded.ion_table

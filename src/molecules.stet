@@ -85,7 +85,16 @@ pub fn Molecule.usual_name(self) -> Text? {
   Familiar.all.first_where(familiar => familiar.formula == formula)?.title
 }
 
-pub fn Molecule.prefix_name(self) -> Text { "{word(:first, @first)} {word(:second, @second)}" }
+pub fn Molecule.prefix_name(self) -> Text {
+  // A word has no spaces, so the name can only be divided between its two words.
+  claim every name: Wording {
+    if name.is_worded_as(result.bytes) {
+      name.first == word(:first, @first) and name.rest == word(:second, @second)
+    }
+  }
+
+  "{word(:first, @first)} {word(:second, @second)}"
+}
 
 pub fn word(place: Place, atoms: Atoms) -> Text {
   claim mistakes.is_words(result.bytes) and not result.has(' ')

@@ -96,8 +96,7 @@ fn mark_molecule(ion_table: Table, molecule: Molecule, name: Wording) -> List<Mi
 
   if is_right { return [] }
 
-  var found =
-    mark_word(:first, molecule.first, name.first) + mark_word(:second, molecule.second, name.rest)
+  var found = mark_prefix_name(molecule, name)
 
   // The full name with prefixes is right too, but other words are held to the name that's shown.
   if not found.is_empty() and molecule.usual_name() is some(usual) {
@@ -108,8 +107,17 @@ fn mark_molecule(ion_table: Table, molecule: Molecule, name: Wording) -> List<Mi
   found
 }
 
+fn mark_prefix_name(molecule: Molecule, name: Wording) -> List<Mistake> {
+  claim if molecule.prefix_name() returns full and name.is_worded_as(full.bytes) {
+    result.is_empty()
+  }
+
+  mark_word(:first, molecule.first, name.first) + mark_word(:second, molecule.second, name.rest)
+}
+
 fn mark_usual_name(molecule: Molecule, usual: Str, name: Wording) -> List<Mistake> {
   proved require mistakes.is_words(usual.bytes)
+  claim if name.is_worded_as(usual.bytes) { result.is_empty() }
 
   (first, rest) = usual.cut(' ')
   if rest is some(second) {
@@ -133,6 +141,8 @@ fn mark_usual_word(place: Place, wanted: Atoms, right: Str, text: Str) -> List<M
 }
 
 fn mark_word(place: Place, wanted: Atoms, text: Str) -> List<Mistake> {
+  claim if text == molecules.word(place, wanted) { result.is_empty() }
+
   right = molecules.word(place, wanted)
   if text == right { return [] }
 

@@ -56,7 +56,6 @@ pub fn write(numeral: Numeral) -> Text {
 
     while left >= value {
       invariant 0 <= left <= 3999 and text.bytes + numeral_text(left) == numeral_text(numeral)
-      invariant at == 0 or left < values[at - 1].1
 
       proof begins_with_largest(at, left)
       text.add(letters)

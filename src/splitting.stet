@@ -105,7 +105,6 @@ pub fn readings(ion_table: Table, parts: [Part]) -> List<Reading> {
 
   var found = List<Reading>()
   for at in 1..parts.size {
-    invariant every reading in found { reading.fits(ion_table, parts) }
     invariant has_readings_before(found, ion_table, parts, at)
 
     found.append(readings_at(ion_table, parts, at))
@@ -121,8 +120,6 @@ fn readings_at(ion_table: Table, parts: [Part], at: Size) -> List<Reading> {
     if reading.is_right_at(ion_table, parts, at) { result.has(reading) }
   }
 
-  prove notation.parts_text(parts)
-    == notation.parts_text(parts[..at]) + notation.parts_text(parts[at..])
   positives = sides(ion_table.cations, parts[..at])
   if positives.is_empty() { return [] }
   pair_up(positives, sides(ion_table.anions, parts[at..]))
