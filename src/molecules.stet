@@ -7,7 +7,10 @@ import ./prefixes { Prefixed }
 import ./wording { Wording }
 
 pub data Atoms { element: Element, count: Prefixed }
-pub data Molecule { first: Atoms, second: Atoms }
+
+pub type Molecule { pub readonly first: Atoms, pub readonly second: Atoms }
+  // It has two elements, and can always be named.
+  claim @first.element != @second.element and ide_name(@second.element) is not none
 
 pub type Place = first | second
 
@@ -97,6 +100,7 @@ pub fn Molecule.prefix_name(self) -> Text {
 }
 
 pub fn word(place: Place, atoms: Atoms) -> Text {
+  proved require place.stem(atoms.element) is not none
   claim mistakes.is_words(result.bytes) and not result.has(' ')
 
   stem = place.stem(atoms.element) else panic("a molecule's second element has a name in -ide")

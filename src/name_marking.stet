@@ -141,6 +141,7 @@ fn mark_usual_word(place: Place, wanted: Atoms, right: Str, text: Str) -> List<M
 }
 
 fn mark_word(place: Place, wanted: Atoms, text: Str) -> List<Mistake> {
+  proved require place.stem(wanted.element) is not none
   claim if text == molecules.word(place, wanted) { result.is_empty() }
 
   right = molecules.word(place, wanted)
