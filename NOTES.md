@@ -3,6 +3,8 @@
 ## Open questions
 - **Are the words of a full name blamed if something else is wrong?** They aren't, since they're right. For H2S, `dihydrogen(I) monosulfide` is told only about its numeral, and `dihydrogen monosulfide monohydrate` only about its water.
 - **Does water in square brackets, or with a slip in it, count as the end of a formula?** It doesn't, so `CuSO4[H2O]5`, `CuSO45h2o` and `CuSO45H20` are told that they have no water. And a decimal point counts as the dot, so `CaSO4 0.5H2O` is read as having 5 H2O.
+- **May a symbol in brackets look like a numeral?** It may, so a wrong formula for NI3 is told that it needs "nitrogen (N) and then iodine (I)". A symbol has a space before its bracket, and a numeral never has.
+- **What if the table gives two compounds one name?** With ions named hydrogen and disulfide, `formula` takes hydrogen disulfide for H2S2, and doesn't mention the molecule HS2. A usual name, such as hydrogen chloride, stays the molecule's. The formula that loses its name is refused.
 
 ## Rules that must always hold
 1. Every ionic formula that I'm shown has charges that total exactly zero, in the smallest whole numbers.
@@ -26,8 +28,10 @@
 - A subscript of 1, a leading number, a written charge and a state such as (aq) are all mistakes. Real subscripts, as in H₂O, are fine.
 - A name that only one ion has, such as ferric, takes no numeral.
 - If a wrong formula can be read in several ways, the reading with the fewest mistakes is reported. Its subscripts are judged by the ions that the student used.
+- Slips of case and of brackets get those labels in any of the table's spellings, so NaCH3CoO is told about its case.
 - An answer that can't be read at all is wrong, and only its first fault is reported.
-- A formula of two nonmetals is always named as a molecule, in the order that it's written.
+- A formula of two nonmetals is named as a molecule, in the order that it's written, and never as a pair of ions.
+- A formula is refused if, with this table, its name would mean another compound.
 - A molecule's first element takes no mono, and its second always takes a prefix. Both pentoxide and pentaoxide are right.
 - Water, ammonia, methane, hydrogen peroxide, HF, HCl, HBr, HI, H2S, H2Se, H2Te, BN and SiC get their usual names. Their names with prefixes are right too.
 - A wrong name for one of those is explained against the usual name. Of two words, one that matches gets no line, one with a counting prefix in front gets a prefix line, and anything else gets an element line. All that follows the first word counts as the second. For water, ammonia and methane, wrong words get one element line in all. Lines about a numeral and about water follow.

@@ -58,12 +58,33 @@ Each line has a formula, a charge and a name, and `#` begins a comment. Give a m
     C2H3O2, CH3COO  1-  acetate
 
 ## What's proved, and what's only tested
-These are proved, for every table:
-- The ions of a compound have charges that total exactly zero, in lowest terms, and its subscripts and brackets count exactly the atoms of those ions. Turning that into text is only tested.
-- An ionic compound's name has a numeral exactly when the table gives its metal another charge, and the numeral's value is the charge on each atom. Spelling it in roman letters is only tested.
-- A symbol is matched with an element only if it's the same letter for letter. Cutting a formula into symbols is only tested.
-- A metal's charge is never guessed from a name that several ions share.
-- A student's ionic formula passes only if it can be split into the right ions, balanced and in lowest terms. Splitting it, and judging its brackets, are only tested.
-- A student's name for the positive ion passes only if it's one of that ion's names, and any numeral is its charge. Reading the name is only tested.
+The proofs hold for every table, once it has been read. Reading its file is only tested, and so is the check that an ion's other formulas have the same atoms. Each point says where its proof stops.
 
-The rest is only tested, including reading the table, deducing a charge from a formula, molecules, water, that right answers pass, and which label a mistake gets. The tests take every pair of built-in ions there and back, and compare ionic translating and marking with a plain model on generated tables. On drawn compounds, they also check that a word which a student is told to write is in the name that's shown, and that water at the end of a hydrate's formula is never missed.
+**What's printed**
+- An ionic formula has charges that total exactly zero, in lowest terms. Its text shows just those ions in those numbers, and can be read in only one way.
+- An ionic compound's name has a numeral exactly when the table gives its metal another charge. It's the charge on each atom, in standard roman letters. A molecule's name never has one.
+- `name` and `formula` print that text first. A marking command exits with 0 exactly when it finds no mistake, and otherwise ends with the right answer. Reading the command line is only tested.
+- No mark, refusal of a question or step of `--explain` has a bracket straight after a letter, as in iron(III) or Ca(OH)2. The exceptions are the names that a table can't tell apart, and the positive ion's name in the working, which follow the rule for numerals.
+- A message repeats a student's name only in small letters, and the refusal of a formula whose symbols, subscripts or brackets can't be read has one capital at most. So neither repeats a compound's formula.
+- The code that writes formulas is only used for a balanced compound, a molecule or one ion, and the code that writes numerals only for an ion's name. That no message puts a formula together in some other way is only tested.
+- In `--explain`, the line where the charges cancel has equal and opposite totals, and a charge that's deduced cancels the total beside it. Which lines are shown is only tested.
+
+**Translating**
+- The compound that `name` finds has the formula that was typed, letter for letter, in one of the table's spellings. So case is never guessed. Trimming spaces and reading real subscripts are only tested.
+- No other pair of ions has that formula, unless the one that's found is the only one whose negative ion is a single atom. Once its symbols are read, a formula that just one pair has is matched with that pair, unless it's two nonmetals. That its symbols can always be read is only tested.
+- Attached water that's typed as the program writes it is read as that amount. Other ways to type it are only tested.
+- A name and its numeral never mean two ions. An ionic compound that `formula` finds has the name that was typed, and a charge is never guessed. Taking a name apart into its words, its numeral and its water is only tested, and so is telling it from a molecule's.
+
+**Marking**
+- A student's formula passes exactly when it's the compound's own, in one of the table's spellings, and its water is read as the compound's. The formula that's shown as the right answer always passes.
+- Once it's taken apart, a student's name for an ionic compound passes exactly when its words, its numeral and its water are right. The words and the numeral that the program writes are right ones.
+- A molecule's name passes if it has the words and the water that are shown. That a wrong one never passes is only tested.
+
+**Checked on every call:** before a formula is named or a name for it is marked, the program translates its own name back. It refuses the question if that doesn't give the same formula.
+
+**Only tested:** the rest, including the words in a molecule's name, the word for the water, which label a mistake gets, and what its message advises.
+- Every pair of built-in ions is taken there and back, and so is every word of a molecule's name.
+- Translating and marking are compared with a plain model. It has molecules, attached water, second spellings and names, and generated tables with ties.
+- Slips of charge, subscript, brackets and letter case are drawn, and each has to get its label.
+- On drawn ionic compounds, no mark or step shows a formula but an ion's or water's.
+- On any drawn compound, a word that a student is told to write is in the name that's shown, and water at the end of a hydrate's formula is never missed.
