@@ -61,11 +61,11 @@ Each line has a formula, a charge and a name, and `#` begins a comment. Give a m
 The proofs hold for every table, once it has been read. Reading its file is only tested, and so is the check that an ion's other formulas have the same atoms. Each point says where its proof stops.
 
 **What's printed**
-- An ionic formula has charges that total exactly zero, in lowest terms. Its text shows just those ions in those numbers, and can be read in only one way.
+- An ionic formula has charges that total exactly zero, in lowest terms. Its text shows just those ions in those numbers, and no other symbols, subscripts and brackets have the same text.
 - An ionic compound's name has a numeral exactly when the table gives its metal another charge. It's the charge on each atom, in standard roman letters. A molecule's name never has one.
 - `name` and `formula` print that text first. A marking command exits with 0 exactly when it finds no mistake, and otherwise ends with the right answer. Reading the command line is only tested.
 - No mark, refusal of a question or step of `--explain` has a bracket straight after a letter, as in iron(III) or Ca(OH)2. The exceptions are the names that a table can't tell apart, and the positive ion's name in the working, which follow the rule for numerals.
-- A message repeats a student's name only in small letters, and the refusal of a formula whose symbols, subscripts or brackets can't be read has one capital at most. So neither repeats a compound's formula.
+- The words of a name, which a message may repeat, are all in small letters. The refusal of a formula whose symbols, subscripts or brackets can't be read has one capital at most. So neither can spell a compound's formula.
 - The code that writes formulas is only used for a balanced compound, a molecule or one ion, and the code that writes numerals only for an ion's name. That no message puts a formula together in some other way is only tested.
 - In `--explain`, the line where the charges cancel has equal and opposite totals, and a charge that's deduced cancels the total beside it. Which lines are shown is only tested.
 
@@ -78,7 +78,7 @@ The proofs hold for every table, once it has been read. Reading its file is only
 **Marking**
 - A student's formula passes exactly when it's the compound's own, in one of the table's spellings, and its water is read as the compound's. The formula that's shown as the right answer always passes.
 - Once it's taken apart, a student's name for an ionic compound passes exactly when its words, its numeral and its water are right. The words and the numeral that the program writes are right ones.
-- A molecule's name passes if it has the words and the water that are shown. That a wrong one never passes is only tested.
+- Likewise, a molecule's name passes if it has the words and the water that are shown. That a wrong one never passes is only tested.
 
 **Checked on every call:** before a formula is named or a name for it is marked, the program translates its own name back. It refuses the question if that doesn't give the same formula.
 

@@ -37,7 +37,6 @@ pub fn identify(ion_table: Table, parts: [Part]) -> Salt {
     if is_meant_by(salt, ion_table, parts) { found.has(salt) }
   } by {
     has_a_reading(salt, ion_table, parts)
-    prove readings.has(reading_of(salt))
   }
 
   if found is [only] { return only }

@@ -52,6 +52,8 @@ pub fn write(numeral: Numeral) -> Text {
   var text = "", left: Int = numeral
   for at, (letters, value) in values {
     invariant 0 <= left <= 3999 and text.bytes + numeral_text(left) == numeral_text(numeral)
+
+    // The larger values no longer fit.
     invariant at == 0 or left < values[at - 1].1
 
     while left >= value {

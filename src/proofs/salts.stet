@@ -23,6 +23,8 @@ proof fn lowest_divides(a: Count, b: Count, c: Count, d: Count) {
   factor = common / c
   prove common == c * factor
   prove a % factor == 0 and b % factor == 0
+
+  // So the gcd is c, and a is a common divisor because cb is ad.
   prove (c * a) % a == 0 and (c * b) % a == 0
 }
 
