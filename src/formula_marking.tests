@@ -79,3 +79,14 @@ test "a second spelling is right, even if only its case sets it apart from the f
   wanted = compounds.from_name(ion_table, "sodium carbonylcobaltate")
   expect mark(ion_table, wanted, each("NaCoCO", "NaCOCo")) == []
 }
+
+test "an answer that can't be read isn't told how much water it has" {
+  (answer, fault) = each(
+    ("CuSO4[H2O]5", "brackets: only round brackets are used"),
+    ("CuSO45h2o", "symbol: a symbol begins with a capital letter, and h isn't one"),
+    ("CuSO45H2O(s)", "notation: leave out the state, such as (aq)"),
+    ("CuSO4 0.5H2O", "notation: a formula has no spaces, and attached water follows a dot"),
+  )
+  found = marks("copper(II) sulfate hemihydrate", answer)
+  expect found.map(mistake => mistake.text()) == [fault]
+}
