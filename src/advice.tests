@@ -133,6 +133,41 @@ test "if my formula for a hydrate ends in its water, I'm never told that it has 
   }
 }
 
+// Draws water that's plain to a person, but has a slip in it or something after it.
+fn draw_garbled_water() -> Text {
+  ending = draw_water_ending()
+  garbled: List<Text> = [
+    ending.lower_ascii(),
+    ending.replace("O", "o"),
+    "[{ending}]",
+    "\{H2O}{2 + Sim.below(9)}",
+    "({ending}",
+    ending + sim.one_of(["(s)", " (aq)", ",", "?", "\u{200b}"]),
+  ]
+
+  sim.one_of(garbled)
+}
+
+test "nor am I told that if there's a slip in how I wrote the water" (water: Water) {
+  ion_table = built_in()
+  for wanted in draw_compounds(ion_table, water) {
+    answer = "{wanted.substance.formula()}{sim.one_of(["", " ", "+"])}{draw_garbled_water()}"
+    found = formula_marking.mark(ion_table, wanted, answer)
+    expect found.all(mistake => not mistake.message.contains("your answer has no water"))
+  }
+}
+
+test "an answer that can't be read gets one line, whatever its water" (water: Water, given: Water) {
+  ion_table = built_in()
+  for wanted in draw_compounds(ion_table, water) {
+    formula = wanted.substance.formula()
+    at = Sim.below(formula.size)
+    stray = sim.one_of(["[", "]", "(", ")", "+", "?", "x"])
+    answer = "{formula[..at]}{stray}{formula[at..]}{given.formula_ending()}"
+    expect formula_marking.mark(ion_table, wanted, answer).size == 1
+  }
+}
+
 test "a hydrate's water with no dot gets that line alone, whatever comes before it" (water: Water) {
   ion_table = built_in()
   drawn = draw_compounds(ion_table, water)
