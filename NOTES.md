@@ -2,7 +2,7 @@
 
 ## Open questions
 - **Are the words of a full name blamed if something else is wrong?** They aren't, since they're right. For H2S, `dihydrogen(I) monosulfide` is told only about its numeral, and `dihydrogen monosulfide monohydrate` only about its water.
-- **Does water in square brackets, or with a slip in it, count as the end of a formula?** It doesn't, so `CuSO4[H2O]5`, `CuSO45h2o` and `CuSO45H20` are told that they have no water. And a decimal point counts as the dot, so `CaSO4 0.5H2O` is read as having 5 H2O.
+- **Should water with no dot be recognized when the answer can be read another way?** It isn't. `CuSO45H20`, with a zero, is read as 20 hydrogen atoms and is told that it has no water, and so is `Cu(H2O)5SO4`. In `CaSO40.5H2O` the decimal point counts as the dot, so it's told that it has 5 H2O. Each could be asked for the dot instead.
 - **May a symbol in brackets look like a numeral?** It may, so a wrong formula for NI3 is told that it needs "nitrogen (N) and then iodine (I)". A symbol has a space before its bracket, and a numeral never has.
 - **What if the table gives two compounds one name?** With ions named hydrogen and disulfide, `formula` takes hydrogen disulfide for H2S2, and doesn't mention the molecule HS2. A usual name, such as hydrogen chloride, stays the molecule's. The formula that loses its name is refused.
 
@@ -29,7 +29,7 @@
 - A name that only one ion has, such as ferric, takes no numeral.
 - If a wrong formula can be read in several ways, the reading with the fewest mistakes is reported. Its subscripts are judged by the ions that the student used.
 - Slips of case and of brackets get those labels in any of the table's spellings, so NaCH3CoO is told about its case.
-- An answer that can't be read at all is wrong, and only its first fault is reported.
+- An answer that can't be read at all is wrong, and only its first fault is reported. Nothing is said about how much water it has.
 - A formula of two nonmetals is named as a molecule, in the order that it's written, and never as a pair of ions.
 - A formula is refused if, with this table, its name would mean another compound.
 - A molecule's first element takes no mono, and its second always takes a prefix. Both pentoxide and pentaoxide are right.

@@ -87,4 +87,4 @@ The proofs hold for every table, once it has been read. Reading its file is only
 - Translating and marking are compared with a plain model. It has molecules, attached water, second spellings and names, and generated tables with ties.
 - Slips of charge, subscript, brackets and letter case are drawn, and each has to get its label.
 - On drawn ionic compounds, no mark or step shows a formula but an ion's or water's.
-- On any drawn compound, a word that a student is told to write is in the name that's shown, and water at the end of a hydrate's formula is never missed.
+- On any drawn compound, a word that a student is told to write is in the name that's shown, and water at the end of a hydrate's formula is never missed. An answer that can't be read gets just one line.

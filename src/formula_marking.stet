@@ -28,15 +28,18 @@ pub fn mark(ion_table: Table, wanted: Compound, answer: Str) -> List<Mistake> {
 
   (dry, water) = hydrates.split_formula(answer) catch mistake { return [mistake] }
   formula = unicode.trim(dry)
-  found = mark_substance(ion_table, wanted.substance, formula)
 
   // With no dot, nobody can tell where the last subscript stops and the water begins, so the rest
   // isn't marked. But if the whole is right for the dry compound, its H2O isn't attached water.
   lacks_dot = wanted.water != :dry and water == :dry and hydrates.ends_in_water(formula)
-  if lacks_dot and not found.is_empty() {
-    return [Mistake(:water, "attached water follows a dot, and a full stop will do")]
+  no_dot = Mistake(:water, "attached water follows a dot, and a full stop will do")
+
+  // Water may be hidden in what can't be read, so then nothing is said about its amount.
+  found = mark_substance(ion_table, wanted.substance, formula) catch fault {
+    return [if lacks_dot { no_dot } else { fault }]
   }
 
+  if lacks_dot and not found.is_empty() { return [no_dot] }
   found + hydrates.mark(wanted.water, water)
 }
 
@@ -47,8 +50,9 @@ pub proof fn shown_formula_passes(ion_table: Table, wanted: Compound) {
   }
 }
 
+// Fails if the answer can't be read.
 fn mark_substance(ion_table: Table, wanted: Substance, answer: Str) -> List<Mistake> {
-  claim result.is_empty() == wanted.is_written_as(answer.bytes)
+  claim (succeeds and result.is_empty()) == wanted.is_written_as(answer.bytes)
 
   right = wanted.formulas()
   if right.any(formula => formula == answer) { return [] }
@@ -61,7 +65,7 @@ fn mark_substance(ion_table: Table, wanted: Substance, answer: Str) -> List<Mist
     ]
   }
 
-  parts = notation.parse_plain(answer) catch mistake { return [mistake] }
+  parts = notation.parse_plain(answer)
   match wanted {
     :ionic(salt) => mark_salt(ion_table, salt, parts)
     :molecular(molecule) => mark_molecule(molecule, parts)
