@@ -90,3 +90,14 @@ test "an answer that can't be read isn't told how much water it has" {
   found = marks("copper(II) sulfate hemihydrate", answer)
   expect found.map(mistake => mistake.text()) == [fault]
 }
+
+test "a wrong number of atoms in an ion isn't blamed on the brackets or the balance" {
+  (name, answer, ending) = each(
+    ("potassium perchlorate", "KClO5", "perchlorate, which is ClO4"),
+    ("calcium chlorate", "Ca(ClO5)2", "chlorate, which is ClO3"),
+    ("potassium dichromate", "K2Cr2O8", "dichromate, which is Cr2O7"),
+    ("manganese(II) oxalate", "MnC2O6", "oxalate, which is C2O4"),
+  )
+  expect marks(name, answer).map(mistake => mistake.text())
+    == ["ion: the formula should end with {ending}"]
+}
