@@ -71,6 +71,30 @@ test "the right ions in other numbers are a slip of subscript" (question: Questi
   expect salt_labels(question, answer) == expected
 }
 
+// Returns the group with each of its subscripts changed, in turn, to each number up to 9.
+fn miscounted(group: Str) -> List<Text> {
+  var ways = List<Text>()
+  for at in 1..group.size {
+    if not group[at].is_digit() { continue }
+    for count in 1..=9 {
+      ways.push(counted(group[..at], count, false) + group[at + 1..])
+    }
+  }
+
+  ways
+}
+
+test "a miscounted atom in a group is a slip of ion, and nothing else" (question: Question) {
+  (start, end) = draw_right(question.pair)
+
+  // Some changes make other ions of the table, as with ClO2 and ClO, or O2 and three oxides.
+  if end.formula == "O2" { return }
+  listed = model.Negative.all.flat_map(negative => choices(negative.formulas))
+  for formula in miscounted(end.formula).filter(formula => not listed.has(formula)) {
+    expect salt_labels(question, start.text() + Written { ..end, formula }.text()) == [:ion]
+  }
+}
+
 // Returns each way to bracket an ion wrongly, while keeping its atoms.
 fn Written.misbracketed(self) -> List<Text> {
   digits = counted("", @count, false)
