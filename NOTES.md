@@ -28,6 +28,7 @@
 - A subscript of 1, a leading number, a written charge and a state such as (aq) are all mistakes. Real subscripts, as in H₂O, are fine.
 - A name that only one ion has, such as ferric, takes no numeral.
 - If a wrong formula can be read in several ways, the reading with the fewest mistakes is reported. Its subscripts are judged by the ions that the student used.
+- An answer is only taken to have several of a wrong ion, with their brackets left out, if they balance the right other ion. So for calcium nitrate, CaNO22 is told about its ion and its brackets, and for potassium perchlorate, KClO5 only about its ion.
 - Slips of case and of brackets get those labels in any of the table's spellings, so NaCH3CoO is told about its case.
 - An answer that can't be read at all is wrong, and only its first fault is reported. Nothing is said about how much water it has.
 - A formula of two nonmetals is named as a molecule, in the order that it's written, and never as a pair of ions.

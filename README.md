@@ -85,6 +85,6 @@ The proofs hold for every table, once it has been read. Reading its file is only
 **Only tested:** the rest, including the words in a molecule's name, the word for the water, which label a mistake gets, and what its message advises.
 - Every pair of built-in ions is taken there and back, and so is every word of a molecule's name.
 - Translating and marking are compared with a plain model. It has molecules, attached water, second spellings and names, and generated tables with ties.
-- Slips of charge, subscript, brackets and letter case are drawn, and each has to get its label.
+- Slips of charge, subscript, brackets and letter case are drawn, as are miscounted atoms in a negative ion, and each has to get its label.
 - On drawn ionic compounds, no mark or step shows a formula but an ion's or water's.
 - On any drawn compound, a word that a student is told to write is in the name that's shown, and water at the end of a hydrate's formula is never missed. An answer that can't be read gets just one line.

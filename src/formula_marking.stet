@@ -88,8 +88,20 @@ fn mark_salt(ion_table: Table, salt: Salt, parts: [Part]) -> List<Mistake> {
 
   if is_reduced_from(parts, salt.parts()) { return [reduced_mistake(salt)] }
 
-  explanations = splitting.readings(ion_table, parts).map(reading => mark_reading(salt, reading))
+  explanations = splitting.readings(ion_table, parts)
+    .filter(reading => not is_far_fetched(salt, reading))
+    .map(reading => mark_reading(salt, reading))
   explanations.min_by(unlikeliness) else mark_unreadable(ion_table, salt, parts)
+}
+
+// ClO5 could be five hypochlorites without their brackets. If the name doesn't ask for that ion,
+// it's only believed when it balances the ion that the name does ask for.
+fn is_far_fetched(salt: Salt, reading: Reading) -> Bool {
+  Reading { positive, negative } = reading
+  is_guess = (positive.ion != salt.cation and positive.lacks_brackets())
+    or (negative.ion != salt.anion and negative.lacks_brackets())
+  has_right_ion = positive.ion == salt.cation or negative.ion == salt.anion
+  is_guess and not (has_right_ion and reading.is_balanced())
 }
 
 // The explanation with the fewest mistakes is the likeliest. In a tie, CaO2 is calcium oxide with a

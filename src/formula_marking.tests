@@ -27,6 +27,10 @@ test topics {
   "iron(III) sulfate", ""                            => "notation"
   "calcium hydroxide", "CaOH"                        => "subscript"
   "calcium hydroxide", "CaOH3"                       => "subscript brackets"
+  "calcium nitrate", "CaNO22"                        => "ion brackets"
+  "calcium nitrate", "CaNO23"                        => "ion"
+  "calcium chloride", "Ca(Br)3"                      => "ion subscript brackets"
+  "sodium sulfate", "NH42SO4"                        => "ion brackets"
   "calcium hypochlorite", "CaClO2"                   => "brackets"
   "calcium hypochlorite", "(CaOCl)2"                 => "brackets"
   "sodium hypochlorite", "NaClO3"                    => "ion"

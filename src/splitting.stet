@@ -22,6 +22,11 @@ pub spec fn Side.is_right_for(self, candidates: [Ion], parts: [Part]) -> Bool {
 
 pub fn Side.total_charge(self) -> Int { @count * @ion.charge }
 
+// Whether it's several of a group, whose number is run into the group's own subscripts.
+pub fn Side.lacks_brackets(self) -> Bool {
+  not @has_right_brackets and @count > 1 and not @ion.is_single_atom()
+}
+
 pub fn Side.bracket_mistake(self) -> Mistake? {
   if @has_right_brackets { return none }
   name = @ion.name
