@@ -105,3 +105,12 @@ test "a wrong number of atoms in an ion isn't blamed on the brackets or the bala
   expect marks(name, answer).map(mistake => mistake.text())
     == ["ion: the formula should end with {ending}"]
 }
+
+test "an ion of one element isn't taken for another because of its brackets" {
+  (name, answer) = each(
+    ("mercury(I) chloride", "(Hg)2Cl2"),
+    ("mercury(I) phosphate", "(Hg)6(PO4)2"),
+    ("sodium peroxide", "Na2(O)2"),
+  )
+  expect topics(name, answer) == "brackets"
+}
