@@ -116,6 +116,15 @@ test "brackets that are missing, needless or broken are a slip of brackets" (que
   for answer in answers { expect salt_labels(question, answer) == [:brackets] }
 }
 
+test "brackets around any one symbol are a slip of brackets" (question: Question) {
+  right = sim.one_of(question.pair.formulas())
+  for at, byte in right.bytes {
+    if byte is not 'A'..='Z' { continue }
+    end = if right.get(at + 1) is some('a'..='z') { at + 2 } else { at + 1 }
+    expect salt_labels(question, "{right[..at]}({right[at..end]}){right[end..]}") == [:brackets]
+  }
+}
+
 test "brackets around both ions are a slip of brackets" (question: Question) {
   (start, end) = draw_right(question.pair)
   answer = counted(start.formula + end.formula, end.count, true)
