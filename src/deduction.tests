@@ -28,6 +28,8 @@ test name_of {
   "CaOH2"       => "brackets: for more than one hydroxide ion, put OH in brackets, with the subscript outside"
   "Ca(Cl)2"     => "brackets: chloride is a single atom, so it takes no brackets"
   "Na(OH)"      => "brackets: there's only one hydroxide ion, so it takes no brackets"
+  "Ba(O)2"      => "brackets: there's only one peroxide ion, so it takes no brackets"
+  "Pb(O)2"      => "brackets: oxide is a single atom, so it takes no brackets"
   "ClNa"        => "ion: the positive ion is written first"
   "Na2SO5"      => "ion: what follows sodium isn't a negative ion in the table"
   "COCl2"       => "ion: the formula doesn't begin with a positive ion from the table"

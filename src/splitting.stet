@@ -203,7 +203,13 @@ fn read_side(ion: Ion, spelling: Spelling, parts: [Part]) -> Side? {
   }
 
   if parts is [:bracketed(terms, outside)] {
-    inside = try repeats(terms, spelling)
+    inside = repeats(terms, spelling) else {
+      // In (Hg)2, the ion's own subscript has been left outside.
+      [term] = terms else return none
+      whole = Term { ..term, count: try Count.of(term.count * outside) }
+      return Side { ion, count: try repeats([whole], spelling), has_right_brackets: false }
+    }
+
     has_right_brackets = inside == 1 and outside > 1 and not notation.is_single_atom(spelling)
     return Side { ion, count: try Count.of(inside * outside), has_right_brackets }
   }
