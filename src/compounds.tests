@@ -116,6 +116,15 @@ test "a table with the hydrogen ion leaves molecules alone" {
   expect_pair(ion_table, "HO2", "hydrogen dioxide")
 }
 
+test "a table with the hydrogen ion blames the negative ion that it lacks" {
+  ion_table = ion_file.parse("H + hydrogen\nSO4 2- sulfate")
+  (name, expected) = each(
+    ("hydrogen bromite", "bromite isn't a negative ion in the table"),
+    ("hydrogen", "the negative ion is missing"),
+  )
+  expect from_name(ion_table, name) fails Mistake { topic: :ion, message } and message == expected
+}
+
 test "a formula is refused if its name would mean another compound" {
   (text, formula, name) = each(
     ("H + hydrogen\nS2 2- disulfide", "HS2", "hydrogen disulfide"),
