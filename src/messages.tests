@@ -1,6 +1,7 @@
 // Reads every line that explains something, and checks the formulas and numerals in it.
 import sim
 import ./compounds
+import ./elements { Element }
 import ./formula_marking
 import ./ion_file
 import ./model { Listing, Negative, Pair, Positive, Question, choices, counted }
@@ -75,5 +76,17 @@ test "the working shows no formula but the compound's own ions" (question: Quest
   for step in working.toward_name(ion_table, compound)
       + working.toward_formula(ion_table, compound) {
     expect capitalized_words(step).filter(word => not allowed.has(word)) == []
+  }
+}
+
+test "a refusal never says that a listed ion isn't in the table" (element: Element) {
+  ion_table = ion_file.parse("{element.symbol} + {element.name}\nO 2- oxide\nSO4 2- sulfate")
+  for start in ["{element.name}", "di{element.name}", "{element.name}(I)", "ammonium"] {
+    for end in ["", "oxide", "dioxide", "nitride", "sulfate", "sulfat"] {
+      _ = compounds.from_name(ion_table, "{start} {end}") catch mistake {
+        (words, some(_)) = mistake.message.cut_text(" isn't a ") else continue
+        expect words != element.name and words is not "oxide" | "sulfate"
+      }
+    }
   }
 }
