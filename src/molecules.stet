@@ -166,10 +166,14 @@ pub fn from_name(ion_table: Table, name: Wording) -> Molecule? {
     return none
   }
 
+  // If the table lists hydrogen, then hydrogen bromite is meant as ionic, even if it lacks bromite.
+  ending = read_word(:second, name.rest)
+  if ending is none and not ion_table.cations_named(name.first).is_empty() { return none }
+
   if name.numeral is not none { fail numeral_mistake() }
-  second = read_word(:second, name.rest) else fail Mistake(
+  second = ending else fail Mistake(
     :element,
-    "{first.element.name} isn't a positive ion in the table, so it needs a second nonmetal, ending in -ide",
+    "{name.first} isn't a positive ion in the table, so it needs a second nonmetal, ending in -ide",
   )
   if ion_table.is_metal(second.element) {
     fail Mistake(:element, "the table makes {second.element.name} a metal, so it takes no prefix")
