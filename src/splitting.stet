@@ -203,13 +203,13 @@ fn read_side(ion: Ion, spelling: Spelling, parts: [Part]) -> Side? {
   }
 
   if parts is [:bracketed(terms, outside)] {
-    inside = repeats(terms, spelling) else {
-      // In (Hg)2, the ion's own subscript has been left outside.
-      [term] = terms else return none
-      whole = Term { ..term, count: try Count.of(term.count * outside) }
-      return Side { ion, count: try repeats([whole], spelling), has_right_brackets: false }
+    // In (Hg)2, the ion's own subscript has been left outside.
+    if spelling is [own] and own.count > 1 and terms == [Term { element: own.element }] {
+      count = try multiplied_out([Term { ..own, count: outside }], spelling)
+      return Side { ion, count, has_right_brackets: false }
     }
 
+    inside = try repeats(terms, spelling)
     has_right_brackets = inside == 1 and outside > 1 and not notation.is_single_atom(spelling)
     return Side { ion, count: try Count.of(inside * outside), has_right_brackets }
   }
@@ -272,4 +272,12 @@ test "each end of a formula is matched with the table's ions" {
   expect sides([nitrate], notation.parse(text))
     == [Side { ion: nitrate, count, has_right_brackets }]
   expect sides([nitrate], notation.parse(each("NO2", "NO31", "N2O3", "O3N", "N(O3)", "No3"))) == []
+}
+
+test "a lone symbol in brackets is only an ion whose subscript divides the one outside" {
+  azide = Ion { spelling: [Term { element: :nitrogen, count: 3 }], charge: -1, name: "azide" }
+  (text, count) = each(("(N)3", 1), ("(N)6", 2))
+  expect sides([azide], notation.parse(text))
+    == [Side { ion: azide, count, has_right_brackets: false }]
+  expect sides([azide], notation.parse(each("(N)", "(N)4", "(N)32", "(N8)4", "(O)3"))) == []
 }
