@@ -1,6 +1,9 @@
 # Notes
 
 ## Open questions
+- **Is CH3COONa a right formula for sodium acetate?** Many textbooks write it so, but it's marked wrong, and told that the positive ion is written first. The table could be given a way to allow that order.
+- **Should `name` say when a formula is just one of the table's ions?** It doesn't. SO4 is named sulfur tetroxide and OH oxygen monohydride, and MnO4 is refused as a manganese peroxide that lacks brackets.
+- **What should `name` say of an unlisted ion that's a multiple of a listed one?** It asks for brackets, which helps with AlOH2 but misleads with K2S2O8, a persulfate. It could say that the negative ion isn't in the table, for both.
 - **Are the words of a full name blamed if something else is wrong?** They aren't, since they're right. For H2S, `dihydrogen(I) monosulfide` is told only about its numeral, and `dihydrogen monosulfide monohydrate` only about its water.
 - **Should water with no dot be recognized when the answer can be read another way?** It isn't. `CuSO45H20`, with a zero, is read as 20 hydrogen atoms and is told that it has no water, and so is `Cu(H2O)5SO4`. In `CaSO40.5H2O` the decimal point counts as the dot, so it's told that it has 5 H2O. Each could be asked for the dot instead.
 - **May a symbol in brackets look like a numeral?** It may, so a wrong formula for NI3 is told that it needs "nitrogen (N) and then iodine (I)". A symbol has a space before its bracket, and a numeral never has.
@@ -30,6 +33,7 @@
 - If a wrong formula can be read in several ways, the reading with the fewest mistakes is reported. Its subscripts are judged by the ions that the student used.
 - An answer is only taken to have several of a wrong ion, with their brackets left out, if they balance the right other ion. So for calcium nitrate, CaNO22 is told about its ion and its brackets, and for potassium perchlorate, KClO5 only about its ion.
 - Slips of case and of brackets get those labels in any of the table's spellings, so NaCH3CoO is told about its case.
+- Brackets around one symbol of an ion, as in (Hg)2Cl2 or Na2(O)2, are a slip of brackets, and don't make it another ion.
 - An answer that can't be read at all is wrong, and only its first fault is reported. Nothing is said about how much water it has.
 - A formula of two nonmetals is named as a molecule, in the order that it's written, and never as a pair of ions.
 - A formula is refused if, with this table, its name would mean another compound.

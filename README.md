@@ -58,12 +58,12 @@ Each line has a formula, a charge and a name, and `#` begins a comment. Give a m
     C2H3O2, CH3COO  1-  acetate
 
 ## What's proved, and what's only tested
-The proofs hold for every table, once it has been read. Reading its file is only tested, and so is the check that an ion's other formulas have the same atoms. Each point says where its proof stops.
+The proofs hold for every table, once it has been read. Reading its file is only tested, and so is the check that an ion's other formulas have the same atoms. They take the periodic table and the built-in ions as given, so they can't show that those are right. Each point says where its proof stops.
 
 **What's printed**
 - An ionic formula has charges that total exactly zero, in lowest terms. Its text shows just those ions in those numbers, and no other symbols, subscripts and brackets have the same text.
 - An ionic compound's name has a numeral exactly when the table gives its metal another charge. It's the charge on each atom, in standard roman letters. A molecule's name never has one.
-- `name` and `formula` print that text first. A marking command exits with 0 exactly when it finds no mistake, and otherwise ends with the right answer. Reading the command line is only tested.
+- `name` and `formula` print that text first. Once an answer is marked, the exit code is 0 exactly when there's no mistake, and otherwise the right answer is printed last. Reading the command line is only tested, and so is the exit code of a refusal. `--help` exits with 0 too.
 - No mark, refusal of a question or step of `--explain` has a bracket straight after a letter, as in iron(III) or Ca(OH)2. The exceptions are the names that a table can't tell apart, and the positive ion's name in the working, which follow the rule for numerals.
 - The words of a name, which a message may repeat, are all in small letters. The refusal of a formula whose symbols, subscripts or brackets can't be read has one capital at most. So neither can spell a compound's formula.
 - The code that writes formulas is only used for a balanced compound, a molecule or one ion, and the code that writes numerals only for an ion's name. That no message puts a formula together in some other way is only tested.
