@@ -155,3 +155,18 @@ test "--explain shows the working" with scenarios {
       """)
   })
 }
+
+test "an acetate may be written with its negative ion first" with scenarios {
+  with_tool(() => {
+    expect run_command("check-formula 'sodium acetate' CH3COONa") == prints("Correct")
+    expect run_command("check-formula 'sodium acetate' C2H3O2Na") == prints("Correct")
+    expect run_command("check-name CH3COONH4 ammonium acetate") == prints("Correct")
+    expect run_command("name '(CH3COO)2Pb.3H2O'") == prints("lead(II) acetate trihydrate")
+    expect run_command("check-formula 'lead(II) acetate' '(CH3COO)4Pb'") == marks_wrong(
+      ["charge: your formula has lead as 4+, but the name says 2+"],
+      "The formula is Pb(C2H3O2)2",
+    )
+    expect run_command("check-formula 'sodium chloride' ClNa")
+      == marks_wrong(["ion: the positive ion is written first"], "The formula is NaCl")
+  })
+}
