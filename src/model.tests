@@ -25,24 +25,30 @@ pub table Positive | formulas: Str | charge: Int | words: Str | numeral: Str
 }
 
 // Peroxide ties with oxide in SnO2, and manganate with permanganate in CuMnO4.
-pub table Negative | formulas: Str    | charge: Int | words: Str | is_group: Bool = true {
-  chloride         | "Cl"             | -1          | "chloride" | false
-  oxide            | "O"              | -2          | "oxide"    | false
-  nitride          | "N"              | -3          | "nitride"  | false
-  peroxide         | "O2"             | -2          | "peroxide"
-  hydroxide        | "OH"             | -1          | "hydroxide"
-  hypochlorite     | "ClO, OCl"       | -1          | "hypochlorite"
-  chlorite         | "ClO2"           | -1          | "chlorite"
-  acetate          | "C2H3O2, CH3COO" | -1          | "acetate, ethanoate"
-  permanganate     | "MnO4"           | -1          | "permanganate"
-  manganate        | "MnO4"           | -2          | "manganate"
-  sulfate          | "SO4"            | -2          | "sulfate"
-  hydrogen_sulfate | "HSO4"           | -1          | "hydrogen sulfate, bisulfate"
-  phosphate        | "PO4"            | -3          | "phosphate"
-  diphosphate      | "P2O7"           | -4          | "diphosphate"
+pub table Negative | formulas: Str       | charge: Int | words: Str | is_group: Bool = true {
+  chloride         | "Cl"                | -1          | "chloride" | false
+  oxide            | "O"                 | -2          | "oxide"    | false
+  nitride          | "N"                 | -3          | "nitride"  | false
+  peroxide         | "O2"                | -2          | "peroxide"
+  hydroxide        | "OH"                | -1          | "hydroxide"
+  hypochlorite     | "ClO, OCl"          | -1          | "hypochlorite"
+  chlorite         | "ClO2"              | -1          | "chlorite"
+  acetate          | "C2H3O2, CH3COO"    | -1          | "acetate, ethanoate"
+  formate          | "HCOO"              | -1          | "formate"
+  malonate         | "C3H2O4, OOCCH2COO" | -2          | "malonate"
+  permanganate     | "MnO4"              | -1          | "permanganate"
+  manganate        | "MnO4"              | -2          | "manganate"
+  sulfate          | "SO4"               | -2          | "sulfate"
+  hydrogen_sulfate | "HSO4"              | -1          | "hydrogen sulfate, bisulfate"
+  phosphate        | "PO4"               | -3          | "phosphate"
+  diphosphate      | "P2O7"              | -4          | "diphosphate"
 }
 
 pub fn choices(list: Str) -> List<Text> { list.split(',').map(choice => "{choice.trim()}") }
+
+pub fn Negative.may_come_first(self) -> Bool {
+  choices(@formulas).any(formula => formula.ends_with("COO"))
+}
 
 pub fn counted(formula: Str, count: Int, has_brackets: Bool) -> Text {
   digits: Text = if count == 1 { "" } else { "{count}" }
@@ -83,10 +89,17 @@ pub fn Pair.counts(self) -> (Int, Int) {
 // Returns every right formula. The first is the one that's written.
 pub fn Pair.formulas(self) -> List<Text> {
   (positives, negatives) = @counts()
-  choices(@positive.formulas).flat_map(start => choices(@negative.formulas).map(end => {
-    counted(start, positives, @positive.is_group and positives > 1)
-      + counted(end, negatives, @negative.is_group and negatives > 1)
-  }))
+  var found = List<Text>()
+  for positive in choices(@positive.formulas) {
+    for negative in choices(@negative.formulas) {
+      start = counted(positive, positives, @positive.is_group and positives > 1)
+      end = counted(negative, negatives, @negative.is_group and negatives > 1)
+      found.push(start + end)
+      if @negative.may_come_first() { found.push(end + start) }
+    }
+  }
+
+  found
 }
 
 // A table has some of the positive ions, and all of the negative ones.
@@ -191,8 +204,9 @@ test "the model's formulas are the only ones that are marked right" (question: Q
   }
 
   Pair { positive, negative } = draw_near(question.pair)
-  answer = counted(sim.one_of(choices(positive.formulas)), 1 + Sim.below(3), Sim.below(3) == 0)
-    + counted(sim.one_of(choices(negative.formulas)), 1 + Sim.below(4), Sim.below(2) == 0)
+  start = counted(sim.one_of(choices(positive.formulas)), 1 + Sim.below(3), Sim.below(3) == 0)
+  end = counted(sim.one_of(choices(negative.formulas)), 1 + Sim.below(4), Sim.below(2) == 0)
+  answer = sim.one_of([start + end, start + end, end + start])
   water = question.water.draw_near()
   found = formula_marking.mark(ion_table, wanted, answer + water.draw_ending())
   expect found.is_empty() == (right.has(answer) and water == question.water)

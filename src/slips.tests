@@ -4,7 +4,7 @@ import ./compounds
 import ./formula_marking
 import ./ion_file
 import ./mistakes { Mistake, Topic }
-import ./model { Pair, Question, choices, counted }
+import ./model { Negative, Pair, Question, choices, counted }
 import ./molecule_model { Binary }
 
 // One ion as a student writes it.
@@ -89,7 +89,7 @@ test "a miscounted atom in a group is a slip of ion, and nothing else" (question
 
   // Some changes make other ions of the table, as with ClO2 and ClO, or O2 and three oxides.
   if end.formula == "O2" { return }
-  listed = model.Negative.all.flat_map(negative => choices(negative.formulas))
+  listed = Negative.all.flat_map(negative => choices(negative.formulas))
   for formula in miscounted(end.formula).filter(formula => not listed.has(formula)) {
     expect salt_labels(question, start.text() + Written { ..end, formula }.text()) == [:ion]
   }
@@ -138,10 +138,44 @@ test "a slip of brackets doesn't hide a slip of charge" (question: Question) {
 
     // The reading with the fewest mistakes wins, so CuClO2 is copper(I) chlorite if that's closer.
     is_other_ion =
-      model.Negative.all.any(negative => Pair { ..question.pair, negative }.formulas().has(answer))
+      Negative.all.any(negative => Pair { ..question.pair, negative }.formulas().has(answer))
     expected: List<Topic> = if is_other_ion { [:ion] } else { [:charge, :brackets] }
     expect salt_labels(question, answer) == expected
   }
+}
+
+test "a slip gets the same lines whichever ion is first, if either may be" (question: Question) {
+  negative = sim.one_of(Negative.all.filter(negative => negative.may_come_first()))
+  asked = Question { ..question, pair: Pair { ..question.pair, negative } }
+  ion_table = ion_file.parse(asked.listing().text())
+  wanted = compounds.from_name(ion_table, asked.names()[0])
+
+  // The metal may have another charge, either count may be wrong, and the water may lack its dot.
+  (positive_ion, negative_ion) = draw_right(sim.one_of([asked.pair] + with_other_charges(asked)))
+  start = Written { ..positive_ion, count: sim.one_of([positive_ion.count, 1 + Sim.below(3)]) }
+  end = Written { ..negative_ion, count: sim.one_of([negative_ion.count, 1 + Sim.below(4)]) }
+  water = sim.one_of([asked.water.draw_ending(), asked.water.draw_near().draw_ending(), "(H2O)3"])
+  cut_across = "{end.formula[..end.formula.size - 1]}({end.formula[end.formula.size - 1..]})"
+  halves = [(start.text(), end.text()), (start.text(), cut_across)]
+    + start.misbracketed().map(text => (text, end.text()))
+    + end.misbracketed().map(text => (start.text(), text))
+
+  // An open bracket takes in whatever follows it, so its fault depends on the order.
+  for (first, second) in halves {
+    if (first + second).count("(") > (first + second).count(")") { continue }
+    expect formula_marking.mark(ion_table, wanted, second + first + water)
+      == formula_marking.mark(ion_table, wanted, first + second + water)
+  }
+}
+
+test "any other negative ion is told that it comes second" (question: Question) {
+  if question.pair.negative.may_come_first() { return }
+  ion_table = ion_file.parse(question.listing().text())
+  wanted = compounds.from_name(ion_table, question.names()[0])
+  (start, end) = draw_right(question.pair)
+  answer = end.text() + start.text() + question.water.draw_ending()
+  expect formula_marking.mark(ion_table, wanted, answer).map(mistake => mistake.text())
+    == ["ion: the positive ion is written first"]
 }
 
 // Changes the case of one letter, and of each of the others one time in four.
