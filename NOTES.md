@@ -1,7 +1,6 @@
 # Notes
 
 ## Open questions
-- **Is CH3COONa a right formula for sodium acetate?** Many textbooks write it so, but it's marked wrong, and told that the positive ion is written first. The table could be given a way to allow that order.
 - **Should `name` say when a formula is just one of the table's ions?** It doesn't. SO4 is named sulfur tetroxide and OH oxygen monohydride, and MnO4 is refused as a manganese peroxide that lacks brackets.
 - **What should `name` say of an unlisted ion that's a multiple of a listed one?** It asks for brackets, which helps with AlOH2 but misleads with K2S2O8, a persulfate. It could say that the negative ion isn't in the table, for both.
 - **Are the words of a full name blamed if something else is wrong?** They aren't, since they're right. For H2S, `dihydrogen(I) monosulfide` is told only about its numeral, and `dihydrogen monosulfide monohydrate` only about its water.
@@ -18,6 +17,7 @@
 6. When my answer is wrong, I'm told which part: the ion, the charge, a subscript or the brackets. If my attached water has no dot, I'm told that first.
 7. When the marks tell me to write a word, it's a word of the name that I'm then shown.
 8. If my formula for a hydrate ends in its water, I'm never told that it has none.
+9. A formula with its acetate first means the same compound as it does in the usual order.
 
 ## Other rules
 - Case means nothing in a name, so `Iron(iii) Sulfate` is read as iron(III) sulfate.
@@ -33,6 +33,7 @@
 - If a wrong formula can be read in several ways, the reading with the fewest mistakes is reported. Its subscripts are judged by the ions that the student used.
 - An answer is only taken to have several of a wrong ion, with their brackets left out, if they balance the right other ion. So for calcium nitrate, CaNO22 is told about its ion and its brackets, and for potassium perchlorate, KClO5 only about its ion.
 - Slips of case and of brackets get those labels in any of the table's spellings, so NaCH3CoO is told about its case.
+- Slips of charge, subscript, brackets, case and water get the same lines with an acetate first as in the usual order. So does a miscounted atom, as in CH4COONa. But an answer in that order with other symbols, which spell no listed ion, is told how the usual formula begins and ends.
 - Brackets around one symbol of an ion, as in (Hg)2Cl2 or Na2(O)2, are a slip of brackets, and don't make it another ion.
 - An answer that can't be read at all is wrong, and only its first fault is reported. Nothing is said about how much water it has.
 - A formula of two nonmetals is named as a molecule, in the order that it's written, and never as a pair of ions.

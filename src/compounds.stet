@@ -12,7 +12,7 @@ import ./wording { Wording }
 pub type Substance = ionic(Salt) | molecular(Molecule)
 pub data Compound { substance: Substance, water: Water }
 
-// Whether the text is the substance's formula, in any spelling that the table accepts.
+// Whether the text is the substance's formula, in any spelling and order that the table accepts.
 pub spec fn Substance.is_written_as(self, text: [u8]) -> Bool {
   claim if result { notation.is_formula_text(text) }
 

@@ -56,15 +56,20 @@ pub fn identify(ion_table: Table, parts: [Part]) -> Salt {
   fail mistakes.unsettled("the table doesn't settle whether this is", names)
 }
 
-spec fn reading_of(salt: Salt) -> Reading {
+spec fn reading_of(salt: Salt, is_negative_first: Bool) -> Reading {
   Reading {
     positive: Side { ion: salt.cation, count: salt.cation_count, has_right_brackets: true },
     negative: Side { ion: salt.anion, count: salt.anion_count, has_right_brackets: true },
+    is_negative_first,
   }
 }
 
 fn salts_of(readings: [Reading]) -> List<Salt> {
-  claim every salt: Salt { result.has(salt) == readings.has(reading_of(salt)) }
+  claim every salt: Salt {
+    result.has(salt)
+      == (readings.has(reading_of(salt, false)) or readings.has(reading_of(salt, true)))
+  }
+
   claim every i, a in result {
     every j, b in result {
       if i != j { a != b }
@@ -81,7 +86,9 @@ fn salts_of(readings: [Reading]) -> List<Salt> {
 
 // Returns the salt only if the reading is how it should be written.
 fn salt_of(reading: Reading) -> Salt? {
-  claim every meant: Salt { (result == meant) == (reading == reading_of(meant)) }
+  claim every meant: Salt {
+    (result == meant) == (reading == reading_of(meant, reading.is_negative_first))
+  }
 
   salt = Salt(reading.positive.ion, reading.negative.ion)
   proof salts.ions_settle_salt(salt)
@@ -100,7 +107,7 @@ fn distance(reading: Reading) -> (Bool, Bool, Bool) {
 }
 
 fn why_no_salt(ion_table: Table, reading: Reading) -> Mistake {
-  Reading { positive, negative } = reading
+  Reading { positive, negative, .. } = reading
   if (positive.bracket_mistake() else negative.bracket_mistake()) is some(mistake) {
     return mistake
   }

@@ -3,7 +3,7 @@ import unicode
 import ./compounds { Compound, Substance }
 import ./elements { Element }
 import ./hydrates
-import ./ions { Ion, Table }
+import ./ions { Ion, Spelling, Table }
 import ./mistakes { Mistake }
 import ./molecules { Atoms, Molecule }
 import ./notation { Part }
@@ -91,13 +91,14 @@ fn mark_salt(ion_table: Table, salt: Salt, parts: [Part]) -> List<Mistake> {
   explanations = splitting.readings(ion_table, parts)
     .filter(reading => not is_far_fetched(salt, reading))
     .map(reading => mark_reading(salt, reading))
-  explanations.min_by(unlikeliness) else mark_unreadable(ion_table, salt, parts)
+  explanations.min_by(unlikeliness)
+    else mark_unreadable(ion_table, salt, in_usual_order(salt, parts))
 }
 
 // ClO5 could be five hypochlorites without their brackets. If the name doesn't ask for that ion,
 // it's only believed when it balances the ion that the name does ask for.
 fn is_far_fetched(salt: Salt, reading: Reading) -> Bool {
-  Reading { positive, negative } = reading
+  Reading { positive, negative, .. } = reading
   is_guess = (positive.ion != salt.cation and positive.lacks_brackets())
     or (negative.ion != salt.anion and negative.lacks_brackets())
   has_right_ion = positive.ion == salt.cation or negative.ion == salt.anion
@@ -117,7 +118,7 @@ fn unlikeliness(found: List<Mistake>) -> (Int, Int, Int) {
 
 // The right ions, balanced, in lowest terms and rightly bracketed.
 spec fn is_right(salt: Salt, reading: Reading) -> Bool {
-  Reading { positive, negative } = reading
+  Reading { positive, negative, .. } = reading
   positive.ion == salt.cation
     and negative.ion == salt.anion
     and positive.count * salt.cation.charge + negative.count * salt.anion.charge == 0
@@ -129,7 +130,7 @@ spec fn is_right(salt: Salt, reading: Reading) -> Bool {
 fn mark_reading(salt: Salt, reading: Reading) -> List<Mistake> {
   claim result.is_empty() == is_right(salt, reading)
 
-  Reading { positive, negative } = reading
+  Reading { positive, negative, .. } = reading
   var found = List<Mistake>()
   if positive.ion != salt.cation { found.push(wrong_cation(salt.cation, positive.ion)) }
   if negative.ion != salt.anion { found.push(wrong_ion(salt.anion, negative.ion)) }
@@ -156,6 +157,33 @@ fn wrong_cation(wanted: Ion, given: Ion) -> Mistake {
 
 fn wrong_ion(wanted: Ion, given: Ion) -> Mistake {
   Mistake(:ion, "{given.formula()} is {given.name}, but {wanted.name} is {wanted.formula()}")
+}
+
+// Turns CH4COONa into NaCH4COO, so that its slip is explained in the same way. The ions are known
+// by their symbols alone, since their subscripts or brackets may be what's wrong.
+fn in_usual_order(salt: Salt, parts: [Part]) -> List<Part> {
+  if not salt.anion.may_come_first() { return parts }
+  for negative in salt.anion.spellings() {
+    (anion, rest) = cut_after(negative, parts) else continue
+    for positive in salt.cation.spellings() {
+      (cation, tail) = cut_after(positive, rest) else continue
+      return cation + anion + tail
+    }
+  }
+
+  parts
+}
+
+// Returns none unless the first few parts have just the spelling's symbols.
+fn cut_after(spelling: Spelling, parts: [Part]) -> ([Part], [Part])? {
+  wanted = spelling.map(term => term.element)
+  var seen = List<Element>()
+  for at, part in parts {
+    seen.append(part.terms().map(term => term.element))
+    if seen == wanted { return (parts[..at + 1], parts[at + 1..]) }
+  }
+
+  none
 }
 
 // Explains an answer that can't be split into two of the table's ions.
@@ -203,7 +231,9 @@ fn has_stray_brackets(salt: Salt, parts: [Part]) -> Bool {
   salt.cation.spellings().any(start => salt.anion.spellings().any(end => {
     positive = start.map(term => term.element)
     negative = end.map(term => term.element)
-    written == positive + negative and groups.any(group => group != positive and group != negative)
+    has_both = written == positive + negative
+      or (salt.anion.may_come_first() and written == negative + positive)
+    has_both and groups.any(group => group != positive and group != negative)
   }))
 }
 

@@ -44,6 +44,10 @@ test topics {
   "sodium chloride", "NaKCl"                         => "ion"
   "sodium acetate", "NaCH3COO"                       => ""
   "sodium acetate", "NaCH3CoO"                       => "symbol"
+  "sodium acetate", "CH3COOK"                        => "ion"
+  "sodium chloride", "CH3COONa"                      => "ion"
+  "lead(II) acetate", "CH3(COO)2Pb"                  => "brackets"
+  "sodium acetate", "CH3COOIr"                       => "ion ion"
   "cobalt(II) chloride", "COCl2"                     => "symbol"
   "copper(II) sulfate pentahydrate", "CuSO4.5H2O"    => ""
   "copper(II) sulfate pentahydrate", "Cu2SO4"        => "charge water"

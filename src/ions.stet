@@ -8,6 +8,12 @@ pub type Charge = Int where -max_charge <= it <= max_charge and it != 0
 pub type Numeral = Int where 1 <= it <= max_charge
 pub type Spelling = List<Term> where it.size > 0
 
+const carboxylate: List<Term> = [
+  Term { element: :carbon },
+  Term { element: :oxygen },
+  Term { element: :oxygen },
+]
+
 // A name has no brackets, so a table can't bring in a numeral of its own.
 pub type Name = Text where it.size > 0 and it.bytes.all(b => b is 'a'..='z' | ' ')
 
@@ -51,6 +57,12 @@ pub fn Ion.formula(self) -> Text {
 }
 
 pub fn Ion.is_single_atom(self) -> Bool { notation.is_single_atom(@spelling) }
+
+// Textbooks write sodium acetate as CH3COONa, so a negative ion may come first if one of its
+// formulas ends in COO.
+pub fn Ion.may_come_first(self) -> Bool {
+  @spellings().any(spelling => spelling.last_items(3) == carboxylate)
+}
 
 // Returns the metal of a positive ion that has nothing else in it, such as Fe or Hg2. A metalloid
 // counts, since the table treats it as one.

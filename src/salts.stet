@@ -92,10 +92,17 @@ pub spec fn Salt.text(self, positive: [Term], negative: [Term]) -> [u8] {
   ion_text(positive, @cation_count) + ion_text(negative, @anion_count)
 }
 
-// Whether the text is the salt's formula, in any spelling that the table accepts.
+pub spec fn Salt.text_with_negative_first(self, positive: [Term], negative: [Term]) -> [u8] {
+  ion_text(negative, @anion_count) + ion_text(positive, @cation_count)
+}
+
+// Whether the text is the salt's formula, in any spelling and order that the table accepts.
 pub spec fn Salt.is_written_as(self, text: [u8]) -> Bool {
   any positive in @cation.accepted() {
-    any negative in @anion.accepted() { text == @text(positive, negative) }
+    any negative in @anion.accepted() {
+      text == @text(positive, negative)
+        or (@anion.may_come_first() and text == @text_with_negative_first(positive, negative))
+    }
   }
 }
 
@@ -106,7 +113,7 @@ pub fn Salt.formula(self) -> Text {
   notation.write(@parts())
 }
 
-// Returns the formula in each of the spellings that the table accepts.
+// Returns the formula in each of the spellings and orders that the table accepts.
 pub fn Salt.formulas(self) -> List<Text> {
   claim every text in result { @is_written_as(text.bytes) }
   claim every positive in @cation.accepted() {
@@ -115,12 +122,20 @@ pub fn Salt.formulas(self) -> List<Text> {
     }
   }
 
+  claim if @anion.may_come_first() {
+    every positive in @cation.accepted() {
+      every negative in @anion.accepted() {
+        any text in result { text.bytes == @text_with_negative_first(positive, negative) }
+      }
+    }
+  }
+
   var found = List<Text>()
   for positive in @cation.spellings() {
     for negative in @anion.spellings() {
-      found.push(
-        notation.write(ion_parts(positive, @cation_count) + ion_parts(negative, @anion_count))
-      )
+      (start, end) = (ion_parts(positive, @cation_count), ion_parts(negative, @anion_count))
+      found.push(notation.write(start + end))
+      if @anion.may_come_first() { found.push(notation.write(end + start)) }
     }
   }
 

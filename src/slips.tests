@@ -2,6 +2,7 @@
 import sim
 import ./compounds
 import ./formula_marking
+import ./hydrates
 import ./ion_file
 import ./mistakes { Mistake, Topic }
 import ./model { Negative, Pair, Question, choices, counted }
@@ -150,7 +151,7 @@ test "a slip gets the same lines whichever ion is first, if either may be" (ques
   ion_table = ion_file.parse(asked.listing().text())
   wanted = compounds.from_name(ion_table, asked.names()[0])
 
-  // The metal may have another charge, either count may be wrong, and the water may lack its dot.
+  // The metal may have another charge, any count may be wrong, and the water may lack its dot.
   (positive_ion, negative_ion) = draw_right(sim.one_of([asked.pair] + with_other_charges(asked)))
   start = Written { ..positive_ion, count: sim.one_of([positive_ion.count, 1 + Sim.below(3)]) }
   end = Written { ..negative_ion, count: sim.one_of([negative_ion.count, 1 + Sim.below(4)]) }
@@ -159,10 +160,15 @@ test "a slip gets the same lines whichever ion is first, if either may be" (ques
   halves = [(start.text(), end.text()), (start.text(), cut_across)]
     + start.misbracketed().map(text => (text, end.text()))
     + end.misbracketed().map(text => (start.text(), text))
+    + miscounted(start.formula).map(formula => (Written { ..start, formula }.text(), end.text()))
+    + miscounted(end.formula).map(formula => (start.text(), Written { ..end, formula }.text()))
 
-  // An open bracket takes in whatever follows it, so its fault depends on the order.
   for (first, second) in halves {
+    // An open bracket takes in whatever follows it, so its fault depends on the order.
     if (first + second).count("(") > (first + second).count(")") { continue }
+
+    // Malonate that's miscounted as C3H2O looks like water with no dot, but only at the end.
+    if hydrates.ends_in_water(second) { continue }
     expect formula_marking.mark(ion_table, wanted, second + first + water)
       == formula_marking.mark(ion_table, wanted, first + second + water)
   }

@@ -44,12 +44,14 @@ pub fn Side.bracket_mistake(self) -> Mistake? {
   Mistake(:brackets, message)
 }
 
-pub data Reading { positive: Side, negative: Side }
+pub data Reading { positive: Side, negative: Side, is_negative_first: Bool }
 
 pub spec fn Reading.is_written_as(self, text: [u8]) -> Bool {
   any positive in @positive.ion.accepted() {
     any negative in @negative.ion.accepted() {
-      text == salts.ion_text(positive, @positive.count) + salts.ion_text(negative, @negative.count)
+      start = salts.ion_text(positive, @positive.count)
+      end = salts.ion_text(negative, @negative.count)
+      text == if @is_negative_first { end + start } else { start + end }
     }
   }
 }
@@ -80,14 +82,21 @@ pub fn Reading.subscript_mistake(self) -> Mistake? {
 pub spec fn Reading.fits(self, ion_table: Table, parts: [Part]) -> Bool {
   ion_table.cations.any(cation => @positive.ion == cation)
     and ion_table.anions.any(anion => @negative.ion == anion)
+    and (not @is_negative_first or @negative.ion.may_come_first())
     and (not @has_right_brackets() or @is_written_as(notation.parts_text(parts)))
 }
 
 // Whether the reading is a right one for the formula, when that's cut in two at `at`.
 pub spec fn Reading.is_right_at(self, ion_table: Table, parts: [Part], at: Int) -> Bool {
   0 < at < parts.size
-    and @positive.is_right_for(ion_table.cations, parts[..at])
-    and @negative.is_right_for(ion_table.anions, parts[at..])
+    and if @is_negative_first {
+      @negative.ion.may_come_first()
+        and @negative.is_right_for(ion_table.anions, parts[..at])
+        and @positive.is_right_for(ion_table.cations, parts[at..])
+    } else {
+      @positive.is_right_for(ion_table.cations, parts[..at])
+        and @negative.is_right_for(ion_table.anions, parts[at..])
+    }
 }
 
 spec fn has_readings_before(found: [Reading], ion_table: Table, parts: [Part], end: Int) -> Bool {
@@ -125,22 +134,40 @@ fn readings_at(ion_table: Table, parts: [Part], at: Size) -> List<Reading> {
     if reading.is_right_at(ion_table, parts, at) { result.has(reading) }
   }
 
-  positives = sides(ion_table.cations, parts[..at])
-  if positives.is_empty() { return [] }
-  pair_up(positives, sides(ion_table.anions, parts[at..]))
-}
-
-fn pair_up(positives: [Side], negatives: [Side]) -> List<Reading> {
-  claim every reading: Reading {
-    result.has(reading) == (positives.has(reading.positive) and negatives.has(reading.negative))
+  (start, end) = (parts[..at], parts[at..])
+  var found = List<Reading>()
+  positives = sides(ion_table.cations, start)
+  if not positives.is_empty() {
+    found.append(pair_up(positives, sides(ion_table.anions, end), is_negative_first: false))
   }
 
-  positives.flat_map(positive => negatives.map(negative => Reading { positive, negative }))
+  negatives = sides(ion_table.anions, start).filter(side => side.ion.may_come_first())
+  if not negatives.is_empty() {
+    found.append(pair_up(sides(ion_table.cations, end), negatives, is_negative_first: true))
+  }
+
+  found
 }
 
+fn pair_up(positives: [Side], negatives: [Side], is_negative_first: Bool) -> List<Reading> {
+  claim every reading: Reading {
+    result.has(reading)
+      == (positives.has(reading.positive)
+        and negatives.has(reading.negative)
+        and reading.is_negative_first == is_negative_first)
+  }
+
+  positives.flat_map(positive => negatives.map(negative => Reading {
+    positive,
+    negative,
+    is_negative_first,
+  }))
+}
+
+// Whether the formula has its negative ion first, and that ion has to come second.
 pub fn is_backwards(ion_table: Table, parts: [Part]) -> Bool {
   for at in 1..parts.size {
-    if sides(ion_table.anions, parts[..at]).is_empty() { continue }
+    if sides(ion_table.anions, parts[..at]).all(side => side.ion.may_come_first()) { continue }
     if not sides(ion_table.cations, parts[at..]).is_empty() { return true }
   }
 
