@@ -170,3 +170,18 @@ test "an acetate may be written with its negative ion first" with scenarios {
       == marks_wrong(["ion: the positive ion is written first"], "The formula is NaCl")
   })
 }
+
+fn names_with_note(name: Str, notes: [Text]) -> CommandResult {
+  CommandResult { stdout: "{name}\n", stderr: notes.map(note => "formulas: {note}\n").join("") }
+}
+
+test "a formula that's one of the table's ions is said to be that ion" with scenarios {
+  not_a_compound = refuses("ion: that's the permanganate ion, and not a compound")
+  with_tool(() => {
+    expect run_command("name NO2")
+      == names_with_note("nitrogen dioxide", ["with a charge of 1-, that would be the nitrite ion"])
+    expect run_command("name MnO4") == not_a_compound
+    expect run_command("check-name MnO4 permanganate") == not_a_compound
+    expect run_command("check-name SO4 sulfur tetroxide") == prints("Correct")
+  })
+}
