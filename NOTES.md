@@ -1,7 +1,6 @@
 # Notes
 
 ## Open questions
-- **Should `name` say when a formula is just one of the table's ions?** It doesn't. SO4 is named sulfur tetroxide and OH oxygen monohydride, and MnO4 is refused as a manganese peroxide that lacks brackets.
 - **What should `name` say of an unlisted ion that's a multiple of a listed one?** It asks for brackets, which helps with AlOH2 but misleads with K2S2O8, a persulfate. It could say that the negative ion isn't in the table, for both.
 - **Are the words of a full name blamed if something else is wrong?** They aren't, since they're right. For H2S, `dihydrogen(I) monosulfide` is told only about its numeral, and `dihydrogen monosulfide monohydrate` only about its water.
 - **Should water with no dot be recognized when the answer can be read another way?** It isn't. `CuSO45H20`, with a zero, is read as 20 hydrogen atoms and is told that it has no water, and so is `Cu(H2O)5SO4`. In `CaSO40.5H2O` the decimal point counts as the dot, so it's told that it has 5 H2O. Each could be asked for the dot instead.
@@ -37,6 +36,7 @@
 - Brackets around one symbol of an ion, as in (Hg)2Cl2 or Na2(O)2, are a slip of brackets, and don't make it another ion.
 - An answer that can't be read at all is wrong, and only its first fault is reported. Nothing is said about how much water it has.
 - A formula of two nonmetals is named as a molecule, in the order that it's written, and never as a pair of ions.
+- A formula with attached water or with brackets is never taken for a lone ion. An ion whose formula is also a compound's, but which is refused for a tie or for its name, gets that refusal alone.
 - A formula is refused if, with this table, its name would mean another compound.
 - A molecule's first element takes no mono, and its second always takes a prefix. Both pentoxide and pentaoxide are right.
 - Water, ammonia, methane, hydrogen peroxide, HF, HCl, HBr, HI, H2S, H2Se, H2Te, BN and SiC get their usual names. Their names with prefixes are right too.

@@ -20,6 +20,14 @@ Put quotes around anything with brackets. A full stop will do for the raised dot
 
 The positive ion is always written first. But if the table gives a negative ion a formula that ends in COO, you may put that ion first, in any of its spellings. So CH3COONa, C2H3O2Na and (CH3COO)2Pb are right, both as questions and as answers.
 
+The program can't tell which molecules really exist, so it names any formula of two nonmetals. If the whole formula is also one of the table's ions, and has two or more elements, `name` says so on standard error. Such an ion is refused if it's no compound.
+
+    $ formulas name SO4
+    sulfur tetroxide
+    formulas: with a charge of 2-, that would be the sulfate ion
+    $ formulas name MnO4
+    formulas: ion: that's the permanganate ion, and not a compound
+
 ## Checking an answer
 The question comes first, and then the student's answer.
 

@@ -1,10 +1,10 @@
 // Translates in both directions, by way of the compound that a formula or a name stands for.
 import ./deduction
 import ./hydrates { Water }
-import ./ions { Table }
-import ./mistakes
+import ./ions { Ion, Table }
+import ./mistakes { Mistake }
 import ./molecules { Molecule }
-import ./notation
+import ./notation { Part }
 import ./salt_names
 import ./salts { Salt }
 import ./wording { Wording }
@@ -39,6 +39,10 @@ pub fn from_formula(ion_table: Table, text: Str) -> Compound {
 
   (dry, water) = hydrates.split_formula(text)
   parts = notation.parse(dry)
+  if lone_ions(ion_table, text).first() is some(ion) and not is_compound(ion_table, parts) {
+    fail Mistake(:ion, "that's the {ion.name} ion, and not a compound")
+  }
+
   substance: Substance = match molecules.from_parts(ion_table, parts) {
     some(molecule) => :molecular(molecule)
     none => :ionic(deduction.identify(ion_table, parts))
@@ -47,6 +51,21 @@ pub fn from_formula(ion_table: Table, text: Str) -> Compound {
   compound = Compound { substance, water }
   check_name_comes_back(ion_table, compound)
   compound
+}
+
+// Returns each ion of two or more elements that's the whole of the formula, in the table's order.
+pub fn lone_ions(ion_table: Table, text: Str) -> List<Ion> {
+  (dry, water) = hydrates.split_formula(text)
+  parts = notation.parse(dry)
+  if water != :dry or notation.tally(parts).size < 2 { return [] }
+  terms = notation.bare_terms(parts) else return []
+  ion_table.ions_spelled(terms)
+}
+
+// A formula counts even if the table doesn't settle which compound it is.
+fn is_compound(ion_table: Table, parts: [Part]) -> Bool {
+  molecule = molecules.from_parts(ion_table, parts) catch _ { return false }
+  molecule is not none or deduction.has_a_salt(ion_table, parts)
 }
 
 // A table can give an ionic compound a molecule's name. With ions named hydrogen and disulfide,

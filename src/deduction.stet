@@ -56,6 +56,10 @@ pub fn identify(ion_table: Table, parts: [Part]) -> Salt {
   fail mistakes.unsettled("the table doesn't settle whether this is", names)
 }
 
+pub fn has_a_salt(ion_table: Table, parts: [Part]) -> Bool {
+  not salts_of(splitting.readings(ion_table, parts)).is_empty()
+}
+
 spec fn reading_of(salt: Salt, is_negative_first: Bool) -> Reading {
   Reading {
     positive: Side { ion: salt.cation, count: salt.cation_count, has_right_brackets: true },

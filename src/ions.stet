@@ -122,7 +122,11 @@ pub fn write_charges(cations: [Cation]) -> Text {
   cations.map(cation => cation.charge_per_atom()).sorted().map(write_charge).join(" or ")
 }
 
-pub type Table { pub readonly cations: List<Cation> = [], pub readonly anions: List<Anion> = [] }
+pub type Table {
+  pub readonly cations: List<Cation> = [],
+  pub readonly anions: List<Anion> = [],
+  in_order: List<Ion> = [],  // both kinds, as the instructor listed them
+}
   // A name, with its numeral, never means two ions.
   claim every i, a in @cations {
     every j, b in @cations {
@@ -173,6 +177,10 @@ pub fn Table.cations_named(self, word: Str) -> List<Cation> {
   @cations.filter(cation => cation.is_named(word))
 }
 
+pub fn Table.ions_spelled(self, terms: [Term]) -> List<Ion> {
+  @in_order.filter(ion => ion.spellings().any(spelling => spelling == terms))
+}
+
 pub fn Table.has_ions_named(self, positive: Str, negative: Str) -> Bool {
   @cations.any(cation => cation.is_named(positive))
     and @anions.any(anion => anion.is_named(negative))
@@ -190,6 +198,7 @@ pub fn Table.add(edit self, take ion: Ion) {
   if ion.charge < 0 {
     for listed in @anions { check_apart(ion, listed) }
     @anions.push(ion)
+    @in_order.push(ion)
     return
   }
 
@@ -203,6 +212,7 @@ pub fn Table.add(edit self, take ion: Ion) {
 
   for listed in @cations { check_apart(ion, listed) }
   @cations.push(ion)
+  @in_order.push(ion)
 }
 
 // Fails unless a name, with its numeral, can tell the two ions apart.

@@ -62,3 +62,26 @@ test "an ion that I look up is named, in the table's order" (drawn: List<Group>)
     }
   })
 }
+
+test "an ion of one element, or in brackets, isn't taken for a lone ion" with scenarios {
+  (formula, refusal) = each(
+    ("O2", "ion: that's the element oxygen, and not a compound"),
+    ("Hg2", "ion: that's the element mercury, and not a compound"),
+    ("NNN", "ion: the formula doesn't begin with a positive ion from the table"),
+    ("(SCN)", "ion: the formula doesn't begin with a positive ion from the table"),
+    ("SCN.H2O", "ion: the formula doesn't begin with a positive ion from the table"),
+    (" S₂CN ", "ion: that's the other ion, and not a compound"),
+  )
+  with_table(common_lines + "NNN - azide\nSCN - thiocyanate\nS2CN - other", () => {
+    expect run("name '{formula}'")
+      == CommandResult { exit_code: 2, stderr: "formulas: {refusal}\n" }
+  })
+}
+
+test "an ion that's also two compounds is refused for the tie" with scenarios {
+  lines = "Cu + copper\nCu 2+ copper\nMnO4 - permanganate\nMnO4 2- manganate\nCuMnO4 - odd"
+  with_table(lines, () => {
+    expect run("name CuMnO4").stderr
+      == "formulas: ion: the table doesn't settle whether this is copper(I) permanganate or copper(II) manganate\n"
+  })
+}

@@ -108,6 +108,9 @@ fn run(command: Command, loaded: LoadedTable) -> u8 {
       compound = compounds.from_formula(ion_table, formula)
       Console.print(compound.name(ion_table))
       if detail.explain { print_steps(working.toward_name(ion_table, compound)) }
+      for ion in compounds.lone_ions(ion_table, formula) {
+        remark("with a charge of {ions.write_charge(ion.charge)}, that would be the {ion.name} ion")
+      }
     }
     :formula(words, detail) => {
       compound = compounds.from_name(ion_table, words.join(" "))
@@ -155,8 +158,10 @@ fn print_marks(found: [Mistake], correction: Str) -> u8 {
   1
 }
 
+fn remark(message: Str) { io.print_error("formulas: {message}") }
+
 fn refuse(message: Str) -> u8 {
-  io.print_error("formulas: {message}")
+  remark(message)
   2
 }
 
