@@ -185,3 +185,12 @@ test "a formula that's one of the table's ions is said to be that ion" with scen
     expect run_command("check-name SO4 sulfur tetroxide") == prints("Correct")
   })
 }
+
+test "an answer that's just the negative ion is told only about its metal" with scenarios {
+  with_tool(() => {
+    expect run_command("check-formula 'potassium chromate' CrO4") == marks_wrong(
+      ["ion: the formula should begin with potassium, which is K"],
+      "The formula is K2CrO4",
+    )
+  })
+}
