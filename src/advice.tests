@@ -192,3 +192,22 @@ test "a right formula for the dry compound is told just that it has no water" (w
     expect found.all(mistake => mistake.message.starts_with("your answer has no water"))
   }
 }
+
+test "if I leave out the positive ion, my negative ion isn't blamed" (water: Water, given: Water) {
+  // With hydrogen listed, HSO4 looks like a salt too, and OH like one that's backwards.
+  ion_table = ion_file.parse(ion_file.built_in_text() + sim.one_of(["", "H + hydrogen"]))
+  cation = sim.one_of(ion_table.cations)
+  for anion in ion_table.anions {
+    wanted = Compound { substance: :ionic(Salt(cation, anion)), water }
+    for spelling in anion.spellings() {
+      answer = notation.write_terms(spelling) + given.formula_ending()
+      lines = formula_marking.mark(ion_table, wanted, answer).map(mistake => mistake.text())
+      line = "ion: the formula should begin with {cation.name}, which is {cation.formula()}"
+      if spelling[0].element.name == cation.name {
+        expect not lines.is_empty() and not lines.has(line)
+      } else {
+        expect lines == [line] + hydrates.mark(water, given).map(mistake => mistake.text())
+      }
+    }
+  }
+}
