@@ -31,6 +31,7 @@
 - A name that only one ion has, such as ferric, takes no numeral.
 - If a wrong formula can be read in several ways, the reading with the fewest mistakes is reported. Its subscripts are judged by the ions that the student used.
 - An answer is only taken to have several of a wrong ion, with their brackets left out, if they balance the right other ion. So for calcium nitrate, CaNO22 is told about its ion and its brackets, and for potassium perchlorate, KClO5 only about its ion.
+- An answer that's just one of the compound's negative ion, in any spelling, is told only to begin with the positive ion, and then about its water. That's unless it already begins with the positive ion's only element, as CrO4 does for chromium(III) chromate, or HSO4 if the positive ion is hydrogen.
 - Slips of case and of brackets get those labels in any of the table's spellings, so NaCH3CoO is told about its case.
 - Slips of charge, subscript, brackets, case and water get the same lines with an acetate first as in the usual order. So does a miscounted atom, as in CH4COONa. But an answer in that order with other symbols, which spell no listed ion, is told how the usual formula begins and ends.
 - Brackets around one symbol of an ion, as in (Hg)2Cl2 or Na2(O)2, are a slip of brackets, and don't make it another ion.

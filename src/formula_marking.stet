@@ -86,6 +86,7 @@ fn mark_salt(ion_table: Table, salt: Salt, parts: [Part]) -> List<Mistake> {
     salts.counts_are_unique(salt, reading.positive.count, reading.negative.count)
   }
 
+  if is_anion_alone(salt, parts) { return [missing_cation(salt)] }
   if is_reduced_from(parts, salt.parts()) { return [reduced_mistake(salt)] }
 
   explanations = splitting.readings(ion_table, parts)
@@ -93,6 +94,21 @@ fn mark_salt(ion_table: Table, salt: Salt, parts: [Part]) -> List<Mistake> {
     .map(reading => mark_reading(salt, reading))
   explanations.min_by(unlikeliness)
     else mark_unreadable(ion_table, salt, in_usual_order(salt, parts))
+}
+
+// CrO4 could be read as chromium and oxide, but for potassium chromate it's the chromate. For
+// chromium(III) chromate, it does begin with the right metal.
+fn is_anion_alone(salt: Salt, parts: [Part]) -> Bool {
+  terms = notation.bare_terms(parts) else return false
+  salt.anion.spellings().any(spelling => spelling == terms)
+    and not (salt.cation.spelling is [own] and own.element == terms[0].element)
+}
+
+fn missing_cation(salt: Salt) -> Mistake {
+  Mistake(
+    :ion,
+    "the formula should begin with {salt.cation.name}, which is {salt.cation.formula()}",
+  )
 }
 
 // ClO5 could be five hypochlorites without their brackets. If the name doesn't ask for that ion,
@@ -195,12 +211,7 @@ fn mark_unreadable(ion_table: Table, salt: Salt, parts: [Part]) -> List<Mistake>
 
   var found = List<Mistake>()
   if splitting.leading(ion_table.cations_named(salt.cation.name), parts).is_empty() {
-    found.push(
-      Mistake(
-        :ion,
-        "the formula should begin with {salt.cation.name}, which is {salt.cation.formula()}",
-      )
-    )
+    found.push(missing_cation(salt))
   }
 
   if splitting.trailing([salt.anion], parts).is_empty() {
