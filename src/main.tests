@@ -194,3 +194,18 @@ test "an answer that's just the negative ion is told only about its metal" with 
     )
   })
 }
+
+test "a question is only asked for brackets that would get it named" with scenarios {
+  with_tool(() => {
+    expect run_command("name K2S2O8")
+      == refuses("ion: what follows potassium isn't a negative ion in the table")
+    expect run_command("check-name AlOH2 aluminum hydroxide")
+      == refuses("ion: what follows aluminum isn't a negative ion in the table")
+    expect run_command("name AlOH3") == refuses(
+      "brackets: for more than one hydroxide ion, put OH in brackets, with the subscript outside"
+    )
+    expect run_command("name CaNO32") == refuses(
+      "brackets: for more than one nitrate ion, put NO3 in brackets, with the subscript outside"
+    )
+  })
+}
