@@ -4,9 +4,11 @@ import ./compounds
 import ./formula_marking
 import ./hydrates
 import ./ion_file
+import ./ions { Table }
 import ./mistakes { Mistake, Topic }
 import ./model { Negative, Pair, Question, choices, counted }
 import ./molecule_model { Binary }
+import ./notation
 
 // One ion as a student writes it.
 data Written { formula: Text, count: Int, is_group: Bool }
@@ -182,6 +184,51 @@ test "any other negative ion is told that it comes second" (question: Question) 
   answer = end.text() + start.text() + question.water.draw_ending()
   expect formula_marking.mark(ion_table, wanted, answer).map(mistake => mistake.text())
     == ["ion: the positive ion is written first"]
+}
+
+// Returns the ways to write several of a group without brackets around just the group.
+fn Written.unbracketed(self) -> List<Text> {
+  terms = notation.parse(@formula).flat_map(part => part.terms())
+  multiplied = terms.map(term => "{term.element.symbol}{term.count * @count}").join("")
+  ["{@formula}{@count}", "({@formula}{@count})", multiplied, "({multiplied})"]
+}
+
+// Returns none if the formula is named.
+fn refusal_of(ion_table: Table, formula: Str) -> Text? {
+  _ = compounds.from_formula(ion_table, formula) catch mistake { return mistake.message }
+  none
+}
+
+test "if a refusal asks for brackets around my negative ion, they get it named" (
+  question: Question,
+) {
+  ion_table = ion_file.parse(question.listing().text())
+  negative = question.pair.negative
+  if not negative.is_group { return }
+  advice = "for more than one {choices(negative.words)[0]} ion"
+  (positive_ion, negative_ion) = draw_right(question.pair)
+  start = Written { ..positive_ion, count: sim.one_of([positive_ion.count, 1 + Sim.below(4)]) }
+  is_negative_first = negative.may_come_first() and Sim.below(2) == 0
+  water = question.water.draw_ending()
+  for count in 2..=6 {
+    end = Written { ..negative_ion, count }
+    formulas = ([end.text()] + end.unbracketed()).map(text => if is_negative_first {
+      text + start.text()
+    } else {
+      start.text() + text
+    })
+
+    is_named = refusal_of(ion_table, formulas[0] + water) is none
+    for formula in formulas[1..] {
+      refusal = refusal_of(ion_table, formula + water) else continue
+      expect is_named or not refusal.starts_with(advice)
+
+      // And a right formula that has only lost those brackets is asked for them.
+      if is_named and (start.count, count) == question.pair.counts() {
+        expect refusal.starts_with(advice)
+      }
+    }
+  }
 }
 
 // Changes the case of one letter, and of each of the others one time in four.
