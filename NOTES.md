@@ -1,7 +1,7 @@
 # Notes
 
 ## Open questions
-- **What should `name` say of an unlisted ion that's a multiple of a listed one?** It asks for brackets, which helps with AlOH2 but misleads with K2S2O8, a persulfate. It could say that the negative ion isn't in the table, for both.
+- **What should `name` say of an acetate-first formula that it can't split into two ions?** CH3COO3Pb and CH3(COO)2Pb are told that they don't begin with a positive ion from the table. In the usual order they'd be told that what follows lead isn't a negative ion, but here nothing follows it.
 - **Are the words of a full name blamed if something else is wrong?** They aren't, since they're right. For H2S, `dihydrogen(I) monosulfide` is told only about its numeral, and `dihydrogen monosulfide monohydrate` only about its water.
 - **Should water with no dot be recognized when the answer can be read another way?** It isn't. `CuSO45H20`, with a zero, is read as 20 hydrogen atoms and is told that it has no water, and so is `Cu(H2O)5SO4`. In `CaSO40.5H2O` the decimal point counts as the dot, so it's told that it has 5 H2O. Each could be asked for the dot instead.
 - **May a symbol in brackets look like a numeral?** It may, so a wrong formula for NI3 is told that it needs "nitrogen (N) and then iodine (I)". A symbol has a space before its bracket, and a numeral never has.
@@ -17,12 +17,14 @@
 7. When the marks tell me to write a word, it's a word of the name that I'm then shown.
 8. If my formula for a hydrate ends in its water, I'm never told that it has none.
 9. A formula with its acetate first means the same compound as it does in the usual order.
+10. If a refusal asks me for brackets around a negative ion, my formula is named once its brackets are right.
 
 ## Other rules
 - Case means nothing in a name, so `Iron(iii) Sulfate` is read as iron(III) sulfate.
 - If the table splits a formula in two ways, the reading whose negative ion is a single atom wins, so PbO2 is lead(IV) oxide. Any other tie is refused, and the readings are listed.
 - A metalloid is a metal if the table lists it as a positive ion. So SbCl3 is antimony(III) chloride with one table, and antimony trichloride with another.
 - `name` and `formula` refuse a faulty question, such as Ca(Cl)2, Ca2S2 or sodium(I) chloride, and say what's wrong with it.
+- A question isn't read as several of a negative ion without their brackets, unless it would be named with all of its brackets right, in the spelling and order that were typed. So NH42S2O8 is told about its negative ion, and not about brackets for ammonium.
 - A message never repeats a faulty formula or numeral, so that rules 1 and 2 hold for messages too.
 - lead(II) peroxide is written PbO2, but it's marked wrong as a name for PbO2. The same goes for the other peroxides that read as oxides.
 - A numeral is the charge on each atom, so Hg2 with a charge of 2+ is mercury(I). An ion's own subscripts are never reduced.

@@ -28,6 +28,8 @@ The program can't tell which molecules really exist, so it names any formula of 
     $ formulas name MnO4
     formulas: ion: that's the permanganate ion, and not a compound
 
+A question is only asked for brackets around its negative ion if they'd get it named, as with AlOH3. Beyond that, a formula can't show whether it's a slip or an ion that isn't listed. So AlOH2, which is a slip, and K2S2O8, which is a real persulfate, are both told that what follows the metal isn't a negative ion in the table.
+
 ## Checking an answer
 The question comes first, and then the student's answer.
 

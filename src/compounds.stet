@@ -43,9 +43,16 @@ pub fn from_formula(ion_table: Table, text: Str) -> Compound {
     fail Mistake(:ion, "that's the {ion.name} ion, and not a compound")
   }
 
+  from_parts(ion_table, parts, water) else fail deduction.why_refused(ion_table, parts, mended => {
+    (from_parts(ion_table, mended, water) is not none) catch _ { false }
+  })
+}
+
+// Returns none if the formula is neither a molecule's nor a salt's.
+fn from_parts(ion_table: Table, parts: [Part], water: Water) -> Compound? {
   substance: Substance = match molecules.from_parts(ion_table, parts) {
     some(molecule) => :molecular(molecule)
-    none => :ionic(deduction.identify(ion_table, parts))
+    none => :ionic(try deduction.identify(ion_table, parts))
   }
 
   compound = Compound { substance, water }

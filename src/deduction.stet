@@ -1,7 +1,7 @@
 // Works out which ionic compound a formula stands for, from the need for balance.
 part proofs/deduction
 
-import ./ions { Table }
+import ./ions { Spelling, Table }
 import ./mistakes { Mistake }
 import ./notation { Part }
 import ./salt_names
@@ -13,13 +13,14 @@ spec fn is_meant_by(salt: Salt, ion_table: Table, parts: [Part]) -> Bool {
   salt.is_in(ion_table) and salt.is_written_as(notation.parts_text(parts))
 }
 
-pub fn identify(ion_table: Table, parts: [Part]) -> Salt {
-  claim if succeeds { is_meant_by(result, ion_table, parts) }
+// Returns none if no salt has the formula, and fails if the table leaves it open.
+pub fn identify(ion_table: Table, parts: [Part]) -> Salt? {
+  claim if succeeds and result is some(salt) { is_meant_by(salt, ion_table, parts) }
 
   // No other salt has that formula, unless this is the only one whose negative ion is one atom.
   claim every other: Salt {
     if succeeds and is_meant_by(other, ion_table, parts) and other != result {
-      result.anion.is_single_atom() and not other.anion.is_single_atom()
+      result is some(salt) and salt.anion.is_single_atom() and not other.anion.is_single_atom()
     }
   }
 
@@ -30,8 +31,7 @@ pub fn identify(ion_table: Table, parts: [Part]) -> Salt {
     }
   }
 
-  readings = splitting.readings(ion_table, parts)
-  found = salts_of(readings)
+  found = salts_of(splitting.readings(ion_table, parts))
   prove every salt in found { is_meant_by(salt, ion_table, parts) }
   prove every salt: Salt {
     if is_meant_by(salt, ion_table, parts) { found.has(salt) }
@@ -40,10 +40,7 @@ pub fn identify(ion_table: Table, parts: [Part]) -> Salt {
   }
 
   if found is [only] { return only }
-  if found.is_empty() {
-    closest = readings.min_by(distance) else fail why_no_reading(ion_table, parts)
-    fail why_no_salt(ion_table, closest)
-  }
+  if found.is_empty() { return none }
 
   // There are two or more, and they differ.
   prove found[0] != found[1]
@@ -60,18 +57,20 @@ pub fn has_a_salt(ion_table: Table, parts: [Part]) -> Bool {
   not salts_of(splitting.readings(ion_table, parts)).is_empty()
 }
 
-spec fn reading_of(salt: Salt, is_negative_first: Bool) -> Reading {
-  Reading {
-    positive: Side { ion: salt.cation, count: salt.cation_count, has_right_brackets: true },
-    negative: Side { ion: salt.anion, count: salt.anion_count, has_right_brackets: true },
-    is_negative_first,
-  }
+// Whether the reading has the salt's own ions and counts, rightly bracketed.
+spec fn stands_for(reading: Reading, salt: Salt) -> Bool {
+  Reading { positive, negative, .. } = reading
+  positive.ion == salt.cation
+    and negative.ion == salt.anion
+    and positive.count == salt.cation_count
+    and negative.count == salt.anion_count
+    and positive.has_right_brackets
+    and negative.has_right_brackets
 }
 
 fn salts_of(readings: [Reading]) -> List<Salt> {
   claim every salt: Salt {
-    result.has(salt)
-      == (readings.has(reading_of(salt, false)) or readings.has(reading_of(salt, true)))
+    result.has(salt) == any reading in readings { stands_for(reading, salt) }
   }
 
   claim every i, a in result {
@@ -90,15 +89,26 @@ fn salts_of(readings: [Reading]) -> List<Salt> {
 
 // Returns the salt only if the reading is how it should be written.
 fn salt_of(reading: Reading) -> Salt? {
-  claim every meant: Salt {
-    (result == meant) == (reading == reading_of(meant, reading.is_negative_first))
-  }
+  claim every meant: Salt { (result == meant) == stands_for(reading, meant) }
 
   salt = Salt(reading.positive.ion, reading.negative.ion)
   proof salts.ions_settle_salt(salt)
   has_counts =
     reading.positive.count == salt.cation_count and reading.negative.count == salt.anion_count
   if has_counts and reading.has_right_brackets() { salt } else { none }
+}
+
+// Explains a formula that no salt has. `is_named` says whether another formula would get a name.
+pub fn why_refused(ion_table: Table, parts: [Part], is_named: fn([Part]) -> Bool) -> Mistake {
+  // K2S2O8 isn't two sulfates that lack their brackets, since K2(SO4)2 would be refused too.
+  // The subscripts have to be right too, so that the advice is about the ion that would be named.
+  likely = splitting.readings(ion_table, parts).filter(reading => {
+    not reading.negative.lacks_brackets()
+      or (reading.subscript_mistake() is none and is_named(reading.with_right_brackets()))
+  })
+
+  closest = likely.min_by(distance) else return why_no_reading(ion_table, parts)
+  why_no_salt(ion_table, closest)
 }
 
 // Orders the readings of a faulty formula, with the one that was most likely meant first.

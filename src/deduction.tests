@@ -1,9 +1,9 @@
+import ./compounds
 import ./ion_file
 
 fn name_with(table_text: Str, formula: Str) -> Text {
   ion_table = ion_file.parse(table_text)
-  salt = identify(ion_table, notation.parse(formula)) catch mistake { return mistake.text() }
-  salt_names.write(ion_table, salt)
+  compounds.from_formula(ion_table, formula).name(ion_table) catch mistake { mistake.text() }
 }
 
 fn name_of(formula: Str) -> Text { name_with(ion_file.built_in_text(), formula) }
@@ -26,6 +26,13 @@ test name_of {
   "Ca2S2"       => "subscript: the charges balance, but the subscripts aren't in lowest terms"
   "HgCl"        => "charge: the chloride comes to 1-, so mercury would be 1+, and that ion is written Hg2"
   "CaOH2"       => "brackets: for more than one hydroxide ion, put OH in brackets, with the subscript outside"
+  "CH3COO2Pb"   => "brackets: for more than one acetate ion, put C2H3O2 in brackets, with the subscript outside"
+  "NH42SO4"     => "brackets: for more than one ammonium ion, put NH4 in brackets, with the subscript outside"
+  "K2(S2O8)"    => "ion: what follows potassium isn't a negative ion in the table"
+  "NH42S2O8"    => "ion: what follows ammonium isn't a negative ion in the table"
+  "Ca2S2O8"     => "ion: what follows calcium isn't a negative ion in the table"
+  "CH3COO3Pb"   => "ion: the formula doesn't begin with a positive ion from the table"
+  "Ca2O4"       => "charge: the oxide comes to 8-, so calcium would be 4+, but it can only be 2+"
   "Ca(Cl)2"     => "brackets: chloride is a single atom, so it takes no brackets"
   "Na(OH)"      => "brackets: there's only one hydroxide ion, so it takes no brackets"
   "Ba(O)2"      => "brackets: there's only one peroxide ion, so it takes no brackets"
@@ -58,4 +65,17 @@ test "a tie between the two orders is settled like any other" {
 
   // One compound that can be read in both orders is no tie.
   expect name_with("H + hydrogen\nHCOO, COOH - formate", "HCOOH") == "hydrogen formate"
+}
+
+test "advice on brackets never leads to a tie, another ion, or another compound's name" {
+  // Only one of the two spellings is shared.
+  tin = "Sn 2+ tin\nSn 4+ tin\nClO, OCl - hypochlorite\nOCl 2- other"
+  expect name_with(tin, "SnCl2O2").starts_with("brackets: for more than one hypochlorite ion")
+  expect name_with(tin, "SnO2Cl2") == "ion: what follows tin isn't a negative ion in the table"
+
+  mercury = "Hg2 2+ mercury\nHg 2+ mercury\nMnO4 - permanganate\nMnO4 2- manganate"
+  expect name_with(mercury, "Hg2MnO42").starts_with("brackets: for more than one permanganate ion")
+
+  expect name_with("BH2 2+ boron\nN3 - nitride", "BH2N6")
+    == "ion: what follows boron isn't a negative ion in the table"
 }

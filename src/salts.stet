@@ -160,7 +160,7 @@ pub fn Salt.deduction(self) -> Text {
 }
 
 // Brackets go around a group of atoms, and only when there's more than one of that group.
-pub fn ion_parts(spelling: Spelling, count: IonCount) -> List<Part> {
+pub fn ion_parts(spelling: Spelling, count: Count) -> List<Part> {
   claim every element: Element {
     atoms_in(result, element) == count * atoms_in_terms(spelling, element)
   }

@@ -223,8 +223,10 @@ test "if a refusal asks for brackets around my negative ion, they get it named" 
       refusal = refusal_of(ion_table, formula + water) else continue
       expect is_named or not refusal.starts_with(advice)
 
-      // And a right formula that has only lost those brackets is asked for them.
-      if is_named and (start.count, count) == question.pair.counts() {
+      // And a right formula that has only lost those brackets is asked for them. But Cu(ClO2) is
+      // as close to copper(I) chlorite, which takes none.
+      is_other = refusal_of(ion_table, formula.replace("(", "").replace(")", "")) is none
+      if is_named and not is_other and (start.count, count) == question.pair.counts() {
         expect refusal.starts_with(advice)
       }
     }

@@ -5,8 +5,8 @@ import ./mistakes { Mistake }
 import ./notation { Count, Part, Term }
 import ./salts
 
-// One end of a formula, read as some number of one ion.
-pub data Side { ion: Ion, count: Count, has_right_brackets: Bool }
+// One end of a formula, read as some number of one ion, in one of its spellings.
+pub data Side { ion: Ion, spelling: Spelling, count: Count, has_right_brackets: Bool }
 
 // Whether the text is that many of the ion, in one of its spellings.
 pub spec fn Side.is_written_as(self, text: [u8]) -> Bool {
@@ -17,7 +17,8 @@ pub spec fn Side.is_written_as(self, text: [u8]) -> Bool {
 pub spec fn Side.is_right_for(self, candidates: [Ion], parts: [Part]) -> Bool {
   @has_right_brackets
     and candidates.has(@ion)
-    and any spelling in @ion.accepted() { parts == salts.layout(spelling, @count) }
+    and @ion.accepted().has(@spelling)
+    and parts == salts.layout(@spelling, @count)
 }
 
 pub fn Side.total_charge(self) -> Int { @count * @ion.charge }
@@ -62,6 +63,13 @@ pub fn Reading.is_balanced(self) -> Bool {
 
 pub fn Reading.has_right_brackets(self) -> Bool {
   @positive.has_right_brackets and @negative.has_right_brackets
+}
+
+// Returns the formula that was read, with its brackets put right.
+pub fn Reading.with_right_brackets(self) -> List<Part> {
+  positive = salts.ion_parts(@positive.spelling, @positive.count)
+  negative = salts.ion_parts(@negative.spelling, @negative.count)
+  if @is_negative_first { negative + positive } else { positive + negative }
 }
 
 pub fn Reading.subscript_mistake(self) -> Mistake? {
@@ -221,7 +229,7 @@ fn read_side(ion: Ion, spelling: Spelling, parts: [Part]) -> Side? {
   claim if result is some(side) { side.ion == ion }
   claim every count: Count {
     if parts == salts.layout(spelling, count) {
-      result == Side { ion, count, has_right_brackets: true }
+      result == Side { ion, spelling, count, has_right_brackets: true }
     }
   }
 
@@ -233,17 +241,17 @@ fn read_side(ion: Ion, spelling: Spelling, parts: [Part]) -> Side? {
     // In (Hg)2, the ion's own subscript has been left outside.
     if spelling is [own] and own.count > 1 and terms == [Term { element: own.element }] {
       count = try multiplied_out([Term { ..own, count: outside }], spelling)
-      return Side { ion, count, has_right_brackets: false }
+      return Side { ion, spelling, count, has_right_brackets: false }
     }
 
     inside = try repeats(terms, spelling)
     has_right_brackets = inside == 1 and outside > 1 and not notation.is_single_atom(spelling)
-    return Side { ion, count: try Count.of(inside * outside), has_right_brackets }
+    return Side { ion, spelling, count: try Count.of(inside * outside), has_right_brackets }
   }
 
   if parts.size != spelling.size { return none }
   count = try repeats(try notation.bare_terms(parts), spelling)
-  Side { ion, count, has_right_brackets: count == 1 or notation.is_single_atom(spelling) }
+  Side { ion, spelling, count, has_right_brackets: count == 1 or notation.is_single_atom(spelling) }
 }
 
 // Returns how many of an ion the terms stand for. A student who leaves the brackets out of (NO3)2
@@ -297,7 +305,7 @@ test "each end of a formula is matched with the table's ions" {
     ("(NO32)", 2, false),
   )
   expect sides([nitrate], notation.parse(text))
-    == [Side { ion: nitrate, count, has_right_brackets }]
+    == [Side { ion: nitrate, spelling: nitrate.spelling, count, has_right_brackets }]
   expect sides([nitrate], notation.parse(each("NO2", "NO31", "N2O3", "O3N", "N(O3)", "No3"))) == []
 }
 
@@ -305,6 +313,6 @@ test "a lone symbol in brackets is only an ion whose subscript divides the one o
   azide = Ion { spelling: [Term { element: :nitrogen, count: 3 }], charge: -1, name: "azide" }
   (text, count) = each(("(N)3", 1), ("(N)6", 2))
   expect sides([azide], notation.parse(text))
-    == [Side { ion: azide, count, has_right_brackets: false }]
+    == [Side { ion: azide, spelling: azide.spelling, count, has_right_brackets: false }]
   expect sides([azide], notation.parse(each("(N)", "(N)4", "(N)32", "(N8)4", "(O)3"))) == []
 }
