@@ -4,7 +4,11 @@ import server/scenarios { CommandResult, run_command }
 const small_table = "Fe 3+ iron\nCl 1- chloride\n"
 
 fn with_tool(scene: fn()) {
-  files = [("small", small_table), ("broken", "Na 1+ sodium\nCl chloride\n")]
+  files = [
+    ("small", small_table),
+    ("broken", "Na 1+ sodium\nCl chloride\n"),
+    ("week3", "# week 3\rK 1+ potassium\rHCOO 1- formate\r"),
+  ]
   scenarios.run(main, autostart: false, files: files.map(x => (x.0, x.1.bytes)), scene)
 }
 
@@ -207,5 +211,12 @@ test "a question is only asked for brackets that would get it named" with scenar
     expect run_command("name CaNO32") == refuses(
       "brackets: for more than one nitrate ion, put NO3 in brackets, with the subscript outside"
     )
+  })
+}
+
+test "a table's lines may end in a carriage return alone" with scenarios {
+  with_tool(() => {
+    expect run_command("--ions week3 name HCOOK") == prints("potassium formate")
+    expect run_command("--ions week3 ions") == prints("# week 3\nK 1+ potassium\nHCOO 1- formate")
   })
 }
