@@ -57,3 +57,27 @@ test refusal_of {
   "N 3+ nitrogen\nN 5+ nitrogen"            => "2: nitrogen is already an ion's name, and only a metal has several charges"
   "MnO4 1- permanganate\nMnO4 2- manganate" => "accepted"
 }
+
+table Ending | text: Str {
+  lf         | "\n"
+  cr         | "\r"
+  cr_lf      | "\r\n"
+}
+
+table Line | text: Str {
+  blank    | " "
+  comment  | "# week 3"
+  sodium   | "Na + sodium"
+  iron     | "Fe 2+ iron  # ferrous"
+  chloride | "Cl - chloride"
+  faulty   | "O oxide"
+}
+
+test "how a table's lines end changes neither its ions nor the line that's blamed" (
+  drawn: List<(Line, Ending)>,
+) {
+  plain = drawn.map(((line, _)) => "{line.text}\n").join("")
+  mixed = drawn.map(((line, ending)) => "{line.text}{ending.text}").join("")
+  expect refusal_of(mixed) == refusal_of(plain)
+  if refusal_of(plain) == "accepted" { expect parse(mixed) == parse(plain) }
+}
