@@ -46,5 +46,6 @@
 - A wrong name for one of those is explained against the usual name. Of two words, one that matches gets no line, one with a counting prefix in front gets a prefix line, and anything else gets an element line. All that follows the first word counts as the second. For water, ammonia and methane, wrong words get one element line in all. Lines about a numeral and about water follow.
 - Attached water is a half (hemihydrate) or a whole number, and hydrate always needs a prefix.
 - An answer ends in its water if it ends in H2O, or in H2O and a closing round bracket, with or without a subscript, which may be ½ or 1/2. But a right formula for the dry compound has no water, even if it ends like that.
+- A line of the table ends in LF, CR LF or a CR alone, and `formulas ions` prints each with LF.
 - In the table, an ion's formula has no brackets, a name has only the letters a to z, and a positive ion's name is one word. Only a metal may have several charges under one name, and each of its lines has the same first name.
 - Prefixes count up to 99, a charge goes up to 3999, which is the largest roman numeral, and a subscript has up to nine digits.

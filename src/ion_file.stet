@@ -10,9 +10,14 @@ pub data LineError { line_number: Int, message: Text }
 
 pub fn built_in_text() -> Str { built_in_bytes.utf8() else panic("ions.txt isn't UTF-8") }
 
+// A line ends in LF, CR LF or a CR alone.
+pub fn lines(text: Str) -> List<Text> {
+  text.replace("\r\n", "\n").replace("\r", "\n").lines().map(line => "{line}")
+}
+
 pub fn parse(text: Str) -> Table {
   var ion_table = Table()
-  for index, line in text.lines() {
+  for index, line in lines(text) {
     (content, _) = line.cut('#')
     words = unicode.split_where(content, c => c.is_space()).filter(word => not word.is_empty())
     if words.is_empty() { continue }

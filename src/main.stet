@@ -127,7 +127,7 @@ fn run(command: Command, loaded: LoadedTable) -> u8 {
       found = formula_marking.mark(ion_table, wanted, answer)
       return print_marks(found, "The formula is {wanted.formula()}")
     }
-    :ions => for line in loaded.text.lines() { Console.print(line) }
+    :ions => for line in ion_file.lines(loaded.text) { Console.print(line) }
   }
 
   0
