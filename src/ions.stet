@@ -61,7 +61,18 @@ pub fn Ion.is_single_atom(self) -> Bool { notation.is_single_atom(@spelling) }
 // Textbooks write sodium acetate as CH3COONa, so a negative ion may come first if one of its
 // formulas ends in COO.
 pub fn Ion.may_come_first(self) -> Bool {
+  claim result == @ends_in_coo()
+
   @spellings().any(spelling => spelling.last_items(3) == carboxylate)
+}
+
+pub spec fn Ion.ends_in_coo(self) -> Bool {
+  any spelling in @accepted() {
+    spelling is [.., first, second, third]
+      and first == Term { element: :carbon }
+      and second == Term { element: :oxygen }
+      and third == Term { element: :oxygen }
+  }
 }
 
 // Returns the metal of a positive ion that has nothing else in it, such as Fe or Hg2. A metalloid

@@ -89,19 +89,25 @@ pub spec fn layout(spelling: Spelling, count: Count) -> [Part] {
 }
 
 pub spec fn Salt.text(self, positive: [Term], negative: [Term]) -> [u8] {
+  claim notation.is_formula_text(result)
+
   ion_text(positive, @cation_count) + ion_text(negative, @anion_count)
 }
 
 pub spec fn Salt.text_with_negative_first(self, positive: [Term], negative: [Term]) -> [u8] {
+  claim notation.is_formula_text(result)
+
   ion_text(negative, @anion_count) + ion_text(positive, @cation_count)
 }
 
 // Whether the text is the salt's formula, in any spelling and order that the table accepts.
 pub spec fn Salt.is_written_as(self, text: [u8]) -> Bool {
+  claim if result { notation.is_formula_text(text) }
+
   any positive in @cation.accepted() {
     any negative in @anion.accepted() {
       text == @text(positive, negative)
-        or (@anion.may_come_first() and text == @text_with_negative_first(positive, negative))
+        or (@anion.ends_in_coo() and text == @text_with_negative_first(positive, negative))
     }
   }
 }
@@ -122,7 +128,7 @@ pub fn Salt.formulas(self) -> List<Text> {
     }
   }
 
-  claim if @anion.may_come_first() {
+  claim if @anion.ends_in_coo() {
     every positive in @cation.accepted() {
       every negative in @anion.accepted() {
         any text in result { text.bytes == @text_with_negative_first(positive, negative) }
@@ -130,16 +136,20 @@ pub fn Salt.formulas(self) -> List<Text> {
     }
   }
 
-  var found = List<Text>()
-  for positive in @cation.spellings() {
-    for negative in @anion.spellings() {
-      (start, end) = (ion_parts(positive, @cation_count), ion_parts(negative, @anion_count))
-      found.push(notation.write(start + end))
-      if @anion.may_come_first() { found.push(notation.write(end + start)) }
-    }
+  @cation.spellings()
+    .flat_map(positive => @anion.spellings().flat_map(negative => @orders(positive, negative)))
+}
+
+fn Salt.orders(self, positive: Spelling, negative: Spelling) -> List<Text> {
+  claim result.size == if @anion.ends_in_coo() { 2 } else { 1 }
+  claim result[0].bytes == @text(positive, negative)
+  claim if result.size == 2 {
+    result[1].bytes == @text_with_negative_first(positive, negative)
   }
 
-  found
+  (start, end) = (ion_parts(positive, @cation_count), ion_parts(negative, @anion_count))
+  usual = notation.write(start + end)
+  if @anion.may_come_first() { [usual, notation.write(end + start)] } else { [usual] }
 }
 
 // Says how a metal's charge follows from the need for balance.

@@ -90,7 +90,7 @@ pub fn Reading.subscript_mistake(self) -> Mistake? {
 pub spec fn Reading.fits(self, ion_table: Table, parts: [Part]) -> Bool {
   ion_table.cations.any(cation => @positive.ion == cation)
     and ion_table.anions.any(anion => @negative.ion == anion)
-    and (not @is_negative_first or @negative.ion.may_come_first())
+    and (not @is_negative_first or @negative.ion.ends_in_coo())
     and (not @has_right_brackets() or @is_written_as(notation.parts_text(parts)))
 }
 
@@ -98,7 +98,7 @@ pub spec fn Reading.fits(self, ion_table: Table, parts: [Part]) -> Bool {
 pub spec fn Reading.is_right_at(self, ion_table: Table, parts: [Part], at: Int) -> Bool {
   0 < at < parts.size
     and if @is_negative_first {
-      @negative.ion.may_come_first()
+      @negative.ion.ends_in_coo()
         and @negative.is_right_for(ion_table.anions, parts[..at])
         and @positive.is_right_for(ion_table.cations, parts[at..])
     } else {

@@ -51,7 +51,7 @@ proof fn has_a_reading(salt: Salt, ion_table: Table, parts: [Part]) {
 
   prove every positive in salt.cation.accepted() {
     every negative in salt.anion.accepted() {
-      if salt.anion.may_come_first()
+      if salt.anion.ends_in_coo()
           and notation.parts_text(parts) == salt.text_with_negative_first(positive, negative) {
         reading_of(salt, positive, negative, true)
           .is_right_at(ion_table, parts, salts.layout(negative, salt.anion_count).size)
