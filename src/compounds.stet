@@ -72,7 +72,7 @@ pub fn lone_ions(ion_table: Table, text: Str) -> List<Ion> {
 // A formula counts even if the table doesn't settle which compound it is.
 fn is_compound(ion_table: Table, parts: [Part]) -> Bool {
   molecule = molecules.from_parts(ion_table, parts) catch _ { return false }
-  molecule is not none or deduction.has_a_salt(ion_table, parts)
+  molecule is not none or ((deduction.identify(ion_table, parts) is not none) catch _ { true })
 }
 
 // A table can give an ionic compound a molecule's name. With ions named hydrogen and disulfide,

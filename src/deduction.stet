@@ -53,10 +53,6 @@ pub fn identify(ion_table: Table, parts: [Part]) -> Salt? {
   fail mistakes.unsettled("the table doesn't settle whether this is", names)
 }
 
-pub fn has_a_salt(ion_table: Table, parts: [Part]) -> Bool {
-  not salts_of(splitting.readings(ion_table, parts)).is_empty()
-}
-
 // Whether the reading has the salt's own ions and counts, rightly bracketed.
 spec fn stands_for(reading: Reading, salt: Salt) -> Bool {
   Reading { positive, negative, .. } = reading
