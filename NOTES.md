@@ -1,7 +1,7 @@
 # Notes
 
 ## Open questions
-- **What should `name` say of an acetate-first formula that it can't split into two ions?** CH3COO3Pb and CH3(COO)2Pb are told that they don't begin with a positive ion from the table. In the usual order they'd be told that what follows lead isn't a negative ion, but here nothing follows it.
+- **Should a line about an acetate-first slip be reworded for that order?** It isn't, since slips get the same lines in both orders. So the question CH3COO3Pb is told that what follows lead isn't a negative ion, and the answer CH4COONa that it should end with acetate.
 - **Are the words of a full name blamed if something else is wrong?** They aren't, since they're right. For H2S, `dihydrogen(I) monosulfide` is told only about its numeral, and `dihydrogen monosulfide monohydrate` only about its water.
 - **Should water with no dot be recognized when the answer can be read another way?** It isn't. `CuSO45H20`, with a zero, is read as 20 hydrogen atoms and is told that it has no water, and so is `Cu(H2O)5SO4`. In `CaSO40.5H2O` the decimal point counts as the dot, so it's told that it has 5 H2O. Each could be asked for the dot instead.
 - **May a symbol in brackets look like a numeral?** It may, so a wrong formula for NI3 is told that it needs "nitrogen (N) and then iodine (I)". A symbol has a space before its bracket, and a numeral never has.
@@ -35,7 +35,7 @@
 - An answer is only taken to have several of a wrong ion, with their brackets left out, if they balance the right other ion. So for calcium nitrate, CaNO22 is told about its ion and its brackets, and for potassium perchlorate, KClO5 only about its ion.
 - An answer that's just one of the compound's negative ion, in any spelling, is told only to begin with the positive ion, and then about its water. That's unless it already begins with the positive ion's only element, as CrO4 does for chromium(III) chromate, or HSO4 if the positive ion is hydrogen.
 - Slips of case and of brackets get those labels in any of the table's spellings, so NaCH3CoO is told about its case.
-- Slips of charge, subscript, brackets, case and water get the same lines with an acetate first as in the usual order. So does a miscounted atom, as in CH4COONa. But an answer in that order with other symbols, which spell no listed ion, is told how the usual formula begins and ends.
+- Slips of charge, subscript, brackets, case and water get the same marks and refusals with an acetate first as in the usual order. So does a miscounted atom, as in CH4COONa. But an answer in that order with other symbols, which spell no listed ion, is told how the usual formula begins and ends.
 - Brackets around one symbol of an ion, as in (Hg)2Cl2 or Na2(O)2, are a slip of brackets, and don't make it another ion.
 - An answer that can't be read at all is wrong, and only its first fault is reported. Nothing is said about how much water it has.
 - A formula of two nonmetals is named as a molecule, in the order that it's written, and never as a pair of ions.

@@ -152,7 +152,8 @@ fn why_no_reading(ion_table: Table, parts: [Part]) -> Mistake {
     return Mistake(:ion, "that's the element {term.element.name}, and not a compound")
   }
 
-  if splitting.leading(ion_table.cations, parts).first() is some(side) {
+  usual = splitting.in_usual_order(ion_table.cations, ion_table.anions, parts)
+  if splitting.leading(ion_table.cations, usual).first() is some(side) {
     return Mistake(:ion, "what follows {side.ion.name} isn't a negative ion in the table")
   }
 

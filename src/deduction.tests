@@ -31,7 +31,7 @@ test name_of {
   "K2(S2O8)"    => "ion: what follows potassium isn't a negative ion in the table"
   "NH42S2O8"    => "ion: what follows ammonium isn't a negative ion in the table"
   "Ca2S2O8"     => "ion: what follows calcium isn't a negative ion in the table"
-  "CH3COO3Pb"   => "ion: the formula doesn't begin with a positive ion from the table"
+  "CH3COO3Pb"   => "ion: what follows lead isn't a negative ion in the table"
   "Ca2O4"       => "charge: the oxide comes to 8-, so calcium would be 4+, but it can only be 2+"
   "Ca(Cl)2"     => "brackets: chloride is a single atom, so it takes no brackets"
   "Na(OH)"      => "brackets: there's only one hydroxide ion, so it takes no brackets"

@@ -3,7 +3,7 @@ import unicode
 import ./compounds { Compound, Substance }
 import ./elements { Element }
 import ./hydrates
-import ./ions { Ion, Spelling, Table }
+import ./ions { Ion, Table }
 import ./mistakes { Mistake }
 import ./molecules { Atoms, Molecule }
 import ./notation { Part }
@@ -92,8 +92,11 @@ fn mark_salt(ion_table: Table, salt: Salt, parts: [Part]) -> List<Mistake> {
   explanations = splitting.readings(ion_table, parts)
     .filter(reading => not is_far_fetched(salt, reading))
     .map(reading => mark_reading(salt, reading))
-  explanations.min_by(unlikeliness)
-    else mark_unreadable(ion_table, salt, in_usual_order(salt, parts))
+  explanations.min_by(unlikeliness) else mark_unreadable(
+    ion_table,
+    salt,
+    splitting.in_usual_order([salt.cation], [salt.anion], parts),
+  )
 }
 
 // CrO4 could be read as chromium and oxide, but for potassium chromate it's the chromate. For
@@ -173,33 +176,6 @@ fn wrong_cation(wanted: Ion, given: Ion) -> Mistake {
 
 fn wrong_ion(wanted: Ion, given: Ion) -> Mistake {
   Mistake(:ion, "{given.formula()} is {given.name}, but {wanted.name} is {wanted.formula()}")
-}
-
-// Turns CH4COONa into NaCH4COO, so that its slip is explained in the same way. The ions are known
-// by their symbols alone, since their subscripts or brackets may be what's wrong.
-fn in_usual_order(salt: Salt, parts: [Part]) -> List<Part> {
-  if not salt.anion.may_come_first() { return parts }
-  for negative in salt.anion.spellings() {
-    (anion, rest) = cut_after(negative, parts) else continue
-    for positive in salt.cation.spellings() {
-      (cation, tail) = cut_after(positive, rest) else continue
-      return cation + anion + tail
-    }
-  }
-
-  parts
-}
-
-// Returns none unless the first few parts have just the spelling's symbols.
-fn cut_after(spelling: Spelling, parts: [Part]) -> ([Part], [Part])? {
-  wanted = spelling.map(term => term.element)
-  var seen = List<Element>()
-  for at, part in parts {
-    seen.append(part.terms().map(term => term.element))
-    if seen == wanted { return (parts[..at + 1], parts[at + 1..]) }
-  }
-
-  none
 }
 
 // Explains an answer that can't be split into two of the table's ions.

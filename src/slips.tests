@@ -173,6 +173,8 @@ test "a slip gets the same lines whichever ion is first, if either may be" (ques
     if hydrates.ends_in_water(second) { continue }
     expect formula_marking.mark(ion_table, wanted, second + first + water)
       == formula_marking.mark(ion_table, wanted, first + second + water)
+    expect refusal_of(ion_table, second + first + water)
+      == refusal_of(ion_table, first + second + water)
   }
 }
 

@@ -1,5 +1,6 @@
 // Finds the ways to read a formula as two of the table's ions. It also finds those that are badly
 // bracketed or unbalanced, so that a mistake can be explained.
+import ./elements { Element }
 import ./ions { Ion, Spelling, Table }
 import ./mistakes { Mistake }
 import ./notation { Count, Part, Term }
@@ -183,6 +184,33 @@ pub fn is_backwards(ion_table: Table, parts: [Part]) -> Bool {
 }
 
 pub fn backwards_mistake() -> Mistake { Mistake(:ion, "the positive ion is written first") }
+
+// Turns CH4COONa into NaCH4COO, so that its slip is explained in the same way. The ions are known
+// by their symbols alone, since their subscripts or brackets may be what's wrong.
+pub fn in_usual_order(cations: [Ion], anions: [Ion], parts: [Part]) -> List<Part> {
+  early = anions.filter(anion => anion.may_come_first())
+  for negative in early.flat_map(anion => anion.spellings()) {
+    (start, rest) = cut_after(negative, parts) else continue
+    for positive in cations.flat_map(cation => cation.spellings()) {
+      (middle, end) = cut_after(positive, rest) else continue
+      return middle + start + end
+    }
+  }
+
+  parts
+}
+
+// Returns none unless the first few parts have just the spelling's symbols.
+fn cut_after(spelling: Spelling, parts: [Part]) -> ([Part], [Part])? {
+  wanted = spelling.map(term => term.element)
+  var seen = List<Element>()
+  for at, part in parts.first_items(wanted.size) {
+    seen.append(part.terms().map(term => term.element))
+    if seen == wanted { return (parts[..at + 1], parts[at + 1..]) }
+  }
+
+  none
+}
 
 // Returns each of the ions that the formula could begin with.
 pub fn leading(candidates: [Ion], parts: [Part]) -> List<Side> {
