@@ -126,18 +126,23 @@ pub fn readings(ion_table: Table, parts: [Part]) -> List<Reading> {
     }
   }
 
+  early_anions = ion_table.anions.filter(anion => anion.may_come_first())
   var found = List<Reading>()
   for at in 1..parts.size {
     invariant has_readings_before(found, ion_table, parts, at)
 
-    found.append(readings_at(ion_table, parts, at))
+    found.append(readings_at(ion_table, early_anions, parts, at))
   }
 
   found
 }
 
-fn readings_at(ion_table: Table, parts: [Part], at: Size) -> List<Reading> {
+fn readings_at(ion_table: Table, early_anions: [Ion], parts: [Part], at: Size) -> List<Reading> {
   require at < parts.size
+  proved require every ion: Ion {
+    early_anions.has(ion) == (ion.ends_in_coo() and any anion in ion_table.anions { anion == ion })
+  }
+
   claim every reading in result { reading.fits(ion_table, parts) }
   claim every reading: Reading {
     if reading.is_right_at(ion_table, parts, at) { result.has(reading) }
@@ -150,7 +155,7 @@ fn readings_at(ion_table: Table, parts: [Part], at: Size) -> List<Reading> {
     found.append(pair_up(positives, sides(ion_table.anions, end), is_negative_first: false))
   }
 
-  negatives = sides(ion_table.anions, start).filter(side => side.ion.may_come_first())
+  negatives = sides(early_anions, start)
   if not negatives.is_empty() {
     found.append(pair_up(sides(ion_table.cations, end), negatives, is_negative_first: true))
   }
@@ -188,8 +193,8 @@ pub fn backwards_mistake() -> Mistake { Mistake(:ion, "the positive ion is writt
 // Turns CH4COONa into NaCH4COO, so that its slip is explained in the same way. The ions are known
 // by their symbols alone, since their subscripts or brackets may be what's wrong.
 pub fn in_usual_order(cations: [Ion], anions: [Ion], parts: [Part]) -> List<Part> {
-  early = anions.filter(anion => anion.may_come_first())
-  for negative in early.flat_map(anion => anion.spellings()) {
+  early_anions = anions.filter(anion => anion.may_come_first())
+  for negative in early_anions.flat_map(anion => anion.spellings()) {
     (start, rest) = cut_after(negative, parts) else continue
     for positive in cations.flat_map(cation => cation.spellings()) {
       (middle, end) = cut_after(positive, rest) else continue

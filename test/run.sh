@@ -39,12 +39,24 @@ expect_exit 1 "$PROGRAM" check-name H2S "$(yes hydrogen | head -n 13000)"
 expect_text out 'written sulfide here'
 expect_exit 1 "$PROGRAM" check-formula 'sodium chloride dihydrate' "$long_formula(H2O)2"
 expect_text out 'attached water follows a dot'
+expect_exit 2 "$PROGRAM" name "CH3COO$long_formula"
+expect_text err 'what follows sodium'
+expect_exit 1 "$PROGRAM" check-formula 'sodium acetate' "CH3COO$long_formula"
+expect_text out 'should end with acetate'
 
 # One metal with every charge that a numeral can show.
 seq 3999 | sed 's/.*/Fe &+ iron/' > huge
 echo 'O 3998- oxide' >> huge
 expect_exit 0 "$PROGRAM" --ions huge name Fe3998O3999
 expect_text out 'iron(MMMCMXCIX) oxide'
+
+# Each of those charges gives a reading that lacks brackets.
+echo 'HCOO 1- formate' >> huge
+tr '\n' '\r' < huge > huge_with_cr
+expect_exit 2 "$PROGRAM" --ions huge_with_cr name HCOO3999Fe
+expect_text err 'put HCOO in brackets'
+expect_exit 2 "$PROGRAM" --ions huge_with_cr name FeHCOO4000
+expect_text err 'what follows iron'
 
 # An instructor starts from the built-in table, and adds to it.
 "$PROGRAM" ions > table
