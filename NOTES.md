@@ -2,10 +2,6 @@
 
 ## Open questions
 - **Should a line about an acetate-first slip be reworded for that order?** It isn't, since slips get the same lines in both orders. So the question CH3COO3Pb is told that what follows lead isn't a negative ion, and the answer CH4COONa that it should end with acetate.
-- **Are the words of a full name blamed if something else is wrong?** They aren't, since they're right. For H2S, `dihydrogen(I) monosulfide` is told only about its numeral, and `dihydrogen monosulfide monohydrate` only about its water.
-- **Should water with no dot be recognized when the answer can be read another way?** It isn't. `CuSO45H20`, with a zero, is read as 20 hydrogen atoms and is told that it has no water, and so is `Cu(H2O)5SO4`. In `CaSO40.5H2O` the decimal point counts as the dot, so it's told that it has 5 H2O. Each could be asked for the dot instead.
-- **May a symbol in brackets look like a numeral?** It may, so a wrong formula for NI3 is told that it needs "nitrogen (N) and then iodine (I)". A symbol has a space before its bracket, and a numeral never has.
-- **What if the table gives two compounds one name?** With ions named hydrogen and disulfide, `formula` takes hydrogen disulfide for H2S2, and doesn't mention the molecule HS2. A usual name, such as hydrogen chloride, stays the molecule's. The formula that loses its name is refused.
 
 ## Rules that must always hold
 1. Every ionic formula that I'm shown has charges that total exactly zero, in the smallest whole numbers.
@@ -26,6 +22,7 @@
 - `name` and `formula` refuse a faulty question, such as Ca(Cl)2, Ca2S2 or sodium(I) chloride, and say what's wrong with it.
 - A question isn't read as several of a negative ion without their brackets, unless it would be named with all of its brackets right, in the spelling and order that were typed. So NH42S2O8 is told about its negative ion, and not about brackets for ammonium.
 - A message never repeats a faulty formula or numeral, so that rules 1 and 2 hold for messages too.
+- A symbol in brackets may look like a numeral, so a wrong formula for NI3 is told that it needs "nitrogen (N) and then iodine (I)". A symbol has a space before its bracket, and a numeral never has.
 - lead(II) peroxide is written PbO2, but it's marked wrong as a name for PbO2. The same goes for the other peroxides that read as oxides.
 - A numeral is the charge on each atom, so Hg2 with a charge of 2+ is mercury(I). An ion's own subscripts are never reduced.
 - Brackets go around a group of atoms only when there's more than one of it, so Na(OH) is wrong. They're round, and never nested.
@@ -33,17 +30,18 @@
 - A name that only one ion has, such as ferric, takes no numeral.
 - If a wrong formula can be read in several ways, the reading with the fewest mistakes is reported. Its subscripts are judged by the ions that the student used.
 - An answer is only taken to have several of a wrong ion, with their brackets left out, if they balance the right other ion. So for calcium nitrate, CaNO22 is told about its ion and its brackets, and for potassium perchlorate, KClO5 only about its ion.
-- An answer that's just one of the compound's negative ion, in any spelling, is told only to begin with the positive ion, and then about its water. That's unless it already begins with the positive ion's only element, as CrO4 does for chromium(III) chromate, or HSO4 if the positive ion is hydrogen.
+- An answer that's just the compound's negative ion, once and in any spelling, is told only to begin with the positive ion, and then about its water. That's unless it already begins with the positive ion's only element, as CrO4 does for chromium(III) chromate, or HSO4 if the positive ion is hydrogen.
 - Slips of case and of brackets get those labels in any of the table's spellings, so NaCH3CoO is told about its case.
 - Slips of charge, subscript, brackets, case and water get the same marks and refusals with an acetate first as in the usual order. So does a miscounted atom, as in CH4COONa. But an answer in that order with other symbols, which spell no listed ion, is told how the usual formula begins and ends.
 - Brackets around one symbol of an ion, as in (Hg)2Cl2 or Na2(O)2, are a slip of brackets, and don't make it another ion.
 - An answer that can't be read at all is wrong, and only its first fault is reported. Nothing is said about how much water it has.
 - A formula of two nonmetals is named as a molecule, in the order that it's written, and never as a pair of ions.
 - A formula with attached water or with brackets is never taken for a lone ion. An ion whose formula is also a compound's, but which is refused for a tie or for its name, gets that refusal alone.
-- A formula is refused if, with this table, its name would mean another compound.
+- A formula is refused if, with this table, its name would mean another compound. With ions named hydrogen and disulfide, `formula` takes hydrogen disulfide for H2S2, and doesn't mention the molecule HS2. A usual name, such as hydrogen chloride, stays the molecule's.
 - A molecule's first element takes no mono, and its second always takes a prefix. Both pentoxide and pentaoxide are right.
 - Water, ammonia, methane, hydrogen peroxide, HF, HCl, HBr, HI, H2S, H2Se, H2Te, BN and SiC get their usual names. Their names with prefixes are right too.
 - A wrong name for one of those is explained against the usual name. Of two words, one that matches gets no line, one with a counting prefix in front gets a prefix line, and anything else gets an element line. All that follows the first word counts as the second. For water, ammonia and methane, wrong words get one element line in all. Lines about a numeral and about water follow.
+- The words of a full name aren't blamed if something else is wrong. For H2S, `dihydrogen(I) monosulfide` is told only about its numeral, and `dihydrogen monosulfide monohydrate` only about its water.
 - Attached water is a half (hemihydrate) or a whole number, and hydrate always needs a prefix.
 - An answer ends in its water if it ends in H2O, or in H2O and a closing round bracket, with or without a subscript, which may be ½ or 1/2. But a right formula for the dry compound has no water, even if it ends like that.
 - A line of the table ends in LF, CR LF or a CR alone, and `formulas ions` prints each with LF.

@@ -53,6 +53,8 @@ If an answer for a hydrate ends in its water but has no dot, nobody can tell whe
       water: attached water follows a dot, and a full stop will do
     The formula is CuSO4·5H2O
 
+Water with no dot isn't recognized if the answer can be read another way. `CuSO45H20`, with a zero, and `Cu(H2O)5SO4` are told that they have no water. In `CaSO40.5H2O` the decimal point counts as the dot, so it's told that it has 5 H2O. None of them is told that it lacks a dot.
+
 Each mistake is labeled ion, charge, subscript, brackets, water, element, prefix, symbol or notation. The exit code is 0 for a translation or a right answer, 1 for a wrong answer, and 2 if the question, the table or the command line is at fault. In a marking script, put `--` before the question, so that an answer such as `--help` isn't taken for an option.
 
 ## Using your own table of ions
@@ -82,13 +84,13 @@ The proofs hold for every table, once it has been read. Reading its file is only
 - In `--explain`, the line where the charges cancel has equal and opposite totals, and a charge that's deduced cancels the total beside it. Which lines are shown is only tested.
 
 **Translating**
-- The compound that `name` finds has the formula that was typed, letter for letter, in one of the table's spellings. So case is never guessed. Trimming spaces and reading real subscripts are only tested.
-- No other pair of ions has that formula, unless the one that's found is the only one whose negative ion is a single atom. Once its symbols are read, a formula that just one pair has is matched with that pair, unless it's two nonmetals. That its symbols can always be read is only tested.
+- The compound that `name` finds has the formula that was typed, letter for letter, in one of the table's spellings. Its negative ion only came first if one of that ion's formulas ends in COO. So case is never guessed. Trimming spaces and reading real subscripts are only tested.
+- No other pair of ions has that formula, in any order that's allowed, unless the one that's found is the only one whose negative ion is a single atom. Once its symbols are read, a formula that just one pair has is matched with that pair, unless it's two nonmetals. That its symbols can always be read is only tested, and so is that it isn't then refused as a lone ion.
 - Attached water that's typed as the program writes it is read as that amount. Other ways to type it are only tested.
 - A name and its numeral never mean two ions. An ionic compound that `formula` finds has the name that was typed, and a charge is never guessed. Taking a name apart into its words, its numeral and its water is only tested, and so is telling it from a molecule's.
 
 **Marking**
-- A student's formula passes exactly when it's the compound's own, in one of the table's spellings, and its water is read as the compound's. The formula that's shown as the right answer always passes.
+- A student's formula passes exactly when it's the compound's own, in one of the table's spellings and an order that's allowed, and its water is read as the compound's. The formula that's shown as the right answer always passes.
 - Once it's taken apart, a student's name for an ionic compound passes exactly when its words, its numeral and its water are right. The words and the numeral that the program writes are right ones.
 - Likewise, a molecule's name passes if it has the words and the water that are shown. That a wrong one never passes is only tested.
 
@@ -98,5 +100,8 @@ The proofs hold for every table, once it has been read. Reading its file is only
 - Every pair of built-in ions is taken there and back, and so is every word of a molecule's name.
 - Translating and marking are compared with a plain model. It has molecules, attached water, second spellings and names, and generated tables with ties.
 - Slips of charge, subscript, brackets and letter case are drawn, as are miscounted atoms in a negative ion, and each has to get its label.
+- Slips with an acetate, or an ion like it, in first place are drawn, and have to get the marks and refusals that they get in the usual order.
+- Each ion of a drawn table is looked up by itself, and each built-in negative ion is given as a whole answer.
+- When a drawn question is asked for brackets around its negative ion, the advice is followed, and has to lead to a name.
 - On drawn ionic compounds, no mark or step shows a formula but an ion's or water's.
 - On any drawn compound, a word that a student is told to write is in the name that's shown, and water at the end of a hydrate's formula is never missed. An answer that can't be read gets just one line.
