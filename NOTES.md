@@ -17,7 +17,7 @@
 
 ## Other rules
 - Case means nothing in a name, so `Iron(iii) Sulfate` is read as iron(III) sulfate.
-- If the table splits a formula in two ways, the reading whose negative ion is a single atom wins, so PbO2 is lead(IV) oxide. Any other tie is refused, and the readings are listed.
+- If the table splits a formula in two ways, the reading whose negative ion is a single atom wins, so PbO2 is lead(IV) oxide. Any other tie is refused, and the readings are listed. A reading with its acetate first counts like any other, and a tie is judged on the formula as it's typed, so one order may have a tie that the other lacks.
 - A metalloid is a metal if the table lists it as a positive ion. So SbCl3 is antimony(III) chloride with one table, and antimony trichloride with another.
 - `name` and `formula` refuse a faulty question, such as Ca(Cl)2, Ca2S2 or sodium(I) chloride, and say what's wrong with it.
 - A question isn't read as several of a negative ion without their brackets, unless it would be named with all of its brackets right, in the spelling and order that were typed. So NH42S2O8 is told about its negative ion, and not about brackets for ammonium.
