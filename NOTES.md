@@ -1,7 +1,8 @@
 # Notes
 
 ## Open questions
-- **Should a line about an acetate-first slip be reworded for that order?** It isn't, since slips get the same lines in both orders. So the question CH3COO3Pb is told that what follows lead isn't a negative ion, and the answer CH4COONa that it should end with acetate.
+- **Is an acid's formula named as the acid if the table also gives it to two salts?** It isn't, since rule 4 says that I'm told of a tie. With hydrogen formate and formyl hydroxide in the table, HCOOH is still refused, and formic acid is written HCOOH(aq), although the formula gets no other name. The same goes for a formula whose other name is refused.
+- **Should a numeral in an acid's name get a line of its own?** The ticket gives none, so it gets a molecule's: "a molecule has no ions, so its name takes no numeral".
 
 ## Rules that must always hold
 1. Every ionic formula that I'm shown has charges that total exactly zero, in the smallest whole numbers.
@@ -14,6 +15,9 @@
 8. If my formula for a hydrate ends in its water, I'm never told that it has none.
 9. A formula with its acetate first means the same compound as it does in the usual order.
 10. If a refusal asks me for brackets around a negative ion, my formula is named once its brackets are right.
+11. Every acid's formula that I'm shown has just enough added hydrogen to cancel its ion.
+12. The formula that's written for an acid is named as that acid, and never as a gas or a salt.
+13. Acids change nothing that's translated or marked right without them, unless it uses a table's name that ends in acid.
 
 ## Other rules
 - Case means nothing in a name, so `Iron(iii) Sulfate` is read as iron(III) sulfate.
@@ -26,22 +30,31 @@
 - lead(II) peroxide is written PbO2, but it's marked wrong as a name for PbO2. The same goes for the other peroxides that read as oxides.
 - A numeral is the charge on each atom, so Hg2 with a charge of 2+ is mercury(I). An ion's own subscripts are never reduced.
 - Brackets go around a group of atoms only when there's more than one of it, so Na(OH) is wrong. They're round, and never nested.
-- A subscript of 1, a leading number, a written charge and a state such as (aq) are all mistakes. Real subscripts, as in H₂O, are fine.
+- A subscript of 1, a leading number, a written charge and a state are all mistakes, apart from (aq) at the very end of an acid's formula, where a space may come before it. Real subscripts, as in H₂O, are fine.
 - A name that only one ion has, such as ferric, takes no numeral.
 - If a wrong formula can be read in several ways, the reading with the fewest mistakes is reported. Its subscripts are judged by the ions that the student used.
 - An answer is only taken to have several of a wrong ion, with their brackets left out, if they balance the right other ion. So for calcium nitrate, CaNO22 is told about its ion and its brackets, and for potassium perchlorate, KClO5 only about its ion.
 - An answer that's just the compound's negative ion, once and in any spelling, is told only to begin with the positive ion, and then about its water. That's unless it already begins with the positive ion's only element, as CrO4 does for chromium(III) chromate, or HSO4 if the positive ion is hydrogen.
 - Slips of case and of brackets get those labels in any of the table's spellings, so NaCH3CoO is told about its case.
-- Slips of charge, subscript, brackets, case and water get the same marks and refusals with an acetate first as in the usual order. So does a miscounted atom, as in CH4COONa. But an answer in that order with other symbols, which spell no listed ion, is told how the usual formula begins and ends.
+- Slips of charge, subscript, brackets, case and water get the same marks and refusals with an acetate first as in the usual order. So does a miscounted atom, as in CH4COONa. But an answer in that order with other symbols, which spell no listed ion, is told how the usual formula begins and ends. No line is reworded for that order, so CH3COO3Pb is told that what follows lead isn't a negative ion.
 - Brackets around one symbol of an ion, as in (Hg)2Cl2 or Na2(O)2, are a slip of brackets, and don't make it another ion.
 - An answer that can't be read at all is wrong, and only its first fault is reported. Nothing is said about how much water it has.
-- A formula of two nonmetals is named as a molecule, in the order that it's written, and never as a pair of ions.
+- Without (aq), a formula of two nonmetals is named as a molecule, in the order that it's written, and never as a pair of ions.
 - A formula with attached water or with brackets is never taken for a lone ion. An ion whose formula is also a compound's, but which is refused for a tie or for its name, gets that refusal alone.
 - A formula is refused if, with this table, its name would mean another compound. With ions named hydrogen and disulfide, `formula` takes hydrogen disulfide for H2S2, and doesn't mention the molecule HS2. A usual name, such as hydrogen chloride, stays the molecule's.
 - A molecule's first element takes no mono, and its second always takes a prefix. Both pentoxide and pentaoxide are right.
 - Water, ammonia, methane, hydrogen peroxide, HF, HCl, HBr, HI, H2S, H2Se, H2Te, BN and SiC get their usual names. Their names with prefixes are right too.
 - A wrong name for one of those is explained against the usual name. Of two words, one that matches gets no line, one with a counting prefix in front gets a prefix line, and anything else gets an element line. All that follows the first word counts as the second. For water, ammonia and methane, wrong words get one element line in all. Lines about a numeral and about water follow.
 - The words of a full name aren't blamed if something else is wrong. For H2S, `dihydrogen(I) monosulfide` is told only about its numeral, and `dihydrogen monosulfide monohydrate` only about its water.
+- An acid's name comes from a one-word name of its ion: -ate becomes -ic, -ite becomes -ous, and for F, Cl, Br, I, S, Se, Te and CN, -ide becomes hydro- and -ic. A stem ending in sulf or sulph gains ur, and phosph gains or. If the ion's first name gives no acid, its other names give none either, since they're never written.
+- A negative ion's later names that end in the word acid replace those, and don't name the ion. The first of them is written. A first name, or a positive ion's, is always the ion's, and a name that's a salt's stays the salt's.
+- A spelling that begins with hydrogen takes none in front, so HCO3 has no acid, and HCOO gives only HCOOH. An acid is written in the first of its ion's spellings that gives a formula, with the added hydrogen first if it can be.
+- A formula or a name that two acids share is refused, and they're listed. So is the name of an acid whose written formula or written name is shared. `formulas acids` leaves those out.
+- An acid's formula that's also a molecule's or a salt's keeps that name without (aq), and `name` mentions the acid, with any attached water. This goes by the spelling, and an acid is written with (aq) only if the formula that's written needs it.
+- If HCN is an acid's formula and no salt's, it's hydrogen cyanide. That has no other name or spelling, and is marked and explained as a salt of hydrogen and cyanide.
+- Without (aq), `check-name` passes either name. A wrong answer with the word acid anywhere in it is marked against the acid.
+- A wrong formula for an acid, or a faulty question, gets the lines of a salt whose positive ion is hydrogen, at 1+, whatever the table calls that ion. HHCOO would be right for the salt, so it has a line of its own. H2Cl(aq) and HBrO(aq) are faulty acids, but H2O(aq) and NaCl(aq) are told to leave out the state.
+- Wrong words in an acid's name get one line, the first that fits: for the formula's other name, for another of the table's acids, or for the rule that gives the name. Lines about a numeral and about water follow.
 - Attached water is a half (hemihydrate) or a whole number, and hydrate always needs a prefix.
 - An answer ends in its water if it ends in H2O, or in H2O and a closing round bracket, with or without a subscript, which may be ½ or 1/2. But a right formula for the dry compound has no water, even if it ends like that.
 - A line of the table ends in LF, CR LF or a CR alone, and `formulas ions` prints each with LF.
