@@ -1,5 +1,6 @@
 // The table's file format. Each line has an ion's formulas, its charge and its names.
 import unicode
+import ./acid_names
 import ./ions { Charge, Ion, Name, Refusal, Spelling, Table }
 import ./notation
 import ./wording
@@ -41,12 +42,15 @@ fn parse_ion(words: [Str]) -> Ion {
     fail Refusal { message: "each formula of an ion needs the same atoms" }
   }
 
+  later = names[1..]
+  for_acid = later.filter(name => charge < 0 and acid_names.ends_in_acid(name))
   Ion {
     spelling: spellings[0],
     charge,
     name: names[0],
     other_spellings: spellings[1..],
-    other_names: names[1..],
+    other_names: later.filter(name => not for_acid.has(name)),
+    acid_names: for_acid,
   }
 }
 

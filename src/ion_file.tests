@@ -19,6 +19,13 @@ test "a line may have other formulas and names, and a comment" {
   expect anion.names() == ["hydrogen carbonate", "bicarbonate"]
 }
 
+test "a negative ion's later name that ends in the word acid is its acid's" {
+  ion_table = parse("H + hydrogen, acid\nN3 - azo acid, Azoic  ACID, antacid, acid azide, acid")
+  expect ion_table.cations[0].names() == ["hydrogen", "acid"]
+  expect ion_table.anions[0].names() == ["azo acid", "antacid", "acid azide"]
+  expect ion_table.anions[0].acid_names == ["azoic acid", "acid"]
+}
+
 test parse_charge {
   "2+"    => 2
   "+2"    => 2

@@ -24,6 +24,7 @@ pub data Ion {
   name: Name,
   other_spellings: List<Spelling> = [],
   other_names: List<Name> = [],
+  acid_names: List<Name> = [],  // the table's own names for its acid, which don't name the ion
 }
 
 pub type Cation = Ion where it.charge > 0 and has_whole_charges(it)
