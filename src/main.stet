@@ -1,6 +1,7 @@
 // The command line. This is the only module that reads or prints anything.
 import cli
 import io
+import ./acids
 import ./compounds
 import ./deduction
 import ./formula_marking
@@ -26,11 +27,18 @@ claim never uses notation.write except [
 claim never uses notation.write_terms except [
   notation.write,
   ions.Ion.formula,
+  acids.Acid.formulas,
   splitting.run_together,
 ]
 
 claim never uses roman.write except [salt_names.cation_name, roman.parse]
-claim never uses mistakes.unsettled except [deduction.identify, compounds.check_name_comes_back]
+
+claim never uses mistakes.unsettled except [
+  deduction.identify,
+  acids.from_formula,
+  acids.from_name,
+  compounds.check_name_comes_back,
+]
 
 // Translates between inorganic formulas and their names.
 data Options {

@@ -1,6 +1,16 @@
 // What can be wrong with a formula or a name, whether it's a question or a student's answer.
 
-pub type Topic = ion | charge | subscript | brackets | water | element | prefix | symbol | notation
+pub type Topic =
+  | ion
+  | charge
+  | subscript
+  | brackets
+  | water
+  | element
+  | prefix
+  | symbol
+  | notation
+  | acid
 
 // Small letters and spaces, which can't spell a formula or a numeral.
 pub spec fn is_words(text: [u8]) -> Bool {
