@@ -1,8 +1,15 @@
 // Acids, each of which is one of the table's negative ions with enough hydrogen to cancel it.
 import ./acid_names { AcidName }
-import ./ions { Anion, Spelling, Table }
+import ./ions { Anion, Cation, Spelling, Table }
 import ./mistakes { Mistake }
 import ./notation { Term }
+import ./salts { Salt }
+
+pub const hydrogen: Cation = ions.Ion {
+  spelling: [Term { element: :hydrogen }],
+  charge: 1,
+  name: "hydrogen",
+}
 
 pub type Acid { pub readonly anion: Anion, pub readonly name: AcidName }
 
@@ -58,6 +65,17 @@ pub fn Acid.formulas(self) -> List<Text> {
   }
 
   found
+}
+
+// An acid's formula is explained as this salt's would be.
+pub fn Acid.salt(self) -> Salt { Salt(hydrogen, @anion) }
+
+// Says how the name comes from the ion's, as in "gives nitrous acid, since -ite becomes -ous".
+pub fn Acid.derivation(self) -> Text {
+  claim not result.has('(')
+
+  rule = @name.rule else return "gives {@name.words}"
+  "gives {@name.words}, since {rule.reason}"
 }
 
 pub fn Acid.is_named(self, words: Str) -> Bool {

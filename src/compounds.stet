@@ -1,4 +1,6 @@
 // Translates in both directions, by way of the compound that a formula or a name stands for.
+import ./acid_names
+import ./acids { Acid }
 import ./deduction
 import ./hydrates { Water }
 import ./ions { Ion, Table }
@@ -9,7 +11,11 @@ import ./salt_names
 import ./salts { Salt }
 import ./wording { Wording }
 
-pub type Substance = ionic(Salt) | molecular(Molecule)
+pub type Substance =
+  | ionic(Salt)
+  | molecular(Molecule)
+  | acid(Acid, needs_state: Bool)  // written with (aq) if its formula is another compound's too
+
 pub data Compound { substance: Substance, water: Water }
 
 // Whether the text is the substance's formula, in any spelling and order that the table accepts.
@@ -19,26 +25,42 @@ pub spec fn Substance.is_written_as(self, text: [u8]) -> Bool {
   match self {
     :ionic(salt) => salt.is_written_as(text)
     :molecular(molecule) => text == molecule.text()
+    :acid(acid, _) => acid.is_written_as(text)
   }
 }
 
 pub fn from_formula(ion_table: Table, text: Str) -> Compound {
   // The compound has the formula that was typed, letter for letter, and the water that was typed.
+  // Only an acid's may have (aq) after it.
   claim if succeeds {
-    hydrates.split_formula(text) returns (dry, water)
-      and result.substance.is_written_as(notation.tidied(dry).bytes)
-      and result.water == water
+    (hydrates.split_formula(text) returns (dry, water)
+        and result.substance.is_written_as(notation.tidied(dry).bytes)
+        and result.water == water)
+      or (result.substance is :acid(acid, _)
+        and notation.strip_aqueous(text) is some(rest)
+        and hydrates.split_formula(rest) returns (dry, water)
+        and acid.is_written_as(notation.tidied(dry).bytes)
+        and result.water == water)
   }
 
   claim if succeeds and result.substance is :ionic(salt) { salt.is_in(ion_table) }
 
   // Its name leads back to its formula.
   claim if succeeds {
-    from_name(ion_table, result.name(ion_table)).formula() == result.formula()
+    read_name(ion_table, result.name(ion_table)).formula() == result.formula()
+  }
+
+  if notation.strip_aqueous(text) is some(rest) and as_acid(ion_table, rest) is some(acid) {
+    return acid
   }
 
   (dry, water) = hydrates.split_formula(text)
   parts = notation.parse(dry)
+  is_acid = not acids.with_formula(ion_table, notation.tidied(dry)).is_empty()
+  if is_acid and not is_compound(ion_table, parts) and as_acid(ion_table, text) is some(acid) {
+    return acid
+  }
+
   if lone_ions(ion_table, text).first() is some(ion) and not is_compound(ion_table, parts) {
     fail Mistake(:ion, "that's the {ion.name} ion, and not a compound")
   }
@@ -46,6 +68,19 @@ pub fn from_formula(ion_table: Table, text: Str) -> Compound {
   from_parts(ion_table, parts, water) else fail deduction.why_refused(ion_table, parts, mended => {
     (from_parts(ion_table, mended, water) is not none) catch _ { false }
   })
+}
+
+// Reads a formula, without its (aq), as an acid's alone. Returns none if no acid has it.
+fn as_acid(ion_table: Table, text: Str) -> Compound? {
+  (dry, water) = hydrates.split_formula(text)
+  acid = try acids.from_formula(ion_table, notation.tidied(dry))
+  compound = Compound { substance: acid_substance(ion_table, acid), water }
+  check_name_comes_back(ion_table, compound)
+  compound
+}
+
+fn acid_substance(ion_table: Table, acid: Acid) -> Substance {
+  :acid(acid, needs_state: is_compound(ion_table, notation.parse(acid.formula())))
 }
 
 // Returns none if the formula is neither a molecule's nor a salt's.
@@ -62,6 +97,7 @@ fn from_parts(ion_table: Table, parts: [Part], water: Water) -> Compound? {
 
 // Returns each ion of two or more elements that's the whole of the formula, in the table's order.
 pub fn lone_ions(ion_table: Table, text: Str) -> List<Ion> {
+  if notation.strip_aqueous(text) is not none { return [] }
   (dry, water) = hydrates.split_formula(text)
   parts = notation.parse(dry)
   if water != :dry or notation.tally(parts).size < 2 { return [] }
@@ -69,7 +105,7 @@ pub fn lone_ions(ion_table: Table, text: Str) -> List<Ion> {
   ion_table.ions_spelled(terms)
 }
 
-// A formula counts even if the table doesn't settle which compound it is.
+// Acids don't count. A formula counts even if the table doesn't settle which compound it is.
 fn is_compound(ion_table: Table, parts: [Part]) -> Bool {
   molecule = molecules.from_parts(ion_table, parts) catch _ { return false }
   molecule is not none or ((deduction.identify(ion_table, parts) is not none) catch _ { true })
@@ -79,7 +115,7 @@ fn is_compound(ion_table: Table, parts: [Part]) -> Bool {
 // hydrogen disulfide is H2S2, and so it can't be given as the name of HS2.
 fn check_name_comes_back(ion_table: Table, compound: Compound) {
   name = compound.name(ion_table)
-  comes_back = (from_name(ion_table, name).formula() == compound.formula()) catch _ { false }
+  comes_back = (read_name(ion_table, name).formula() == compound.formula()) catch _ { false }
   if not comes_back {
     fail mistakes.unsettled("with this table, another compound is also named", [name])
   }
@@ -97,10 +133,35 @@ pub fn from_name(ion_table: Table, text: Str) -> Compound {
       and salt_names.is_name_of(ion_table, salt, name)
   }
 
-  name = wording.parse(text)
-  Compound { substance: substance_named(ion_table, name), water: name.water }
+  // The formula that's written for an acid is named as that acid.
+  claim if succeeds and result.substance is :acid(_, _) {
+    from_formula(ion_table, result.formula()) returns named and named == result
+  }
+
+  compound = read_name(ion_table, text)
+
+  // An acid is refused here if another has its written formula or its written name.
+  if compound.substance is :acid(_, _) and from_formula(ion_table, compound.formula()) != compound {
+    panic("an acid's formula was taken for another compound's")
+  }
+
+  compound
 }
 
+fn read_name(ion_table: Table, text: Str) -> Compound {
+  name = wording.parse(text)
+
+  // A negative ion's first name may end in acid too, and then it's in the names of salts.
+  if not acid_names.ends_in_acid(name.words()) or ion_table.has_ions_named(name.first, name.rest) {
+    return Compound { substance: substance_named(ion_table, name), water: name.water }
+  }
+
+  acid = acids.from_name(ion_table, name.words())
+  if name.numeral is not none { fail molecules.numeral_mistake() }
+  Compound { substance: acid_substance(ion_table, acid), water: name.water }
+}
+
+// Reads the name of a molecule or a salt.
 pub fn substance_named(ion_table: Table, name: Wording) -> Substance {
   match molecules.from_name(ion_table, name) {
     some(molecule) => :molecular(molecule)
@@ -114,6 +175,7 @@ pub fn Substance.formula(self) -> Text {
   match self {
     :ionic(salt) => salt.formula()
     :molecular(molecule) => molecule.formula()
+    :acid(acid, _) => acid.formula()
   }
 }
 
@@ -127,7 +189,12 @@ pub fn Substance.formulas(self) -> List<Text> {
   match self {
     :ionic(salt) => salt.formulas()
     :molecular(molecule) => [molecule.formula()]
+    :acid(acid, _) => acid.formulas()
   }
+}
+
+fn Substance.state(self) -> Str {
+  if self is :acid(_, true) { "(aq)" } else { "" }
 }
 
 pub fn Compound.formula(self) -> Text {
@@ -136,9 +203,12 @@ pub fn Compound.formula(self) -> Text {
       == salt.text(salt.cation.spelling, salt.anion.spelling) + @water.formula_ending().bytes
   }
 
-  claim result.bytes == @substance.formula().bytes + @water.ending_text()
+  claim result.bytes
+    == @substance.formula().bytes
+      + @water.ending_text()
+      + (if @substance is :acid(_, true) { "(aq)" } else { "" }).bytes
 
-  @substance.formula() + @water.formula_ending()
+  @substance.formula() + @water.formula_ending() + @substance.state()
 }
 
 pub fn Compound.name(self, ion_table: Table) -> Text {
@@ -146,13 +216,14 @@ pub fn Compound.name(self, ion_table: Table) -> Text {
     result.bytes == salt_names.name_text(ion_table, salt) + @water.name_ending().bytes
   }
 
-  // A molecule's name has no numeral, and nor does the word for the water.
+  // No other name has a numeral, and nor does the word for the water.
   claim result.has('(')
     == (@substance is :ionic(salt) and ion_table.numeral(salt.cation) is not none)
 
   dry = match @substance {
     :ionic(salt) => salt_names.write(ion_table, salt)
     :molecular(molecule) => molecule.name()
+    :acid(acid, _) => acid.name.words
   }
 
   dry + @water.name_ending()

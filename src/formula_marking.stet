@@ -14,7 +14,7 @@ import ./splitting { Reading }
 pub fn mark(ion_table: Table, wanted: Compound, answer: Str) -> List<Mistake> {
   // An answer passes exactly when it's the compound's formula, with the compound's water.
   claim result.is_empty()
-    == (hydrates.split_formula(answer) returns (dry, water)
+    == (hydrates.split_formula(without_state(wanted, answer)) returns (dry, water)
       and wanted.substance.is_written_as(unicode.trim(dry).bytes)
       and water == wanted.water)
 
@@ -26,7 +26,10 @@ pub fn mark(ion_table: Table, wanted: Compound, answer: Str) -> List<Mistake> {
     }
   }
 
-  (dry, water) = hydrates.split_formula(answer) catch mistake { return [mistake] }
+  (dry, water) = hydrates.split_formula(without_state(wanted, answer)) catch mistake {
+    return [mistake]
+  }
+
   formula = unicode.trim(dry)
 
   // With no dot, nobody can tell where the last subscript stops and the water begins, so the rest
@@ -41,6 +44,13 @@ pub fn mark(ion_table: Table, wanted: Compound, answer: Str) -> List<Mistake> {
 
   if lacks_dot and not found.is_empty() { return [no_dot] }
   found + hydrates.mark(wanted.water, water)
+}
+
+// Only an acid's formula may end in (aq), and it never has to.
+fn without_state(wanted: Compound, answer: Str) -> Str {
+  from answer
+
+  if wanted.substance is :acid(_, _) { notation.strip_aqueous(answer) else answer } else { answer }
 }
 
 // The formula that's shown as the right answer passes, water and all.
@@ -69,6 +79,7 @@ fn mark_substance(ion_table: Table, wanted: Substance, answer: Str) -> List<Mist
   match wanted {
     :ionic(salt) => mark_salt(ion_table, salt, parts)
     :molecular(molecule) => mark_molecule(molecule, parts)
+    :acid(acid, _) => [Mistake(:ion, "the formula should have hydrogen and {acid.anion.name}")]
   }
 }
 

@@ -1,4 +1,5 @@
 // Says what's wrong with the name that a student wrote for a formula.
+import ./acids { Acid }
 import ./compounds { Compound }
 import ./hydrates
 import ./ions { Ion, Table }
@@ -32,6 +33,7 @@ pub fn mark(ion_table: Table, wanted: Compound, answer: Str) -> List<Mistake> {
     :ionic(salt) =>
       mark_cation(ion_table, salt, name) + mark_anion(ion_table, salt.anion, name.rest)
     :molecular(molecule) => mark_molecule(ion_table, molecule, name)
+    :acid(acid, _) => mark_acid(acid, name)
   }
 
   found + hydrates.mark(wanted.water, name.water)
@@ -83,6 +85,18 @@ fn wrong_word(wanted: Ion, words: Str, given: Ion?) -> Mistake {
   }
 
   Mistake(:ion, "{right}, not {words}")
+}
+
+fn mark_acid(acid: Acid, name: Wording) -> List<Mistake> {
+  var found = List<Mistake>()
+  if not acid.is_named(name.words()) {
+    found.push(
+      Mistake(:acid, "{acid.anion.formula()} is {acid.anion.name}, which {acid.derivation()}")
+    )
+  }
+
+  if name.numeral is not none { found.push(molecules.numeral_mistake()) }
+  found
 }
 
 fn mark_molecule(ion_table: Table, molecule: Molecule, name: Wording) -> List<Mistake> {

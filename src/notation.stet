@@ -84,6 +84,9 @@ pub fn parse(text: Str) -> List<Part> { parse_plain(tidied(text)) }
 
 pub fn tidied(text: Str) -> Text { with_plain_digits(unicode.trim(text)) }
 
+// Returns what comes before (aq), or none if the text doesn't end in it.
+pub fn strip_aqueous(text: Str) -> Str? { unicode.trim(text).strip_suffix("(aq)") }
+
 // Reads a formula that has been trimmed, and has plain digits.
 pub fn parse_plain(plain: Str) -> List<Part> {
   // What's read is what was typed, letter for letter, so no case is guessed and nothing is skipped.

@@ -21,6 +21,12 @@ pub spec fn Wording.is_worded_as(self, text: [u8]) -> Bool {
     and text == if @rest.is_empty() { @first.bytes } else { @first.bytes + [' '] + @rest.bytes }
 }
 
+pub fn Wording.words(self) -> Text {
+  claim mistakes.is_words(result.bytes)
+
+  if @rest.is_empty() { @first } else { "{@first} {@rest}" }
+}
+
 pub fn parse(text: Str) -> Wording {
   (before, after) = text.cut('(')
   var words = parse_words(before), numeral: Numeral? = none

@@ -1,4 +1,5 @@
 // The steps of a translation, in the order that a student would take them.
+import ./acids { Acid }
 import ./compounds { Compound }
 import ./hydrates { Water }
 import ./ions { Ion, Table }
@@ -15,6 +16,7 @@ pub fn toward_name(ion_table: Table, compound: Compound) -> List<Text> {
   steps = match compound.substance {
     :ionic(salt) => naming_steps(ion_table, salt)
     :molecular(molecule) => molecule_steps(molecule)
+    :acid(acid, _) => acid_steps(acid)
   }
 
   steps + water_steps(compound.water)
@@ -33,6 +35,7 @@ pub fn toward_formula(ion_table: Table, compound: Compound) -> List<Text> {
   steps = match compound.substance {
     :ionic(salt) => balancing_steps(ion_table, salt)
     :molecular(molecule) => molecule_steps(molecule)
+    :acid(acid, _) => acid_steps(acid)
   }
 
   steps + water_steps(compound.water)
@@ -118,6 +121,14 @@ fn molecule_steps(molecule: Molecule) -> List<Text> {
 
   if molecule.name() != molecule.prefix_name() { steps.push("its usual name is {molecule.name()}") }
   steps
+}
+
+fn acid_steps(acid: Acid) -> List<Text> {
+  claim every step in result { not step.has('(') }
+
+  name = acid.anion.name
+  source = if acid.name.rule is none { "the table says that " } else { "" }
+  [introduce(name, acid.anion), balance(acid.salt()), "{source}{name} {acid.derivation()}"]
 }
 
 fn water_steps(water: Water) -> List<Text> {

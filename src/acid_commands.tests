@@ -1,0 +1,118 @@
+// Asks about acids, by running the real main.
+import server/scenarios { CommandResult, run_command }
+import ./ion_file
+import ./main
+
+// Runs a command with the built-in table, or with the given lines in its place.
+fn run(command: Str, lines: Str = ion_file.built_in_text()) -> CommandResult {
+  var result = CommandResult {}
+  scenarios.run(main.main, autostart: false, files: [("table", lines.bytes)], () => {
+    result = run_command("--ions table {command}")
+  })
+
+  result
+}
+
+fn prints(line: Str) -> CommandResult { CommandResult { stdout: "{line}\n" } }
+
+fn refuses(message: Str) -> CommandResult {
+  CommandResult { exit_code: 2, stderr: "formulas: {message}\n" }
+}
+
+test "an acid is translated both ways, with (aq) only if its formula has another name"
+    with scenarios {
+  (formula, name) = each(
+    ("HNO3", "nitric acid"),
+    ("HClO", "hypochlorous acid"),
+    ("H3AsO4", "arsenic acid"),
+    ("H2C2O4·2H2O", "oxalic acid dihydrate"),
+    ("H2S(aq)", "hydrosulfuric acid"),
+    ("HCl·½H2O(aq)", "hydrochloric acid hemihydrate"),
+  )
+  expect run("name '{formula}'") == prints(name)
+  expect run("formula {name}") == prints(formula)
+}
+
+test "any acid's formula may end in (aq), in any spelling" with scenarios {
+  formula = each("CH3COOH(aq)", "CH3COOH", " HC₂H₃O₂ (aq) ", "CH3CO2H")
+  expect run("name '{formula}'") == prints("acetic acid")
+}
+
+test "a state anywhere else is still a mistake" with scenarios {
+  formula = each("NaCl(aq)", "H2O(aq)", "NH3(aq)", "HCl(g)", "HCl(aq)(aq)", "H2C2O4(aq).2H2O")
+  expect run("name '{formula}'") == refuses("notation: leave out the state, such as (aq)")
+}
+
+test "an acid is written with (aq) if a salt has its formula" with scenarios {
+  expect run("formula nitric acid", "H 1+ hydrogen\nNO3 1- nitrate\n") == prints("HNO3(aq)")
+}
+
+test "so it is if two salts have it, and the tie is still refused" with scenarios {
+  lines = "H + hydrogen\nHCOO - formate\nHCO + formyl\nOH - hydroxide"
+  (command, expected) = each(
+    ("formula formic acid", prints("HCOOH(aq)")),
+    ("name 'HCOOH(aq)'", prints("formic acid")),
+    (
+      "name HCOOH",
+      refuses("ion: the table doesn't settle whether this is formyl hydroxide or hydrogen formate"),
+    ),
+  )
+  expect run(command, lines) == expected
+}
+
+test "a name that no acid has is refused" with scenarios {
+  name = each("hydronitric acid", "bicarbonic acid", "hydrohydroxic acid", "acid")
+  expect run("formula '{name}'") == refuses("acid: no ion in the table gives that acid")
+  expect run("formula 'nitric(V) acid'")
+    == refuses("charge: a molecule has no ions, so its name takes no numeral")
+}
+
+test "an acid's name in the table replaces the rule's, and doesn't name the ion" with scenarios {
+  lines = "Na + sodium\nC4H4O6 2- tartrate, tartaric acid\nHSO4 - odd acid"
+  (command, expected) = each(
+    ("name H2C4H4O6", prints("tartaric acid")),
+    ("formula tartric acid", refuses("acid: no ion in the table gives that acid")),
+    ("formula sodium tartaric acid", refuses("acid: no ion in the table gives that acid")),
+    ("formula sodium odd acid", prints("NaHSO4")),
+  )
+  expect run(command, lines) == expected
+}
+
+test "no formula is written for an acid if it wouldn't be named as that acid" with scenarios {
+  lines = "HCOO - formate\nCOOH - carbonite\nClO3 - chlorate, potate\nClO4 - other, chloric acid"
+  (command, refusal) = each(
+    (
+      "formula formic acid",
+      "the table doesn't settle whether this is formic acid or carbonous acid",
+    ),
+    ("name 'HCOOH(aq)'", "the table doesn't settle whether this is formic acid or carbonous acid"),
+    ("formula potic acid", "with this table, another compound is also named chloric acid"),
+    ("name HClO4", "with this table, another compound is also named chloric acid"),
+  )
+  expect run(command, lines) == refuses("ion: {refusal}")
+}
+
+test "an acid's formula that's also an ion's is named, and the ion is mentioned" with scenarios {
+  lines = "HPO3 2- phosphite\nPO3 - metaphosphate"
+  expect run("name 'HPO3(aq)'", lines) == prints("metaphosphoric acid")
+  expect run("name HPO3", lines) == CommandResult {
+    stdout: "metaphosphoric acid\n",
+    stderr: "formulas: with a charge of 2-, that would be the phosphite ion\n",
+  }
+}
+
+test "--explain shows an acid's ion, its charges and the rule for its ending" with scenarios {
+  expect run("name -e H2SO3") == prints("""
+    sulfurous acid
+      sulfite is SO3, with a charge of 2-
+      the charges cancel: 2 H at 1+ is 2+, and 1 SO3 at 2- is 2-
+      sulfite gives sulfurous acid, since -ite becomes -ous
+    """)
+  expect run("formula -e hydrazoic acid monohydrate", "N3 - azide, hydrazoic acid") == prints("""
+    HN3·H2O(aq)
+      azide is N3, with a charge of 1-
+      the charges cancel: 1 H at 1+ is 1+, and 1 N3 at 1- is 1-
+      the table says that azide gives hydrazoic acid
+      the attached water is 1 H2O (monohydrate)
+    """)
+}
