@@ -19,6 +19,11 @@ fn refuses(message: Str) -> CommandResult {
   CommandResult { exit_code: 2, stderr: "formulas: {message}\n" }
 }
 
+fn marks_wrong(lines: [Str], correction: Str) -> CommandResult {
+  marks = lines.map(line => "  {line}\n").join("")
+  CommandResult { exit_code: 1, stdout: "Wrong\n{marks}{correction}\n" }
+}
+
 test "an acid is translated both ways, with (aq) only if its formula has another name"
     with scenarios {
   (formula, name) = each(
@@ -115,4 +120,13 @@ test "--explain shows an acid's ion, its charges and the rule for its ending" wi
       the table says that azide gives hydrazoic acid
       the attached water is 1 H2O (monohydrate)
     """)
+}
+
+test "a wrong formula for an acid gets a salt's lines, and its (aq) isn't blamed" with scenarios {
+  expect run("check-formula 'phosphoric acid' 'H2PO4(aq)'") == marks_wrong(
+    ["subscript: the charges don't cancel: 2 H at 1+ is 2+, but 1 PO4 at 3- is 3-"],
+    "The formula is H3PO4",
+  )
+  expect run("check-formula 'hydrochloric acid' HClO3")
+    == marks_wrong(["ion: ClO3 is chlorate, but chloride is Cl"], "The formula is HCl(aq)")
 }

@@ -70,6 +70,11 @@ pub fn Acid.formulas(self) -> List<Text> {
 // An acid's formula is explained as this salt's would be.
 pub fn Acid.salt(self) -> Salt { Salt(hydrogen, @anion) }
 
+// A formula that's right for that salt and wrong for the acid, such as HHCOO, gets this.
+pub fn Acid.hydrogen_in_front(self) -> Mistake {
+  Mistake(:ion, "that spelling of {@anion.name} begins with hydrogen, so it takes none in front")
+}
+
 // Says how the name comes from the ion's, as in "gives nitrous acid, since -ite becomes -ous".
 pub fn Acid.derivation(self) -> Text {
   claim not result.has('(')

@@ -1,5 +1,6 @@
 // Says what's wrong with the formula that a student wrote for a name.
 import unicode
+import ./acids { Acid }
 import ./compounds { Compound, Substance }
 import ./elements { Element }
 import ./hydrates
@@ -79,8 +80,14 @@ fn mark_substance(ion_table: Table, wanted: Substance, answer: Str) -> List<Mist
   match wanted {
     :ionic(salt) => mark_salt(ion_table, salt, parts)
     :molecular(molecule) => mark_molecule(molecule, parts)
-    :acid(acid, _) => [Mistake(:ion, "the formula should have hydrogen and {acid.anion.name}")]
+    :acid(acid, _) => mark_acid(ion_table, acid, parts)
   }
+}
+
+// Explains an answer that's none of the acid's formulas.
+fn mark_acid(ion_table: Table, acid: Acid, parts: [Part]) -> List<Mistake> {
+  found = mark_salt(ion_table.with_cation(acids.hydrogen), acid.salt(), parts)
+  if found.is_empty() { [acid.hydrogen_in_front()] } else { found }
 }
 
 fn mark_salt(ion_table: Table, salt: Salt, parts: [Part]) -> List<Mistake> {

@@ -55,6 +55,24 @@ test topics {
   "copper(II) sulfate pentahydrate", "CuSO4H2O.5H2O" => "ion"
   "copper(II) sulfate pentahydrate", "Cu2SO4(H₂O)₅ " => "water"
   "copper(II) sulfate", "CuSO45H2O"                  => "ion"
+  "nitric acid", "HNO3 (aq) "                        => ""
+  "hydrochloric acid", "HCl"                         => ""
+  "hypochlorous acid", "HOCl"                        => ""
+  "acetic acid", "CH3COOH(aq)"                       => ""
+  "oxalic acid dihydrate", "H2C2O4.2H2O(aq)"         => ""
+  "oxalic acid dihydrate", "H2C2O4(aq)"              => "water"
+  "oxalic acid dihydrate", "H2C2O42H2O(aq)"          => "water"
+  "oxalic acid dihydrate", "H2C2O4(aq).2H2O"         => "notation"
+  "hydrochloric acid", "HCl(g)"                      => "notation"
+  "hydrochloric acid", "(aq)"                        => "notation"
+  "hydrogen chloride", "HCl(aq)"                     => "notation"
+  "hydrochloric acid", "HCL(aq)"                     => "symbol"
+  "hydrochloric acid", "NaCl(aq)"                    => "ion"
+  "hydrochloric acid", "ClH"                         => "ion"
+  "sulfuric acid", "H2S"                             => "ion"
+  "sulfuric acid", "HSO4"                            => "subscript"
+  "sulfuric acid", "H2(SO4)"                         => "brackets"
+  "carbonic acid", "HHCO3"                           => "ion"
   "carbon monoxide", "CO"                            => ""
   "carbon monoxide", "Co"                            => "symbol"
   "carbon monoxide", "OC"                            => "element"
@@ -124,4 +142,22 @@ test "a negative ion that begins with the compound's own metal is read as that m
     "ion: O is oxide, but chromate is CrO4",
     "subscript: the charges don't cancel: 1 Cr at 3+ is 3+, but 4 O at 2- is 8-",
   ]
+}
+
+test "an acid's hydrogen is hydrogen at 1+, whatever the table lists" {
+  listed = each("", "H + proton", "H3O + hydrogen", "H 2+ hydrogen", "H - hydrogen")
+  ion_table = ion_file.parse("{listed}\nNa + sodium\nSO4 2- sulfate")
+  found = mark(ion_table, compounds.from_name(ion_table, "sulfuric acid"), "NaSO4")
+  expect found.map(mistake => mistake.message) == [
+    "Na is sodium, but hydrogen is H",
+    "the charges don't cancel: 1 Na at 1+ is 1+, but 1 SO4 at 2- is 2-",
+  ]
+}
+
+test "a spelling that begins with hydrogen takes none in front" {
+  ion_table = ion_file.parse(each("HCOO - formate", "H + hydrogen\nHCOO - formate"))
+  wanted = compounds.from_name(ion_table, "formic acid")
+  expect mark(ion_table, wanted, "HCOOH") == []
+  expect mark(ion_table, wanted, "HHCOO").map(mistake => mistake.text())
+    == ["ion: that spelling of formate begins with hydrogen, so it takes none in front"]
 }

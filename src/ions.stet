@@ -227,6 +227,20 @@ pub fn Table.add(edit self, take ion: Ion) {
   @in_order.push(ion)
 }
 
+// Returns a copy that lists the positive ion, in place of any with its formula or its name.
+pub fn Table.with_cation(self, cation: Cation) -> Table {
+  var changed = self
+  changed.cations.retain(listed => not is_replaced_by(listed, cation))
+  changed.in_order.retain(listed => not is_replaced_by(listed, cation))
+  changed.add(cation) catch refusal { panic("the ion still clashes: {refusal.message}") }
+  changed
+}
+
+fn is_replaced_by(listed: Ion, ion: Ion) -> Bool {
+  listed.charge.sign() == ion.charge.sign()
+    and (share_a_spelling(listed, ion) or listed.is_named(ion.name))
+}
+
 // Fails unless a name, with its numeral, can tell the two ions apart.
 fn check_apart(ion: Ion, listed: Ion) {
   claim if succeeds { are_apart(ion, listed) and are_apart(listed, ion) }
