@@ -130,3 +130,74 @@ test "a wrong formula for an acid gets a salt's lines, and its (aq) isn't blamed
   expect run("check-formula 'hydrochloric acid' HClO3")
     == marks_wrong(["ion: ClO3 is chlorate, but chloride is Cl"], "The formula is HCl(aq)")
 }
+
+fn names_and_notes(name: Str, acid: Str) -> CommandResult {
+  CommandResult { stdout: "{name}\n", stderr: "formulas: in water, that would be {acid}\n" }
+}
+
+test "without (aq), a formula keeps its other name, and the acid is mentioned" with scenarios {
+  (formula, name, acid) = each(
+    ("HCl", "hydrogen chloride", "hydrochloric acid"),
+    ("HCl.2H2O", "hydrogen chloride dihydrate", "hydrochloric acid dihydrate"),
+    ("HNO3", "hydrogen nitrate", "nitric acid"),
+    ("HN3", "hydrogen trinitride", "hydrazoic acid"),
+  )
+  lines = "H + hydrogen\nCl - chloride\nNO3 - nitrate\nN3 - azide, hydrazoic acid"
+  expect run("name {formula}", lines) == names_and_notes(name, acid)
+  expect run("check-name {formula} {each(name, acid)}", lines) == prints("Correct")
+}
+
+test "a wrong name is marked against the acid if it has the word acid" with scenarios {
+  (answer, line, name) = each(
+    (
+      "sulfuric acid",
+      "ion: S is sulfide, but sulfuric acid comes from sulfate",
+      "hydrosulfuric acid",
+    ),
+    (
+      "ACID sulfide",
+      "acid: S is sulfide, which gives hydrosulfuric acid, since -ide becomes hydro- and -ic",
+      "hydrosulfuric acid",
+    ),
+    ("hydrosulfuric acid.", "notation: \".\" doesn't belong in a name", "hydrosulfuric acid"),
+    (
+      "hydrogen antacid",
+      "element: the second element is sulfur, written sulfide here",
+      "hydrogen sulfide",
+    ),
+  )
+  expect run("check-name H2S '{answer}'") == marks_wrong([line], "The name is {name}")
+}
+
+test "with (aq), the formula's other name is wrong" with scenarios {
+  answer = each("hydrogen chloride", "hydrogen monochloride")
+  expect run("check-name 'HCl(aq)' {answer}")
+    == marks_wrong(["acid: with (aq), it's named as an acid"], "The name is hydrochloric acid")
+}
+
+test "any other wrong words get the rule that gives the name, if there is one" with scenarios {
+  expect run("check-name HNO2 hydronitrous acid") == marks_wrong(
+    ["acid: NO2 is nitrite, which gives nitrous acid, since -ite becomes -ous"],
+    "The name is nitrous acid",
+  )
+  expect run("check-name 'HNO3(aq)' hydrogen nitrate") == marks_wrong(
+    ["acid: NO3 is nitrate, which gives nitric acid, since -ate becomes -ic"],
+    "The name is nitric acid",
+  )
+  expect run("check-name H2C4H4O6 tartric acid", "C4H4O6 2- tartrate, tartaric acid")
+    == marks_wrong(
+      ["acid: C4H4O6 is tartrate, which gives tartaric acid"],
+      "The name is tartaric acid",
+    )
+}
+
+test "lines about a numeral and about water follow the one about the words" with scenarios {
+  expect run("check-name 'HCl(aq)' 'hydrogen(I) chloride monohydrate'") == marks_wrong(
+    [
+      "acid: with (aq), it's named as an acid",
+      "charge: a molecule has no ions, so its name takes no numeral",
+      "water: your answer has 1 H2O (monohydrate), but the compound has no water",
+    ],
+    "The name is hydrochloric acid",
+  )
+}

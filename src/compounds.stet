@@ -79,6 +79,17 @@ fn as_acid(ion_table: Table, text: Str) -> Compound? {
   compound
 }
 
+// For a formula with two names, returns the compound that it would be if it gained or lost its
+// (aq).
+pub fn other_meaning(ion_table: Table, text: Str, meant: Compound) -> Compound? {
+  other = match notation.strip_aqueous(text) {
+    some(rest) => from_formula(ion_table, rest) catch _ { return none }
+    none => try (as_acid(ion_table, text) catch _ { none })
+  }
+
+  if other == meant { none } else { other }
+}
+
 fn acid_substance(ion_table: Table, acid: Acid) -> Substance {
   :acid(acid, needs_state: is_compound(ion_table, notation.parse(acid.formula())))
 }

@@ -96,8 +96,8 @@ fn run(command: Command, loaded: LoadedTable) -> u8 {
 
   // The exit code is 0 exactly when the answer has no mistakes. If not, the right one comes last.
   claim if succeeds and command is :check_name(formula, answer) {
-    wanted = compounds.from_formula(loaded.ion_table, formula)
-    (result == 0) == name_marking.mark(loaded.ion_table, wanted, answer.join(" ")).is_empty()
+    (wanted, found) = name_marking.mark_for_formula(loaded.ion_table, formula, answer.join(" "))
+    (result == 0) == found.is_empty()
       and (result == 0
         or io.printed() is some(out)
           and out.ends_with("The name is {wanted.name(loaded.ion_table)}\n"))
@@ -116,6 +116,11 @@ fn run(command: Command, loaded: LoadedTable) -> u8 {
       compound = compounds.from_formula(ion_table, formula)
       Console.print(compound.name(ion_table))
       if detail.explain { print_steps(working.toward_name(ion_table, compound)) }
+      if compounds.other_meaning(ion_table, formula, compound) is some(other)
+          and other.substance is :acid(_, _) {
+        remark("in water, that would be {other.name(ion_table)}")
+      }
+
       for ion in compounds.lone_ions(ion_table, formula) {
         remark("with a charge of {ions.write_charge(ion.charge)}, that would be the {ion.name} ion")
       }
@@ -126,8 +131,7 @@ fn run(command: Command, loaded: LoadedTable) -> u8 {
       if detail.explain { print_steps(working.toward_formula(ion_table, compound)) }
     }
     :check_name(formula, answer) => {
-      wanted = compounds.from_formula(ion_table, formula)
-      found = name_marking.mark(ion_table, wanted, answer.join(" "))
+      (wanted, found) = name_marking.mark_for_formula(ion_table, formula, answer.join(" "))
       return print_marks(found, "The name is {wanted.name(ion_table)}")
     }
     :check_formula(name, answer) => {

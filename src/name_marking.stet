@@ -1,6 +1,6 @@
 // Says what's wrong with the name that a student wrote for a formula.
 import ./acids { Acid }
-import ./compounds { Compound }
+import ./compounds { Compound, Substance }
 import ./hydrates
 import ./ions { Ion, Table }
 import ./mistakes { Mistake }
@@ -10,8 +10,30 @@ import ./salt_names
 import ./salts { Salt }
 import ./wording { Wording }
 
-// Returns no mistakes if the answer is right.
-pub fn mark(ion_table: Table, wanted: Compound, answer: Str) -> List<Mistake> {
+// Returns the compound that the answer is marked against, and the mistakes.
+pub fn mark_for_formula(ion_table: Table, formula: Str, answer: Str) -> (Compound, List<Mistake>) {
+  asked = compounds.from_formula(ion_table, formula)
+  other = compounds.other_meaning(ion_table, formula, asked)
+  found = mark(ion_table, asked, answer, other?.substance)
+
+  // Without (aq), the acid's name is right too, and an attempt at it is marked against it.
+  if not found.is_empty()
+      and other is some(acid)
+      and acid.substance is :acid(_, _)
+      and wording.has_word(answer, "acid") {
+    return (acid, mark(ion_table, acid, answer))
+  }
+
+  (asked, found)
+}
+
+// Returns no mistakes if the answer is right. `other` is what an acid would be without its (aq).
+pub fn mark(
+  ion_table: Table,
+  wanted: Compound,
+  answer: Str,
+  other: Substance? = none,
+) -> List<Mistake> {
   // An ionic compound's name passes exactly when its words, its numeral and its water are right.
   claim if wanted.substance is :ionic(salt) and salt.is_in(ion_table) {
     result.is_empty()
@@ -30,13 +52,16 @@ pub fn mark(ion_table: Table, wanted: Compound, answer: Str) -> List<Mistake> {
 
   name = wording.parse(answer) catch mistake { return [mistake] }
   found = match wanted.substance {
-    :ionic(salt) =>
-      mark_cation(ion_table, salt, name) + mark_anion(ion_table, salt.anion, name.rest)
+    :ionic(salt) => mark_salt(ion_table, salt, name)
     :molecular(molecule) => mark_molecule(ion_table, molecule, name)
-    :acid(acid, _) => mark_acid(acid, name)
+    :acid(acid, _) => mark_acid(ion_table, acid, name, other)
   }
 
   found + hydrates.mark(wanted.water, name.water)
+}
+
+fn mark_salt(ion_table: Table, salt: Salt, name: Wording) -> List<Mistake> {
+  mark_cation(ion_table, salt, name) + mark_anion(ion_table, salt.anion, name.rest)
 }
 
 fn mark_cation(ion_table: Table, salt: Salt, name: Wording) -> List<Mistake> {
@@ -87,16 +112,33 @@ fn wrong_word(wanted: Ion, words: Str, given: Ion?) -> Mistake {
   Mistake(:ion, "{right}, not {words}")
 }
 
-fn mark_acid(acid: Acid, name: Wording) -> List<Mistake> {
+fn mark_acid(ion_table: Table, acid: Acid, name: Wording, other: Substance?) -> List<Mistake> {
   var found = List<Mistake>()
-  if not acid.is_named(name.words()) {
-    found.push(
-      Mistake(:acid, "{acid.anion.formula()} is {acid.anion.name}, which {acid.derivation()}")
-    )
-  }
-
+  if not acid.is_named(name.words()) { found.push(wrong_acid(ion_table, acid, name.bare(), other)) }
   if name.numeral is not none { found.push(molecules.numeral_mistake()) }
   found
+}
+
+fn wrong_acid(ion_table: Table, wanted: Acid, name: Wording, other: Substance?) -> Mistake {
+  if other is some(substance) and is_other_name(ion_table, substance, name) {
+    return Mistake(:acid, "with (aq), it's named as an acid")
+  }
+
+  words = name.words()
+  right = "{wanted.anion.formula()} is {wanted.anion.name}"
+  if acids.with_name(ion_table, words).first() is some(given) {
+    return Mistake(:ion, "{right}, but {words} comes from {given.anion.name}")
+  }
+
+  Mistake(:acid, "{right}, which {wanted.derivation()}")
+}
+
+fn is_other_name(ion_table: Table, other: Substance, name: Wording) -> Bool {
+  match other {
+    :ionic(salt) => mark_salt(ion_table, salt, name).is_empty()
+    :molecular(molecule) => mark_molecule(ion_table, molecule, name).is_empty()
+    :acid(_, _) => false
+  }
 }
 
 fn mark_molecule(ion_table: Table, molecule: Molecule, name: Wording) -> List<Mistake> {

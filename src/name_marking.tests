@@ -28,6 +28,11 @@ test topics {
   "CuSO4.5H2O", "copper(II) sulfate pentahydrate" => ""
   "CuSO4.5H2O", "copper(II) sulfate"              => "water"
   "CuSO4.5H2O", "copper(II) sulfate hexahydrate"  => "water"
+  "HNO3", "Nitric  ACID"                          => ""
+  "HNO3", "nitric"                                => "acid"
+  "HNO3", "nitric(V) acid"                        => "charge"
+  "H2C2O4.2H2O", "oxalic acid"                    => "water"
+  "H2C2O4.2H2O", "acetic acid dihydrate"          => "ion"
   "CO", "carbon monoxide"                         => ""
   "CO", "carbon oxide"                            => "prefix"
   "CO", "monocarbon monoxide"                     => "prefix"

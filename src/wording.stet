@@ -27,6 +27,16 @@ pub fn Wording.words(self) -> Text {
   if @rest.is_empty() { @first } else { "{@first} {@rest}" }
 }
 
+// Returns the words with no numeral and no water.
+pub fn Wording.bare(self) -> Wording { Wording { ..self, numeral: none, water: :dry } }
+
+// This works even on a name that can't be taken apart.
+pub fn has_word(text: Str, word: Str) -> Bool {
+  unicode
+    .split_where(text, c => c is not 'a'..='z' | 'A'..='Z')
+    .any(found => found.equals_no_case_ascii(word))
+}
+
 pub fn parse(text: Str) -> Wording {
   (before, after) = text.cut('(')
   var words = parse_words(before), numeral: Numeral? = none
