@@ -1,11 +1,11 @@
 // Acids, each of which is one of the table's negative ions with enough hydrogen to cancel it.
 import ./acid_names { AcidName }
-import ./ions { Anion, Cation, Spelling, Table }
+import ./ions { Anion, Cation, Ion, Spelling, Table }
 import ./mistakes { Mistake }
 import ./notation { Term }
 import ./salts { Salt }
 
-pub const hydrogen: Cation = ions.Ion {
+pub const hydrogen: Cation = Ion {
   spelling: [Term { element: :hydrogen }],
   charge: 1,
   name: "hydrogen",
@@ -106,6 +106,12 @@ pub fn from_name(ion_table: Table, words: Str) -> Acid {
   found = with_name(ion_table, words)
   if found.size > 1 { fail tie(found.map(acid => "the acid of {acid.anion.name}")) }
   found.first() else fail Mistake(:acid, "no ion in the table gives that acid")
+}
+
+// HCN has this name too, whenever it's an acid's formula. Its ions needn't be the table's.
+pub fn hydrogen_cyanide(ion_table: Table) -> Salt? {
+  if with_formula(ion_table, "HCN").is_empty() { return none }
+  Salt(hydrogen, Ion { spelling: acid_names.cyanide_spelling, charge: -1, name: "cyanide" })
 }
 
 fn tie(readings: [Text]) -> Mistake {

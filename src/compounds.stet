@@ -15,15 +15,19 @@ pub type Substance =
   | ionic(Salt)
   | molecular(Molecule)
   | acid(Acid, needs_state: Bool)  // written with (aq) if its formula is another compound's too
+  // the gas, which is explained as a salt, though it's none of the table's
+  | hydrogen_cyanide(Salt)
 
 pub data Compound { substance: Substance, water: Water }
+
+const hydrogen_cyanide_name = "hydrogen cyanide"
 
 // Whether the text is the substance's formula, in any spelling and order that the table accepts.
 pub spec fn Substance.is_written_as(self, text: [u8]) -> Bool {
   claim if result { notation.is_formula_text(text) }
 
   match self {
-    :ionic(salt) => salt.is_written_as(text)
+    :ionic(salt) | :hydrogen_cyanide(salt) => salt.is_written_as(text)
     :molecular(molecule) => text == molecule.text()
     :acid(acid, _) => acid.is_written_as(text)
   }
@@ -94,16 +98,22 @@ fn acid_substance(ion_table: Table, acid: Acid) -> Substance {
   :acid(acid, needs_state: is_compound(ion_table, notation.parse(acid.formula())))
 }
 
-// Returns none if the formula is neither a molecule's nor a salt's.
+// Returns none if no compound but an acid has the formula.
 fn from_parts(ion_table: Table, parts: [Part], water: Water) -> Compound? {
   substance: Substance = match molecules.from_parts(ion_table, parts) {
     some(molecule) => :molecular(molecule)
-    none => :ionic(try deduction.identify(ion_table, parts))
+    none => try salt_with(ion_table, parts)
   }
 
   compound = Compound { substance, water }
   check_name_comes_back(ion_table, compound)
   compound
+}
+
+fn salt_with(ion_table: Table, parts: [Part]) -> Substance? {
+  if deduction.identify(ion_table, parts) is some(salt) { return :ionic(salt) }
+  gas = try acids.hydrogen_cyanide(ion_table)
+  if parts == gas.parts() { :hydrogen_cyanide(gas) } else { none }
 }
 
 // Returns each ion of two or more elements that's the whole of the formula, in the table's order.
@@ -119,7 +129,7 @@ pub fn lone_ions(ion_table: Table, text: Str) -> List<Ion> {
 // Acids don't count. A formula counts even if the table doesn't settle which compound it is.
 fn is_compound(ion_table: Table, parts: [Part]) -> Bool {
   molecule = molecules.from_parts(ion_table, parts) catch _ { return false }
-  molecule is not none or ((deduction.identify(ion_table, parts) is not none) catch _ { true })
+  molecule is not none or ((salt_with(ion_table, parts) is not none) catch _ { true })
 }
 
 // A table can give an ionic compound a molecule's name. With ions named hydrogen and disulfide,
@@ -162,14 +172,26 @@ pub fn from_name(ion_table: Table, text: Str) -> Compound {
 fn read_name(ion_table: Table, text: Str) -> Compound {
   name = wording.parse(text)
 
-  // A negative ion's first name may end in acid too, and then it's in the names of salts.
-  if not acid_names.ends_in_acid(name.words()) or ion_table.has_ions_named(name.first, name.rest) {
-    return Compound { substance: substance_named(ion_table, name), water: name.water }
+  substance = acid_or_gas_named(ion_table, name) else substance_named(ion_table, name)
+  Compound { substance, water: name.water }
+}
+
+// Returns none if the name is meant as a molecule's or a salt's.
+fn acid_or_gas_named(ion_table: Table, name: Wording) -> Substance? {
+  // The table may list hydrogen and cyanide, or an ion whose first name ends in acid.
+  if ion_table.has_ions_named(name.first, name.rest) { return none }
+
+  words = name.words()
+  substance: Substance = if acid_names.ends_in_acid(words) {
+    acid_substance(ion_table, acids.from_name(ion_table, words))
+  } else if words == hydrogen_cyanide_name {
+    :hydrogen_cyanide(try acids.hydrogen_cyanide(ion_table))
+  } else {
+    return none
   }
 
-  acid = acids.from_name(ion_table, name.words())
   if name.numeral is not none { fail molecules.numeral_mistake() }
-  Compound { substance: acid_substance(ion_table, acid), water: name.water }
+  substance
 }
 
 // Reads the name of a molecule or a salt.
@@ -184,7 +206,7 @@ pub fn Substance.formula(self) -> Text {
   claim @is_written_as(result.bytes)
 
   match self {
-    :ionic(salt) => salt.formula()
+    :ionic(salt) | :hydrogen_cyanide(salt) => salt.formula()
     :molecular(molecule) => molecule.formula()
     :acid(acid, _) => acid.formula()
   }
@@ -198,7 +220,7 @@ pub fn Substance.formulas(self) -> List<Text> {
   }
 
   match self {
-    :ionic(salt) => salt.formulas()
+    :ionic(salt) | :hydrogen_cyanide(salt) => salt.formulas()
     :molecular(molecule) => [molecule.formula()]
     :acid(acid, _) => acid.formulas()
   }
@@ -235,6 +257,7 @@ pub fn Compound.name(self, ion_table: Table) -> Text {
     :ionic(salt) => salt_names.write(ion_table, salt)
     :molecular(molecule) => molecule.name()
     :acid(acid, _) => acid.name.words
+    :hydrogen_cyanide(_) => hydrogen_cyanide_name
   }
 
   dry + @water.name_ending()

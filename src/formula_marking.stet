@@ -81,12 +81,13 @@ fn mark_substance(ion_table: Table, wanted: Substance, answer: Str) -> List<Mist
     :ionic(salt) => mark_salt(ion_table, salt, parts)
     :molecular(molecule) => mark_molecule(molecule, parts)
     :acid(acid, _) => mark_acid(ion_table, acid, parts)
+    :hydrogen_cyanide(salt) => mark_salt(salt.added_to(ion_table), salt, parts)
   }
 }
 
 // Explains an answer that's none of the acid's formulas.
 fn mark_acid(ion_table: Table, acid: Acid, parts: [Part]) -> List<Mistake> {
-  found = mark_salt(ion_table.with_cation(acids.hydrogen), acid.salt(), parts)
+  found = mark_salt(ion_table.with_ion(acids.hydrogen), acid.salt(), parts)
   if found.is_empty() { [acid.hydrogen_in_front()] } else { found }
 }
 

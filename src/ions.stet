@@ -227,12 +227,13 @@ pub fn Table.add(edit self, take ion: Ion) {
   @in_order.push(ion)
 }
 
-// Returns a copy that lists the positive ion, in place of any with its formula or its name.
-pub fn Table.with_cation(self, cation: Cation) -> Table {
+// Returns a copy that lists the ion, in place of any with its formula or its name.
+pub fn Table.with_ion(self, ion: Ion) -> Table {
   var changed = self
-  changed.cations.retain(listed => not is_replaced_by(listed, cation))
-  changed.in_order.retain(listed => not is_replaced_by(listed, cation))
-  changed.add(cation) catch refusal { panic("the ion still clashes: {refusal.message}") }
+  changed.cations.retain(listed => not is_replaced_by(listed, ion))
+  changed.anions.retain(listed => not is_replaced_by(listed, ion))
+  changed.in_order.retain(listed => not is_replaced_by(listed, ion))
+  changed.add(ion) catch refusal { panic("the ion still clashes: {refusal.message}") }
   changed
 }
 

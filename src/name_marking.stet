@@ -55,6 +55,7 @@ pub fn mark(
     :ionic(salt) => mark_salt(ion_table, salt, name)
     :molecular(molecule) => mark_molecule(ion_table, molecule, name)
     :acid(acid, _) => mark_acid(ion_table, acid, name, other)
+    :hydrogen_cyanide(salt) => mark_salt(salt.added_to(ion_table), salt, name)
   }
 
   found + hydrates.mark(wanted.water, name.water)
@@ -138,6 +139,7 @@ fn is_other_name(ion_table: Table, other: Substance, name: Wording) -> Bool {
     :ionic(salt) => mark_salt(ion_table, salt, name).is_empty()
     :molecular(molecule) => mark_molecule(ion_table, molecule, name).is_empty()
     :acid(_, _) => false
+    :hydrogen_cyanide(salt) => mark_salt(salt.added_to(ion_table), salt, name).is_empty()
   }
 }
 

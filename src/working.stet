@@ -17,6 +17,7 @@ pub fn toward_name(ion_table: Table, compound: Compound) -> List<Text> {
     :ionic(salt) => naming_steps(ion_table, salt)
     :molecular(molecule) => molecule_steps(molecule)
     :acid(acid, _) => acid_steps(acid)
+    :hydrogen_cyanide(salt) => ion_steps(salt)
   }
 
   steps + water_steps(compound.water)
@@ -36,6 +37,7 @@ pub fn toward_formula(ion_table: Table, compound: Compound) -> List<Text> {
     :ionic(salt) => balancing_steps(ion_table, salt)
     :molecular(molecule) => molecule_steps(molecule)
     :acid(acid, _) => acid_steps(acid)
+    :hydrogen_cyanide(salt) => ion_steps(salt)
   }
 
   steps + water_steps(compound.water)
@@ -121,6 +123,12 @@ fn molecule_steps(molecule: Molecule) -> List<Text> {
 
   if molecule.name() != molecule.prefix_name() { steps.push("its usual name is {molecule.name()}") }
   steps
+}
+
+fn ion_steps(salt: Salt) -> List<Text> {
+  claim every step in result { not step.has('(') }
+
+  [introduce(salt.cation.name, salt.cation), introduce(salt.anion.name, salt.anion), balance(salt)]
 }
 
 fn acid_steps(acid: Acid) -> List<Text> {
