@@ -2,6 +2,7 @@
 import ./acid_names
 import ./acids { Acid }
 import ./deduction
+import ./faulty_acids
 import ./hydrates { Water }
 import ./ions { Ion, Table }
 import ./mistakes { Mistake }
@@ -54,8 +55,10 @@ pub fn from_formula(ion_table: Table, text: Str) -> Compound {
     read_name(ion_table, result.name(ion_table)).formula() == result.formula()
   }
 
-  if notation.strip_aqueous(text) is some(rest) and as_acid(ion_table, rest) is some(acid) {
-    return acid
+  // Any other formula with (aq) goes on to be refused for its state.
+  if notation.strip_aqueous(text) is some(rest) {
+    if as_acid(ion_table, rest) is some(acid) { return acid }
+    if why_no_acid(ion_table, rest) is some(mistake) { fail mistake }
   }
 
   (dry, water) = hydrates.split_formula(text)
@@ -69,9 +72,25 @@ pub fn from_formula(ion_table: Table, text: Str) -> Compound {
     fail Mistake(:ion, "that's the {ion.name} ion, and not a compound")
   }
 
-  from_parts(ion_table, parts, water) else fail deduction.why_refused(ion_table, parts, mended => {
-    (from_parts(ion_table, mended, water) is not none) catch _ { false }
-  })
+  from_parts(ion_table, parts, water) else fail why_refused(ion_table, parts, water)
+}
+
+fn why_refused(ion_table: Table, parts: [Part], water: Water) -> Mistake {
+  faulty_acids.why_refused(ion_table, parts)
+    else deduction.why_refused(ion_table, parts, mended => {
+      (from_parts(ion_table, mended, water) is not none) catch _ { false }
+    })
+}
+
+// Explains what came before (aq), or returns none if it's the (aq) that's wrong. H2Cl is a
+// molecule, but with (aq) it was meant as an acid.
+fn why_no_acid(ion_table: Table, text: Str) -> Mistake? {
+  parts = notation.parse(hydrates.split_formula(text).0)
+  if is_compound(ion_table, parts) and not faulty_acids.has_ions_of_acid(ion_table, parts) {
+    return none
+  }
+
+  faulty_acids.why_refused(ion_table, parts)
 }
 
 // Reads a formula, without its (aq), as an acid's alone. Returns none if no acid has it.

@@ -188,6 +188,16 @@ pub fn is_backwards(ion_table: Table, parts: [Part]) -> Bool {
   false
 }
 
+// Whether the formula is some of one of the first ions, and then some of one of the second.
+pub fn is_pair(first: [Ion], second: [Ion], parts: [Part]) -> Bool {
+  for at in 1..parts.size {
+    if sides(second, parts[at..]).is_empty() { continue }
+    if not sides(first, parts[..at]).is_empty() { return true }
+  }
+
+  false
+}
+
 pub fn backwards_mistake() -> Mistake { Mistake(:ion, "the positive ion is written first") }
 
 // Turns CH4COONa into NaCH4COO, so that its slip is explained in the same way. The ions are known
