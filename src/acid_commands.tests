@@ -258,3 +258,37 @@ test "--explain shows the ions of hydrogen cyanide" with scenarios {
       the charges cancel: 1 H at 1+ is 1+, and 1 CN at 1- is 1-
     """)
 }
+
+test "the acids are listed in the table's order" with scenarios {
+  lines = """
+    Na 1+ sodium
+    Cl 1- chloride
+    O 2- oxide
+    OH 1- hydroxide
+    CN 1- cyanide
+    SO3 2- sulphite, sulfite
+    HCO3 1- bicarbonate
+    PO4 3- phosphate
+    HCOO 1- formate
+    N3 1- azide
+    C4H4O6 2- tartrate, tartaric acid
+    """
+  expect run("acids", lines) == prints("""
+    HCl(aq) hydrochloric acid
+    HCN(aq) hydrocyanic acid
+    H2SO3 sulphurous acid
+    H3PO4 phosphoric acid
+    HCOOH formic acid
+    H2C4H4O6 tartaric acid
+    """)
+}
+
+test "an acid that doesn't translate both ways isn't listed" with scenarios {
+  lines = each(
+    "",
+    "HCOO - formate\nCOOH - carbonite",
+    "ClO3 - chlorate\nClO4 - perchlorate, chloric acid",
+    "Na + sodium\nHSO4 - odd acid\nN3 - azide, sodium odd acid",
+  )
+  expect run("acids", lines) == CommandResult {}
+}

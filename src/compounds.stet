@@ -213,6 +213,15 @@ fn acid_or_gas_named(ion_table: Table, name: Wording) -> Substance? {
   substance
 }
 
+// Returns each acid that translates both ways, in the table's order.
+pub fn settled_acids(ion_table: Table) -> List<Compound> {
+  acids.all(ion_table).filter_map(acid => {
+    // The name is refused for a tie, or may be a salt's.
+    named = from_name(ion_table, acid.name.words) catch _ { return none }
+    if named.substance is :acid(_, _) { named } else { none }
+  })
+}
+
 // Reads the name of a molecule or a salt.
 pub fn substance_named(ion_table: Table, name: Wording) -> Substance {
   match molecules.from_name(ion_table, name) {

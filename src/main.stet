@@ -52,6 +52,7 @@ type Command =
   | check_name(formula: Text, answer: Words)  // mark a student's name for a formula
   | check_formula(name: Text, answer: Text)   // mark a student's formula for a name
   | ions                                      // print the table of ions
+  | acids                                     // list the acids that the table gives
 
 data Detail {
   explain: Bool,  // show the working
@@ -140,6 +141,9 @@ fn run(command: Command, loaded: LoadedTable) -> u8 {
       return print_marks(found, "The formula is {wanted.formula()}")
     }
     :ions => for line in ion_file.lines(loaded.text) { Console.print(line) }
+    :acids => for acid in compounds.settled_acids(ion_table) {
+      Console.print("{acid.formula()} {acid.name(ion_table)}")
+    }
   }
 
   0
