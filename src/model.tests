@@ -262,6 +262,8 @@ table Piece    | text: Str {
   di           | "di"
   oxide_word   | "oxide"
   hydrate_word | "hydrate"
+  acid_word    | "acid"
+  aqueous      | "(aq)"
 }
 
 test "no input makes the program panic" (pieces: List<Piece>, noise: Text, question: Question) {
@@ -270,7 +272,7 @@ test "no input makes the program panic" (pieces: List<Piece>, noise: Text, quest
     _ = ion_file.parse("{text} 2+ {text}") catch _ {}
     _ = compounds.from_formula(ion_table, text).name(ion_table) catch _ {}
     _ = compounds.from_name(ion_table, text).formula() catch _ {}
-    for name in [question.names()[0], "carbon dioxide monohydrate"] {
+    for name in [question.names()[0], "carbon dioxide monohydrate", "formic acid"] {
       wanted = compounds.from_name(ion_table, name)
       _ = formula_marking.mark(ion_table, wanted, text)
       _ = name_marking.mark(ion_table, wanted, text)
