@@ -1,7 +1,7 @@
 // Works out which ionic compound a formula stands for, from the need for balance.
 part proofs/deduction
 
-import ./ions { Spelling, Table }
+import ./ions { Ion, Spelling, Table }
 import ./mistakes { Mistake }
 import ./notation { Part }
 import ./salt_names
@@ -154,8 +154,12 @@ fn why_no_reading(ion_table: Table, parts: [Part]) -> Mistake {
 
   usual = splitting.in_usual_order(ion_table.cations, ion_table.anions, parts)
   if splitting.leading(ion_table.cations, usual).first() is some(side) {
-    return Mistake(:ion, "what follows {side.ion.name} isn't a negative ion in the table")
+    return unlisted_after(side.ion)
   }
 
   Mistake(:ion, "the formula doesn't begin with a positive ion from the table")
+}
+
+pub fn unlisted_after(cation: Ion) -> Mistake {
+  Mistake(:ion, "what follows {cation.name} isn't a negative ion in the table")
 }

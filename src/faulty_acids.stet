@@ -20,6 +20,7 @@ fn has_unlisted_ion(with_hydrogen: Table, parts: [Part]) -> Bool {
     and not splitting.leading([hydrogen], usual).is_empty()
     and splitting.leading(with_hydrogen.cations, usual).all(side => side.ion == hydrogen)
     and splitting.readings(with_hydrogen, parts).is_empty()
+    and not splitting.is_backwards(with_hydrogen, parts)
 }
 
 // The formula is refused as a salt of hydrogen would be. Returns none if it isn't meant as an
@@ -27,9 +28,8 @@ fn has_unlisted_ion(with_hydrogen: Table, parts: [Part]) -> Bool {
 pub fn why_refused(ion_table: Table, parts: [Part]) -> Mistake? {
   if not notation.tally(parts).has(:hydrogen) { return none }
   with_hydrogen = ion_table.with_ion(hydrogen)
-  if not has_ions_of_acid(ion_table, parts) and not has_unlisted_ion(with_hydrogen, parts) {
-    return none
-  }
+  if has_unlisted_ion(with_hydrogen, parts) { return deduction.unlisted_after(hydrogen) }
+  if not has_ions_of_acid(ion_table, parts) { return none }
 
   // An acid has just one negative ion, so brackets around that would never get it named.
   found = deduction.identify(with_hydrogen, parts) catch _ { return none }

@@ -32,5 +32,6 @@ test refusal_of {
   "H2Te(aq)"   => "notation: leave out the state, such as (aq)"
   "NaHCO3(aq)" => "notation: leave out the state, such as (aq)"
   "HCOONa(aq)" => "notation: leave out the state, such as (aq)"
+  "HCO3Na(aq)" => "notation: leave out the state, such as (aq)"
   "NaCl2(aq)"  => "notation: leave out the state, such as (aq)"
 }
