@@ -108,10 +108,14 @@ pub fn from_name(ion_table: Table, words: Str) -> Acid {
   found.first() else fail Mistake(:acid, "no ion in the table gives that acid")
 }
 
-// HCN has this name too, whenever it's an acid's formula. Its ions needn't be the table's.
-pub fn hydrogen_cyanide(ion_table: Table) -> Salt? {
-  if with_formula(ion_table, "HCN").is_empty() { return none }
+// Its ions needn't be the table's.
+pub fn hydrogen_cyanide() -> Salt {
   Salt(hydrogen, Ion { spelling: acid_names.cyanide_spelling, charge: -1, name: "cyanide" })
+}
+
+// HCN has that name whenever it's an acid's formula.
+pub fn has_hydrogen_cyanide(ion_table: Table) -> Bool {
+  not with_formula(ion_table, "HCN").is_empty()
 }
 
 fn tie(readings: [Text]) -> Mistake {

@@ -131,8 +131,12 @@ fn from_parts(ion_table: Table, parts: [Part], water: Water) -> Compound? {
 
 fn salt_with(ion_table: Table, parts: [Part]) -> Substance? {
   if deduction.identify(ion_table, parts) is some(salt) { return :ionic(salt) }
-  gas = try acids.hydrogen_cyanide(ion_table)
-  if parts == gas.parts() { :hydrogen_cyanide(gas) } else { none }
+  gas = acids.hydrogen_cyanide()
+  if parts == gas.parts() and acids.has_hydrogen_cyanide(ion_table) {
+    :hydrogen_cyanide(gas)
+  } else {
+    none
+  }
 }
 
 // Returns each ion of two or more elements that's the whole of the formula, in the table's order.
@@ -203,8 +207,8 @@ fn acid_or_gas_named(ion_table: Table, name: Wording) -> Substance? {
   words = name.words()
   substance: Substance = if acid_names.ends_in_acid(words) {
     acid_substance(ion_table, acids.from_name(ion_table, words))
-  } else if words == hydrogen_cyanide_name {
-    :hydrogen_cyanide(try acids.hydrogen_cyanide(ion_table))
+  } else if words == hydrogen_cyanide_name and acids.has_hydrogen_cyanide(ion_table) {
+    :hydrogen_cyanide(acids.hydrogen_cyanide())
   } else {
     return none
   }

@@ -43,6 +43,13 @@ expect_exit 2 "$PROGRAM" name "CH3COO$long_formula"
 expect_text err 'what follows sodium'
 expect_exit 1 "$PROGRAM" check-formula 'sodium acetate' "CH3COO$long_formula"
 expect_text out 'should end with acetate'
+long_acid=$(yes HCl | head -n 40000 | tr -d '\n')
+expect_exit 2 "$PROGRAM" name "$long_acid(aq)"
+expect_text err 'what follows hydrogen'
+expect_exit 1 "$PROGRAM" check-formula 'hydrochloric acid' "$long_acid(aq)"
+expect_text out 'just hydrogen and chloride'
+expect_exit 1 "$PROGRAM" check-name HCl "$(yes acid | head -n 24000)"
+expect_text out 'The name is hydrochloric acid'
 
 # One metal with every charge that a numeral can show.
 seq 3999 | sed 's/.*/Fe &+ iron/' > huge
@@ -57,6 +64,15 @@ expect_exit 2 "$PROGRAM" --ions huge_with_cr name HCOO3999Fe
 expect_text err 'put HCOO in brackets'
 expect_exit 2 "$PROGRAM" --ions huge_with_cr name FeHCOO4000
 expect_text err 'what follows iron'
+expect_exit 1 "$PROGRAM" --ions huge check-formula 'formic acid' HHCOO
+expect_text out 'takes none in front'
+
+# Hundreds of acids, up to the largest charge. Each name spells its charge in letters.
+seq 3500 3999 | sed 's/.*/SO4 &-/' > charges
+seq 3500 3999 | tr 0-9 a-j | sed 's/$/ate/' | paste charges - > acids
+expect_exit 0 "$PROGRAM" --ions acids acids
+expect_text out 'H3999SO4 djjjic acid'
+[ "$(wc -l < out)" -eq 500 ]
 
 # An instructor starts from the built-in table, and adds to it.
 "$PROGRAM" ions > table
