@@ -97,12 +97,20 @@ pub fn with_name(ion_table: Table, words: Str) -> List<Acid> {
 
 // Returns none if no acid has the formula, and fails if several do.
 pub fn from_formula(ion_table: Table, formula: Str) -> Acid? {
+  claim if succeeds and result is some(acid) {
+    ion_table.anions.has(acid.anion) and acid.is_written_as(formula.bytes)
+  }
+
   found = with_formula(ion_table, formula)
   if found.size > 1 { fail tie(found.map(acid => acid.name.words)) }
   found.first()
 }
 
 pub fn from_name(ion_table: Table, words: Str) -> Acid {
+  claim if succeeds {
+    ion_table.anions.has(result.anion) and result.is_named(words)
+  }
+
   found = with_name(ion_table, words)
   if found.size > 1 { fail tie(found.map(acid => "the acid of {acid.anion.name}")) }
   found.first() else fail Mistake(:acid, "no ion in the table gives that acid")

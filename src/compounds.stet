@@ -49,6 +49,7 @@ pub fn from_formula(ion_table: Table, text: Str) -> Compound {
   }
 
   claim if succeeds and result.substance is :ionic(salt) { salt.is_in(ion_table) }
+  claim if succeeds and result.substance is :acid(acid, _) { ion_table.anions.has(acid.anion) }
 
   // Its name leads back to its formula.
   claim if succeeds {
@@ -177,6 +178,13 @@ pub fn from_name(ion_table: Table, text: Str) -> Compound {
       and salt_names.is_name_of(ion_table, salt, name)
   }
 
+  claim if succeeds and result.substance is :acid(acid, _) {
+    ion_table.anions.has(acid.anion)
+      and wording.parse(text) returns name
+      and acid.is_named(name.words())
+      and name.numeral is none
+  }
+
   // The formula that's written for an acid is named as that acid.
   claim if succeeds and result.substance is :acid(_, _) {
     from_formula(ion_table, result.formula()) returns named and named == result
@@ -219,6 +227,12 @@ fn acid_or_gas_named(ion_table: Table, name: Wording) -> Substance? {
 
 // Returns each acid that translates both ways, in the table's order.
 pub fn settled_acids(ion_table: Table) -> List<Compound> {
+  claim every listed in result {
+    listed.substance is :acid(_, _)
+      and from_formula(ion_table, listed.formula()) returns named
+      and named == listed
+  }
+
   acids.all(ion_table).filter_map(acid => {
     // The name is refused for a tie, or may be a salt's.
     named = from_name(ion_table, acid.name.words) catch _ { return none }

@@ -27,6 +27,15 @@ pub fn mark(ion_table: Table, wanted: Compound, answer: Str) -> List<Mistake> {
     }
   }
 
+  // An acid's passes with (aq) after it too.
+  claim every right: Text {
+    if wanted.substance is :acid(acid, _)
+        and acid.is_written_as(right.bytes)
+        and answer.bytes == right.bytes + wanted.water.ending_text() + "(aq)" {
+      result.is_empty()
+    }
+  }
+
   (dry, water) = hydrates.split_formula(without_state(wanted, answer)) catch mistake {
     return [mistake]
   }

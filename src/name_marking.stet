@@ -12,6 +12,20 @@ import ./wording { Wording }
 
 // Returns the compound that the answer is marked against, and the mistakes.
 pub fn mark_for_formula(ion_table: Table, formula: Str, answer: Str) -> (Compound, List<Mistake>) {
+  // An answer passes exactly when it's right for the compound that `name` prints, or has the word
+  // acid and is right for the acid that `name` mentions.
+  claim if succeeds {
+    named = compounds.from_formula(ion_table, formula)
+    twin = compounds.other_meaning(ion_table, formula, named)
+    (result.0 == named or (result.0 == twin and result.0.substance is :acid(_, _)))
+      and result.1.is_empty()
+        == (mark(ion_table, named, answer, twin?.substance).is_empty()
+          or (twin is some(acid)
+            and acid.substance is :acid(_, _)
+            and wording.has_word(answer, "acid")
+            and mark(ion_table, acid, answer).is_empty()))
+  }
+
   asked = compounds.from_formula(ion_table, formula)
   other = compounds.other_meaning(ion_table, formula, asked)
   found = mark(ion_table, asked, answer, other?.substance)
@@ -48,6 +62,16 @@ pub fn mark(
       and name.numeral is none
       and name.is_worded_as(molecule.name().bytes) {
     result.is_empty() == (name.water == wanted.water)
+  }
+
+  // An acid's name passes exactly when its words are the acid's, with no numeral and the right
+  // water.
+  claim if wanted.substance is :acid(acid, _) {
+    result.is_empty()
+      == (wording.parse(answer) returns name
+        and acid.is_named(name.words())
+        and name.numeral is none
+        and name.water == wanted.water)
   }
 
   name = wording.parse(answer) catch mistake { return [mistake] }
