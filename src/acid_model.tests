@@ -8,6 +8,7 @@ import ./ions { Table }
 import ./model { Hydrate, choices, counted }
 import ./name_marking
 import ./salts
+import ./working
 
 // Formate ties with carbonite in HCOOH, and chlorate with perchlorate in chloric acid. `gas` is the
 // name that the acid's formula has even if the table doesn't list hydrogen.
@@ -216,5 +217,23 @@ test "a slip in an acid's formula gets the lines that it would in hydrogen's sal
     if refusal_of(for_salts, formula) is some(refusal) and not refusal.contains("settle") {
       expect refusal_of(ion_table, formula) == refusal
     }
+  }
+}
+
+test "nothing that's said about an acid shows a formula but an ion's" (listing: Listing) {
+  ion_table = listing.load()
+  allowed: List<Text> = ["H", "Na"] + Source.all.map(ion => choices(ion.formulas)[0])
+  for acid in compounds.settled_acids(ion_table) {
+    other = sim.one_of(Source.all)
+    formula = draw_slip(other) + sim.one_of(["", "(aq)"])
+    name = sim.one_of(other.names() + choices(other.words))
+    marks =
+      formula_marking.mark(ion_table, acid, formula) + name_marking.mark(ion_table, acid, name)
+    lines = marks.map(mistake => mistake.message)
+      + [refusal_of(ion_table, formula) else ""]
+      + working.toward_name(ion_table, acid)
+      + working.toward_formula(ion_table, acid)
+    words = lines.flat_map(line => line.words().map(word => "{word.trim_suffix(",")}"))
+    expect words.filter(word => word != word.lower_ascii() and not allowed.has(word)) == []
   }
 }

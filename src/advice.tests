@@ -21,10 +21,14 @@ fn draw_nonmetal() -> Text {
   "{element.symbol}{notation.subscript(1 + Sim.below(5))}"
 }
 
-// Returns each molecule that has a usual name, and a drawn molecule and salt.
+// Returns each molecule that has a usual name, and a drawn molecule, salt and acid.
 fn draw_compounds(ion_table: Table, water: Water) -> List<Compound> {
   salt = Salt(sim.one_of(ion_table.cations), sim.one_of(ion_table.anions))
-  var drawn: List<Compound> = [Compound { substance: :ionic(salt), water }]
+  acid = sim.one_of(compounds.settled_acids(ion_table))
+  var drawn: List<Compound> = [
+    Compound { substance: :ionic(salt), water },
+    Compound { ..acid, water },
+  ]
   for formula in usual_formulas + [draw_nonmetal() + draw_nonmetal()] {
     dry = compounds.from_formula(ion_table, formula) catch mistake {
       // The same element was drawn twice, or a noble gas came second.
@@ -48,7 +52,7 @@ fn Slip.spoil(self, word: Str) -> Text {
   match self {
     :prefix => "{sim.one_of(["mono", "di", "tri", "deca"])}{word}"
     :ending => "{word}{sim.one_of(["ate", "ium", "s"])}"
-    :other_word => sim.one_of(["gas", "acid", "rust"])
+    :other_word => sim.one_of(["gas", "acid", "rust"].filter(other => other != word))
   }
 }
 
