@@ -49,9 +49,9 @@
 - An acid's name comes from a one-word name of its ion: -ate becomes -ic, -ite becomes -ous, and for F, Cl, Br, I, S, Se, Te and CN, -ide becomes hydro- and -ic. A stem ending in sulf or sulph gains ur, and phosph gains or. If the ion's first name gives no acid, its other names give none either, since they're never written.
 - A negative ion's later names that end in the word acid replace those, and don't name the ion. The first of them is written. A first name, or a positive ion's, is always the ion's, and a name that's a salt's stays the salt's.
 - A spelling that begins with hydrogen takes none in front, so HCO3 has no acid, and HCOO gives only HCOOH. An acid is written in the first of its ion's spellings that gives a formula, with the added hydrogen first if it can be.
-- A formula or a name that two acids share is refused, and they're listed. So is the name of an acid whose written formula or written name is shared. `formulas acids` leaves those out.
+- A formula or a name that two acids share is refused, and they're listed. So is the name of an acid whose written formula or written name is shared. `formulas acids` leaves those out. If the formula has another name, that still works, `name` doesn't mention the acid, and `check-name` refuses only a wrong answer with the word acid.
 - An acid's formula that's also a molecule's or a salt's keeps that name without (aq), and `name` mentions the acid, with any attached water. This goes by the spelling, and an acid is written with (aq) only if the formula that's written needs it.
-- If HCN is an acid's formula and no salt's, it's hydrogen cyanide. That has no other name or spelling, and is marked and explained as a salt of hydrogen and cyanide.
+- If HCN is an acid's formula, it's also hydrogen cyanide, which has no other name or spelling, and is marked and explained as a salt of hydrogen and cyanide. But a salt of the table's keeps that formula or that name, so with H listed as hydron, HCN is named and marked as hydron cyanide.
 - Without (aq), `check-name` passes either name. A wrong answer with the word acid anywhere in it is marked against the acid.
 - A wrong formula for an acid, or a faulty question, gets the lines of a salt whose positive ion is hydrogen, at 1+, whatever the table calls that ion. HHCOO would be right for the salt, so it has a line of its own. H2Cl(aq) and HBrO(aq) are faulty acids, but H2O(aq) and NaCl(aq) are told to leave out the state.
 - Wrong words in an acid's name get one line, the first that fits: for the formula's other name, for another of the table's acids, or for the rule that gives the name. Lines about a numeral and about water follow.

@@ -192,6 +192,10 @@ test "any other wrong words get the rule that gives the name, if there is one" w
 }
 
 test "lines about a numeral and about water follow the one about the words" with scenarios {
+  expect run("check-name 'HCl.H2O(aq)' hydrochloric acid") == marks_wrong(
+    ["water: your answer has no water, but the compound has 1 H2O (monohydrate)"],
+    "The name is hydrochloric acid monohydrate",
+  )
   expect run("check-name 'HCl(aq)' 'hydrogen(I) chloride monohydrate'") == marks_wrong(
     [
       "acid: with (aq), it's named as an acid",
@@ -291,4 +295,18 @@ test "an acid that doesn't translate both ways isn't listed" with scenarios {
     "Na + sodium\nHSO4 - odd acid\nN3 - azide, sodium odd acid",
   )
   expect run("acids", lines) == CommandResult {}
+}
+
+test "a tie between acids leaves a formula's other name alone, and refuses the acid's"
+    with scenarios {
+  lines = "Cl - chloride\nClO3 - hydrochlorate"
+  (command, expected) = each(
+    ("name HCl", prints("hydrogen chloride")),
+    ("check-name HCl hydrogen chloride", prints("Correct")),
+    (
+      "check-name HCl hydrochloric acid",
+      refuses("ion: with this table, another compound is also named hydrochloric acid"),
+    ),
+  )
+  expect run(command, lines) == expected
 }

@@ -16,8 +16,7 @@ pub type Substance =
   | ionic(Salt)
   | molecular(Molecule)
   | acid(Acid, needs_state: Bool)  // written with (aq) if its formula is another compound's too
-  // the gas, which is explained as a salt, though it's none of the table's
-  | hydrogen_cyanide(Salt)
+  | hydrogen_cyanide(Salt)         // explained as a salt, though it's none of the table's
 
 pub data Compound { substance: Substance, water: Water }
 
@@ -94,8 +93,9 @@ fn why_no_acid(ion_table: Table, text: Str) -> Mistake? {
   faulty_acids.why_refused(ion_table, parts)
 }
 
-// Reads a formula, without its (aq), as an acid's alone. Returns none if no acid has it.
-fn as_acid(ion_table: Table, text: Str) -> Compound? {
+// Returns the acid that a formula would be with (aq) added to it, if there is one.
+pub fn as_acid(ion_table: Table, text: Str) -> Compound? {
+  if notation.strip_aqueous(text) is not none { return none }
   (dry, water) = hydrates.split_formula(text)
   acid = try acids.from_formula(ion_table, notation.tidied(dry))
   compound = Compound { substance: acid_substance(ion_table, acid), water }
@@ -103,15 +103,10 @@ fn as_acid(ion_table: Table, text: Str) -> Compound? {
   compound
 }
 
-// For a formula with two names, returns the compound that it would be if it gained or lost its
-// (aq).
-pub fn other_meaning(ion_table: Table, text: Str, meant: Compound) -> Compound? {
-  other = match notation.strip_aqueous(text) {
-    some(rest) => from_formula(ion_table, rest) catch _ { return none }
-    none => try (as_acid(ion_table, text) catch _ { none })
-  }
-
-  if other == meant { none } else { other }
+// Returns what a formula that ends in (aq) would be without it, if that has a name.
+pub fn without_state(ion_table: Table, text: Str) -> Substance? {
+  rest = try notation.strip_aqueous(text)
+  from_formula(ion_table, rest).substance catch _ { none }
 }
 
 fn acid_substance(ion_table: Table, acid: Acid) -> Substance {
@@ -202,7 +197,6 @@ pub fn from_name(ion_table: Table, text: Str) -> Compound {
 
 fn read_name(ion_table: Table, text: Str) -> Compound {
   name = wording.parse(text)
-
   substance = acid_or_gas_named(ion_table, name) else substance_named(ion_table, name)
   Compound { substance, water: name.water }
 }

@@ -117,9 +117,11 @@ fn run(command: Command, loaded: LoadedTable) -> u8 {
       compound = compounds.from_formula(ion_table, formula)
       Console.print(compound.name(ion_table))
       if detail.explain { print_steps(working.toward_name(ion_table, compound)) }
-      if compounds.other_meaning(ion_table, formula, compound) is some(other)
-          and other.substance is :acid(_, _) {
-        remark("in water, that would be {other.name(ion_table)}")
+
+      // An acid that's refused for a tie isn't mentioned.
+      in_water = compounds.as_acid(ion_table, formula) catch _ { none }
+      if in_water is some(acid) and acid != compound {
+        remark("in water, that would be {acid.name(ion_table)}")
       }
 
       for ion in compounds.lone_ions(ion_table, formula) {

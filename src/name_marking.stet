@@ -16,25 +16,24 @@ pub fn mark_for_formula(ion_table: Table, formula: Str, answer: Str) -> (Compoun
   // acid and is right for the acid that `name` mentions.
   claim if succeeds {
     named = compounds.from_formula(ion_table, formula)
-    twin = compounds.other_meaning(ion_table, formula, named)
-    (result.0 == named or (result.0 == twin and result.0.substance is :acid(_, _)))
-      and result.1.is_empty()
-        == (mark(ion_table, named, answer, twin?.substance).is_empty()
-          or (twin is some(acid)
-            and acid.substance is :acid(_, _)
-            and wording.has_word(answer, "acid")
-            and mark(ion_table, acid, answer).is_empty()))
+    is_right =
+      mark(ion_table, named, answer, compounds.without_state(ion_table, formula)).is_empty()
+    if not is_right
+        and wording.has_word(answer, "acid")
+        and compounds.as_acid(ion_table, formula) is some(acid) {
+      result.0 == acid and result.1.is_empty() == mark(ion_table, acid, answer).is_empty()
+    } else {
+      result.0 == named and result.1.is_empty() == is_right
+    }
   }
 
   asked = compounds.from_formula(ion_table, formula)
-  other = compounds.other_meaning(ion_table, formula, asked)
-  found = mark(ion_table, asked, answer, other?.substance)
+  found = mark(ion_table, asked, answer, compounds.without_state(ion_table, formula))
 
   // Without (aq), the acid's name is right too, and an attempt at it is marked against it.
   if not found.is_empty()
-      and other is some(acid)
-      and acid.substance is :acid(_, _)
-      and wording.has_word(answer, "acid") {
+      and wording.has_word(answer, "acid")
+      and compounds.as_acid(ion_table, formula) is some(acid) {
     return (acid, mark(ion_table, acid, answer))
   }
 
