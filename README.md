@@ -1,6 +1,6 @@
 # Formulas and Their Names
 
-`formulas` translates between inorganic formulas and their names, and tells a student where an answer goes wrong. It handles ionic compounds, attached water, and molecules of two nonmetals. Acids and complex ions aren't covered.
+`formulas` translates between inorganic formulas and their names, and tells a student where an answer goes wrong. It handles ionic compounds, acids, attached water, and molecules of two nonmetals. Complex ions aren't covered.
 
 Build it with `stet build -o tmp/formulas`, and put tmp/formulas on your PATH.
 
@@ -55,7 +55,36 @@ If an answer for a hydrate ends in its water but has no dot, nobody can tell whe
 
 Water with no dot isn't recognized if the answer can be read another way. `CuSO45H20`, with a zero, and `Cu(H2O)5SO4` are told that they have no water. In `CaSO40.5H2O` the decimal point counts as the dot, so it's told that it has 5 H2O. None of them is told that it lacks a dot.
 
-Each mistake is labeled ion, charge, subscript, brackets, water, element, prefix, symbol or notation. The exit code is 0 for a translation or a right answer, 1 for a wrong answer, and 2 if the question, the table or the command line is at fault. In a marking script, put `--` before the question, so that an answer such as `--help` isn't taken for an option.
+Each mistake is labeled ion, charge, subscript, brackets, water, element, prefix, symbol, notation or acid. The exit code is 0 for a translation or a right answer, 1 for a wrong answer, and 2 if the question, the table or the command line is at fault. In a marking script, put `--` before the question, so that an answer such as `--help` isn't taken for an option.
+
+## Acids
+An acid is one of the table's negative ions, with enough hydrogen to cancel it. Its name comes from the ion's, if that's one word.
+
+| The ion | Its acid |
+|-|-|
+| ends in -ate | ends in -ic, as in nitric acid |
+| ends in -ite | ends in -ous, as in hypochlorous acid |
+| ends in -ide, and is F, Cl, Br, I, S, Se, Te or CN | has hydro- and -ic, as in hydrochloric acid |
+
+A stem that ends in sulf or sulph gains ur, and phosph gains or. Any of the ion's spellings will do, so HOCl and CH3COOH are right. But one that begins with hydrogen takes none in front, so HCO3 has no acid, and HCOO gives only HCOOH.
+
+    $ formulas formula sulfuric acid --explain
+    H2SO4
+      sulfate is SO4, with a charge of 2-
+      the charges cancel: 2 H at 1+ is 2+, and 1 SO4 at 2- is 2-
+      sulfate gives sulfuric acid, since -ate becomes -ic
+    $ formulas check-name H2S 'sulfuric acid'
+    Wrong
+      ion: S is sulfide, but sulfuric acid comes from sulfate
+    The name is hydrosulfuric acid
+
+An acid's formula may end in (aq), after any water, and an answer never needs it. Some formulas have another name, such as HCl, HCN, or HNO3 if the table lists H as 1+. Only those acids are written with (aq). Without it, `name` prints the other name and mentions the acid on standard error, and `check-name` passes either.
+
+    $ formulas name 'HCl(aq)'
+    hydrochloric acid
+    $ formulas name HCl
+    hydrogen chloride
+    formulas: in water, that would be hydrochloric acid
 
 ## Using your own table of ions
 `--ions FILE` replaces the built-in table, for any command. `formulas ions` prints that table, to start from.
@@ -71,37 +100,48 @@ Each line has a formula, a charge and a name, and `#` begins a comment. Give a m
     Fe   3+  iron, ferric
     C2H3O2, CH3COO  1-  acetate
 
+**An acid's name that's made by rule may not be the real one.** Tartrate would give tartric acid. `formulas acids` prints each acid that translates both ways, so that you can check the names. To override one, give the negative ion a later name that ends in the word acid. That replaces all the names that the rules would make, and doesn't name the ion. It also gives an acid to an ion that the rules leave out.
+
+    C4H4O6  2-  tartrate, tartaric acid
+    N3      1-  azide, hydrazoic acid
+
+If two acids have the same formula or the same name, it's refused, and they're left off that list.
+
 ## What's proved, and what's only tested
 The proofs hold for every table, once it has been read. Reading its file is only tested, and so is the check that an ion's other formulas have the same atoms. They take the periodic table and the built-in ions as given, so they can't show that those are right. Each point says where its proof stops.
 
 **What's printed**
 - An ionic formula has charges that total exactly zero, in lowest terms. Its text shows just those ions in those numbers, and no other symbols, subscripts and brackets have the same text.
-- An ionic compound's name has a numeral exactly when the table gives its metal another charge. It's the charge on each atom, in standard roman letters. A molecule's name never has one.
-- `name` and `formula` print that text first. Once an answer is marked, the exit code is 0 exactly when there's no mistake, and otherwise the right answer is printed last. Reading the command line is only tested, and so is the exit code of a refusal. `--help` exits with 0 too.
+- An acid's formula is one of its ion, in one of the table's spellings, and just enough added hydrogen to cancel it. None goes in front of a spelling that begins with hydrogen.
+- An ionic compound's name has a numeral exactly when the table gives its metal another charge. It's the charge on each atom, in standard roman letters. No other name ever has one.
+- `name` and `formula` print that text first. Once an answer is marked, the exit code is 0 exactly when there's no mistake, and otherwise the right answer is printed last. Reading the command line is only tested, and so are what `acids` prints and the exit code of a refusal. `--help` exits with 0 too.
 - No mark, refusal of a question or step of `--explain` has a bracket straight after a letter, as in iron(III) or Ca(OH)2. The exceptions are the names that a table can't tell apart, and the positive ion's name in the working, which follow the rule for numerals.
 - The words of a name, which a message may repeat, are all in small letters. The refusal of a formula whose symbols, subscripts or brackets can't be read has one capital at most. So neither can spell a compound's formula.
-- The code that writes formulas is only used for a balanced compound, a molecule or one ion, and the code that writes numerals only for an ion's name. That no message puts a formula together in some other way is only tested.
+- The code that writes formulas is only used for a balanced compound, an acid, a molecule or one ion, and the code that writes numerals only for an ion's name. That no message puts a formula together in some other way is only tested.
 - In `--explain`, the line where the charges cancel has equal and opposite totals, and a charge that's deduced cancels the total beside it. Which lines are shown is only tested.
 
 **Translating**
-- The compound that `name` finds has the formula that was typed, letter for letter, in one of the table's spellings. Its negative ion only came first if one of that ion's formulas ends in COO. So case is never guessed. Trimming spaces and reading real subscripts are only tested.
-- No other pair of ions has that formula, in any order that's allowed, unless the one that's found is the only one whose negative ion is a single atom. Once its symbols are read, a formula that just one pair has is matched with that pair, unless it's two nonmetals. That its symbols can always be read is only tested, and so is that it isn't then refused as a lone ion.
+- The compound that `name` finds has the formula that was typed, letter for letter, in one of the table's spellings. Its negative ion only came first if one of that ion's formulas ends in COO. So case is never guessed. Only an acid's may have (aq) after it. Trimming spaces, taking off the (aq) and reading real subscripts are only tested.
+- No other pair of ions has that formula, in any order that's allowed, unless the one that's found is the only one whose negative ion is a single atom. Once its symbols are read, a formula that just one pair has is matched with that pair, unless it's two nonmetals. That its symbols can always be read is only tested, and so is that it isn't then refused as a lone ion or taken for an acid.
 - Attached water that's typed as the program writes it is read as that amount. Other ways to type it are only tested.
-- A name and its numeral never mean two ions. An ionic compound that `formula` finds has the name that was typed, and a charge is never guessed. Taking a name apart into its words, its numeral and its water is only tested, and so is telling it from a molecule's.
+- A name and its numeral never mean two ions. An ionic compound that `formula` finds has the name that was typed, and a charge is never guessed. Taking a name apart into its words, its numeral and its water is only tested, and so is telling it from a molecule's or an acid's.
+- An acid that's found has one of the table's ions, and a name that finds it is one of that ion's acid names. Making those names is only tested.
 
 **Marking**
-- A student's formula passes exactly when it's the compound's own, in one of the table's spellings and an order that's allowed, and its water is read as the compound's. The formula that's shown as the right answer always passes.
+- A student's formula passes exactly when it's the compound's own, in one of the table's spellings and an order that's allowed, and its water is read as the compound's. An acid's passes with or without (aq). The formula that's shown as the right answer always passes.
 - Once it's taken apart, a student's name for an ionic compound passes exactly when its words, its numeral and its water are right. The words and the numeral that the program writes are right ones.
 - Likewise, a molecule's name passes if it has the words and the water that are shown. That a wrong one never passes is only tested.
+- An acid's name passes exactly when its words are one of the acid's names, it has no numeral, and its water is right. For a formula with two names, a right name for the compound that `name` prints passes, and any other answer with the word acid is marked against the acid. Finding that acid, and that word, is only tested.
 
-**Checked on every call:** before a formula is named or a name for it is marked, the program translates its own name back. It refuses the question if that doesn't give the same formula.
+**Checked on every call:** before a formula is named or a name for it is marked, the program translates its own name back. It refuses the question if that doesn't give the same formula. And before an acid's formula is written, the program names that formula, and only goes on if that gives the same acid.
 
-**Only tested:** the rest, including the words in a molecule's name, the word for the water, which label a mistake gets, and what its message advises.
+**Only tested:** the rest, including the words in a molecule's name, the word for the water, all that's particular to hydrogen cyanide, which label a mistake gets, and what its message advises.
 - Every pair of built-in ions is taken there and back, and so is every word of a molecule's name.
 - Translating and marking are compared with a plain model. It has molecules, attached water, second spellings and names, and generated tables with ties.
+- Acids have a model of their own, on generated tables with ties, with and without hydrogen. Slips in an acid's formula are drawn, and have to get the marks and refusals that they get for hydrogen's salt.
 - Slips of charge, subscript, brackets and letter case are drawn, as are miscounted atoms in a negative ion, and each has to get its label.
 - Slips with an acetate, or an ion like it, in first place are drawn, and have to get the marks and refusals that they get in the usual order.
 - Each ion of a drawn table is looked up by itself, and each built-in negative ion is given as a whole answer.
 - When a drawn question is asked for brackets around its negative ion, the advice is followed, and has to lead to a name.
-- On drawn ionic compounds, no mark or step shows a formula but an ion's or water's.
+- On drawn ionic compounds and acids, no mark or step shows a formula but an ion's or water's.
 - On any drawn compound, a word that a student is told to write is in the name that's shown, and water at the end of a hydrate's formula is never missed. An answer that can't be read gets just one line.
