@@ -1,8 +1,8 @@
 # Notes
 
 ## Open questions
-- **Is an acid's formula named as the acid if the table also gives it to two salts?** It isn't, since rule 4 says that I'm told of a tie. With hydrogen formate and formyl hydroxide in the table, HCOOH is still refused, and formic acid is written HCOOH(aq), although the formula gets no other name. The same goes for a formula whose other name is refused.
-- **Should a numeral in an acid's name get a line of its own?** The ticket gives none, so it gets a molecule's: "a molecule has no ions, so its name takes no numeral".
+- **What if a question in small letters can take its capitals in several ways?** The ticket doesn't say, and rule 3 forbids a guess. So `cas` (CaS or CAs) and `co` (Co or CO) are refused. But a way that means nothing with the table doesn't count, or `cuso4` and `co2` would be refused for the sake of CUSO4 and Co2. That reads `cocl2` as CoCl2, since the program can't name phosgene, COCl2.
+- **Should `formula 'nitric(V) acid'` get the acid's line about its numeral too?** The ticket only gives that line to an answer that's marked, so the question still gets a molecule's.
 
 ## Rules that must always hold
 1. Every ionic formula that I'm shown has charges that total exactly zero, in the smallest whole numbers.
@@ -20,6 +20,10 @@
 13. Acids change nothing that's translated or marked right without them, unless it uses a table's name that ends in acid.
 
 ## Other rules
+- A formula that's given to `name` or `check-name` with no capital at all has its capitals put in, and is then treated as if it had been typed so. If it's named or an answer is marked, I'm first told how it was read, with my own spaces, dots and subscripts. A refusal has no such line.
+- If the capitals can go in in several ways, the only way that means something is taken. That's a compound, even one in a tie, a lone ion, an element's bare symbol, or the ions of a salt or an acid with the wrong subscripts or brackets. With (aq), it's only an acid's ions. So `sn` isn't read as SN, nor `nas` as NAs, but `hf(aq)` is HF(aq).
+- If several ways mean something, or none of several does, I'm asked to type the capitals, unless those ways would get the same refusal. Where none means anything, just two are compared: the one that takes a short symbol wherever it can, and the one that takes a long one. So `cuso4(s)` is told about its state, and `cuso5` is asked for its capitals.
+- A state gets no capitals at the end of a formula or before its dot. If any other letters can't be symbols, as in `xq2` or `nacl.xh2o`, the formula is refused as it was typed.
 - Case means nothing in a name, so `Iron(iii) Sulfate` is read as iron(III) sulfate.
 - If the table splits a formula in two ways, the reading whose negative ion is a single atom wins, so PbO2 is lead(IV) oxide. Any other tie is refused, and the readings are listed. A reading with its acetate first counts like any other, and a tie is judged on the formula as it's typed, so one order may have a tie that the other lacks.
 - A metalloid is a metal if the table lists it as a positive ion. So SbCl3 is antimony(III) chloride with one table, and antimony trichloride with another.
@@ -50,11 +54,12 @@
 - A negative ion's later names that end in the word acid replace those, and don't name the ion. The first of them is written. A first name, or a positive ion's, is always the ion's, and a name that's a salt's stays the salt's.
 - A spelling that begins with hydrogen takes none in front, so HCO3 has no acid, and HCOO gives only HCOOH. An acid is written in the first of its ion's spellings that gives a formula, with the added hydrogen first if it can be.
 - A formula or a name that two acids share is refused, and they're listed. So is the name of an acid whose written formula or written name is shared. `formulas acids` leaves those out. If the formula has another name, that still works, `name` doesn't mention the acid, and `check-name` refuses only a wrong answer with the word acid.
+- A formula that two salts tie on is refused even if it's an acid's too, and so is one whose other name is refused. With hydrogen formate and formyl hydroxide in the table, HCOOH is refused, and formic acid is written HCOOH(aq).
 - An acid's formula that's also a molecule's or a salt's keeps that name without (aq), and `name` mentions the acid, with any attached water. This goes by the spelling, and an acid is written with (aq) only if the formula that's written needs it.
 - If HCN is an acid's formula, it's also hydrogen cyanide, which has no other name or spelling, and is marked and explained as a salt of hydrogen and cyanide. But a salt of the table's keeps that formula or that name, so with H listed as hydron, HCN is named and marked as hydron cyanide.
 - Without (aq), `check-name` passes either name. A wrong answer with the word acid anywhere in it is marked against the acid.
 - A wrong formula for an acid, or a faulty question, gets the lines of a salt whose positive ion is hydrogen, at 1+, whatever the table calls that ion. HHCOO would be right for the salt, so it has a line of its own. H2Cl(aq) and HBrO(aq) are faulty acids, but H2O(aq) and NaCl(aq) are told to leave out the state.
-- Wrong words in an acid's name get one line, the first that fits: for the formula's other name, for another of the table's acids, or for the rule that gives the name. Lines about a numeral and about water follow.
+- Wrong words in an acid's name get one line, the first that fits: for the formula's other name, for another of the table's acids, or for the rule that gives the name. Lines about a numeral and about water follow. The numeral's is "an acid's name takes no numeral".
 - Attached water is a half (hemihydrate) or a whole number, and hydrate always needs a prefix.
 - An answer ends in its water if it ends in H2O, or in H2O and a closing round bracket, with or without a subscript, which may be ½ or 1/2. But a right formula for the dry compound has no water, even if it ends like that.
 - A line of the table ends in LF, CR LF or a CR alone, and `formulas ions` prints each with LF.
