@@ -199,10 +199,22 @@ test "lines about a numeral and about water follow the one about the words" with
   expect run("check-name 'HCl(aq)' 'hydrogen(I) chloride monohydrate'") == marks_wrong(
     [
       "acid: with (aq), it's named as an acid",
-      "charge: a molecule has no ions, so its name takes no numeral",
+      "charge: an acid's name takes no numeral",
       "water: your answer has 1 H2O (monohydrate), but the compound has no water",
     ],
     "The name is hydrochloric acid",
+  )
+}
+
+test "a numeral gets the line of the compound that the answer is marked against" with scenarios {
+  for_acid = "charge: an acid's name takes no numeral"
+  expect run("check-name HNO3 'nitric(V) acid'")
+    == marks_wrong([for_acid], "The name is nitric acid")
+  expect run("check-name HCl 'hydrochloric(I) acid'")
+    == marks_wrong([for_acid], "The name is hydrochloric acid")
+  expect run("check-name HCl 'hydrogen(I) chloride'") == marks_wrong(
+    ["charge: a molecule has no ions, so its name takes no numeral"],
+    "The name is hydrogen chloride",
   )
 }
 

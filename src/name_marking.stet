@@ -139,7 +139,10 @@ fn wrong_word(wanted: Ion, words: Str, given: Ion?) -> Mistake {
 fn mark_acid(ion_table: Table, acid: Acid, name: Wording, other: Substance?) -> List<Mistake> {
   var found = List<Mistake>()
   if not acid.is_named(name.words()) { found.push(wrong_acid(ion_table, acid, name.bare(), other)) }
-  if name.numeral is not none { found.push(molecules.numeral_mistake()) }
+  if name.numeral is not none {
+    found.push(Mistake(:charge, "an acid's name takes no numeral"))
+  }
+
   found
 }
 
