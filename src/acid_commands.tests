@@ -4,7 +4,7 @@ import ./ion_file
 import ./main
 
 // Runs a command with the built-in table, or with the given lines in its place.
-fn run(command: Str, lines: Str = ion_file.built_in_text()) -> CommandResult {
+pub fn run(command: Str, lines: Str = ion_file.built_in_text()) -> CommandResult {
   var result = CommandResult {}
   scenarios.run(main.main, autostart: false, files: [("table", lines.bytes)], () => {
     result = run_command("--ions table {command}")
@@ -13,13 +13,13 @@ fn run(command: Str, lines: Str = ion_file.built_in_text()) -> CommandResult {
   result
 }
 
-fn prints(line: Str) -> CommandResult { CommandResult { stdout: "{line}\n" } }
+pub fn prints(line: Str) -> CommandResult { CommandResult { stdout: "{line}\n" } }
 
-fn refuses(message: Str) -> CommandResult {
+pub fn refuses(message: Str) -> CommandResult {
   CommandResult { exit_code: 2, stderr: "formulas: {message}\n" }
 }
 
-fn marks_wrong(lines: [Str], correction: Str) -> CommandResult {
+pub fn marks_wrong(lines: [Str], correction: Str) -> CommandResult {
   marks = lines.map(line => "  {line}\n").join("")
   CommandResult { exit_code: 1, stdout: "Wrong\n{marks}{correction}\n" }
 }

@@ -37,7 +37,7 @@ pub fn split_formula(text: Str) -> (Text, Water) {
   (before, parse_ending(ending))
 }
 
-fn cut_at_dot(text: Str) -> (Text, Str?) {
+pub fn cut_at_dot(text: Str) -> (Text, Str?) {
   claim text.starts_with(result.0) and (result.1 is none) == (result.0 == text)
   claim if notation.is_formula_text(text.bytes) { result.0 == text and result.1 is none }
   claim every at in 0..text.size {

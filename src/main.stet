@@ -2,6 +2,7 @@
 import cli
 import io
 import ./acids
+import ./capitals
 import ./compounds
 import ./deduction
 import ./formula_marking
@@ -83,7 +84,8 @@ fn load_table(file: cli.File?) -> LoadedTable {
 
 fn run(command: Command, loaded: LoadedTable) -> u8 {
   // The first line that's printed is the translation.
-  claim if succeeds and command is :name(formula, _) {
+  claim if succeeds and command is :name(typed, _) {
+    formula = capitals.put_in(typed)
     io.printed() is some(out)
       and out.starts_with(
         "{compounds.from_formula(loaded.ion_table, formula).name(loaded.ion_table)}\n"
@@ -96,7 +98,8 @@ fn run(command: Command, loaded: LoadedTable) -> u8 {
   }
 
   // The exit code is 0 exactly when the answer has no mistakes. If not, the right one comes last.
-  claim if succeeds and command is :check_name(formula, answer) {
+  claim if succeeds and command is :check_name(typed, answer) {
+    formula = capitals.put_in(typed)
     (wanted, found) = name_marking.mark_for_formula(loaded.ion_table, formula, answer.join(" "))
     (result == 0) == found.is_empty()
       and (result == 0
@@ -113,8 +116,10 @@ fn run(command: Command, loaded: LoadedTable) -> u8 {
 
   ion_table = loaded.ion_table
   match command {
-    :name(formula, detail) => {
+    :name(typed, detail) => {
+      formula = capitals.put_in(typed)
       compound = compounds.from_formula(ion_table, formula)
+      say_how_read(typed, formula)
       Console.print(compound.name(ion_table))
       if detail.explain { print_steps(working.toward_name(ion_table, compound)) }
 
@@ -133,8 +138,10 @@ fn run(command: Command, loaded: LoadedTable) -> u8 {
       Console.print(compound.formula())
       if detail.explain { print_steps(working.toward_formula(ion_table, compound)) }
     }
-    :check_name(formula, answer) => {
+    :check_name(typed, answer) => {
+      formula = capitals.put_in(typed)
       (wanted, found) = name_marking.mark_for_formula(ion_table, formula, answer.join(" "))
+      say_how_read(typed, formula)
       return print_marks(found, "The name is {wanted.name(ion_table)}")
     }
     :check_formula(name, answer) => {
@@ -149,6 +156,11 @@ fn run(command: Command, loaded: LoadedTable) -> u8 {
   }
 
   0
+}
+
+// This waits until the formula is accepted, since a faulty one is never repeated.
+fn say_how_read(typed: Str, formula: Str) {
+  if formula != typed { remark("read as {formula}") }
 }
 
 fn print_steps(steps: [Text]) {

@@ -87,6 +87,16 @@ pub fn tidied(text: Str) -> Text { with_plain_digits(unicode.trim(text)) }
 // Returns what comes before (aq), or none if the text doesn't end in it.
 pub fn strip_aqueous(text: Str) -> Str? { unicode.trim(text).strip_suffix("(aq)") }
 
+// Returns what comes before any states, such as (s), that the text ends in.
+pub fn before_states(text: Str) -> Str {
+  var rest = text
+  loop {
+    (trimmed, _) = unicode.split_suffix_where(rest, c => c.is_space())
+    state = states.first_where(state => trimmed.ends_with(state)) else return rest
+    rest = trimmed.trim_suffix(state)
+  }
+}
+
 // Reads a formula that has been trimmed, and has plain digits.
 pub fn parse_plain(plain: Str) -> List<Part> {
   // What's read is what was typed, letter for letter, so no case is guessed and nothing is skipped.

@@ -1,0 +1,77 @@
+// Asks questions in small letters, by running the real main.
+import server/scenarios { CommandResult }
+import ./acid_commands { marks_wrong, prints, refuses, run }
+
+fn read_as(formula: Str, result: CommandResult) -> CommandResult {
+  CommandResult { ..result, stderr: "formulas: read as {formula}\n{result.stderr}" }
+}
+
+test "a formula in small letters is named, and I'm told how it was read" with scenarios {
+  (formula, name) = each(
+    ("NaCl", "sodium chloride"),
+    ("MgSO4.7H2O", "magnesium sulfate heptahydrate"),
+    ("HBr(aq)", "hydrobromic acid"),
+    ("N₂O₅", "dinitrogen pentoxide"),
+  )
+  expect run("name '{formula.lower_ascii()}'") == read_as(formula, prints(name))
+}
+
+test "the working is that of the formula with its capitals" with scenarios {
+  expect run("name 'fe2(so4)3' --explain") == read_as("Fe2(SO4)3", prints("""
+    iron(III) sulfate
+      sulfate is SO4, with a charge of 2-
+      the sulfate comes to 6-, so each of the 2 iron atoms is 3+
+      iron can be 2+ or 3+, so a numeral says which
+    """))
+}
+
+test "how it was read comes before any other remark" with scenarios {
+  expect run("name hcl").stderr
+    == "formulas: read as HCl\nformulas: in water, that would be hydrochloric acid\n"
+  expect run("name so4").stderr
+    == "formulas: read as SO4\nformulas: with a charge of 2-, that would be the sulfate ion\n"
+}
+
+test "a name is marked for a question in small letters" with scenarios {
+  expect run("check-name feo 'iron(III) oxide'") == read_as(
+    "FeO",
+    marks_wrong(
+      ["charge: the oxide comes to 2-, so the iron is 2+, not 3+"],
+      "The name is iron(II) oxide",
+    ),
+  )
+  expect run("check-name hcl hydrochloric acid") == read_as("HCl", prints("Correct"))
+}
+
+test "a faulty formula is refused as it is with its capitals, and no more" with scenarios {
+  formula = each("AlOH3", "NaCl2", "ClNa", "MnO4", "NaCl(s)", "H2Cl(aq)", "NaCl.0H2O", "Fe")
+  refusal = run("name '{formula}'")
+  expect refusal.exit_code == 2
+  expect run("name '{formula.lower_ascii()}'") == refusal
+  expect run("check-name '{formula.lower_ascii()}' salt") == refusal
+}
+
+test "a question that's refused for its answer isn't said to be read" with scenarios {
+  lines = "Cl - chloride\nBr - bromide, hydrochloric acid"
+  refusal = run("check-name HCl nitric acid", lines)
+  expect refusal.exit_code == 2
+  expect run("check-name hcl nitric acid", lines) == refusal
+}
+
+test "other formulas, and a student's answer, get no capitals" with scenarios {
+  expect run("name xq2")
+    == refuses("symbol: a symbol begins with a capital letter, and x isn't one")
+  expect run("name Nacl") == refuses("symbol: no element has the symbol Nacl (letter case matters)")
+  expect run("check-formula 'sodium chloride' nacl") == marks_wrong(
+    [
+      "symbol: the letters are right, but not their case (Co is cobalt, and CO is carbon and oxygen)",
+    ],
+    "The formula is NaCl",
+  )
+}
+
+test "I'm asked for the capitals if they'd have to be guessed" with scenarios {
+  command = each("name co", "name cas", "check-name csi cesium iodide")
+  expect run(command)
+    == refuses("symbol: the capital letters could go in more than one way, so type them in")
+}
