@@ -1,7 +1,9 @@
 // Puts the capitals into a question that's typed in small letters.
 import unicode
+import ./compounds
 import ./elements { Element }
 import ./hydrates
+import ./ions { Table }
 import ./mistakes { Mistake }
 import ./notation
 
@@ -13,23 +15,81 @@ const long_first: List<Int> = [2, 1]
 
 // Returns the text as it is if it has a capital, or if no capitals can turn its letters into
 // symbols. Fails if they'd have to be guessed.
-pub fn put_in(text: Str) -> Text {
+pub fn put_in(ion_table: Table, text: Str) -> Text {
   if text.chars.any(c => unicode.is_letter(c) and c is not 'a'..='z') { return text }
 
   (before, after) = hydrates.cut_at_dot(text)
   dry = notation.before_states(before)
   water = after else ""
   in_water = symbol_starts(notation.before_states(water), short_first) else return text
-  ending = in_water.map(at => text.size - water.size + at)
+  with_water = with_capitals(text, in_water.map(at => text.size - water.size + at))
 
   // There can be too many ways to list, but these two only agree if there's no other.
-  shortest = symbol_starts(dry, short_first) else return text
-  if symbol_starts(dry, long_first) != shortest { fail left_open() }
-  with_capitals(text, shortest + ending)
+  extremes = [short_first, long_first].filter_map(sizes => symbol_starts(dry, sizes))
+  if extremes.is_empty() { return text }
+
+  // CUSO4 means nothing, so it's no guess to read cuso4 as CuSO4.
+  meant = pair_starts(ion_table, dry)
+    .map(starts => with_capitals(with_water, starts))
+    .filter(formula => compounds.means_something(ion_table, formula) catch _ { false })
+  if not meant.is_empty() { return choose(ion_table, meant) }
+  choose(ion_table, extremes.map(starts => with_capitals(with_water, starts)))
 }
 
-fn left_open() -> Mistake {
-  Mistake(:symbol, "the capital letters could go in more than one way, so type them in")
+// Fails unless the choice makes no difference.
+fn choose(ion_table: Table, formulas: [Text]) -> Text {
+  first = formulas[0]
+  if formulas.all(formula => formula == first) { return first }
+  if refusal_of(ion_table, first) is some(refusal)
+      and formulas.all(formula => refusal_of(ion_table, formula) == refusal) {
+    return first
+  }
+
+  fail Mistake(:symbol, "the capital letters could go in more than one way, so type them in")
+}
+
+fn refusal_of(ion_table: Table, formula: Str) -> Mistake? {
+  _ = compounds.from_formula(ion_table, formula) catch mistake { return mistake }
+  none
+}
+
+// Returns where the symbols begin, for each way that the letters alone spell one or two ions or
+// elements. No other way can mean anything.
+fn pair_starts(ion_table: Table, text: Str) -> List<List<Int>> {
+  var places = List<Int>(), letters = ""
+  for at, b in text.bytes {
+    if b is not 'a'..='z' { continue }
+    places.push(at)
+    letters.push(b)
+  }
+
+  pieces = ion_and_element_letters(ion_table)
+  firsts = pieces.filter(piece => letters.starts_with(piece.lower_ascii()))
+  seconds = pieces.filter(piece => letters.ends_with(piece.lower_ascii())) + [""]
+  spelled = firsts.flat_map(first => {
+    seconds.filter(second => first.size + second.size == letters.size).map(second => first + second)
+  })
+
+  spelled.map(symbols => {
+    var starts = List<Int>()
+    for index, at in places {
+      if symbols[index] is 'A'..='Z' { starts.push(at) }
+    }
+
+    starts
+  })
+}
+
+// Subscripts are left out, so sulfate and sulfite are both SO.
+fn ion_and_element_letters(ion_table: Table) -> List<Text> {
+  var found = Set.of(Element.all.map(element => "{element.symbol}"))
+  spellings = ion_table.cations.flat_map(cation => cation.spellings())
+    + ion_table.anions.flat_map(anion => anion.spellings())
+  for spelling in spellings {
+    found.add(spelling.map(term => term.element.symbol).join(""))
+  }
+
+  found.keys()
 }
 
 // Divides the letters into symbols, each of the first size that lets the rest be divided too.

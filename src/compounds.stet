@@ -10,6 +10,7 @@ import ./molecules { Molecule }
 import ./notation { Part }
 import ./salt_names
 import ./salts { Salt }
+import ./splitting
 import ./wording { Wording }
 
 pub type Substance =
@@ -143,6 +144,22 @@ pub fn lone_ions(ion_table: Table, text: Str) -> List<Ion> {
   if water != :dry or notation.tally(parts).size < 2 { return [] }
   terms = notation.bare_terms(parts) else return []
   ion_table.ions_spelled(terms)
+}
+
+// Whether the formula is a compound, a lone ion, an element's symbol, or the ions of a salt or an
+// acid with any subscripts and brackets. Fails if it can't be read.
+pub fn means_something(ion_table: Table, text: Str) -> Bool {
+  before_state = notation.strip_aqueous(text)
+  (dry, water) = hydrates.split_formula(before_state else text)
+  parts = notation.parse(dry)
+  if faulty_acids.has_ions_of_acid(ion_table, parts) { return true }
+  if before_state is not none { return false }
+
+  is_element = water == :dry and parts is [:bare(term)] and term.count == 1
+  is_element
+    or is_compound(ion_table, parts)
+    or not lone_ions(ion_table, text).is_empty()
+    or not splitting.readings(ion_table, parts).is_empty()
 }
 
 // Acids don't count. A formula counts even if the table doesn't settle which compound it is.

@@ -85,7 +85,7 @@ fn load_table(file: cli.File?) -> LoadedTable {
 fn run(command: Command, loaded: LoadedTable) -> u8 {
   // The first line that's printed is the translation.
   claim if succeeds and command is :name(typed, _) {
-    formula = capitals.put_in(typed)
+    formula = capitals.put_in(loaded.ion_table, typed)
     io.printed() is some(out)
       and out.starts_with(
         "{compounds.from_formula(loaded.ion_table, formula).name(loaded.ion_table)}\n"
@@ -99,7 +99,7 @@ fn run(command: Command, loaded: LoadedTable) -> u8 {
 
   // The exit code is 0 exactly when the answer has no mistakes. If not, the right one comes last.
   claim if succeeds and command is :check_name(typed, answer) {
-    formula = capitals.put_in(typed)
+    formula = capitals.put_in(loaded.ion_table, typed)
     (wanted, found) = name_marking.mark_for_formula(loaded.ion_table, formula, answer.join(" "))
     (result == 0) == found.is_empty()
       and (result == 0
@@ -117,7 +117,7 @@ fn run(command: Command, loaded: LoadedTable) -> u8 {
   ion_table = loaded.ion_table
   match command {
     :name(typed, detail) => {
-      formula = capitals.put_in(typed)
+      formula = capitals.put_in(ion_table, typed)
       compound = compounds.from_formula(ion_table, formula)
       say_how_read(typed, formula)
       Console.print(compound.name(ion_table))
@@ -139,7 +139,7 @@ fn run(command: Command, loaded: LoadedTable) -> u8 {
       if detail.explain { print_steps(working.toward_formula(ion_table, compound)) }
     }
     :check_name(typed, answer) => {
-      formula = capitals.put_in(typed)
+      formula = capitals.put_in(ion_table, typed)
       (wanted, found) = name_marking.mark_for_formula(ion_table, formula, answer.join(" "))
       say_how_read(typed, formula)
       return print_marks(found, "The name is {wanted.name(ion_table)}")

@@ -10,6 +10,7 @@ test "a formula in small letters is named, and I'm told how it was read" with sc
   (formula, name) = each(
     ("NaCl", "sodium chloride"),
     ("MgSO4.7H2O", "magnesium sulfate heptahydrate"),
+    ("CuSO4.5H2O", "copper(II) sulfate pentahydrate"),
     ("HBr(aq)", "hydrobromic acid"),
     ("N₂O₅", "dinitrogen pentoxide"),
   )
@@ -44,7 +45,27 @@ test "a name is marked for a question in small letters" with scenarios {
 }
 
 test "a faulty formula is refused as it is with its capitals, and no more" with scenarios {
-  formula = each("AlOH3", "NaCl2", "ClNa", "MnO4", "NaCl(s)", "H2Cl(aq)", "NaCl.0H2O", "Fe")
+  formula = each(
+    "AlOH3",
+    "NaCl2",
+    "ClNa",
+    "MnO4",
+    "NaCl(s)",
+    "H2Cl(aq)",
+    "NaCl.0H2O",
+    "Fe",
+    // The rest can take their capitals in other ways too.
+    "CuOH2",
+    "CaNO32",
+    "NaCO3",
+    "HCO3",
+    "Cu",
+    "NaHCO4",
+    "CuSO4(aq)",
+    "CaS(aq)",
+    "CoCl1",
+    "CuSO4.5H20",
+  )
   refusal = run("name '{formula}'")
   expect refusal.exit_code == 2
   expect run("name '{formula.lower_ascii()}'") == refusal
