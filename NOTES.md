@@ -22,7 +22,7 @@
 ## Other rules
 - A formula that's given to `name` or `check-name` with no capital at all has its capitals put in, and is then treated as if it had been typed so. If it's named or an answer is marked, I'm first told how it was read, with my own spaces, dots and subscripts. A refusal has no such line.
 - If the capitals can go in in several ways, the only way that means something is taken. That's a compound, even one in a tie, a lone ion, an element's bare symbol, or the ions of a salt or an acid with the wrong subscripts or brackets. With (aq), it's only an acid's ions. So `sn` isn't read as SN, nor `nas` as NAs, but `hf(aq)` is HF(aq).
-- If several ways mean something, or none of several does, I'm asked to type the capitals, unless those ways would get the same refusal. Where none means anything, just two are compared: the one that takes a short symbol wherever it can, and the one that takes a long one. So `cuso4(s)` is told about its state, and `cuso5` is asked for its capitals.
+- If several ways mean something, I'm asked to type the capitals. So I am if none of several does, unless the way that takes a short symbol wherever it can gets the same refusal as the way that takes a long one. So `cuso4(s)` is told about its state, and `cuso5` is asked for its capitals.
 - A state gets no capitals at the end of a formula or before its dot. If any other letters can't be symbols, as in `xq2` or `nacl.xh2o`, the formula is refused as it was typed.
 - Case means nothing in a name, so `Iron(iii) Sulfate` is read as iron(III) sulfate.
 - If the table splits a formula in two ways, the reading whose negative ion is a single atom wins, so PbO2 is lead(IV) oxide. Any other tie is refused, and the readings are listed. A reading with its acetate first counts like any other, and a tie is judged on the formula as it's typed, so one order may have a tie that the other lacks.

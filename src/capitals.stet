@@ -25,24 +25,21 @@ pub fn put_in(ion_table: Table, text: Str) -> Text {
   with_water = with_capitals(text, in_water.map(at => text.size - water.size + at))
 
   // There can be too many ways to list, but these two only agree if there's no other.
-  extremes = [short_first, long_first].filter_map(sizes => symbol_starts(dry, sizes))
-  if extremes.is_empty() { return text }
+  shortest = with_capitals(with_water, symbol_starts(dry, short_first) else return text)
+  longest = with_capitals(with_water, symbol_starts(dry, long_first) else return text)
+  if shortest == longest { return shortest }
 
   // CUSO4 means nothing, so it's no guess to read cuso4 as CuSO4.
-  meant = pair_starts(ion_table, dry)
-    .map(starts => with_capitals(with_water, starts))
+  meant = Set.of(pair_starts(ion_table, dry).map(starts => with_capitals(with_water, starts)))
+    .keys()
     .filter(formula => compounds.means_something(ion_table, formula) catch _ { false })
-  if not meant.is_empty() { return choose(ion_table, meant) }
-  choose(ion_table, extremes.map(starts => with_capitals(with_water, starts)))
-}
+  if meant is [only] { return only }
 
-// Fails unless the choice makes no difference.
-fn choose(ion_table: Table, formulas: [Text]) -> Text {
-  first = formulas[0]
-  if formulas.all(formula => formula == first) { return first }
-  if refusal_of(ion_table, first) is some(refusal)
-      and formulas.all(formula => refusal_of(ion_table, formula) == refusal) {
-    return first
+  // A fault such as a state is the same whatever the capitals are.
+  if meant.is_empty()
+      and refusal_of(ion_table, shortest) is some(refusal)
+      and refusal_of(ion_table, longest) == refusal {
+    return shortest
   }
 
   fail Mistake(:symbol, "the capital letters could go in more than one way, so type them in")

@@ -51,6 +51,11 @@ test "the table decides which ways mean something" {
   expect read_back(ion_file.parse(tied), "cas") is none
 }
 
+test "I'm not asked for brackets that would still leave the capitals open" {
+  ion_table = ion_file.parse("Co 2+ cobalt\nCO 2+ carbonyl\nCN - cyanide")
+  expect read_back(ion_table, each("cocn2", "co(cn)2")) is none
+}
+
 test "nearly every built-in salt and acid is read back from small letters, in each spelling" {
   ion_table = built_in()
   of_salts = ion_table.cations.flat_map(
