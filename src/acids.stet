@@ -35,7 +35,7 @@ spec fn Acid.hydrogen_text(self) -> [u8] { "H".bytes + notation.subscript_text(-
 
 // Whether the text is one of the ion, in any spelling, and just enough hydrogen to cancel it.
 pub spec fn Acid.is_written_as(self, text: [u8]) -> Bool {
-  claim if result { notation.is_alphanumeric(text) }
+  claim if result { notation.is_alphanumeric(text) and text.has('H') }
 
   any spelling in @anion.accepted() {
     (spelling[0].element != :hydrogen and text == @hydrogen_text() + notation.terms_text(spelling))

@@ -13,9 +13,21 @@ const small_symbols: Set<Text> = Set.of(Element.all.map(element => element.symbo
 const short_first: List<Int> = [1, 2]
 const long_first: List<Int> = [2, 1]
 
+spec fn is_capitalized_from(cased: [u8], typed: [u8]) -> Bool {
+  cased.size == typed.size
+    and every at, b in typed { cased[at] == b or cased[at] == b.upper_ascii() }
+}
+
 // Returns the text as it is if it has a capital, or if no capitals can turn its letters into
 // symbols. Fails if they'd have to be guessed.
 pub fn put_in(ion_table: Table, text: Str) -> Text {
+  // Nothing changes but small letters into capitals.
+  claim if succeeds { is_capitalized_from(result.bytes, text.bytes) }
+  claim if notation.has_capital(text.bytes) { succeeds and result == text }
+
+  if text.bytes.any(b => b is 'A'..='Z') { return text }
+
+  // A letter such as é is in no symbol.
   if text.chars.any(c => unicode.is_letter(c) and c is not 'a'..='z') { return text }
 
   (before, after) = hydrates.cut_at_dot(text)
@@ -43,6 +55,20 @@ pub fn put_in(ion_table: Table, text: Str) -> Text {
   }
 
   fail Mistake(:symbol, "the capital letters could go in more than one way, so type them in")
+}
+
+// Typing the formula that I'm told it was read as is asking the same question.
+pub proof fn reading_is_kept(ion_table: Table, text: Str) {
+  claim if put_in(ion_table, text) returns formula {
+    put_in(ion_table, formula) returns again and again == formula
+  }
+}
+
+// A formula that has a name as it's typed is never read as another, since it has a capital.
+pub proof fn named_formula_is_kept(ion_table: Table, text: Str) {
+  claim if compounds.from_formula(ion_table, text) returns _ {
+    put_in(ion_table, text) returns formula and formula == text
+  }
 }
 
 fn refusal_of(ion_table: Table, formula: Str) -> Mistake? {
@@ -118,6 +144,8 @@ fn has_symbol(text: Str, at: Int, size: Int) -> Bool {
 }
 
 fn with_capitals(text: Str, places: [Int]) -> Text {
+  claim is_capitalized_from(result.bytes, text.bytes)
+
   var bytes = copy text.bytes
   for at in places { bytes[at] = bytes[at].upper_ascii() }
   bytes.into_text() else panic("only ASCII letters were changed")

@@ -51,6 +51,9 @@ pub fn from_formula(ion_table: Table, text: Str) -> Compound {
   claim if succeeds and result.substance is :ionic(salt) { salt.is_in(ion_table) }
   claim if succeeds and result.substance is :acid(acid, _) { ion_table.anions.has(acid.anion) }
 
+  // A formula in small letters is never named as it's typed.
+  claim if succeeds { notation.has_capital(text.bytes) }
+
   // Its name leads back to its formula.
   claim if succeeds {
     read_name(ion_table, result.name(ion_table)).formula() == result.formula()
@@ -96,6 +99,8 @@ fn why_no_acid(ion_table: Table, text: Str) -> Mistake? {
 
 // Returns the acid that a formula would be with (aq) added to it, if there is one.
 pub fn as_acid(ion_table: Table, text: Str) -> Compound? {
+  claim if succeeds and result is not none { notation.has_capital(text.bytes) }
+
   if notation.strip_aqueous(text) is not none { return none }
   (dry, water) = hydrates.split_formula(text)
   acid = try acids.from_formula(ion_table, notation.tidied(dry))

@@ -22,6 +22,8 @@ pub fn split_formula(text: Str) -> (Text, Water) {
     (result.1 == :dry) == (result.0 == notation.with_plain_digits(text))
   }
 
+  claim if succeeds and notation.has_capital(result.0.bytes) { notation.has_capital(text.bytes) }
+
   // Water is read back as it's written.
   claim every dry: Text {
     every water: Water {

@@ -114,6 +114,12 @@ fn run(command: Command, loaded: LoadedTable) -> u8 {
         or io.printed() is some(out) and out.ends_with("The formula is {wanted.formula()}\n"))
   }
 
+  // The formula that I'm told of is the one that's named or marked.
+  claim before say_how_read(_, told) {
+    (command is :name(typed, _) and told == capitals.put_in(loaded.ion_table, typed))
+      or (command is :check_name(typed, _) and told == capitals.put_in(loaded.ion_table, typed))
+  }
+
   ion_table = loaded.ion_table
   match command {
     :name(typed, detail) => {

@@ -74,6 +74,10 @@ pub spec fn as_parts(terms: [Term]) -> [Part] {
   terms.map(term => Part.bare(term))
 }
 
+pub spec fn has_capital(text: [u8]) -> Bool {
+  any b in text { b is 'A'..='Z' }
+}
+
 spec fn capitals_in(text: [u8]) -> Int { text.count(b => b is 'A'..='Z') }
 
 const digits = ascii_set("0123456789")
@@ -82,10 +86,18 @@ const states: List<Text> = ["(s)", "(l)", "(g)", "(aq)"]
 
 pub fn parse(text: Str) -> List<Part> { parse_plain(tidied(text)) }
 
-pub fn tidied(text: Str) -> Text { with_plain_digits(unicode.trim(text)) }
+pub fn tidied(text: Str) -> Text {
+  claim if has_capital(result.bytes) { has_capital(text.bytes) }
+
+  with_plain_digits(unicode.trim(text))
+}
 
 // Returns what comes before (aq), or none if the text doesn't end in it.
-pub fn strip_aqueous(text: Str) -> Str? { unicode.trim(text).strip_suffix("(aq)") }
+pub fn strip_aqueous(text: Str) -> Str? {
+  claim if result is some(rest) and has_capital(rest.bytes) { has_capital(text.bytes) }
+
+  unicode.trim(text).strip_suffix("(aq)")
+}
 
 // Returns what comes before any states, such as (s), that the text ends in.
 pub fn before_states(text: Str) -> Str {
@@ -101,6 +113,7 @@ pub fn before_states(text: Str) -> Str {
 pub fn parse_plain(plain: Str) -> List<Part> {
   // What's read is what was typed, letter for letter, so no case is guessed and nothing is skipped.
   claim if succeeds { parts_text(result) == plain.bytes }
+  claim if succeeds { has_capital(plain.bytes) }
 
   // A refusal doesn't repeat the formula. It has one capital at most, and a compound needs two.
   claim if fails Mistake { message, .. } { capitals_in(message.bytes) <= 1 }
@@ -113,6 +126,7 @@ pub fn parse_plain(plain: Str) -> List<Part> {
   var input = scan.new(plain), parts = List<Part>()
   while not input.is_at_end() {
     invariant input.text == plain and parts_text(parts) + input.rest.bytes == plain.bytes
+    invariant parts.is_empty() or has_capital(plain.bytes)
 
     parts.push(
       if input.eat("(") { parse_bracketed(edit input) } else { :bare(parse_term(edit input)) }
@@ -126,6 +140,7 @@ pub fn parse_plain(plain: Str) -> List<Part> {
 pub fn with_plain_digits(text: Str) -> Text {
   // Each real subscript begins with this byte.
   claim if not text.bytes.has(0xe2) { result == text }
+  claim if has_capital(result.bytes) { has_capital(text.bytes) }
 
   var plain = ""
   for character in text.chars {
@@ -150,10 +165,13 @@ fn parse_bracketed(edit input: scan.Scanner) -> Part {
     part_text(result) + input.rest.bytes == ['('] + (old input).rest.bytes
   }
 
+  claim if succeeds { has_capital(input.text.bytes) }
+
   var terms = List<Term>()
   while not input.eat(")") {
     invariant input.text == old input.text
       and terms_text(terms) + input.rest.bytes == (old input).rest.bytes
+    invariant terms.is_empty() or has_capital(input.text.bytes)
 
     terms.push(parse_term(edit input))
   }
@@ -172,6 +190,8 @@ fn parse_term(edit input: scan.Scanner) -> Term {
   claim if succeeds {
     term_text(result) + input.rest.bytes == (old input).rest.bytes
   }
+
+  claim if succeeds { has_capital(input.text.bytes) }
 
   // Only the inside of a bracket asks for a term at the end of the text.
   first = input.peek() else fail Mistake(:brackets, "a bracket is opened and never closed")
