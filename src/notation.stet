@@ -171,7 +171,6 @@ fn parse_bracketed(edit input: scan.Scanner) -> Part {
   while not input.eat(")") {
     invariant input.text == old input.text
       and terms_text(terms) + input.rest.bytes == (old input).rest.bytes
-    invariant terms.is_empty() or has_capital(input.text.bytes)
 
     terms.push(parse_term(edit input))
   }
