@@ -51,11 +51,22 @@ expect_text out 'just hydrogen and chloride'
 expect_exit 1 "$PROGRAM" check-name HCl "$(yes acid | head -n 24000)"
 expect_text out 'The name is hydrochloric acid'
 
+# Each co doubles the ways to put the capitals in.
+expect_exit 2 "$PROGRAM" name "$(yes co | head -n 60000 | tr -d '\n')"
+expect_text err 'more than one way'
+expect_exit 2 "$PROGRAM" check-name "$(yes nacl | head -n 30000 | tr -d '\n')" salt
+expect_text err 'what follows sodium'
+expect_exit 2 "$PROGRAM" name "cuso4$(yes '(s)' | head -n 40000 | tr -d '\n')"
+expect_text err 'leave out the state'
+
 # One metal with every charge that a numeral can show.
 seq 3999 | sed 's/.*/Fe &+ iron/' > huge
 echo 'O 3998- oxide' >> huge
 expect_exit 0 "$PROGRAM" --ions huge name Fe3998O3999
 expect_text out 'iron(MMMCMXCIX) oxide'
+echo 'CO3 3998- carbonate' >> huge
+expect_exit 0 "$PROGRAM" --ions huge name 'fe3998(co3)3999'
+expect_text err 'read as Fe3998(CO3)3999'
 
 # Each of those charges gives a reading that lacks brackets.
 echo 'HCOO 1- formate' >> huge
