@@ -1,7 +1,7 @@
 # Notes
 
 ## Open questions
-- **What if a question in small letters can take its capitals in several ways?** The ticket doesn't say, and rule 3 forbids a guess. So `cas` (CaS or CAs) and `co` (Co or CO) are refused. But a way that means nothing with the table doesn't count, or `cuso4` and `co2` would be refused for the sake of CUSO4 and Co2. That reads `cocl2` as CoCl2, since the program can't name phosgene, COCl2.
+- **What if a question in small letters can take its capitals in several ways?** The ticket doesn't say, and rule 3 forbids a guess. So `cas` (CaS or CAs) and `co` (Co or CO) are refused, as are `no` and `hf`, which are elements' symbols too. But a way that means nothing with the table doesn't count, or `cuso4` and `co2` would be refused for the sake of CUSO4 and Co2. That reads `cocl2` as CoCl2, since the program can't name phosgene, COCl2.
 - **Should `formula 'nitric(V) acid'` get the acid's line about its numeral too?** The ticket only gives that line to an answer that's marked, so the question still gets a molecule's.
 
 ## Rules that must always hold
@@ -18,6 +18,7 @@
 11. Every acid's formula that I'm shown has just enough added hydrogen to cancel its ion.
 12. The formula that's written for an acid is named as that acid, and never as a gas or a salt.
 13. Acids change nothing that's translated or marked right without them, unless it uses a table's name that ends in acid.
+14. A formula in small letters gets the same name and the same marks as the formula that I'm told it was read as.
 
 ## Other rules
 - A formula that's given to `name` or `check-name` with no capital at all has its capitals put in, and is then treated as if it had been typed so. If it's named or an answer is marked, I'm first told how it was read, with my own spaces, dots and subscripts. A refusal has no such line.

@@ -30,6 +30,23 @@ The program can't tell which molecules really exist, so it names any formula of 
 
 A question is only asked for brackets around its negative ion if they'd get it named, as with AlOH3. Beyond that, a formula can't show whether it's a slip or an ion that isn't listed. So AlOH2, which is a slip, and K2S2O8, which is a real persulfate, are both told that what follows the metal isn't a negative ion in the table.
 
+## Typing in small letters
+If the formula for `name` or `check-name` has no capital at all, its capitals are put in, and standard error says how it was read.
+
+    $ formulas name nacl
+    formulas: read as NaCl
+    sodium chloride
+    $ formulas check-name cuso4.5h2o 'copper(II) sulfate pentahydrate'
+    formulas: read as CuSO4.5H2O
+    Correct
+
+Case is still never guessed. `cuso4` is CuSO4 because CUSO4 means nothing with the table. But `cas` could be CaS or CAs, and `co` could be the element Co or the molecule CO, so you're asked to type the capitals. The same goes for `no` and `hf`, and among the built-in salts, for `bas`, `csi` and `scn`.
+
+    $ formulas name co
+    formulas: symbol: the capital letters could go in more than one way, so type them in
+
+A faulty formula such as `aloh3` is refused as it would be with its capitals, unless those are left open too. A formula with any capital is read just as it's typed, so `Nacl` is refused, and a student's answer to `check-formula` always needs its own capitals.
+
 ## Checking an answer
 The question comes first, and then the student's answer.
 
@@ -121,7 +138,8 @@ The proofs hold for every table, once it has been read. Reading its file is only
 - In `--explain`, the line where the charges cancel has equal and opposite totals, and a charge that's deduced cancels the total beside it. Which lines are shown is only tested.
 
 **Translating**
-- The compound that `name` finds has the formula that was typed, letter for letter, in one of the table's spellings. Its negative ion only came first if one of that ion's formulas ends in COO. So case is never guessed. Only an acid's may have (aq) after it. Trimming spaces, taking off the (aq) and reading real subscripts are only tested.
+- Putting capitals in changes nothing else, and a formula that has a capital, or a name as it's typed, is left as it is. The formula that you're told it was read as is the one that's named or marked, and typing that asks the same question. Which capitals go in is only tested, so that they're never a guess is only tested too, and so is the line that tells you.
+- The compound that `name` finds has the formula that was typed or read, letter for letter, in one of the table's spellings. Its negative ion only came first if one of that ion's formulas ends in COO. So a formula with a capital never has its case guessed. Only an acid's may have (aq) after it. Trimming spaces, taking off the (aq) and reading real subscripts are only tested.
 - No other pair of ions has that formula, in any order that's allowed, unless the one that's found is the only one whose negative ion is a single atom. Once its symbols are read, a formula that just one pair has is matched with that pair, unless it's two nonmetals. That its symbols can always be read is only tested, and so is that it isn't then refused as a lone ion or taken for an acid.
 - Attached water that's typed as the program writes it is read as that amount. Other ways to type it are only tested.
 - A name and its numeral never mean two ions. An ionic compound that `formula` finds has the name that was typed, and a charge is never guessed. Taking a name apart into its words, its numeral and its water is only tested, and so is telling it from a molecule's or an acid's.
@@ -139,6 +157,7 @@ The proofs hold for every table, once it has been read. Reading its file is only
 - Every pair of built-in ions is taken there and back, and so is every word of a molecule's name.
 - Translating and marking are compared with a plain model. It has molecules, attached water, second spellings and names, and generated tables with ties.
 - Acids have a model of their own, on generated tables with ties, with and without hydrogen. Slips in an acid's formula are drawn, and have to get the marks and refusals that they get for hydrogen's salt.
+- Every built-in salt and acid is typed in small letters. On generated tables whose ions differ in little but case, the capitals are compared with trying both cases of every letter, and no other casing may have a name.
 - Slips of charge, subscript, brackets and letter case are drawn, as are miscounted atoms in a negative ion, and each has to get its label.
 - Slips with an acetate, or an ion like it, in first place are drawn, and have to get the marks and refusals that they get in the usual order.
 - Each ion of a drawn table is looked up by itself, and each built-in negative ion is given as a whole answer.
