@@ -125,35 +125,48 @@ Each line has a formula, a charge and a name, and `#` begins a comment. Give a m
 If two acids have the same formula or the same name, it's refused, and they're left off that list.
 
 ## What's proved, and what's only tested
-The proofs hold for every table, once it has been read. Reading its file is only tested, and so is the check that an ion's other formulas have the same atoms. They take the periodic table and the built-in ions as given, so they can't show that those are right. Each point says where its proof stops.
+The proofs hold for every table. They take the periodic table and the table's ions as given, so they can't show that the chemistry is right. These steps are only tested, and the rules below rely on them:
+- Reading the command line and the table's file, and checking that an ion's other formulas have the same atoms.
+- Tidying a formula: trimming spaces, taking off (aq) and reading real subscripts.
+- Taking a name apart into its words, its numeral and its water, and telling whether it's a salt's, a molecule's or an acid's.
+
+That a good question always gets an answer, and not a refusal, is only tested too.
 
 **What's printed**
-- An ionic formula has charges that total exactly zero, in lowest terms. Its text shows just those ions in those numbers, and no other symbols, subscripts and brackets have the same text.
-- An acid's formula is one of its ion, in one of the table's spellings, and just enough added hydrogen to cancel it. None goes in front of a spelling that begins with hydrogen.
-- An ionic compound's name has a numeral exactly when the table gives its metal another charge. It's the charge on each atom, in standard roman letters. No other name ever has one.
-- `name` and `formula` print that text first. Once an answer is marked, the exit code is 0 exactly when there's no mistake, and otherwise the right answer is printed last. Reading the command line is only tested, and so are what `acids` prints and the exit code of a refusal. `--help` exits with 0 too.
-- No mark, refusal of a question or step of `--explain` has a bracket straight after a letter, as in iron(III) or Ca(OH)2. The exceptions are the names that a table can't tell apart, and the positive ion's name in the working, which follow the rule for numerals.
-- The words of a name, which a message may repeat, are all in small letters. The refusal of a formula whose symbols, subscripts or brackets can't be read has one capital at most. So neither can spell a compound's formula.
-- The code that writes formulas is only used for a balanced compound, an acid, a molecule or one ion, and the code that writes numerals only for an ion's name. That no message puts a formula together in some other way is only tested.
+- An ionic formula has charges that total exactly zero, in lowest terms. It shows just those ions, in those numbers, and its symbols, subscripts and brackets can be read in only one way.
+- An acid's formula has one negative ion, in one of the table's spellings, and just enough added hydrogen to cancel it. No hydrogen goes in front of a spelling that begins with hydrogen.
+- An ionic compound's name has a numeral exactly when the table gives its metal another charge. The numeral is the charge on each atom, in standard roman letters. No other name has one.
+- `name` and `formula` print the translation first. Once an answer is marked, the exit code is 0 exactly when there's no mistake, and otherwise the right answer is printed last. What `acids` prints is only tested, and so is the exit code of a refusal. `--help` exits with 0 too.
 - In `--explain`, the line where the charges cancel has equal and opposite totals, and a charge that's deduced cancels the total beside it. Which lines are shown is only tested.
+- A message never repeats a faulty formula or numeral. Only these parts of that are proved:
+  - No mark, refusal of a question or step of `--explain` has a bracket straight after a letter, as iron(III) and Ca(OH)2 do. The exceptions are names with a right numeral, in the working or in a list of compounds that the table can't tell apart.
+  - Words that are quoted from your name are in small letters, and the refusal of a formula whose symbols, subscripts or brackets can't be read has one capital at most.
+  - The code that writes formulas is only used for a balanced compound, an acid, a molecule or one ion. The code that writes numerals is only used for an ion's name.
+
+**Small letters**
+- A formula with a capital is left as you typed it, so its case is never guessed. In one with no capital, only the case of its letters can change.
+- You get the same name and the same marks as if you'd typed the formula that it's read as.
+- That the capitals are the right ones, and never a guess, is only tested. So is the "read as" line.
 
 **Translating**
-- Putting capitals in changes nothing else, and a formula that has a capital, or a name as it's typed, is left as it is. The formula that you're told it was read as is the one that's named or marked, and typing that asks the same question. Which capitals go in is only tested, so that they're never a guess is only tested too, and so is the line that tells you.
-- The compound that `name` finds has the formula that was typed or read, letter for letter, in one of the table's spellings. Its negative ion only came first if one of that ion's formulas ends in COO. So a formula with a capital never has its case guessed. Only an acid's may have (aq) after it. Trimming spaces, taking off the (aq) and reading real subscripts are only tested.
-- No other pair of ions has that formula, in any order that's allowed, unless the one that's found is the only one whose negative ion is a single atom. Once its symbols are read, a formula that just one pair has is matched with that pair, unless it's two nonmetals. That its symbols can always be read is only tested, and so is that it isn't then refused as a lone ion or taken for an acid.
-- Attached water that's typed as the program writes it is read as that amount. Other ways to type it are only tested.
-- A name and its numeral never mean two ions. An ionic compound that `formula` finds has the name that was typed, and a charge is never guessed. Taking a name apart into its words, its numeral and its water is only tested, and so is telling it from a molecule's or an acid's.
-- An acid that's found has one of the table's ions, and a name that finds it is one of that ion's acid names. Making those names is only tested.
+- The compound that `name` finds has your formula, letter for letter, in one of the table's spellings. Its negative ion can only have come first if one of that ion's formulas ends in COO, and only an acid can have had (aq).
+- When `name` finds an ionic compound, no other pair of the table's ions has that formula. The exception is a formula such as PbO2, where just one of the pairs has a single atom for its negative ion, and that pair is taken.
+- Attached water that's typed as the program writes it is read as that amount. Other ways to type it, such as with a full stop, are only tested.
+- A name and its numeral never mean two ions. An ionic compound that `formula` finds has the name that you typed, and a charge is never guessed.
+- An acid always has one of the table's ions, and `formula` only finds it by one of its own names. Making an acid's names from its ion's is only tested.
 
 **Marking**
 - A student's formula passes exactly when it's the compound's own, in one of the table's spellings and an order that's allowed, and its water is read as the compound's. An acid's passes with or without (aq). The formula that's shown as the right answer always passes.
-- Once it's taken apart, a student's name for an ionic compound passes exactly when its words, its numeral and its water are right. The words and the numeral that the program writes are right ones.
-- Likewise, a molecule's name passes if it has the words and the water that are shown. That a wrong one never passes is only tested.
-- An acid's name passes exactly when its words are one of the acid's names, it has no numeral, and its water is right. For a formula with two names, a right name for the compound that `name` prints passes, and any other answer with the word acid is marked against the acid. Finding that acid, and that word, is only tested.
+- A name for an ionic compound passes exactly when its words, its numeral and its water are right. The words and the numeral that the program writes are right ones.
+- A molecule's name passes if it has the words and the water that are shown. That a wrong one never passes is only tested.
+- An acid's name passes exactly when its words are one of the acid's names, it has no numeral, and its water is right.
+- For a formula with two names, such as HCl, a right name for the compound that `name` prints passes. Any other answer with the word acid is marked against the acid. Finding that acid, and that word, is only tested.
 
-**Checked on every call:** before a formula is named or a name for it is marked, the program translates its own name back. It refuses the question if that doesn't give the same formula. And before an acid's formula is written, the program names that formula, and only goes on if that gives the same acid.
+**Checked on every call**
+- Before a formula is named, or a name for it is marked, the program translates its own name back. It refuses the question if that doesn't give the same formula.
+- Before an acid's formula is written, the program names that formula, and only goes on if that gives the same acid.
 
-**Only tested:** the rest, including the words in a molecule's name, the word for the water, all that's particular to hydrogen cyanide, which label a mistake gets, and what its message advises.
+**Only tested:** the rest, including the words in a molecule's name, the word for the water, refusing a formula or a name that two acids share, all that's particular to hydrogen cyanide, which label a mistake gets, and what its message advises.
 - Every pair of built-in ions is taken there and back, and so is every word of a molecule's name.
 - Translating and marking are compared with a plain model. It has molecules, attached water, second spellings and names, and generated tables with ties.
 - Acids have a model of their own, on generated tables with ties, with and without hydrogen. Slips in an acid's formula are drawn, and have to get the marks and refusals that they get for hydrogen's salt.
