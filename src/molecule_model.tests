@@ -67,7 +67,8 @@ pub fn Binary.names(self) -> List<Text> {
   }
 
   full = starts.flat_map(one => ends.map(other => "{one}{@first.name} {other}{@second.ide}"))
-  if usual_name(@formula()) is some(usual) { ["{usual}"] + full } else { full }
+  names: List<Text> = if usual_name(@formula()) is some(usual) { ["{usual}"] + full } else { full }
+  names + names.filter(name => name.contains("sulf")).map(name => name.replace("sulf", "sulph"))
 }
 
 fn expect_translation(listing: Listing, molecule: Binary, water: Hydrate) {
