@@ -47,6 +47,7 @@
 - Without (aq), a formula of two nonmetals is named as a molecule, in the order that it's written, and never as a pair of ions.
 - A formula with attached water or with brackets is never taken for a lone ion. An ion whose formula is also a compound's, but which is refused for a tie or for its name, gets that refusal alone.
 - A formula is refused if, with this table, its name would mean another compound. With ions named hydrogen and disulfide, `formula` takes hydrogen disulfide for H2S2, and doesn't mention the molecule HS2. A usual name, such as hydrogen chloride, stays the molecule's.
+- With sulph, a name that's the table's own for a salt stays the salt's, even if it's hydrogen sulphide. Nor is a name read as a molecule's if, with sulf, it would be a salt's, as hydrogen disulphide may be.
 - A molecule's first element takes no mono, and its second always takes a prefix. Both pentoxide and pentaoxide are right.
 - Water, ammonia, methane, hydrogen peroxide, HF, HCl, HBr, HI, H2S, H2Se, H2Te, BN and SiC get their usual names. Their names with prefixes are right too.
 - A wrong name for one of those is explained against the usual name. Of two words, one that matches gets no line, one with a counting prefix in front gets a prefix line, and anything else gets an element line. All that follows the first word counts as the second. For water, ammonia and methane, wrong words get one element line in all. Lines about a numeral and about water follow.

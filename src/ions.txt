@@ -64,7 +64,7 @@ Cl    1-  chloride
 Br    1-  bromide
 I     1-  iodide
 O     2-  oxide
-S     2-  sulfide
+S     2-  sulfide, sulphide
 Se    2-  selenide
 N     3-  nitride
 P     3-  phosphide
@@ -87,11 +87,11 @@ CO3     2-  carbonate
 HCO3    1-  hydrogen carbonate, bicarbonate
 C2O4    2-  oxalate
 C2H3O2, CH3COO, CH3CO2  1-  acetate
-SO3     2-  sulfite
-HSO3    1-  hydrogen sulfite, bisulfite
-SO4     2-  sulfate
-HSO4    1-  hydrogen sulfate, bisulfate
-S2O3    2-  thiosulfate
+SO3     2-  sulfite, sulphite
+HSO3    1-  hydrogen sulfite, bisulfite, hydrogen sulphite, bisulphite
+SO4     2-  sulfate, sulphate
+HSO4    1-  hydrogen sulfate, bisulfate, hydrogen sulphate, bisulphate
+S2O3    2-  thiosulfate, thiosulphate
 CrO4    2-  chromate
 Cr2O7   2-  dichromate
 SiO3    2-  silicate

@@ -142,10 +142,14 @@ fn pair(first: Atoms, second: Atoms) -> Molecule {
 // One word of a name, such as "dinitrogen" or "oxide".
 pub data Word { element: Element, prefix: Prefixed? }
 
+// Sulphur and sulphide are accepted in a molecule's name, and never written.
+pub fn with_sulf(text: Str) -> Text { text.replace("sulph", "sulf") }
+
 pub fn read_word(place: Place, text: Str) -> Word? {
+  spelled = with_sulf(text)
   for element in Element.all {
     stem = place.stem(element) else continue
-    before = text.strip_suffix(stem) else continue
+    before = spelled.strip_suffix(stem) else continue
     if before.is_empty() { return Word { element, prefix: none } }
     if prefixes.parse_before(before, stem) is some(count) { return Word { element, prefix: count } }
   }
@@ -155,16 +159,18 @@ pub fn read_word(place: Place, text: Str) -> Word? {
 
 // Returns none if the name isn't meant as a molecule's.
 pub fn from_name(ion_table: Table, name: Wording) -> Molecule? {
-  words = "{name.first} {name.rest}"
-  familiar = Familiar.all.first_where(familiar => familiar.title == words.trim())
+  // If the table itself has the name with sulph, it's the salt's, even if it's a usual name too.
+  words = with_sulf(name.words())
+  if words != name.words() and ion_table.has_ions_named(name.first, name.rest) { return none }
+
+  familiar = Familiar.all.first_where(familiar => familiar.title == words)
   if familiar is some(found) and name.numeral is none {
     return from_parts(ion_table, notation.parse(found.formula))
   }
 
   first = try read_word(:first, name.first)
-  if ion_table.is_metal(first.element) or ion_table.has_ions_named(name.first, name.rest) {
-    return none
-  }
+  is_salt = ion_table.has_ions_named(with_sulf(name.first), with_sulf(name.rest))
+  if is_salt or ion_table.is_metal(first.element) { return none }
 
   // If the table lists hydrogen, then hydrogen bromite is meant as ionic, even if it lacks bromite.
   ending = read_word(:second, name.rest)

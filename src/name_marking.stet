@@ -216,8 +216,9 @@ fn mark_usual_name(molecule: Molecule, usual: Str, name: Wording) -> List<Mistak
 fn mark_usual_word(place: Place, wanted: Atoms, right: Str, text: Str) -> List<Mistake> {
   proved require mistakes.is_words(right.bytes)
 
-  if text == right { return [] }
-  if prefixes.is_prefixed(text, right) {
+  spelled = molecules.with_sulf(text)
+  if text == right or spelled == right { return [] }
+  if prefixes.is_prefixed(spelled, right) {
     return [Mistake(:prefix, "the usual name has no prefix, so write {right}")]
   }
 

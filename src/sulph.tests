@@ -1,7 +1,7 @@
 // Names that are spelled with sulph in place of sulf.
 import sim
 import server/scenarios
-import ./acid_commands { prints, run }
+import ./acid_commands { prints, refuses, run }
 import ./acid_names
 import ./acids
 import ./compounds
@@ -48,4 +48,18 @@ test "a molecule's name gets the same labels in either spelling, right or wrong"
     spelled => name_marking.mark(ion_table, wanted, spelled).map(mistake => mistake.topic)
   )
   expect labels[0] == labels[1]
+}
+
+test "sulph doesn't turn a salt's name into a molecule's" with scenarios {
+  (lines, name, expected) = each(
+    ("H3O + hydrogen\nS 2- sulphide", "hydrogen sulphide", prints("(H3O)2S")),
+    ("H + hydrogen\nS 2- sulfide", "hydrogen sulphide", prints("H2S")),
+    ("H + hydrogen\nS2 2- disulphide", "hydrogen disulphide", prints("H2S2")),
+    (
+      "H + hydrogen\nS2 2- disulfide",
+      "hydrogen disulphide",
+      refuses("ion: disulphide isn't a negative ion in the table"),
+    ),
+  )
+  expect run("formula {name}", lines) == expected
 }
