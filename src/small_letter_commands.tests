@@ -96,3 +96,16 @@ test "I'm asked for the capitals if they'd have to be guessed" with scenarios {
   expect run(command)
     == refuses("symbol: the capital letters could go in more than one way, so type them in")
 }
+
+test "I'm asked for the capitals even if the table lacks the metal that I meant" with scenarios {
+  lines = "Na 1+ sodium\nK 1+ potassium\nCl 1- chloride\nI 1- iodide\nO 2- oxide\n"
+  expect run(each("name csi", "check-name csi cesium iodide"), lines)
+    == refuses("symbol: the capital letters could go in more than one way, so type them in")
+}
+
+test "a metal's symbol with no negative ion after it doesn't keep a molecule from its name"
+    with scenarios {
+  (formula, name) =
+    each(("CO2", "carbon dioxide"), ("CS2", "carbon disulfide"), ("PB2", "phosphorus diboride"))
+  expect run("name {formula.lower_ascii()}") == read_as(formula, prints(name))
+}
