@@ -3,6 +3,7 @@
 import sim
 import ./capitals
 import ./compounds
+import ./elements { Element }
 import ./ion_file
 import ./ions { Table }
 import ./model { Hydrate, counted }
@@ -34,13 +35,25 @@ table Listed  | formula: Str | rest: Str {
 // Generated lists are short, so a table is drawn by what it has, or by what it leaves out.
 type Listing = just(List<Listed>) | all_but(List<Listed>)
 
-fn Listing.load(self) -> Table {
-  listed = Listed.all.filter(ion => match self {
+fn Listing.ions(self) -> List<Listed> {
+  Listed.all.filter(ion => match self {
     :just(some_ions) => some_ions.has(ion)
     :all_but(left_out) => not left_out.has(ion)
   })
+}
 
-  ion_file.parse(listed.map(ion => "{ion.formula} {ion.rest}\n").join(""))
+fn Listing.load(self) -> Table {
+  ion_file.parse(@ions().map(ion => "{ion.formula} {ion.rest}\n").join(""))
+}
+
+// Whether the formula is any metal and then a listed negative ion, with up to three of each.
+fn Listing.is_metal_and_anion(self, formula: Str) -> Bool {
+  anions = @ions().filter(ion => ion.rest.has('-'))
+  ends = anions.flat_map(ion => [1, 2, 3].map(count => counted(ion.formula, count, false)))
+  Element.all.filter(element => element.kind == :metal).any(metal => [1, 2, 3].any(count => {
+    formula.strip_prefix(counted(metal.symbol, count, false)) is some(rest)
+      and ends.any(end => end == rest)
+  }))
 }
 
 // Returns one to three pieces, which are often a right formula.
@@ -71,6 +84,10 @@ fn outcome(ion_table: Table, formula: Str) -> Text {
 
 fn is_named(ion_table: Table, formula: Str) -> Bool { not outcome(ion_table, formula).has(':') }
 
+fn is_molecule(ion_table: Table, formula: Str) -> Bool {
+  (compounds.from_formula(ion_table, formula).substance is :molecular(_)) catch _ { false }
+}
+
 // Returns none if I'm asked to type the capitals.
 fn read_as(ion_table: Table, text: Str) -> Text? {
   capitals.put_in(ion_table, text) catch _ { none }
@@ -85,7 +102,9 @@ test "the capitals are those that trying every casing finds" (listing: Listing, 
     meant = ways.filter(way => compounds.means_something(ion_table, way))
     left = if meant.is_empty() { ways } else { meant }
     outcomes = Set.of(left.map(way => outcome(ion_table, way)))
-    is_settled = left.size == 1 or (meant.is_empty() and outcomes.size == 1)
+    may_be_salt = left.any(way => is_molecule(ion_table, way))
+      and every_casing(dry).any(casing => listing.is_metal_and_anion(casing))
+    is_settled = not may_be_salt and (left.size == 1 or (meant.is_empty() and outcomes.size == 1))
 
     match read_as(ion_table, (dry + ending).lower_ascii()) {
       none => expect not is_settled
@@ -113,6 +132,35 @@ test "no formula that I might have meant is passed over for another" (listing: L
         expect not refusal.starts_with("brackets") and not refusal.starts_with("charge")
       }
     }
+  }
+}
+
+// Returns each pair of nonmetals whose letters begin with a metal's symbol.
+fn pairs_like_metals() -> List<Text> {
+  metals = Set.of(
+    Element.all.filter(element => element.kind == :metal).map(metal => metal.symbol.lower_ascii())
+  )
+  others = Element.all.filter(element => element.kind != :metal)
+  others
+    .flat_map(first => others.map(second => "{first.symbol}{second.symbol}"))
+    .filter(pair => [1, 2].any(size => metals.has(pair[..size].lower_ascii())))
+}
+
+test "a molecule is read from small letters just when nothing else may have been meant" (
+  listing: Listing,
+) {
+  ion_table = listing.load()
+  ending = sim.one_of(["", ".2H2O"])
+  for pair in pairs_like_metals() {
+    dry = pair + sim.one_of(["", "", "2", "3"])
+    if not is_molecule(ion_table, dry) { continue }
+    is_open = every_casing(dry)
+      .filter(casing => casing != dry)
+      .any(
+        other => listing.is_metal_and_anion(other)
+          or compounds.means_something(ion_table, other + ending)
+      )
+    expect (read_as(ion_table, (dry + ending).lower_ascii()) == dry + ending) == not is_open
   }
 }
 
