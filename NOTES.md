@@ -1,7 +1,6 @@
 # Notes
 
 ## Open questions
-- **What if a question in small letters can take its capitals in several ways?** The ticket doesn't say, and rule 3 forbids a guess. So `cas` (CaS or CAs) and `co` (Co or CO) are refused, as are `no` and `hf`, which are elements' symbols too. But a way that means nothing with the table doesn't count, or `cuso4` and `co2` would be refused for the sake of CUSO4 and Co2. That reads `cocl2` as CoCl2, since the program can't name phosgene, COCl2.
 - **Should `formula 'nitric(V) acid'` get the acid's line about its numeral too?** The ticket only gives that line to an answer that's marked, so the question still gets a molecule's.
 
 ## Rules that must always hold
@@ -22,7 +21,7 @@
 
 ## Other rules
 - A formula that's given to `name` or `check-name` with no capital at all has its capitals put in, and is then treated as if it had been typed so. If it's named or an answer is marked, I'm first told how it was read, with my own spaces, dots and subscripts. A refusal has no such line.
-- If the capitals can go in in several ways, the only way that means something is taken. That's a compound, even one in a tie, a lone ion, an element's bare symbol, or the ions of a salt or an acid with the wrong subscripts or brackets. With (aq), it's only an acid's ions. So `sn` isn't read as SN, nor `nas` as NAs, but `hf(aq)` is HF(aq).
+- If the capitals can go in in several ways, the only way that means something is taken. That's a compound, even one in a tie, a lone ion, an element's bare symbol, or the ions of a salt or an acid with the wrong subscripts or brackets. With (aq), it's only an acid's ions. So `sn` isn't read as SN, nor `nas` as NAs, but `hf(aq)` is HF(aq). And `cocl2` is CoCl2, since the program can't name phosgene, COCl2.
 - If several ways mean something, I'm asked to type the capitals. So I am if none of several does, unless the way that takes a short symbol wherever it can gets the same refusal as the way that takes a long one. So `cuso4(s)` is told about its state, and `cuso5` is asked for its capitals.
 - A state gets no capitals at the end of a formula or before its dot. If any other letters can't be symbols, as in `xq2` or `nacl.xh2o`, the formula is refused as it was typed.
 - Case means nothing in a name, so `Iron(iii) Sulfate` is read as iron(III) sulfate.

@@ -47,6 +47,8 @@ Case is still never guessed. `cuso4` is CuSO4 because CUSO4 means nothing with t
     $ formulas name co
     formulas: symbol: the capital letters could go in more than one way, so type them in
 
+Small letters aren't read as a molecule if other capitals would make them one metal's symbol and then one of the table's negative ions, in any numbers. The metal needn't be listed, but a metalloid only counts if it is. So with any table that has iodide, `csi` is asked for its capitals. That's the limit of it: a metal with no negative ion after it doesn't count, so `co2` and `cs2` are named, and `pb2` is read as PB2 even if you meant lead. Nor does a negative ion that the table lacks, so without iodide, `csi` is read as CSi.
+
 A faulty formula such as `aloh3` is refused as it would be with its capitals, unless those are left open too. A formula with any capital is read just as it's typed, so `Nacl` is refused, and a student's answer to `check-formula` always needs its own capitals.
 
 ## Checking an answer
@@ -172,7 +174,7 @@ That a good question always gets an answer, and not a refusal, is only tested to
 - Every pair of built-in ions is taken there and back, and so is every word of a molecule's name.
 - Translating and marking are compared with a plain model. It has molecules, attached water, second spellings and names, and generated tables with ties.
 - Acids have a model of their own, on generated tables with ties, with and without hydrogen. Slips in an acid's formula are drawn, and have to get the marks and refusals that they get for hydrogen's salt.
-- Every built-in salt and acid is typed in small letters. On generated tables whose ions differ in little but case, the capitals are compared with trying both cases of every letter, and no other casing may have a name.
+- Every built-in salt and acid is typed in small letters. On generated tables whose ions differ in little but case, the capitals are compared with trying both cases of every letter, and no other casing may have a name. A molecule is only read if no casing is a metal and a listed negative ion.
 - Slips of charge, subscript, brackets and letter case are drawn, as are miscounted atoms in a negative ion, and each has to get its label.
 - Slips with an acetate, or an ion like it, in first place are drawn, and have to get the marks and refusals that they get in the usual order.
 - Each ion of a drawn table is looked up by itself, and each built-in negative ion is given as a whole answer.

@@ -6,6 +6,7 @@ import ./hydrates
 import ./ions { Table }
 import ./mistakes { Mistake }
 import ./notation
+import ./splitting
 
 const small_symbols: Set<Text> = Set.of(Element.all.map(element => element.symbol.lower_ascii()))
 
@@ -42,10 +43,13 @@ pub fn put_in(ion_table: Table, text: Str) -> Text {
   if shortest == longest { return shortest }
 
   // CUSO4 means nothing, so it's no guess to read cuso4 as CuSO4.
-  meant = Set.of(pair_starts(ion_table, dry).map(starts => with_capitals(with_water, starts)))
-    .keys()
-    .filter(formula => compounds.means_something(ion_table, formula) catch _ { false })
-  if meant is [only] { return only }
+  ways = Set.of(pair_starts(ion_table, dry).map(starts => with_capitals(with_water, starts))).keys()
+  meant = ways.filter(formula => compounds.means_something(ion_table, formula) catch _ { false })
+  if meant is [only] {
+    // Any two nonmetals have a name, so CSi is no likelier than CsI if the table lacks cesium.
+    is_guess = is_molecule(ion_table, only) and ways.any(way => is_metal_and_anion(ion_table, way))
+    if not is_guess { return only }
+  }
 
   // A fault such as a state is the same whatever the capitals are.
   if meant.is_empty()
@@ -74,6 +78,18 @@ pub proof fn named_formula_is_kept(ion_table: Table, text: Str) {
 fn refusal_of(ion_table: Table, formula: Str) -> Mistake? {
   _ = compounds.from_formula(ion_table, formula) catch mistake { return mistake }
   none
+}
+
+fn is_molecule(ion_table: Table, formula: Str) -> Bool {
+  (compounds.from_formula(ion_table, formula).substance is :molecular(_)) catch _ { false }
+}
+
+// The metal needn't be listed, and the numbers needn't balance.
+fn is_metal_and_anion(ion_table: Table, formula: Str) -> Bool {
+  parts = notation.parse(hydrates.cut_at_dot(formula).0) catch _ { return false }
+  parts is [:bare(first), ..]
+    and ion_table.is_metal(first.element)
+    and splitting.is_one_ion(ion_table.anions, parts[1..])
 }
 
 // Returns where the symbols begin, for each way that the letters alone spell one or two ions or

@@ -188,6 +188,11 @@ pub fn is_backwards(ion_table: Table, parts: [Part]) -> Bool {
   false
 }
 
+// Whether the parts are some of one of the ions.
+pub fn is_one_ion(candidates: [Ion], parts: [Part]) -> Bool {
+  not sides(candidates, parts).is_empty()
+}
+
 // Whether the formula is some of one of the first ions, and then some of one of the second.
 pub fn is_pair(first: [Ion], second: [Ion], parts: [Part]) -> Bool {
   for at in 1..parts.size {
