@@ -14,7 +14,7 @@ const usual_formulas: List<Text> = [
   "H2O", "NH3", "CH4", "H2O2", "HF", "HCl", "HBr", "HI", "H2S", "H2Se", "H2Te", "BN", "SiC",
 ]
 
-fn built_in() -> Table { ion_file.parse(ion_file.built_in_text()) }
+pub fn built_in() -> Table { ion_file.parse(ion_file.built_in_text()) }
 
 fn draw_nonmetal() -> Text {
   element = sim.one_of(Element.all.filter(element => element.kind != :metal))
@@ -22,7 +22,7 @@ fn draw_nonmetal() -> Text {
 }
 
 // Returns each molecule that has a usual name, and a drawn molecule, salt and acid.
-fn draw_compounds(ion_table: Table, water: Water) -> List<Compound> {
+pub fn draw_compounds(ion_table: Table, water: Water) -> List<Compound> {
   salt = Salt(sim.one_of(ion_table.cations), sim.one_of(ion_table.anions))
   acid = sim.one_of(compounds.settled_acids(ion_table))
   var drawn: List<Compound> = [

@@ -1,0 +1,45 @@
+// Adds something to a right name, whatever the compound, and checks that just that is blamed.
+import sim
+import ./advice { built_in, draw_compounds }
+import ./compounds { Compound }
+import ./hydrates { Water }
+import ./ions { Table }
+import ./name_marking
+
+fn lines_for(ion_table: Table, wanted: Compound, answer: Str) -> List<Text> {
+  name_marking.mark(ion_table, wanted, answer).map(mistake => mistake.text())
+}
+
+// Returns the formula, or the refusal.
+fn outcome(ion_table: Table, name: Str) -> Text {
+  compounds.from_name(ion_table, name).formula() catch mistake { mistake.text() }
+}
+
+// Puts the text before, between or after the name's words.
+fn draw_insertion(name: Str, text: Str) -> Text {
+  var words = name.words().map(word => "{word}")
+  words.insert(Sim.below(words.size + 1), text)
+  words.join(" ")
+}
+
+test "any name that ends in a state is told only that" (water: Water, noise: Text) {
+  ion_table = built_in()
+  line = "notation: leave out the state, such as (aq)"
+  for wanted in draw_compounds(ion_table, water) {
+    state = sim.one_of(["(s)", " (l)", " (g) ", " (aq)", "(AQ)", " ( s )\u{a0}"])
+    name = sim.one_of([wanted.name(ion_table), noise]) + state
+    expect lines_for(ion_table, wanted, name) == [line]
+    expect outcome(ion_table, name) == line
+  }
+}
+
+test "I'm never told where a numeral goes if my brackets hold something else" (water: Water) {
+  ion_table = built_in()
+  for wanted in draw_compounds(ion_table, water) {
+    aside = sim.one_of(["(s)", "(l)", "(aq)", "(solid)", "(table salt)", "()", "("])
+    name = draw_insertion(wanted.name(ion_table), aside)
+    lines = lines_for(ion_table, wanted, name)
+    expect lines.size == 1 or aside == "(l)"  // After the first word, that's a numeral for 50.
+    expect (lines + [outcome(ion_table, name)]).all(line => not line.contains("numeral goes"))
+  }
+}
