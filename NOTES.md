@@ -24,6 +24,7 @@
 - If the capitals can go in in several ways, the only way that means something is taken. That's a compound, even one in a tie, a lone ion, an element's bare symbol, or the ions of a salt or an acid with the wrong subscripts or brackets. With (aq), it's only an acid's ions. So `sn` isn't read as SN, nor `nas` as NAs, but `hf(aq)` is HF(aq). And `cocl2` is CoCl2, since the program can't name phosgene, COCl2.
 - If several ways mean something, I'm asked to type the capitals. So I am if none of several does, unless the way that takes a short symbol wherever it can gets the same refusal as the way that takes a long one. So `cuso4(s)` is told about its state, and `cuso5` is asked for its capitals.
 - A state gets no capitals at the end of a formula or before its dot. If any other letters can't be symbols, as in `xq2` or `nacl.xh2o`, the formula is refused as it was typed.
+- A name that ends in a state, in either case, is told only to leave it out, so (l) is no numeral there. Brackets anywhere but after the first word that hold neither a numeral, a number nor a state are a mistake of brackets.
 - Case means nothing in a name, so `Iron(iii) Sulfate` is read as iron(III) sulfate.
 - If the table splits a formula in two ways, the reading whose negative ion is a single atom wins, so PbO2 is lead(IV) oxide. Any other tie is refused, and the readings are listed. A reading with its acetate first counts like any other, and a tie is judged on the formula as it's typed, so one order may have a tie that the other lacks.
 - A metalloid is a metal if the table lists it as a positive ion. So SbCl3 is antimony(III) chloride with one table, and antimony trichloride with another.

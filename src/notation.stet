@@ -109,6 +109,17 @@ pub fn before_states(text: Str) -> Str {
   }
 }
 
+// Whether the inside of a pair of brackets is a state, in either case. That's only for where the
+// brackets can't hold symbols, since (S) is also sulfur.
+pub fn is_state(inside: Str) -> Bool { states.has("({unicode.trim(inside).lower_ascii()})") }
+
+pub fn ends_in_state(text: Str) -> Bool {
+  (_, some(last)) = unicode.trim(text).cut_last('(') else return false
+  last.strip_suffix(")") is some(inside) and is_state(inside)
+}
+
+pub fn state_mistake() -> Mistake { Mistake(:notation, "leave out the state, such as (aq)") }
+
 // Reads a formula that has been trimmed, and has plain digits.
 pub fn parse_plain(plain: Str) -> List<Part> {
   // What's read is what was typed, letter for letter, so no case is guessed and nothing is skipped.
@@ -119,9 +130,7 @@ pub fn parse_plain(plain: Str) -> List<Part> {
   claim if fails Mistake { message, .. } { capitals_in(message.bytes) <= 1 }
 
   if plain.is_empty() { fail Mistake(:notation, "the formula is empty") }
-  if states.any(state => plain.ends_with(state)) {
-    fail Mistake(:notation, "leave out the state, such as (aq)")
-  }
+  if states.any(state => plain.ends_with(state)) { fail state_mistake() }
 
   var input = scan.new(plain), parts = List<Part>()
   while not input.is_at_end() {

@@ -3,7 +3,10 @@ import unicode
 import ./hydrates { Water }
 import ./ions { Numeral }
 import ./mistakes { Mistake }
+import ./notation
 import ./roman
+
+const signs = ascii_set("+-")
 
 // The words are in small letters, and `rest` has one space between its words.
 pub type Wording {
@@ -38,17 +41,18 @@ pub fn has_word(text: Str, word: Str) -> Bool {
 }
 
 pub fn parse(text: Str) -> Wording {
+  if notation.ends_in_state(text) { fail notation.state_mistake() }
+
   (before, after) = text.cut('(')
   var words = parse_words(before), numeral: Numeral? = none
   if after is some(bracketed) {
+    (inside, some(tail)) =
+      bracketed.cut(')') else fail Mistake(:brackets, "a bracket is opened and never closed")
+    numeral = parse_numeral(unicode.trim(inside), is_expected: words.size == 1)
     if words.size != 1 {
       fail Mistake(:charge, "a numeral goes right after the metal's name")
     }
 
-    (inside, some(tail)) =
-      bracketed.cut(')') else fail Mistake(:brackets, "a bracket is opened and never closed")
-    numeral = roman.parse(unicode.trim(inside))
-      else fail Mistake(:charge, "the charge has to be a roman numeral")
     words.append(parse_words(tail))
   }
 
@@ -60,6 +64,18 @@ pub fn parse(text: Str) -> Wording {
   water = if words is [_, .., last] { hydrates.parse_word(last) else :dry } else { Water.dry }
   if water != :dry { _ = words.pop() }
   Wording { first: words[0], numeral, rest: words[1..].join(" "), water }
+}
+
+// Where no numeral is expected, what's in the brackets may not be meant as one.
+fn parse_numeral(inside: Str, is_expected: Bool) -> Numeral {
+  // This comes first, since (l) is also the numeral for 50.
+  if not is_expected and notation.is_state(inside) { fail notation.state_mistake() }
+  if roman.parse(inside) is some(numeral) { return numeral }
+  if is_expected or inside.trim_chars(signs).parse_digits(10) is not none {
+    fail Mistake(:charge, "the charge has to be a roman numeral")
+  }
+
+  fail Mistake(:brackets, "a name only has brackets around a roman numeral")
 }
 
 fn parse_words(text: Str) -> List<Text> {

@@ -16,6 +16,10 @@ test topic_of {
   "iron() oxide"        => :charge
   "iron oxide(III)"     => :charge
   "(III) oxide"         => :charge
+  "iron oxide(3+)"      => :charge
+  "iron oxide (rust)"   => :brackets
+  "mercury(l) chloride" => none
+  "mercury(l)"          => :notation
   "iron III oxide"      => :brackets
   "iron(III oxide"      => :brackets
   "iron[III] oxide"     => :brackets
