@@ -68,8 +68,7 @@ test "so it is if two salts have it, and the tie is still refused" with scenario
 test "a name that no acid has is refused" with scenarios {
   name = each("hydronitric acid", "bicarbonic acid", "hydrohydroxic acid", "acid")
   expect run("formula '{name}'") == refuses("acid: no ion in the table gives that acid")
-  expect run("formula 'nitric(V) acid'")
-    == refuses("charge: a molecule has no ions, so its name takes no numeral")
+  expect run("formula 'nitric(V) acid'") == refuses("charge: an acid's name takes no numeral")
 }
 
 test "an acid's name in the table replaces the rule's, and doesn't name the ion" with scenarios {

@@ -9,3 +9,10 @@ test "a name that ends in a state is told to leave it out" with scenarios {
   expect run(each("formula 'copper(II) sulfate (s)'", "check-formula 'water(l)' H2O"))
     == refuses(line)
 }
+
+test "an acid's name takes no numeral, wherever it's put" with scenarios {
+  line = "charge: an acid's name takes no numeral"
+  name = each("sulfuric acid (VI)", "sulfuric VI acid", "sulfuric(VI) acid")
+  expect run("check-name H2SO4 '{name}'") == marks_wrong([line], "The name is sulfuric acid")
+  expect run("formula '{name}'") == refuses(line)
+}
