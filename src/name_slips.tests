@@ -43,3 +43,21 @@ test "I'm never told where a numeral goes if my brackets hold something else" (w
     expect (lines + [outcome(ion_table, name)]).all(line => not line.contains("numeral goes"))
   }
 }
+
+test "a numeral anywhere in an answer for an acid adds the acid's line, and no other" (
+  water: Water,
+) {
+  ion_table = built_in()
+  line = "charge: an acid's name takes no numeral"
+  listed = compounds.settled_acids(ion_table)
+  for dry in listed {
+    wanted = Compound { ..dry, water }
+    numeral = sim.one_of(["(VI)", "(i)", "( XL )", "V", "iii"])
+    expect outcome(ion_table, draw_insertion(wanted.name(ion_table), numeral)) == line
+
+    name = sim.one_of([wanted, dry, sim.one_of(listed)]).name(ion_table)
+    answer = sim.one_of([name, name, "hydrogen sulfate"])
+    expect lines_for(ion_table, wanted, draw_insertion(answer, numeral)).sorted()
+      == (lines_for(ion_table, wanted, answer) + [line]).sorted()
+  }
+}
