@@ -126,6 +126,8 @@ pub fn has_hydrogen_cyanide(ion_table: Table) -> Bool {
   not with_formula(ion_table, "HCN").is_empty()
 }
 
+pub fn numeral_mistake() -> Mistake { Mistake(:charge, "an acid's name takes no numeral") }
+
 fn tie(readings: [Text]) -> Mistake {
   mistakes.unsettled("the table doesn't settle whether this is", readings)
 }

@@ -11,7 +11,7 @@ import ./notation { Part }
 import ./salt_names
 import ./salts { Salt }
 import ./splitting
-import ./wording { Wording }
+import ./wording { Phrase, Wording }
 
 pub type Substance =
   | ionic(Salt)
@@ -218,9 +218,20 @@ pub fn from_name(ion_table: Table, text: Str) -> Compound {
 }
 
 fn read_name(ion_table: Table, text: Str) -> Compound {
-  name = wording.parse(text)
+  phrase = wording.split(text)
+  name = phrase.wording() catch fault {
+    fail if is_acid_with_numeral(ion_table, phrase) { acids.numeral_mistake() } else { fault }
+  }
+
   substance = acid_or_gas_named(ion_table, name) else substance_named(ion_table, name)
   Compound { substance, water: name.water }
+}
+
+fn is_acid_with_numeral(ion_table: Table, phrase: Phrase) -> Bool {
+  name = phrase.with_numeral_in_place().wording() catch _ { return false }
+  name.numeral is not none
+    and acid_names.ends_in_acid(name.words())
+    and not ion_table.has_ions_named(name.first, name.rest)
 }
 
 // Returns none if the name is meant as a molecule's or a salt's.
@@ -237,8 +248,8 @@ fn acid_or_gas_named(ion_table: Table, name: Wording) -> Substance? {
     return none
   }
 
-  if name.numeral is not none { fail molecules.numeral_mistake() }
-  substance
+  if name.numeral is none { return substance }
+  fail if substance is :acid(_, _) { acids.numeral_mistake() } else { molecules.numeral_mistake() }
 }
 
 // Returns each acid that translates both ways, in the table's order.

@@ -73,7 +73,7 @@ pub fn mark(
         and name.water == wanted.water)
   }
 
-  name = wording.parse(answer) catch mistake { return [mistake] }
+  name = read_answer(wanted.substance, answer) catch mistake { return [mistake] }
   found = match wanted.substance {
     :ionic(salt) => mark_salt(ion_table, salt, name)
     :molecular(molecule) => mark_molecule(ion_table, molecule, name)
@@ -82,6 +82,12 @@ pub fn mark(
   }
 
   found + hydrates.mark(wanted.water, name.water)
+}
+
+// Fails with the one line that the answer gets, if its parts aren't to be marked.
+fn read_answer(wanted: Substance, answer: Str) -> Wording {
+  phrase = wording.split(answer)
+  if wanted is :acid(_, _) { phrase.with_numeral_in_place().wording() } else { phrase.wording() }
 }
 
 fn mark_salt(ion_table: Table, salt: Salt, name: Wording) -> List<Mistake> {
@@ -139,10 +145,7 @@ fn wrong_word(wanted: Ion, words: Str, given: Ion?) -> Mistake {
 fn mark_acid(ion_table: Table, acid: Acid, name: Wording, other: Substance?) -> List<Mistake> {
   var found = List<Mistake>()
   if not acid.is_named(name.words()) { found.push(wrong_acid(ion_table, acid, name.bare(), other)) }
-  if name.numeral is not none {
-    found.push(Mistake(:charge, "an acid's name takes no numeral"))
-  }
-
+  if name.numeral is not none { found.push(acids.numeral_mistake()) }
   found
 }
 

@@ -40,30 +40,54 @@ pub fn has_word(text: Str, word: Str) -> Bool {
     .any(found => found.equals_no_case_ascii(word))
 }
 
-pub fn parse(text: Str) -> Wording {
+pub fn parse(text: Str) -> Wording { split(text).wording() }
+
+// A name's words as they were typed, with its numeral wherever it was put.
+pub type Phrase { words: List<Text>, numeral: Numeral?, words_before_numeral: Size }
+  claim every word in @words { mistakes.is_words(word.bytes) }
+
+pub fn split(text: Str) -> Phrase {
   if notation.ends_in_state(text) { fail notation.state_mistake() }
 
   (before, after) = text.cut('(')
   var words = parse_words(before), numeral: Numeral? = none
+  words_before_numeral = words.size
   if after is some(bracketed) {
     (inside, some(tail)) =
       bracketed.cut(')') else fail Mistake(:brackets, "a bracket is opened and never closed")
     numeral = parse_numeral(unicode.trim(inside), is_expected: words.size == 1)
-    if words.size != 1 {
-      fail Mistake(:charge, "a numeral goes right after the metal's name")
-    }
-
     words.append(parse_words(tail))
   }
 
-  if words.is_empty() { fail Mistake(:notation, "the name is empty") }
-  if words.any(word => word.bytes.all(b => b is 'i' | 'v' | 'x')) {
-    fail Mistake(:brackets, "a numeral goes in round brackets")
+  Phrase { words, numeral, words_before_numeral }
+}
+
+// An acid has no right place for a numeral, so it's read as if any were after the first word.
+pub fn Phrase.with_numeral_in_place(self) -> Phrase {
+  numeral = (@numeral
+      else @words.filter(is_bare_numeral).filter_map(word => roman.parse(word)).first())
+    else return self
+  Phrase {
+    words: @words.filter(word => not is_bare_numeral(word)),
+    numeral,
+    words_before_numeral: 1,
+  }
+}
+
+fn is_bare_numeral(word: Text) -> Bool { word.bytes.all(b => b is 'i' | 'v' | 'x') }
+
+pub fn Phrase.wording(self) -> Wording {
+  if @numeral is not none and @words_before_numeral != 1 {
+    fail Mistake(:charge, "a numeral goes right after the metal's name")
   }
 
+  if @words.is_empty() { fail Mistake(:notation, "the name is empty") }
+  if @words.any(is_bare_numeral) { fail Mistake(:brackets, "a numeral goes in round brackets") }
+
+  var words = @words
   water = if words is [_, .., last] { hydrates.parse_word(last) else :dry } else { Water.dry }
   if water != :dry { _ = words.pop() }
-  Wording { first: words[0], numeral, rest: words[1..].join(" "), water }
+  Wording { first: words[0], numeral: @numeral, rest: words[1..].join(" "), water }
 }
 
 // Where no numeral is expected, what's in the brackets may not be meant as one.
