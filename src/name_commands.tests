@@ -1,6 +1,6 @@
 // Gives names with a word, a numeral or a state too many, by running the real main.
 import server/scenarios
-import ./acid_commands { marks_wrong, refuses, run }
+import ./acid_commands { marks_wrong, prints, refuses, run }
 
 test "a name that ends in a state is told to leave it out" with scenarios {
   line = "notation: leave out the state, such as (aq)"
@@ -15,4 +15,24 @@ test "an acid's name takes no numeral, wherever it's put" with scenarios {
   name = each("sulfuric acid (VI)", "sulfuric VI acid", "sulfuric(VI) acid")
   expect run("check-name H2SO4 '{name}'") == marks_wrong([line], "The name is sulfuric acid")
   expect run("formula '{name}'") == refuses(line)
+}
+
+test "a name may begin with anhydrous, which says that there's no water" with scenarios {
+  (command, expected) = each(
+    ("check-name CuSO4 'anhydrous copper(II) sulphate'", prints("Correct")),
+    ("formula 'anhydrous copper(II) sulfate'", prints("CuSO4")),
+    ("check-formula 'anhydrous ammonia' NH3", prints("Correct")),
+    (
+      "check-name CuSO4.5H2O 'anhydrous copper(II) sulfate'",
+      marks_wrong(
+        ["water: your answer has no water, but the compound has 5 H2O (pentahydrate)"],
+        "The name is copper(II) sulfate pentahydrate",
+      ),
+    ),
+    (
+      "formula 'anhydrous copper(II) sulfate pentahydrate'",
+      refuses("water: anhydrous says that there's no water, but another word counts some"),
+    ),
+  )
+  expect run(command) == expected
 }
