@@ -61,3 +61,25 @@ test "a numeral anywhere in an answer for an acid adds the acid's line, and no o
       == (lines_for(ion_table, wanted, answer) + [line]).sorted()
   }
 }
+
+test "anhydrous changes nothing about a name that counts no water, right or wrong" (water: Water) {
+  ion_table = built_in()
+  drawn = draw_compounds(ion_table, sim.one_of([Water.dry, water]))
+  for wanted in drawn {
+    right = Compound { ..sim.one_of([wanted, sim.one_of(drawn)]), water: :dry }.name(ion_table)
+    slip = draw_insertion(right, sim.one_of(["(II)", "(2)", "(IIII)", "(l)", "II", "oxide"]))
+    name = sim.one_of([right, slip])
+    expect lines_for(ion_table, wanted, "Anhydrous {name}") == lines_for(ion_table, wanted, name)
+    expect outcome(ion_table, "anhydrous {name}") == outcome(ion_table, name)
+  }
+}
+
+test "anhydrous with a word that counts water is a slip of water" (water: Water, given: Water) {
+  if given == :dry { return }
+  ion_table = built_in()
+  for wanted in draw_compounds(ion_table, sim.one_of([given, water])) {
+    name = "anhydrous {Compound { ..wanted, water: given }.name(ion_table)}"
+    expect name_marking.mark(ion_table, wanted, name).map(mistake => mistake.topic) == [:water]
+    expect outcome(ion_table, name).starts_with("water: ")
+  }
+}
