@@ -18,6 +18,8 @@ Build it with `stet build -o tmp/formulas`, and put tmp/formulas on your PATH.
 
 Put quotes around anything with brackets. A full stop will do for the raised dot, as in `CuSO4.5H2O`.
 
+Any name may begin with anhydrous, which says that there's no water, so it can't go with a word such as pentahydrate. A name takes no state.
+
 You may write sulph for sulf, as in sulphur dioxide. In a salt's or an acid's name that's up to the table. The built-in one accepts both, and writes sulf.
 
 The positive ion is always written first. But if the table gives a negative ion a formula that ends in COO, you may put that ion first, in any of its spellings. So CH3COONa, C2H3O2Na and (CH3COO)2Pb are right, both as questions and as answers.

@@ -186,18 +186,18 @@ fn check_name_comes_back(ion_table: Table, compound: Compound) {
 pub fn from_name(ion_table: Table, text: Str) -> Compound {
   // The compound has the name that was typed, and the water that was typed.
   claim if succeeds {
-    wording.parse(text) returns name and result.water == name.water
+    wording.parse(ion_table, text) returns name and result.water == name.water
   }
 
   claim if succeeds and result.substance is :ionic(salt) {
     salt.is_in(ion_table)
-      and wording.parse(text) returns name
+      and wording.parse(ion_table, text) returns name
       and salt_names.is_name_of(ion_table, salt, name)
   }
 
   claim if succeeds and result.substance is :acid(acid, _) {
     ion_table.anions.has(acid.anion)
-      and wording.parse(text) returns name
+      and wording.parse(ion_table, text) returns name
       and acid.is_named(name.words())
       and name.numeral is none
   }
@@ -218,7 +218,7 @@ pub fn from_name(ion_table: Table, text: Str) -> Compound {
 }
 
 fn read_name(ion_table: Table, text: Str) -> Compound {
-  phrase = wording.split(text)
+  phrase = wording.split(ion_table, text)
   name = phrase.wording() catch fault {
     fail if is_acid_with_numeral(ion_table, phrase) { acids.numeral_mistake() } else { fault }
   }

@@ -114,6 +114,10 @@ pub fn parse_word(word: Str) -> Water? {
   :whole(count)
 }
 
+pub fn counts_water(word: Str) -> Bool {
+  (parse_word(word) is not none) catch _ { false }
+}
+
 pub fn Water.formula_ending(self) -> Text {
   claim result.bytes == @ending_text()
 

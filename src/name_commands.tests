@@ -36,3 +36,20 @@ test "a name may begin with anhydrous, which says that there's no water" with sc
   )
   expect run(command) == expected
 }
+
+test "a table's own name that begins with anhydrous keeps its meaning" with scenarios {
+  lines = """
+    Na + sodium
+    K + anhydrous
+    PO4 3- phosphate
+    P2O7 4- diphosphate, anhydrous phosphoric acid
+    """
+  (name, formula) = each(
+    ("anhydrous phosphoric acid", "H4P2O7"),
+    ("anhydrous phosphoric acid dihydrate", "H4P2O7·2H2O"),
+    ("anhydrous phosphate", "K3PO4"),
+  )
+  expect run("formula {name}", lines) == prints(formula)
+  expect run("name {formula}", lines) == prints(name)
+  expect run("formula anhydrous sodium phosphate", lines) == prints("Na3PO4")
+}

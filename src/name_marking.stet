@@ -50,14 +50,14 @@ pub fn mark(
   // An ionic compound's name passes exactly when its words, its numeral and its water are right.
   claim if wanted.substance is :ionic(salt) and salt.is_in(ion_table) {
     result.is_empty()
-      == (wording.parse(answer) returns name
+      == (wording.parse(ion_table, answer) returns name
         and salt_names.is_name_of(ion_table, salt, name)
         and name.water == wanted.water)
   }
 
   // A molecule's name passes if it has the words that are shown, and never with the wrong water.
   claim if wanted.substance is :molecular(molecule)
-      and wording.parse(answer) returns name
+      and wording.parse(ion_table, answer) returns name
       and name.numeral is none
       and name.is_worded_as(molecule.name().bytes) {
     result.is_empty() == (name.water == wanted.water)
@@ -67,13 +67,13 @@ pub fn mark(
   // water.
   claim if wanted.substance is :acid(acid, _) {
     result.is_empty()
-      == (wording.parse(answer) returns name
+      == (wording.parse(ion_table, answer) returns name
         and acid.is_named(name.words())
         and name.numeral is none
         and name.water == wanted.water)
   }
 
-  name = read_answer(wanted.substance, answer) catch mistake { return [mistake] }
+  name = read_answer(ion_table, wanted.substance, answer) catch mistake { return [mistake] }
   found = match wanted.substance {
     :ionic(salt) => mark_salt(ion_table, salt, name)
     :molecular(molecule) => mark_molecule(ion_table, molecule, name)
@@ -85,8 +85,8 @@ pub fn mark(
 }
 
 // Fails with the one line that the answer gets, if its parts aren't to be marked.
-fn read_answer(wanted: Substance, answer: Str) -> Wording {
-  phrase = wording.split(answer)
+fn read_answer(ion_table: Table, wanted: Substance, answer: Str) -> Wording {
+  phrase = wording.split(ion_table, answer)
   if wanted is :acid(_, _) { phrase.with_numeral_in_place().wording() } else { phrase.wording() }
 }
 

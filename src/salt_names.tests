@@ -2,7 +2,7 @@ import ./ion_file
 
 fn formula_of(name: Str) -> Text {
   ion_table = ion_file.parse(ion_file.built_in_text())
-  parse(ion_table, wording.parse(name)).formula() catch mistake { mistake.text() }
+  parse(ion_table, wording.parse(ion_table, name)).formula() catch mistake { mistake.text() }
 }
 
 test formula_of {

@@ -1,7 +1,9 @@
-// Takes a name apart as it's worded, without knowing about ions.
+// Takes a name apart as it's worded. It only asks the table about words that could be read two
+// ways.
 import unicode
+import ./acids
 import ./hydrates { Water }
-import ./ions { Numeral }
+import ./ions { Numeral, Table }
 import ./mistakes { Mistake }
 import ./notation
 import ./roman
@@ -40,13 +42,14 @@ pub fn has_word(text: Str, word: Str) -> Bool {
     .any(found => found.equals_no_case_ascii(word))
 }
 
-pub fn parse(text: Str) -> Wording { split(text).wording() }
+pub fn parse(ion_table: Table, text: Str) -> Wording { split(ion_table, text).wording() }
 
-// A name's words as they were typed, with its numeral wherever it was put.
+// A name's words as they were typed, less an opening anhydrous, and its numeral wherever it was
+// put.
 pub type Phrase { words: List<Text>, numeral: Numeral?, words_before_numeral: Size }
   claim every word in @words { mistakes.is_words(word.bytes) }
 
-pub fn split(text: Str) -> Phrase {
+pub fn split(ion_table: Table, text: Str) -> Phrase {
   if notation.ends_in_state(text) { fail notation.state_mistake() }
 
   (before, after) = text.cut('(')
@@ -55,11 +58,26 @@ pub fn split(text: Str) -> Phrase {
   if after is some(bracketed) {
     (inside, some(tail)) =
       bracketed.cut(')') else fail Mistake(:brackets, "a bracket is opened and never closed")
-    numeral = parse_numeral(unicode.trim(inside), is_expected: words.size == 1)
+    is_expected = words.size == if words.first() == "anhydrous" { 2 } else { 1 }
+    numeral = parse_numeral(unicode.trim(inside), is_expected)
     words.append(parse_words(tail))
   }
 
-  Phrase { words, numeral, words_before_numeral }
+  if not says_anhydrous(ion_table, words) { return Phrase { words, numeral, words_before_numeral } }
+  if words.any(word => hydrates.counts_water(word)) {
+    fail Mistake(:water, "anhydrous says that there's no water, but another word counts some")
+  }
+
+  // A numeral that came before anhydrous is still before the first word.
+  Phrase { words: words[1..], numeral, words_before_numeral: max(words_before_numeral - 1, 0) }
+}
+
+// If one of the table's own names begins with that word, it's just a part of that name.
+fn says_anhydrous(ion_table: Table, words: [Text]) -> Bool {
+  ["anhydrous", .., last] = words else return false
+  dry = if hydrates.counts_water(last) { words[..words.size - 1] } else { words }
+  not ion_table.has_ions_named(dry[0], dry[1..].join(" "))
+    and acids.with_name(ion_table, dry.join(" ")).is_empty()
 }
 
 // An acid has no right place for a numeral, so it's read as if any were after the first word.

@@ -1,13 +1,16 @@
+import ./advice { built_in }
 import ./mistakes { Topic }
 
 fn topic_of(text: Str) -> Topic? {
-  _ = parse(text) catch mistake { return mistake.topic }
+  ion_table = built_in()
+  _ = parse(ion_table, text) catch mistake { return mistake.topic }
   none
 }
 
 test "case and spacing mean nothing in a name" {
   text = each("iron(III) hydrogen sulfate", " Iron ( iii )Hydrogen\u{a0} SULFATE\n")
-  expect parse(text) == Wording { first: "iron", numeral: 3, rest: "hydrogen sulfate", water: :dry }
+  expect parse(built_in(), text)
+    == Wording { first: "iron", numeral: 3, rest: "hydrogen sulfate", water: :dry }
 }
 
 test topic_of {
