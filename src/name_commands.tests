@@ -53,3 +53,12 @@ test "a table's own name that begins with anhydrous keeps its meaning" with scen
   expect run("name {formula}", lines) == prints(name)
   expect run("formula anhydrous sodium phosphate", lines) == prints("Na3PO4")
 }
+
+test "a word before the positive ion is blamed, and the numeral isn't" with scenarios {
+  name = each("hydrated copper(II) sulfate", "hydrated cupric sulfate")
+  expect run("check-name CuSO4.5H2O '{name}'") == marks_wrong(
+    ["notation: leave out the word hydrated"],
+    "The name is copper(II) sulfate pentahydrate",
+  )
+  expect run("formula '{name}'") == refuses("ion: hydrated isn't a positive ion in the table")
+}
