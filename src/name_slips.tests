@@ -3,7 +3,9 @@ import sim
 import ./advice { built_in, draw_compounds }
 import ./compounds { Compound }
 import ./hydrates { Water }
+import ./ion_file
 import ./ions { Table }
+import ./model { Question }
 import ./name_marking
 
 fn lines_for(ion_table: Table, wanted: Compound, answer: Str) -> List<Text> {
@@ -81,5 +83,55 @@ test "anhydrous with a word that counts water is a slip of water" (water: Water,
     name = "anhydrous {Compound { ..wanted, water: given }.name(ion_table)}"
     expect name_marking.mark(ion_table, wanted, name).map(mistake => mistake.topic) == [:water]
     expect outcome(ion_table, name).starts_with("water: ")
+  }
+}
+
+test "a word before a salt's right positive ion gets one line, unless it names an ion" (
+  question: Question,
+) {
+  ion_table = ion_file.parse(question.listing().text())
+  name = sim.one_of(question.names())
+  wanted = compounds.from_name(ion_table, name)
+  word = sim.one_of(["hydrated", "solid", "tungsten", "pentahydrate"])
+  metal = name.cut(' ').0.cut('(').0
+  slip = "{metal}{sim.one_of(["", "(V)", " II"])} {sim.one_of(["", "oxide", "hydrate", "rust"])}"
+  expect lines_for(ion_table, wanted, "{word} {sim.one_of([name, slip])}")
+    == ["notation: leave out the word {word}"]
+  expect outcome(ion_table, "{word} {name}") == "ion: {word} isn't a positive ion in the table"
+
+  lines = lines_for(ion_table, wanted, "{sim.one_of([metal, "oxide"])} {name}")
+  expect not lines.is_empty() and lines.all(line => not line.contains("leave out"))
+}
+
+table Piece | text: Str  | is_metal: Bool = false {
+  copper    | "copper"   | true
+  ferric    | "ferric"   | true
+  unlisted  | "tungsten" | true
+  ammonium  | "ammonium"
+  carbon    | "carbon"
+  sulfate   | "sulfate"
+  acid      | "acid"
+  anhydrous | "anhydrous"
+  hydrated  | "hydrated"
+  water     | "dihydrate"
+  numeral   | "(II)"
+  state     | "(l)"
+  aside     | "(blue)"
+}
+
+test "I'm only told where a numeral goes if I have one, and it isn't right after a metal" (
+  water: Water,
+) {
+  ion_table = built_in()
+  drawn = draw_compounds(ion_table, water)
+  for _ in 0..50 {
+    var pieces = List.filled_by(Sim.below(5), _ => sim.one_of(Piece.all))
+    if Sim.below(4) > 0 { pieces.insert(Sim.below(pieces.size + 1), :numeral) }
+    name = pieces.map(piece => piece.text).join(" ")
+    lines =
+      drawn.flat_map(wanted => lines_for(ion_table, wanted, name)) + [outcome(ion_table, name)]
+    if lines.any(line => line.contains("numeral goes")) {
+      expect pieces.find(:numeral) is some(at) and (at == 0 or not pieces[at - 1].is_metal)
+    }
   }
 }
