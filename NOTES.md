@@ -18,6 +18,7 @@ There are none.
 12. The formula that's written for an acid is named as that acid, and never as a gas or a salt.
 13. Acids change nothing that's translated or marked right without them, unless it uses a table's name that ends in acid.
 14. A formula in small letters gets the same name and the same marks as the formula that I'm told it was read as.
+15. I'm only told where a numeral goes if my name has one, and it isn't right after a metal's name.
 
 ## Other rules
 - A formula that's given to `name` or `check-name` with no capital at all has its capitals put in, and is then treated as if it had been typed so. If it's named or an answer is marked, I'm first told how it was read, with my own spaces, dots and subscripts. A refusal has no such line.
@@ -36,6 +37,8 @@ There are none.
 - A numeral is the charge on each atom, so Hg2 with a charge of 2+ is mercury(I). An ion's own subscripts are never reduced.
 - Brackets go around a group of atoms only when there's more than one of it, so Na(OH) is wrong. They're round, and never nested.
 - A subscript of 1, a leading number, a written charge and a state are all mistakes, apart from (aq) at the very end of an acid's formula, where a space may come before it. Real subscripts, as in H₂O, are fine.
+- If an answer for a salt begins with a word that names no ion, and then one of the right positive ion's names, it's told only to leave out that word, whatever its numeral, its other words and its water. With `formula`, that word isn't a positive ion in the table.
+- Any other name with a numeral on a metal that isn't its first word gets one line: that its first word isn't a positive ion, or else that a name has just one. A metal is known by its names in the table and in the periodic table, so a misspelled one doesn't count.
 - A name that only one ion has, such as ferric, takes no numeral.
 - If a wrong formula can be read in several ways, the reading with the fewest mistakes is reported. Its subscripts are judged by the ions that the student used.
 - An answer is only taken to have several of a wrong ion, with their brackets left out, if they balance the right other ion. So for calcium nitrate, CaNO22 is told about its ion and its brackets, and for potassium perchlorate, KClO5 only about its ion.

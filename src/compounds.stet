@@ -219,7 +219,7 @@ pub fn from_name(ion_table: Table, text: Str) -> Compound {
 
 fn read_name(ion_table: Table, text: Str) -> Compound {
   phrase = wording.split(ion_table, text)
-  name = phrase.wording() catch fault {
+  name = phrase.wording(ion_table) catch fault {
     fail if is_acid_with_numeral(ion_table, phrase) { acids.numeral_mistake() } else { fault }
   }
 
@@ -228,7 +228,7 @@ fn read_name(ion_table: Table, text: Str) -> Compound {
 }
 
 fn is_acid_with_numeral(ion_table: Table, phrase: Phrase) -> Bool {
-  name = phrase.with_numeral_in_place().wording() catch _ { return false }
+  name = phrase.with_numeral_in_place().wording(ion_table) catch _ { return false }
   name.numeral is not none
     and acid_names.ends_in_acid(name.words())
     and not ion_table.has_ions_named(name.first, name.rest)

@@ -193,9 +193,12 @@ pub fn Table.ions_spelled(self, terms: [Term]) -> List<Ion> {
   @in_order.filter(ion => ion.spellings().any(spelling => spelling == terms))
 }
 
+pub fn Table.has_cation_named(self, word: Str) -> Bool {
+  @cations.any(cation => cation.is_named(word))
+}
+
 pub fn Table.has_ions_named(self, positive: Str, negative: Str) -> Bool {
-  @cations.any(cation => cation.is_named(positive))
-    and @anions.any(anion => anion.is_named(negative))
+  @has_cation_named(positive) and @anions.any(anion => anion.is_named(negative))
 }
 
 // A metalloid counts as a metal if the table gives it a positive ion.

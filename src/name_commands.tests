@@ -62,3 +62,19 @@ test "a word before the positive ion is blamed, and the numeral isn't" with scen
   )
   expect run("formula '{name}'") == refuses("ion: hydrated isn't a positive ion in the table")
 }
+
+test "any other fault before a numeral on a metal is blamed on the ion" with scenarios {
+  (name, line) = each(
+    ("hydrated iron(II) sulfate", "ion: hydrated isn't a positive ion in the table"),
+    ("sulfate of copper(II)", "ion: sulfate isn't a positive ion in the table"),
+    ("sodium copper(II) sulfate", "ion: a name has just one positive ion, which comes first"),
+    ("copper sulfate(II)", "charge: a numeral goes right after the metal's name"),
+  )
+  expect run("check-name CuSO4 '{name}'") == marks_wrong([line], "The name is copper(II) sulfate")
+  expect run("formula '{name}'") == refuses(line)
+}
+
+test "a word before hydrogen cyanide is marked as one before a salt" with scenarios {
+  expect run("check-name HCN liquid hydrogen cyanide")
+    == marks_wrong(["notation: leave out the word liquid"], "The name is hydrogen cyanide")
+}

@@ -8,7 +8,7 @@ import ./molecules { Atoms, Molecule, Place }
 import ./prefixes
 import ./salt_names
 import ./salts { Salt }
-import ./wording { Wording }
+import ./wording { Phrase, Wording }
 
 // Returns the compound that the answer is marked against, and the mistakes.
 pub fn mark_for_formula(ion_table: Table, formula: Str, answer: Str) -> (Compound, List<Mistake>) {
@@ -87,7 +87,20 @@ pub fn mark(
 // Fails with the one line that the answer gets, if its parts aren't to be marked.
 fn read_answer(ion_table: Table, wanted: Substance, answer: Str) -> Wording {
   phrase = wording.split(ion_table, answer)
-  if wanted is :acid(_, _) { phrase.with_numeral_in_place().wording() } else { phrase.wording() }
+  match wanted {
+    :ionic(salt) => read_salt(ion_table, salt, phrase)
+    :molecular(_) => phrase.wording(ion_table)
+    :acid(_, _) => phrase.with_numeral_in_place().wording(ion_table)
+    :hydrogen_cyanide(salt) => read_salt(salt.added_to(ion_table), salt, phrase)
+  }
+}
+
+fn read_salt(ion_table: Table, salt: Salt, phrase: Phrase) -> Wording {
+  if phrase.word_before(ion_table, salt.cation) is some(word) {
+    fail Mistake(:notation, "leave out the word {word}")
+  }
+
+  phrase.wording(ion_table)
 }
 
 fn mark_salt(ion_table: Table, salt: Salt, name: Wording) -> List<Mistake> {

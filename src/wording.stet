@@ -2,11 +2,13 @@
 // ways.
 import unicode
 import ./acids
+import ./elements { Element }
 import ./hydrates { Water }
-import ./ions { Numeral, Table }
+import ./ions { Cation, Numeral, Table }
 import ./mistakes { Mistake }
 import ./notation
 import ./roman
+import ./salt_names
 
 const signs = ascii_set("+-")
 
@@ -42,7 +44,7 @@ pub fn has_word(text: Str, word: Str) -> Bool {
     .any(found => found.equals_no_case_ascii(word))
 }
 
-pub fn parse(ion_table: Table, text: Str) -> Wording { split(ion_table, text).wording() }
+pub fn parse(ion_table: Table, text: Str) -> Wording { split(ion_table, text).wording(ion_table) }
 
 // A name's words as they were typed, less an opening anhydrous, and its numeral wherever it was
 // put.
@@ -94,18 +96,41 @@ pub fn Phrase.with_numeral_in_place(self) -> Phrase {
 
 fn is_bare_numeral(word: Text) -> Bool { word.bytes.all(b => b is 'i' | 'v' | 'x') }
 
-pub fn Phrase.wording(self) -> Wording {
-  if @numeral is not none and @words_before_numeral != 1 {
+// Returns the first word, if it names no ion and the positive ion follows it.
+pub fn Phrase.word_before(self, ion_table: Table, cation: Cation) -> Text? {
+  [first, second, ..] = @words else return none
+  if not cation.is_named(second) or is_bare_numeral(first) { return none }
+  names_ion =
+    ion_table.has_cation_named(first) or ion_table.anions.any(anion => anion.is_named(first))
+  if names_ion { none } else { first }
+}
+
+pub fn Phrase.wording(self, ion_table: Table) -> Wording {
+  is_stray = @numeral is not none and @words_before_numeral != 1
+  if is_stray and not @has_numeral_on_metal(ion_table) {
     fail Mistake(:charge, "a numeral goes right after the metal's name")
   }
 
   if @words.is_empty() { fail Mistake(:notation, "the name is empty") }
   if @words.any(is_bare_numeral) { fail Mistake(:brackets, "a numeral goes in round brackets") }
 
+  // The numeral is on a metal, so the fault is in what comes before that.
+  if is_stray {
+    if not ion_table.has_cation_named(@words[0]) { fail salt_names.unlisted_cation(@words[0]) }
+    fail Mistake(:ion, "a name has just one positive ion, which comes first")
+  }
+
   var words = @words
   water = if words is [_, .., last] { hydrates.parse_word(last) else :dry } else { Water.dry }
   if water != :dry { _ = words.pop() }
   Wording { first: words[0], numeral: @numeral, rest: words[1..].join(" "), water }
+}
+
+// Any of the table's positive ions counts, and so does a metal that it lacks.
+fn Phrase.has_numeral_on_metal(self, ion_table: Table) -> Bool {
+  word = @words[..@words_before_numeral].last() else return false
+  ion_table.has_cation_named(word)
+    or Element.all.any(element => element.kind == :metal and element.name == word)
 }
 
 // Where no numeral is expected, what's in the brackets may not be meant as one.
