@@ -86,6 +86,20 @@ test "attached water with no dot gets one line, which asks for the dot" with sce
   })
 }
 
+test "right water isn't blamed for a state, or for its case" with scenarios {
+  state = "notation: leave out the state, such as (aq)"
+  case =
+    "symbol: the letters are right, but not their case (Co is cobalt, and CO is carbon and oxygen)"
+  with_tool(() => {
+    for (answer, line) in [("CuSO4·5H2O(s)", state), ("cuso4.5h2o", case)] {
+      expect run_command("check-formula 'copper(II) sulfate pentahydrate' '{answer}'")
+        == marks_wrong([line], "The formula is CuSO4·5H2O")
+    }
+
+    expect run_command("name 'CuSO4.5H2O(aq)'") == refuses(state)
+  })
+}
+
 test "a student's name is marked" with scenarios {
   with_tool(() => {
     expect run_command("check-name NaCl sodium chloride") == prints("Correct")
