@@ -1,12 +1,13 @@
 // Makes one kind of slip in a right formula, and checks that it gets that label and no other.
 import sim
-import ./compounds
+import ./advice { built_in, draw_compounds }
+import ./compounds { Compound }
 import ./formula_marking
-import ./hydrates
+import ./hydrates { Water }
 import ./ion_file
 import ./ions { Table }
 import ./mistakes { Mistake, Topic }
-import ./model { Negative, Pair, Question, choices, counted }
+import ./model { Hydrate, Negative, Pair, Question, choices, counted }
 import ./molecule_model { Binary }
 import ./notation
 
@@ -239,19 +240,49 @@ test "if a refusal asks for brackets around my negative ion, they get it named" 
 fn draw_miscased(formula: Str) -> Text {
   letters = List.filled_by(formula.size, at => at).filter(at => formula[at].is_letter())
   chosen = sim.one_of(letters)
-  var text = ""
-  for at, byte in formula.bytes {
-    is_changed = letters.has(at) and (at == chosen or Sim.below(4) == 0)
-    text.push_char(Char(if is_changed { byte ^ 0x20 } else { byte }))
+  var bytes = copy formula.bytes
+  for at in letters {
+    if at == chosen or Sim.below(4) == 0 { bytes[at] ^= 0x20 }
   }
 
-  text
+  bytes.into_text() else panic("only ASCII letters were changed")
 }
 
 test "a letter in the wrong case is a slip of symbol" (question: Question, molecule: Binary) {
   answer = draw_miscased(sim.one_of(question.pair.formulas()))
   expect salt_labels(question, answer) == [:symbol]
   expect labels(question, molecule.names()[0], draw_miscased(molecule.formula())) == [:symbol]
+}
+
+fn lines_for(ion_table: Table, wanted: Compound, answer: Str) -> List<Text> {
+  formula_marking.mark(ion_table, wanted, answer).map(mistake => mistake.text())
+}
+
+test "a state or a slip of case gets the same lines in a hydrate as in the dry compound" (
+  water: Hydrate,
+) {
+  ion_table = built_in()
+  for dry in draw_compounds(ion_table, :dry) {
+    formula = dry.substance.formula()
+    whole = formula + water.draw_ending()
+    wanted = Compound { ..dry, water: hydrates.split_formula(whole).1 }
+    state = sim.one_of(["(s)", " (l)", "(g) ", "(aq)", "(aq)(aq)"])
+    expect lines_for(ion_table, wanted, whole + state) == lines_for(ion_table, dry, formula + state)
+    expect lines_for(ion_table, wanted, draw_miscased(whole))
+      == lines_for(ion_table, dry, draw_miscased(formula))
+  }
+}
+
+test "if a state or letter case is all that's wrong, my water isn't blamed" (water: Water) {
+  ion_table = built_in()
+  for wanted in draw_compounds(ion_table, water) {
+    state = sim.one_of(["", "", "(s)", " (l)", "(aq)"])
+    (formula, ending) = (wanted.substance.formula(), water.formula_ending())
+    right = sim.one_of([formula + ending + state, formula + state + ending])
+    slip = sim.one_of([right, draw_miscased(right), right.lower_ascii(), right.upper_ascii()])
+    lines = lines_for(ion_table, wanted, slip) + [refusal_of(ion_table, slip) else ""]
+    expect lines.all(line => not line.starts_with("water"))
+  }
 }
 
 test "a question in the wrong case is refused" (question: Question, molecule: Binary) {
