@@ -19,6 +19,7 @@ There are none.
 13. Acids change nothing that's translated or marked right without them, unless it uses a table's name that ends in acid.
 14. A formula in small letters gets the same name and the same marks as the formula that I'm told it was read as.
 15. I'm only told where a numeral goes if my name has one, and it isn't right after a metal's name.
+16. If a state or letter case is all that's wrong with my hydrate's formula, its water isn't blamed.
 
 ## Other rules
 - A formula that's given to `name` or `check-name` with no capital at all has its capitals put in, and is then treated as if it had been typed so. If it's named or an answer is marked, I'm first told how it was read, with my own spaces, dots and subscripts. A refusal has no such line.
@@ -67,6 +68,7 @@ There are none.
 - Wrong words in an acid's name get one line, the first that fits: for the formula's other name, for another of the table's acids, or for the rule that gives the name. Lines about a numeral and about water follow. The numeral's is "an acid's name takes no numeral", wherever it's put, and with or without its brackets. A question that's an acid's name with a numeral is refused with that line.
 - If a name that begins with anhydrous is the table's own for a salt or an acid, the word is just a part of that name.
 - Attached water is a half (hemihydrate) or a whole number, and hydrate always needs a prefix.
+- A state after attached water, in either case, is told before any other fault. If the H2O has a small letter, an answer with the compound's letters is told about its case, and then about any wrong amount. Any other answer, or a question, is told only that H2O is written in capitals.
 - An answer ends in its water if it ends in H2O, or in H2O and a closing round bracket, with or without a subscript, which may be ½ or 1/2. But a right formula for the dry compound has no water, even if it ends like that.
 - A line of the table ends in LF, CR LF or a CR alone, and `formulas ions` prints each with LF.
 - In the table, an ion's formula has no brackets, a name has only the letters a to z, and a positive ion's name is one word. Only a metal may have several charges under one name, and each of its lines has the same first name.

@@ -36,8 +36,9 @@ pub fn mark(ion_table: Table, wanted: Compound, answer: Str) -> List<Mistake> {
     }
   }
 
-  (dry, water) = hydrates.split_formula(without_state(wanted, answer)) catch mistake {
-    return [mistake]
+  typed = without_state(wanted, answer)
+  (dry, water) = hydrates.split_formula(typed) catch mistake {
+    return mark_small_water(wanted, typed) else [mistake]
   }
 
   formula = unicode.trim(dry)
@@ -63,6 +64,22 @@ fn without_state(wanted: Compound, answer: Str) -> Str {
   if wanted.substance is :acid(_, _) { notation.strip_aqueous(answer) else answer } else { answer }
 }
 
+// Marks cuso4.5h2o as it would cuso4.5H2O. Returns none if the letters aren't the compound's.
+fn mark_small_water(wanted: Compound, answer: Str) -> List<Mistake>? {
+  (dry, water) = hydrates.split_formula(answer.upper_ascii()) catch _ { return none }
+  mistake = try case_mistake(wanted.substance.formulas(), unicode.trim(dry))
+  [mistake] + hydrates.mark(wanted.water, water)
+}
+
+// Returns none unless the answer has the letters of a right formula.
+fn case_mistake(right: [Text], answer: Str) -> Mistake? {
+  if not right.any(formula => answer.equals_no_case_ascii(formula)) { return none }
+  Mistake(
+    :symbol,
+    "the letters are right, but not their case (Co is cobalt, and CO is carbon and oxygen)",
+  )
+}
+
 // The formula that's shown as the right answer passes, water and all.
 pub proof fn shown_formula_passes(ion_table: Table, wanted: Compound) {
   claim if wanted.formula() returns shown and mark(ion_table, wanted, shown) returns found {
@@ -76,14 +93,7 @@ fn mark_substance(ion_table: Table, wanted: Substance, answer: Str) -> List<Mist
 
   right = wanted.formulas()
   if right.any(formula => formula == answer) { return [] }
-  if right.any(formula => answer.equals_no_case_ascii(formula)) {
-    return [
-      Mistake(
-        :symbol,
-        "the letters are right, but not their case (Co is cobalt, and CO is carbon and oxygen)",
-      ),
-    ]
-  }
+  if case_mistake(right, answer) is some(mistake) { return [mistake] }
 
   parts = notation.parse_plain(answer)
   match wanted {

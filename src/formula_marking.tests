@@ -54,6 +54,9 @@ test topics {
   "copper(II) sulfate pentahydrate", "Cu2SO4.5H2O"   => "charge"
   "copper(II) sulfate pentahydrate", "CuSO4H2O.5H2O" => "ion"
   "copper(II) sulfate pentahydrate", "Cu2SO4(H₂O)₅ " => "water"
+  "copper(II) sulfate pentahydrate", "cuso4.4h2o"    => "symbol water"
+  "copper(II) sulfate pentahydrate", "CuSO3.5h2o"    => "symbol"
+  "copper(II) sulfate pentahydrate", "cuso4.5h20"    => "water"
   "copper(II) sulfate", "CuSO45H2O"                  => "ion"
   "nitric acid", "HNO3 (aq) "                        => ""
   "hydrochloric acid", "HCl"                         => ""

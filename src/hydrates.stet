@@ -68,9 +68,18 @@ fn parse_ending(text: Str) -> Water {
     if water != :dry and text.bytes == water.amount_text() + "H2O" { succeeds and result == water }
   }
 
-  amount = unicode.trim(text).strip_suffix("H2O")
-    else fail Mistake(:water, "only H2O, with the letter O, can follow the dot")
+  ending = unicode.trim(text)
+  amount = ending.strip_suffix("H2O") else fail why_not_water(ending)
   parse_amount(unicode.trim(amount))
+}
+
+fn why_not_water(ending: Str) -> Mistake {
+  if notation.ends_in_state(ending) { return notation.state_mistake() }
+  if ending.upper_ascii().ends_with("H2O") {
+    return Mistake(:symbol, "H2O is written in capitals (letter case matters)")
+  }
+
+  Mistake(:water, "only H2O, with the letter O, can follow the dot")
 }
 
 // Few keyboards have the raised dot.
@@ -169,8 +178,9 @@ test "the dot and the amount can be typed in several ways" {
   expect split_formula(each("X.5H2O", "X*5H2O", "X• 5 H₂O ")) == ("X", :whole(5))
   expect split_formula(each("X.0.5H2O", "X.1/2H2O")) == ("X", :half)
   expect split_formula(
-    each("X.", "X.5H20", "X.5h2o", "X.0H2O", "X.05H2O", "X.100H2O", "X..5H2O", "X.6NH3")
+    each("X.", "X.5H20", "X.0H2O", "X.05H2O", "X.100H2O", "X..5H2O", "X.6NH3")
   ) fails Mistake { topic: :water, .. }
+  expect split_formula(each("X.5h2o", "X.5H2o")) fails Mistake { topic: :symbol, .. }
   expect parse_word(each("hydrate", "pentohydrate")) fails Mistake { topic: :water, .. }
 }
 
