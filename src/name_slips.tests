@@ -1,11 +1,12 @@
-// Adds something to a right name, whatever the compound, and checks that just that is blamed.
+// Makes a slip in the wording of a name, whatever the compound, and checks that just that is
+// blamed.
 import sim
 import ./advice { built_in, draw_compounds }
 import ./compounds { Compound }
 import ./hydrates { Water }
 import ./ion_file
 import ./ions { Table }
-import ./model { Question }
+import ./model { Question, choices }
 import ./name_marking
 
 fn lines_for(ion_table: Table, wanted: Compound, answer: Str) -> List<Text> {
@@ -134,4 +135,23 @@ test "I'm only told where a numeral goes if I have one, and it isn't right after
       expect pieces.find(:numeral) is some(at) and (at == 0 or not pieces[at - 1].is_metal)
     }
   }
+}
+
+test "hydrate after any positive ion gets the lines of any other unlisted word" (
+  question: Question,
+  water: Water,
+) {
+  listing = question.listing()
+  ion_table = ion_file.parse(listing.text())
+  metal = sim.one_of(choices(sim.one_of(listing.positives).words))
+  start = sim.one_of(["", "anhydrous "]) + metal + sim.one_of(["", "(II)", " (iii)"])
+  for name in [question.names()[0], "formic acid{water.name_ending()}", "carbon dioxide"] {
+    wanted = compounds.from_name(ion_table, name)
+    expect lines_for(ion_table, wanted, "{start} hydrate")
+      == lines_for(ion_table, wanted, "{start} hydrite")
+        .map(line => line.replace("hydrite", "hydrate"))
+  }
+
+  expect outcome(ion_table, "{start} hydrate")
+    == outcome(ion_table, "{start} hydrite").replace("hydrite", "hydrate")
 }
