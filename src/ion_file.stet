@@ -75,6 +75,8 @@ fn parse_spelling(text: Str) -> Spelling {
 fn parse_name(text: Str) -> Name {
   name = Name.of(text.trim().lower_ascii())
     else fail Refusal { message: "a name needs letters alone, with no numeral" }
+
+  // The table is an empty one, since after a listed ion, hydrate would read back too.
   reads_back = (wording.parse(Table(), "sodium {name}").rest == name) catch _ { false }
   if not reads_back {
     fail Refusal { message: "{name} would be read as a numeral or as water" }

@@ -48,6 +48,7 @@ test "only a metal with several charges has a numeral" {
 
 test refusal_of {
   "OH - monohydrate"                        => "1: monohydrate would be read as a numeral or as water"
+  "Na + sodium\nOH - hydrate"               => "2: hydrate would be read as a numeral or as water"
   "Na sodium"                               => "1: expected a formula, a charge and a name, as in: SO4 2- sulfate"
   "Na 1+"                                   => "1: expected a formula, a charge and a name, as in: SO4 2- sulfate"
   "1+ sodium"                               => "1: expected a formula, a charge and a name, as in: SO4 2- sulfate"

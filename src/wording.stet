@@ -120,8 +120,14 @@ pub fn Phrase.wording(self, ion_table: Table) -> Wording {
     fail Mistake(:ion, "a name has just one positive ion, which comes first")
   }
 
+  water: Water = match @words {
+    // In sodium hydrate, the word is a slip for hydroxide or hydride.
+    [first, "hydrate"] if ion_table.has_cation_named(first) => :dry
+    [_, .., last] => hydrates.parse_word(last) else :dry
+    else => :dry
+  }
+
   var words = @words
-  water = if words is [_, .., last] { hydrates.parse_word(last) else :dry } else { Water.dry }
   if water != :dry { _ = words.pop() }
   Wording { first: words[0], numeral: @numeral, rest: words[1..].join(" "), water }
 }
