@@ -68,7 +68,7 @@ There are none.
 - Wrong words in an acid's name get one line, the first that fits: for the formula's other name, for another of the table's acids, or for the rule that gives the name. Lines about a numeral and about water follow. The numeral's is "an acid's name takes no numeral", wherever it's put, and with or without its brackets. A question that's an acid's name with a numeral is refused with that line.
 - If a name that begins with anhydrous is the table's own for a salt or an acid, the word is just a part of that name.
 - Attached water is a half (hemihydrate) or a whole number, and hydrate needs a prefix. But where hydrate is all that follows one of the table's positive ions and any numeral, it's a wrong name for the negative ion. No ion in the table may have that name.
-- A state after attached water, in either case, is told before any other fault. If the H2O has a small letter, an answer with the compound's letters is told about its case, and then about any wrong amount. Any other answer, or a question, is told only that H2O is written in capitals.
+- A state after attached water, in either case, is told before any other fault. If the water could be read but for a small letter, an answer with the compound's letters is told about its case, and then about any wrong amount. Any other answer, or a question, is told only that H2O is written in capitals.
 - An answer ends in its water if it ends in H2O, or in H2O and a closing round bracket, with or without a subscript, which may be ½ or 1/2. But a right formula for the dry compound has no water, even if it ends like that.
 - A line of the table ends in LF, CR LF or a CR alone, and `formulas ions` prints each with LF.
 - In the table, an ion's formula has no brackets, a name has only the letters a to z, and a positive ion's name is one word. Only a metal may have several charges under one name, and each of its lines has the same first name.

@@ -75,11 +75,16 @@ fn parse_ending(text: Str) -> Water {
 
 fn why_not_water(ending: Str) -> Mistake {
   if notation.ends_in_state(ending) { return notation.state_mistake() }
-  if ending.upper_ascii().ends_with("H2O") {
+  if is_water(ending.upper_ascii()) {
     return Mistake(:symbol, "H2O is written in capitals (letter case matters)")
   }
 
   Mistake(:water, "only H2O, with the letter O, can follow the dot")
+}
+
+fn is_water(ending: Str) -> Bool {
+  amount = ending.strip_suffix("H2O") else return false
+  (parse_amount(unicode.trim(amount)) != :dry) catch _ { false }
 }
 
 // Few keyboards have the raised dot.
@@ -178,7 +183,7 @@ test "the dot and the amount can be typed in several ways" {
   expect split_formula(each("X.5H2O", "X*5H2O", "X• 5 H₂O ")) == ("X", :whole(5))
   expect split_formula(each("X.0.5H2O", "X.1/2H2O")) == ("X", :half)
   expect split_formula(
-    each("X.", "X.5H20", "X.0H2O", "X.05H2O", "X.100H2O", "X..5H2O", "X.6NH3")
+    each("X.", "X.5H20", "X.xh2o", "X.0H2O", "X.05H2O", "X.100H2O", "X..5H2O", "X.6NH3")
   ) fails Mistake { topic: :water, .. }
   expect split_formula(each("X.5h2o", "X.5H2o")) fails Mistake { topic: :symbol, .. }
   expect parse_word(each("hydrate", "pentohydrate")) fails Mistake { topic: :water, .. }
