@@ -51,6 +51,21 @@ expect_text out 'just hydrogen and chloride'
 expect_exit 1 "$PROGRAM" check-name HCl "$(yes acid | head -n 24000)"
 expect_text out 'The name is hydrochloric acid'
 
+# Long names, each with a word, a numeral or a state too many.
+long_name=$(yes copper | head -n 17000)
+expect_exit 1 "$PROGRAM" check-name CuSO4 "hydrated $long_name(II)"
+expect_text out 'leave out the word hydrated'
+expect_exit 2 "$PROGRAM" formula "anhydrous $long_name(II)"
+expect_text err 'just one positive ion'
+expect_exit 1 "$PROGRAM" check-name CuSO4 "$long_name(s)"
+expect_text out 'leave out the state'
+expect_exit 2 "$PROGRAM" formula "$(yes vi | head -n 40000) sulphuric acid"
+expect_text err 'takes no numeral'
+expect_exit 2 "$PROGRAM" formula "anhydrous $(yes hydrate | head -n 15000)"
+expect_text err 'hydrate needs a prefix'
+expect_exit 1 "$PROGRAM" check-formula 'sodium chloride dihydrate' "$long_formula.2h2o"
+expect_text out 'written in capitals'
+
 # Each co doubles the ways to put the capitals in.
 expect_exit 2 "$PROGRAM" name "$(yes co | head -n 60000 | tr -d '\n')"
 expect_text err 'more than one way'
