@@ -1,7 +1,7 @@
 # Notes
 
 ## Open questions
-There are none.
+The tickets leave none open. The reviewers' questions for the owner are in REVIEWS.md.
 
 ## Rules that must always hold
 1. Every ionic formula that I'm shown has charges that total exactly zero, in the smallest whole numbers.

@@ -67,6 +67,8 @@ The question comes first, and then the student's answer.
     $ formulas check-name CO 'carbon monoxide'
     Correct
 
+If a word that names no ion comes before the right positive ion, as in `hydrated copper(II) sulfate`, you're told only to leave that word out.
+
 A wrong name for a molecule that has a usual name, such as hydrogen sulfide or ammonia, is explained against that name.
 
 If an answer for a hydrate ends in its water but has no dot, nobody can tell where the last subscript stops and the water begins. So the rest of that answer isn't marked until it has its dot.
@@ -134,7 +136,7 @@ If two acids have the same formula or the same name, it's refused, and they're l
 The proofs hold for every table. They take the periodic table and the table's ions as given, so they can't show that the chemistry is right. These steps are only tested, and the rules below rely on them:
 - Reading the command line and the table's file, and checking that an ion's other formulas have the same atoms.
 - Tidying a formula: trimming spaces, taking off (aq) and reading real subscripts.
-- Taking a name apart into its words, its numeral and its water, and telling whether it's a salt's, a molecule's or an acid's.
+- Taking a name apart into its words, its numeral and its water, taking off anhydrous, and telling whether it's a salt's, a molecule's or an acid's.
 
 That a good question always gets an answer, and not a refusal, is only tested too.
 
@@ -178,6 +180,9 @@ That a good question always gets an answer, and not a refusal, is only tested to
 - Acids have a model of their own, on generated tables with ties, with and without hydrogen. Slips in an acid's formula are drawn, and have to get the marks and refusals that they get for hydrogen's salt.
 - Every built-in salt and acid is typed in small letters. On generated tables whose ions differ in little but case, the capitals are compared with trying both cases of every letter, and no other casing may have a name. A molecule is only read if no casing is a metal and a listed negative ion.
 - Slips of charge, subscript, brackets and letter case are drawn, as are miscounted atoms in a negative ion, and each has to get its label.
+- States and slips of case are drawn anywhere in a hydrate's formula, and its water may not be blamed.
+- Drawn names are given a state, anhydrous, a word before the metal, a numeral in an acid, or hydrate for the negative ion, and each has to get its lines. With words in any order, you're only told where a numeral goes if you have one that isn't right after a metal.
+- Every built-in name with sulf is tried with sulph.
 - Slips with an acetate, or an ion like it, in first place are drawn, and have to get the marks and refusals that they get in the usual order.
 - Each ion of a drawn table is looked up by itself, and each built-in negative ion is given as a whole answer.
 - When a drawn question is asked for brackets around its negative ion, the advice is followed, and has to lead to a name.
