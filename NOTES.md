@@ -23,7 +23,7 @@ The tickets leave none open. The reviewers' questions for the owner are in REVIE
 
 ## Other rules
 - A formula that's given to `name` or `check-name` with no capital at all has its capitals put in, and is then treated as if it had been typed so. If it's named or an answer is marked, I'm first told how it was read, with my own spaces, dots and subscripts. A refusal has no such line.
-- If the capitals can go in in several ways, the only way that means something is taken. That's a compound, even one in a tie, a lone ion, an element's bare symbol, or the ions of a salt or an acid with the wrong subscripts or brackets. With (aq), it's only an acid's ions. So `sn` isn't read as SN, nor `nas` as NAs, but `hf(aq)` is HF(aq). And `cocl2` is CoCl2, since the program can't name phosgene, COCl2.
+- If the capitals can go in in several ways, the only way that means something is taken, unless it's a molecule and another is a metal and a negative ion, as README.md says. What means something is a compound, even one in a tie, a lone ion, an element's bare symbol, or the ions of a salt or an acid with the wrong subscripts or brackets. With (aq), it's only an acid's ions. So `sn` isn't read as SN, nor `nas` as NAs, but `hf(aq)` is HF(aq). And `cocl2` is CoCl2, since the program can't name phosgene, COCl2.
 - If several ways mean something, I'm asked to type the capitals. So I am if none of several does, unless the way that takes a short symbol wherever it can gets the same refusal as the way that takes a long one. So `cuso4(s)` is told about its state, and `cuso5` is asked for its capitals.
 - A state gets no capitals at the end of a formula or before its dot. If any other letters can't be symbols, as in `xq2` or `nacl.xh2o`, the formula is refused as it was typed.
 - A name that ends in a state, in either case, is told only to leave it out, so (l) is no numeral there. Brackets anywhere but after the first word that hold neither a numeral, a number nor a state are a mistake of brackets.
