@@ -65,6 +65,12 @@ test "so it is if two salts have it, and the tie is still refused" with scenario
   expect run(command, lines) == expected
 }
 
+test "with (aq), a molecule that has an acid's ions is refused as a faulty acid" with scenarios {
+  expect run("name 'H2Cl(aq)'") == refuses(
+    "charge: the chloride comes to 1-, which can't be shared evenly among 2 hydrogen ions"
+  )
+}
+
 test "a name that no acid has is refused" with scenarios {
   name = each("hydronitric acid", "bicarbonic acid", "hydrohydroxic acid", "acid")
   expect run("formula '{name}'") == refuses("acid: no ion in the table gives that acid")
@@ -94,6 +100,11 @@ test "no formula is written for an acid if it wouldn't be named as that acid" wi
     ("name HClO4", "with this table, another compound is also named chloric acid"),
   )
   expect run(command, lines) == refuses("ion: {refusal}")
+}
+
+test "an acid's name is refused if another acid has its formula" with scenarios {
+  expect run("formula 'formic acid'", "Na 1+ sodium\nHCOO 1- formate\nCOOH 1- carbonite\n")
+    == refuses("ion: the table doesn't settle whether this is formic acid or carbonous acid")
 }
 
 test "an acid's formula that's also an ion's is named, and the ion is mentioned" with scenarios {
@@ -272,6 +283,31 @@ test "--explain shows the ions of hydrogen cyanide" with scenarios {
       cyanide is CN, with a charge of 1-
       the charges cancel: 1 H at 1+ is 1+, and 1 CN at 1- is 1-
     """)
+}
+
+test "hydrogen cyanide may have water, and be typed in small letters" with scenarios {
+  expect run("name hcn.2h2o --explain") == CommandResult {
+    stdout: """
+      hydrogen cyanide dihydrate
+        hydrogen is H, with a charge of 1+
+        cyanide is CN, with a charge of 1-
+        the charges cancel: 1 H at 1+ is 1+, and 1 CN at 1- is 1-
+        the attached water is 2 H2O (dihydrate)
+
+      """,
+    stderr: """
+      formulas: read as HCN.2H2O
+      formulas: in water, that would be hydrocyanic acid dihydrate
+
+      """,
+  }
+}
+
+test "with (aq), hydrogen cyanide is known for the other name even with a numeral" with scenarios {
+  expect run("check-name 'HCN(aq)' 'hydrogen cyanide (II)'") == marks_wrong(
+    ["acid: with (aq), it's named as an acid", "charge: an acid's name takes no numeral"],
+    "The name is hydrocyanic acid",
+  )
 }
 
 test "the acids are listed in the table's order" with scenarios {

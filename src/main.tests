@@ -100,6 +100,27 @@ test "right water isn't blamed for a state, or for its case" with scenarios {
   })
 }
 
+test "water in small letters is still told that its amount is wrong" with scenarios {
+  with_tool(() => {
+    expect run_command("check-formula 'copper(II) sulfate pentahydrate' cuso4.4h2o") == marks_wrong(
+      [
+        "symbol: the letters are right, but not their case (Co is cobalt, and CO is carbon and oxygen)",
+        "water: your answer has 4 H2O (tetrahydrate), but the compound has 5 H2O (pentahydrate)",
+      ],
+      "The formula is CuSO4·5H2O",
+    )
+  })
+}
+
+test "sulfur in brackets isn't taken for a state" with scenarios {
+  with_tool(() => {
+    expect run_command("check-formula 'sodium sulfide' 'Na2(S)'") == marks_wrong(
+      ["brackets: sulfide is a single atom, so it takes no brackets"],
+      "The formula is Na2S",
+    )
+  })
+}
+
 test "a student's name is marked" with scenarios {
   with_tool(() => {
     expect run_command("check-name NaCl sodium chloride") == prints("Correct")

@@ -54,6 +54,17 @@ test "a table's own name that begins with anhydrous keeps its meaning" with scen
   expect run("formula anhydrous sodium phosphate", lines) == prints("Na3PO4")
 }
 
+test "so does an acid's name that the rules make anhydrous" with scenarios {
+  expect run("formula anhydrous acid", "NO2 - anhydrite") == prints("HNO2")
+}
+
+test "anhydrous doesn't hide a numeral that's out of place" with scenarios {
+  expect run("check-name FeCl3 'anhydrous iron chloride(III)'") == marks_wrong(
+    ["charge: a numeral goes right after the metal's name"],
+    "The name is iron(III) chloride",
+  )
+}
+
 test "a word before the positive ion is blamed, and the numeral isn't" with scenarios {
   name = each("hydrated copper(II) sulfate", "hydrated cupric sulfate")
   expect run("check-name CuSO4.5H2O '{name}'") == marks_wrong(
@@ -71,6 +82,17 @@ test "any other fault before a numeral on a metal is blamed on the ion" with sce
     ("copper sulfate(II)", "charge: a numeral goes right after the metal's name"),
   )
   expect run("check-name CuSO4 '{name}'") == marks_wrong([line], "The name is copper(II) sulfate")
+  expect run("formula '{name}'") == refuses(line)
+}
+
+test "of two faults around a numeral, the same one is always told" with scenarios {
+  (name, line) = each(
+    ("II copper sulfate(II)", "charge: a numeral goes right after the metal's name"),
+    ("II copper(II) sulfate", "brackets: a numeral goes in round brackets"),
+    ("sulfuric IIII acid", "brackets: a numeral goes in round brackets"),
+    ("bogus(V) acid", "acid: no ion in the table gives that acid"),
+    ("bogus acid(V)", "charge: an acid's name takes no numeral"),
+  )
   expect run("formula '{name}'") == refuses(line)
 }
 
