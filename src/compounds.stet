@@ -11,6 +11,7 @@ import ./notation { Part }
 import ./salt_names
 import ./salts { Salt }
 import ./splitting
+import ./typed_formulas { TypedFormula }
 import ./wording { Phrase, Wording }
 
 pub type Substance =
@@ -59,79 +60,45 @@ pub fn from_formula(ion_table: Table, text: Str) -> Compound {
     read_name(ion_table, result.name(ion_table)).formula() == result.formula()
   }
 
-  // Any other formula with (aq) goes on to be refused for its state.
-  if notation.strip_aqueous(text) is some(rest) {
-    if as_acid(ion_table, rest) is some(acid) { return acid }
-    if why_no_acid(ion_table, rest) is some(mistake) { fail mistake }
-  }
-
-  (dry, water) = hydrates.split_formula(text)
-  parts = notation.parse(dry)
-  is_acid = not acids.with_formula(ion_table, notation.tidied(dry)).is_empty()
-  if is_acid and not is_compound(ion_table, parts) and as_acid(ion_table, text) is some(acid) {
-    return acid
-  }
-
-  if lone_ions(ion_table, text).first() is some(ion) and not is_compound(ion_table, parts) {
-    fail Mistake(:ion, "that's the {ion.name} ion, and not a compound")
-  }
-
-  from_parts(ion_table, parts, water) else fail why_refused(ion_table, parts, water)
+  identify(ion_table, typed_formulas.parse(text))
 }
 
-fn why_refused(ion_table: Table, parts: [Part], water: Water) -> Mistake {
-  faulty_acids.why_refused(ion_table, parts)
-    else deduction.why_refused(ion_table, parts, mended => {
-      (from_parts(ion_table, mended, water) is not none) catch _ { false }
-    })
-}
-
-// Explains what came before (aq), or returns none if it's the (aq) that's wrong. H2Cl is a
-// molecule, but with (aq) it was meant as an acid.
-fn why_no_acid(ion_table: Table, text: Str) -> Mistake? {
-  parts = notation.parse(hydrates.split_formula(text).0)
-  if is_compound(ion_table, parts) and not faulty_acids.has_ions_of_acid(ion_table, parts) {
-    return none
-  }
-
-  faulty_acids.why_refused(ion_table, parts)
+// A molecule or a salt wins over an acid with the same formula, unless (aq) asks for the acid.
+pub fn identify(ion_table: Table, formula: TypedFormula) -> Compound {
+  other = if formula.is_aqueous { none } else { molecule_or_salt(ion_table, formula.parts) }
+  substance = other else acid_with(ion_table, formula) else fail why_refused(ion_table, formula)
+  compound = Compound { substance, water: formula.water }
+  check_name_comes_back(ion_table, compound)
+  compound
 }
 
 // Returns the acid that a formula would be with (aq) added to it, if there is one.
-pub fn as_acid(ion_table: Table, text: Str) -> Compound? {
-  claim if succeeds and result is not none { notation.has_capital(text.bytes) }
-
-  if notation.strip_aqueous(text) is not none { return none }
-  (dry, water) = hydrates.split_formula(text)
-  acid = try acids.from_formula(ion_table, notation.tidied(dry))
-  compound = Compound { substance: acid_substance(ion_table, acid), water }
+pub fn with_aqueous(ion_table: Table, formula: TypedFormula) -> Compound? {
+  if formula.is_aqueous { return none }
+  substance = try acid_with(ion_table, formula)
+  compound = Compound { substance, water: formula.water }
   check_name_comes_back(ion_table, compound)
   compound
 }
 
 // Returns what a formula that ends in (aq) would be without it, if that has a name.
-pub fn without_state(ion_table: Table, text: Str) -> Substance? {
-  rest = try notation.strip_aqueous(text)
-  from_formula(ion_table, rest).substance catch _ { none }
+pub fn without_aqueous(ion_table: Table, formula: TypedFormula) -> Substance? {
+  if not formula.is_aqueous { return none }
+  identify(ion_table, formula.out_of_water()).substance catch _ { none }
 }
 
-fn acid_substance(ion_table: Table, acid: Acid) -> Substance {
-  :acid(acid, needs_state: is_compound(ion_table, notation.parse(acid.formula())))
+// Returns each ion of two or more elements that's the whole of the formula, in the table's order.
+pub fn lone_ions(ion_table: Table, formula: TypedFormula) -> List<Ion> {
+  if formula.is_aqueous or formula.water != :dry { return [] }
+  if notation.tally(formula.parts).size < 2 { return [] }
+  terms = notation.bare_terms(formula.parts) else return []
+  ion_table.ions_spelled(terms)
 }
 
-// Returns none if no compound but an acid has the formula.
-fn from_parts(ion_table: Table, parts: [Part], water: Water) -> Compound? {
-  substance: Substance = match molecules.from_parts(ion_table, parts) {
-    some(molecule) => :molecular(molecule)
-    none => try salt_with(ion_table, parts)
-  }
-
-  compound = Compound { substance, water }
-  check_name_comes_back(ion_table, compound)
-  compound
-}
-
-fn salt_with(ion_table: Table, parts: [Part]) -> Substance? {
+// Fails if salts tie. Two nonmetals are never a salt, even if they're no molecule either.
+fn molecule_or_salt(ion_table: Table, parts: [Part]) -> Substance? {
+  found = molecules.from_parts(ion_table, parts) catch _ { return none }
+  if found is some(molecule) { return :molecular(molecule) }
   if deduction.identify(ion_table, parts) is some(salt) { return :ionic(salt) }
   gas = acids.hydrogen_cyanide()
   if parts == gas.parts() and acids.has_hydrogen_cyanide(ion_table) {
@@ -141,36 +108,66 @@ fn salt_with(ion_table: Table, parts: [Part]) -> Substance? {
   }
 }
 
-// Returns each ion of two or more elements that's the whole of the formula, in the table's order.
-pub fn lone_ions(ion_table: Table, text: Str) -> List<Ion> {
-  if notation.strip_aqueous(text) is not none { return [] }
-  (dry, water) = hydrates.split_formula(text)
-  parts = notation.parse(dry)
-  if water != :dry or notation.tally(parts).size < 2 { return [] }
-  terms = notation.bare_terms(parts) else return []
-  ion_table.ions_spelled(terms)
+// A formula counts even if the table doesn't settle which salt it is.
+fn is_molecule_or_salt(ion_table: Table, parts: [Part]) -> Bool {
+  (molecule_or_salt(ion_table, parts) is not none) catch _ { true }
+}
+
+// Fails if acids tie.
+fn acid_with(ion_table: Table, formula: TypedFormula) -> Substance? {
+  acid_substance(ion_table, try acids.from_formula(ion_table, formula.text))
+}
+
+fn acid_substance(ion_table: Table, acid: Acid) -> Substance {
+  :acid(acid, needs_state: is_molecule_or_salt(ion_table, notation.parse(acid.formula())))
+}
+
+// Explains a formula that no compound has.
+fn why_refused(ion_table: Table, formula: TypedFormula) -> Mistake {
+  parts = formula.parts
+  if formula.is_aqueous { return why_no_acid(ion_table, parts) }
+  if lone_ions(ion_table, formula).first() is some(ion) {
+    return Mistake(:ion, "that's the {ion.name} ion, and not a compound")
+  }
+
+  // Two nonmetals are told why they're no molecule.
+  _ = molecules.from_parts(ion_table, parts) catch mistake { return mistake }
+  faulty_acids.why_refused(ion_table, parts)
+    else deduction.why_refused(ion_table, parts, mended => {
+      is_named(ion_table, mended, formula.water) catch _ { false }
+    })
+}
+
+// Blames either the (aq) or what came before it. H2Cl is a molecule, but it has an acid's ions, so
+// with (aq) it was meant as an acid.
+fn why_no_acid(ion_table: Table, parts: [Part]) -> Mistake {
+  if is_molecule_or_salt(ion_table, parts) and not faulty_acids.has_ions_of_acid(ion_table, parts) {
+    return notation.state_mistake()
+  }
+
+  faulty_acids.why_refused(ion_table, parts) else notation.state_mistake()
+}
+
+// Whether the formula is named as a molecule or a salt. Fails if it's one, but is refused.
+fn is_named(ion_table: Table, parts: [Part], water: Water) -> Bool {
+  substance = molecule_or_salt(ion_table, parts) else return false
+  check_name_comes_back(ion_table, Compound { substance, water })
+  true
 }
 
 // Whether the formula is a compound, a lone ion, an element's symbol, or the ions of a salt or an
 // acid with any subscripts and brackets. Fails if it can't be read.
 pub fn means_something(ion_table: Table, text: Str) -> Bool {
-  before_state = notation.strip_aqueous(text)
-  (dry, water) = hydrates.split_formula(before_state else text)
-  parts = notation.parse(dry)
+  formula = typed_formulas.parse(text)
+  parts = formula.parts
   if faulty_acids.has_ions_of_acid(ion_table, parts) { return true }
-  if before_state is not none { return false }
+  if formula.is_aqueous { return false }
 
-  is_element = water == :dry and parts is [:bare(term)] and term.count == 1
+  is_element = formula.water == :dry and parts is [:bare(term)] and term.count == 1
   is_element
-    or is_compound(ion_table, parts)
-    or not lone_ions(ion_table, text).is_empty()
+    or is_molecule_or_salt(ion_table, parts)
+    or not lone_ions(ion_table, formula).is_empty()
     or not splitting.readings(ion_table, parts).is_empty()
-}
-
-// Acids don't count. A formula counts even if the table doesn't settle which compound it is.
-fn is_compound(ion_table: Table, parts: [Part]) -> Bool {
-  molecule = molecules.from_parts(ion_table, parts) catch _ { return false }
-  molecule is not none or ((salt_with(ion_table, parts) is not none) catch _ { true })
 }
 
 // A table can give an ionic compound a molecule's name. With ions named hydrogen and disulfide,

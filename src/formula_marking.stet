@@ -15,7 +15,7 @@ import ./splitting { Reading }
 pub fn mark(ion_table: Table, wanted: Compound, answer: Str) -> List<Mistake> {
   // An answer passes exactly when it's the compound's formula, with the compound's water.
   claim result.is_empty()
-    == (hydrates.split_formula(without_state(wanted, answer)) returns (dry, water)
+    == (hydrates.split_formula(without_allowed_state(wanted, answer)) returns (dry, water)
       and wanted.substance.is_written_as(unicode.trim(dry).bytes)
       and water == wanted.water)
 
@@ -36,7 +36,7 @@ pub fn mark(ion_table: Table, wanted: Compound, answer: Str) -> List<Mistake> {
     }
   }
 
-  typed = without_state(wanted, answer)
+  typed = without_allowed_state(wanted, answer)
   (dry, water) = hydrates.split_formula(typed) catch mistake {
     return mark_small_water(wanted, typed) else [mistake]
   }
@@ -58,7 +58,7 @@ pub fn mark(ion_table: Table, wanted: Compound, answer: Str) -> List<Mistake> {
 }
 
 // Only an acid's formula may end in (aq), and it never has to.
-fn without_state(wanted: Compound, answer: Str) -> Str {
+fn without_allowed_state(wanted: Compound, answer: Str) -> Str {
   from answer
 
   if wanted.substance is :acid(_, _) { notation.strip_aqueous(answer) else answer } else { answer }

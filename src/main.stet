@@ -16,6 +16,7 @@ import ./roman
 import ./salt_names
 import ./salts
 import ./splitting
+import ./typed_formulas
 import ./working
 
 // Formulas and numerals are only written by the functions whose text is proved.
@@ -124,18 +125,19 @@ fn run(command: Command, loaded: LoadedTable) -> u8 {
   match command {
     :name(typed, detail) => {
       formula = capitals.put_in(ion_table, typed)
-      compound = compounds.from_formula(ion_table, formula)
+      question = typed_formulas.parse(formula)
+      compound = compounds.identify(ion_table, question)
       say_how_read(typed, formula)
       Console.print(compound.name(ion_table))
       if detail.explain { print_steps(working.toward_name(ion_table, compound)) }
 
       // An acid that's refused for a tie isn't mentioned.
-      in_water = compounds.as_acid(ion_table, formula) catch _ { none }
+      in_water = compounds.with_aqueous(ion_table, question) catch _ { none }
       if in_water is some(acid) and acid != compound {
         remark("in water, that would be {acid.name(ion_table)}")
       }
 
-      for ion in compounds.lone_ions(ion_table, formula) {
+      for ion in compounds.lone_ions(ion_table, question) {
         remark("with a charge of {ions.write_charge(ion.charge)}, that would be the {ion.name} ion")
       }
     }

@@ -8,6 +8,7 @@ import ./molecules { Atoms, Molecule, Place }
 import ./prefixes
 import ./salt_names
 import ./salts { Salt }
+import ./typed_formulas
 import ./wording { Phrase, Wording }
 
 // Returns the compound that the answer is marked against, and the mistakes.
@@ -15,25 +16,27 @@ pub fn mark_for_formula(ion_table: Table, formula: Str, answer: Str) -> (Compoun
   // An answer passes exactly when it's right for the compound that `name` prints, or has the word
   // acid and is right for the acid that `name` mentions.
   claim if succeeds {
+    question = typed_formulas.parse(formula)
     named = compounds.from_formula(ion_table, formula)
     is_right =
-      mark(ion_table, named, answer, compounds.without_state(ion_table, formula)).is_empty()
+      mark(ion_table, named, answer, compounds.without_aqueous(ion_table, question)).is_empty()
     if not is_right
         and wording.has_word(answer, "acid")
-        and compounds.as_acid(ion_table, formula) is some(acid) {
+        and compounds.with_aqueous(ion_table, question) is some(acid) {
       result.0 == acid and result.1.is_empty() == mark(ion_table, acid, answer).is_empty()
     } else {
       result.0 == named and result.1.is_empty() == is_right
     }
   }
 
-  asked = compounds.from_formula(ion_table, formula)
-  found = mark(ion_table, asked, answer, compounds.without_state(ion_table, formula))
+  question = typed_formulas.parse(formula)
+  asked = compounds.identify(ion_table, question)
+  found = mark(ion_table, asked, answer, compounds.without_aqueous(ion_table, question))
 
   // Without (aq), the acid's name is right too, and an attempt at it is marked against it.
   if not found.is_empty()
       and wording.has_word(answer, "acid")
-      and compounds.as_acid(ion_table, formula) is some(acid) {
+      and compounds.with_aqueous(ion_table, question) is some(acid) {
     return (acid, mark(ion_table, acid, answer))
   }
 
