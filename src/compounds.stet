@@ -205,13 +205,17 @@ pub fn from_name(ion_table: Table, text: Str) -> Compound {
   }
 
   compound = read_name(ion_table, text)
-
-  // An acid is refused here if another has its written formula or its written name.
-  if compound.substance is :acid(_, _) and from_formula(ion_table, compound.formula()) != compound {
-    panic("an acid's formula was taken for another compound's")
-  }
-
+  if compound.substance is :acid(_, _) { check_formula_comes_back(ion_table, compound) }
   compound
+}
+
+// Fails if another acid has this one's written formula or its written name.
+fn check_formula_comes_back(ion_table: Table, acid: Compound) {
+  // Looking the formula up is what refuses it.
+  named = from_formula(ion_table, acid.formula())
+
+  // Only a bug can do this, since an acid is written with (aq) if its formula has another name.
+  if named != acid { panic("an acid's formula was taken for another compound's") }
 }
 
 fn read_name(ion_table: Table, text: Str) -> Compound {
