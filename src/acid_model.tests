@@ -2,10 +2,12 @@
 // works on strings, and calls none of the program's code.
 import sim
 import ./compounds
+import ./formula_lookup
 import ./formula_marking
 import ./ion_file
 import ./ions { Table }
 import ./model { Hydrate, choices, counted }
+import ./name_lookup
 import ./name_marking
 import ./salts
 import ./working
@@ -98,11 +100,11 @@ fn Listing.written(self, ion: Source, water: Hydrate) -> Text {
 
 // These return none for a refusal.
 fn name_of(ion_table: Table, formula: Str) -> Text? {
-  compounds.from_formula(ion_table, formula).name(ion_table) catch _ { none }
+  formula_lookup.find(ion_table, formula).name(ion_table) catch _ { none }
 }
 
 fn formula_of(ion_table: Table, name: Str) -> Text? {
-  compounds.from_name(ion_table, name).formula() catch _ { none }
+  name_lookup.find(ion_table, name).formula() catch _ { none }
 }
 
 test "an acid's name is translated as the model says" (listing: Listing, water: Hydrate) {
@@ -117,7 +119,7 @@ test "an acid's name is translated as the model says" (listing: Listing, water: 
     }
   }
 
-  expect compounds.settled_acids(ion_table).map(acid => acid.formula())
+  expect name_lookup.settled_acids(ion_table).map(acid => acid.formula())
     == listing.acids().filter(ion => listing.is_settled(ion)).map(ion => listing.written(ion, :dry))
 }
 
@@ -143,7 +145,7 @@ test "the model's formulas are the only ones that pass for an acid" (
 ) {
   ion_table = listing.load()
   for ion in listing.acids().filter(ion => listing.is_settled(ion)) {
-    wanted = compounds.from_name(ion_table, ion.names()[0] + water.word)
+    wanted = name_lookup.find(ion_table, ion.names()[0] + water.word)
     near = sim.one_of(Source.all).with_hydrogen(ion.charge) + ion.with_hydrogen(1 + Sim.below(3))
     for formula in ion.with_hydrogen(ion.charge) + near {
       given = water.draw_near()
@@ -187,7 +189,7 @@ fn draw_slip(ion: Source) -> Text {
 }
 
 fn refusal_of(ion_table: Table, formula: Str) -> Text? {
-  _ = compounds.from_formula(ion_table, formula) catch mistake { return mistake.text() }
+  _ = formula_lookup.find(ion_table, formula) catch mistake { return mistake.text() }
   none
 }
 
@@ -198,7 +200,7 @@ test "a slip in an acid's formula gets the lines that it would in hydrogen's sal
   for_salts = Listing { ..listing, has_hydrogen: true }.load()
   for ion in listing.acids().filter(ion => listing.is_settled(ion)) {
     formula = draw_slip(ion)
-    acid = compounds.from_name(ion_table, ion.names()[0])
+    acid = name_lookup.find(ion_table, ion.names()[0])
     salt = salts.Salt(
       for_salts.cations[1],
       for_salts.anions.first_where(anion => anion.name == choices(ion.words)[0])
@@ -223,7 +225,7 @@ test "a slip in an acid's formula gets the lines that it would in hydrogen's sal
 test "nothing that's said about an acid shows a formula but an ion's" (listing: Listing) {
   ion_table = listing.load()
   allowed: List<Text> = ["H", "Na"] + Source.all.map(ion => choices(ion.formulas)[0])
-  for acid in compounds.settled_acids(ion_table) {
+  for acid in name_lookup.settled_acids(ion_table) {
     other = sim.one_of(Source.all)
     formula = draw_slip(other) + sim.one_of(["", "(aq)"])
     name = sim.one_of(other.names() + choices(other.words))

@@ -2,10 +2,12 @@
 import sim
 import ./compounds { Compound }
 import ./elements { Element }
+import ./formula_lookup
 import ./formula_marking
 import ./hydrates { Water }
 import ./ion_file
 import ./ions { Table }
+import ./name_lookup
 import ./name_marking
 import ./notation
 import ./salts { Salt }
@@ -24,13 +26,13 @@ fn draw_nonmetal() -> Text {
 // Returns each molecule that has a usual name, and a drawn molecule, salt and acid.
 pub fn draw_compounds(ion_table: Table, water: Water) -> List<Compound> {
   salt = Salt(sim.one_of(ion_table.cations), sim.one_of(ion_table.anions))
-  acid = sim.one_of(compounds.settled_acids(ion_table))
+  acid = sim.one_of(name_lookup.settled_acids(ion_table))
   var drawn: List<Compound> = [
     Compound { substance: :ionic(salt), water },
     Compound { ..acid, water },
   ]
   for formula in usual_formulas + [draw_nonmetal() + draw_nonmetal()] {
-    dry = compounds.from_formula(ion_table, formula) catch mistake {
+    dry = formula_lookup.find(ion_table, formula) catch mistake {
       // The same element was drawn twice, or a noble gas came second.
       expect mistake.topic == :element
       continue

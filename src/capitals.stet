@@ -1,12 +1,14 @@
 // Puts the capitals into a question that's typed in small letters.
 import unicode
-import ./compounds
 import ./elements { Element }
+import ./faulty_acids
+import ./formula_lookup
 import ./hydrates
 import ./ions { Table }
 import ./mistakes { Mistake }
 import ./notation
 import ./splitting
+import ./typed_formulas
 
 const small_symbols: Set<Text> = Set.of(Element.all.map(element => element.symbol.lower_ascii()))
 
@@ -44,7 +46,7 @@ pub fn put_in(ion_table: Table, text: Str) -> Text {
 
   // CUSO4 means nothing, so it's no guess to read cuso4 as CuSO4.
   ways = Set.of(pair_starts(ion_table, dry).map(starts => with_capitals(with_water, starts))).keys()
-  meant = ways.filter(formula => compounds.means_something(ion_table, formula) catch _ { false })
+  meant = ways.filter(formula => means_something(ion_table, formula) catch _ { false })
   if meant is [only] {
     // Any two nonmetals have a name, so CSi is no likelier than CsI if the table lacks cesium.
     is_guess = is_molecule(ion_table, only) and ways.any(way => is_metal_and_anion(ion_table, way))
@@ -70,18 +72,18 @@ pub proof fn reading_is_kept(ion_table: Table, text: Str) {
 
 // A formula that has a name as it's typed is never read as another, since it has a capital.
 pub proof fn named_formula_is_kept(ion_table: Table, text: Str) {
-  claim if compounds.from_formula(ion_table, text) returns _ {
+  claim if formula_lookup.find(ion_table, text) returns _ {
     put_in(ion_table, text) returns formula and formula == text
   }
 }
 
 fn refusal_of(ion_table: Table, formula: Str) -> Mistake? {
-  _ = compounds.from_formula(ion_table, formula) catch mistake { return mistake }
+  _ = formula_lookup.find(ion_table, formula) catch mistake { return mistake }
   none
 }
 
 fn is_molecule(ion_table: Table, formula: Str) -> Bool {
-  (compounds.from_formula(ion_table, formula).substance is :molecular(_)) catch _ { false }
+  (formula_lookup.find(ion_table, formula).substance is :molecular(_)) catch _ { false }
 }
 
 // The metal needn't be listed, and the numbers needn't balance.
@@ -165,4 +167,19 @@ fn with_capitals(text: Str, places: [Int]) -> Text {
   var bytes = copy text.bytes
   for at in places { bytes[at] = bytes[at].upper_ascii() }
   bytes.into_text() else panic("only ASCII letters were changed")
+}
+
+// Whether the formula is a compound, a lone ion, an element's symbol, or the ions of a salt or an
+// acid with any subscripts and brackets. Fails if it can't be read.
+pub fn means_something(ion_table: Table, text: Str) -> Bool {
+  formula = typed_formulas.parse(text)
+  parts = formula.parts
+  if faulty_acids.has_ions_of_acid(ion_table, parts) { return true }
+  if formula.is_aqueous { return false }
+
+  is_element = formula.water == :dry and parts is [:bare(term)] and term.count == 1
+  is_element
+    or formula_lookup.is_molecule_or_salt(ion_table, parts)
+    or not formula_lookup.lone_ions(ion_table, formula).is_empty()
+    or not splitting.readings(ion_table, parts).is_empty()
 }

@@ -1,5 +1,5 @@
-import ./compounds { Compound }
 import ./ion_file
+import ./name_lookup
 import ./salts { Salt }
 
 fn built_in() -> Table { ion_file.parse(ion_file.built_in_text()) }
@@ -61,7 +61,7 @@ test "nearly every built-in salt and acid is read back from small letters, in ea
   of_salts = ion_table.cations.flat_map(
     cation => ion_table.anions.flat_map(anion => Salt(cation, anion).formulas())
   )
-  of_acids = compounds.settled_acids(ion_table)
+  of_acids = name_lookup.settled_acids(ion_table)
     .flat_map(acid => acid.substance.formulas().map(formula => "{formula}(aq)"))
   missed = (of_salts + of_acids).filter(formula => read_back(ion_table, formula) != formula)
   expect missed == ["CsI", "CaS", "BaS", "ScN"]

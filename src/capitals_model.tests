@@ -2,8 +2,8 @@
 // differ in little but their case.
 import sim
 import ./capitals
-import ./compounds
 import ./elements { Element }
+import ./formula_lookup
 import ./ion_file
 import ./ions { Table }
 import ./model { Hydrate, counted }
@@ -79,13 +79,13 @@ fn every_casing(formula: Str) -> List<Text> {
 
 // Returns the name, or the refusal.
 fn outcome(ion_table: Table, formula: Str) -> Text {
-  compounds.from_formula(ion_table, formula).name(ion_table) catch mistake { mistake.text() }
+  formula_lookup.find(ion_table, formula).name(ion_table) catch mistake { mistake.text() }
 }
 
 fn is_named(ion_table: Table, formula: Str) -> Bool { not outcome(ion_table, formula).has(':') }
 
 fn is_molecule(ion_table: Table, formula: Str) -> Bool {
-  (compounds.from_formula(ion_table, formula).substance is :molecular(_)) catch _ { false }
+  (formula_lookup.find(ion_table, formula).substance is :molecular(_)) catch _ { false }
 }
 
 // Returns none if I'm asked to type the capitals.
@@ -99,7 +99,7 @@ test "the capitals are those that trying every casing finds" (listing: Listing, 
     dry = draw_formula()
     ending = sim.one_of(["", water.draw_ending()]) + sim.one_of(["", "", "(aq)"])
     ways = every_casing(dry).map(casing => casing + ending)
-    meant = ways.filter(way => compounds.means_something(ion_table, way))
+    meant = ways.filter(way => capitals.means_something(ion_table, way))
     left = if meant.is_empty() { ways } else { meant }
     outcomes = Set.of(left.map(way => outcome(ion_table, way)))
     may_be_salt = left.any(way => is_molecule(ion_table, way))
@@ -158,7 +158,7 @@ test "a molecule is read from small letters just when nothing else may have been
       .filter(casing => casing != dry)
       .any(
         other => listing.is_metal_and_anion(other)
-          or compounds.means_something(ion_table, other + ending)
+          or capitals.means_something(ion_table, other + ending)
       )
     expect (read_as(ion_table, (dry + ending).lower_ascii()) == dry + ending) == not is_open
   }

@@ -1,14 +1,16 @@
 import sim
 import ./elements { Element }
+import ./formula_lookup
 import ./ion_file
 import ./mistakes { Mistake }
+import ./name_lookup
 import ./prefixes { Prefixed }
 
 fn built_in() -> Table { ion_file.parse(ion_file.built_in_text()) }
 
 fn expect_pair(ion_table: Table, formula: Str, name: Str) {
-  expect from_formula(ion_table, formula).name(ion_table) == name
-  expect from_name(ion_table, name).formula() == formula
+  expect formula_lookup.find(ion_table, formula).name(ion_table) == name
+  expect name_lookup.find(ion_table, name).formula() == formula
 }
 
 test "attached water is translated both ways" {
@@ -25,8 +27,8 @@ test "every pair of built-in ions comes back from its name and from its formula"
   for cation in ion_table.cations {
     for anion in ion_table.anions {
       compound = Compound { substance: :ionic(Salt(cation, anion)), water: :dry }
-      expect from_name(ion_table, compound.name(ion_table)) == compound
-      read_back = from_formula(ion_table, compound.formula())
+      expect name_lookup.find(ion_table, compound.name(ion_table)) == compound
+      read_back = formula_lookup.find(ion_table, compound.formula())
       if read_back != compound {
         expect anion.name == "peroxide" and read_back.name(ion_table).ends_with("(IV) oxide")
         read_as_oxides.push(compound.formula())
@@ -47,8 +49,8 @@ test "a molecule is translated both ways" {
   expect_pair(ion_table, "SiO2", "silicon dioxide")
   expect_pair(ion_table, "H2O", "water")
   expect_pair(ion_table, "HF", "hydrogen fluoride")
-  expect from_name(ion_table, "dinitrogen pentaoxide").formula() == "N2O5"
-  expect from_name(ion_table, "dihydrogen monoxide").formula() == "H2O"
+  expect name_lookup.find(ion_table, "dinitrogen pentaoxide").formula() == "N2O5"
+  expect name_lookup.find(ion_table, "dihydrogen monoxide").formula() == "H2O"
 }
 
 test "each of the thirteen usual names is translated both ways" {
@@ -86,27 +88,28 @@ test "every word that a molecule's name can have reads back as its element and i
 
 test "a faulty molecule is refused" {
   ion_table = built_in()
-  expect from_name(ion_table, each("nitrogen oxide", "monocarbon dioxide")) fails Mistake {
+  expect name_lookup.find(ion_table, each("nitrogen oxide", "monocarbon dioxide")) fails Mistake {
     topic: :prefix,
     ..,
   }
 
-  expect from_name(ion_table, each("carbon", "carbon dioxygen", "oxygen dioxide")) fails Mistake {
-    topic: :element,
-    ..,
-  }
+  expect name_lookup.find(
+    ion_table,
+    each("carbon", "carbon dioxygen", "oxygen dioxide"),
+  ) fails Mistake { topic: :element, .. }
 
-  expect from_name(ion_table, "carbon(IV) oxide") fails Mistake { topic: :charge, .. }
-  expect from_formula(ion_table, each("OO", "FXe")) fails Mistake { topic: :element, .. }
-  expect from_formula(ion_table, "C100H202") fails Mistake { topic: :subscript, .. }
-  expect from_formula(ion_table, each("Hf", "WF6")) fails Mistake { topic: :ion, .. }
+  expect name_lookup.find(ion_table, "carbon(IV) oxide") fails Mistake { topic: :charge, .. }
+  expect formula_lookup.find(ion_table, each("OO", "FXe")) fails Mistake { topic: :element, .. }
+
+  expect formula_lookup.find(ion_table, "C100H202") fails Mistake { topic: :subscript, .. }
+  expect formula_lookup.find(ion_table, each("Hf", "WF6")) fails Mistake { topic: :ion, .. }
 }
 
 test "a metalloid is a metal if the table lists it" {
   expect_pair(built_in(), "SbCl3", "antimony trichloride")
   ion_table = ion_file.parse("Sb 3+ antimony\nSb 5+ antimony\nCl - chloride")
   expect_pair(ion_table, "SbCl3", "antimony(III) chloride")
-  expect from_name(ion_table, "antimony dichloride") fails Mistake { .. }
+  expect name_lookup.find(ion_table, "antimony dichloride") fails Mistake { .. }
 }
 
 test "a table with the hydrogen ion leaves molecules alone" {
@@ -116,30 +119,12 @@ test "a table with the hydrogen ion leaves molecules alone" {
   expect_pair(ion_table, "HO2", "hydrogen dioxide")
 }
 
-test "a table with the hydrogen ion blames the negative ion that it lacks" {
-  ion_table = ion_file.parse("H + hydrogen\nSO4 2- sulfate")
-  (name, expected) = each(
-    ("hydrogen bromite", "bromite isn't a negative ion in the table"),
-    ("hydrogen", "the negative ion is missing"),
-  )
-  expect from_name(ion_table, name) fails Mistake { topic: :ion, message } and message == expected
-}
-
-test "a formula is refused if its name would mean another compound" {
-  (text, formula, name) = each(
-    ("H + hydrogen\nS2 2- disulfide", "HS2", "hydrogen disulfide"),
-    ("H3O + hydrogen\nCl - chloride", "H3OCl", "hydrogen chloride"),
-  )
-  expect from_formula(ion_file.parse(text), formula) fails Mistake { topic: :ion, message }
-    and message == "with this table, another compound is also named {name}"
-}
-
 test "a name that's both a molecule's and a pair of ions' is kept if they agree" {
   ion_table = ion_file.parse("H + hydrogen\nI3 - triiodide\nS2 2- disulfide\nCl - chloride")
   expect_pair(ion_table, "HI3", "hydrogen triiodide")
   expect_pair(ion_table, "HCl", "hydrogen chloride")
   expect_pair(ion_table, "H2S2", "dihydrogen disulfide")
-  expect from_name(ion_table, "hydrogen disulfide").formula() == "H2S2"
+  expect name_lookup.find(ion_table, "hydrogen disulfide").formula() == "H2S2"
 }
 
 test "every molecule that has a name comes back from it" (
@@ -151,11 +136,11 @@ test "every molecule that has a name comes back from it" (
   first = nonmetals[Sim.below(nonmetals.size)]
   second = nonmetals[Sim.below(nonmetals.size)]
   formula = "{first.symbol}{notation.subscript(first_count)}{second.symbol}{notation.subscript(second_count)}"
-  compound = from_formula(ion_table, formula) catch mistake {
+  compound = formula_lookup.find(ion_table, formula) catch mistake {
     expect mistake.topic == :element
     expect first == second or second.symbol is "He" | "Ne" | "Ar" | "Kr" | "Xe" | "Rn" | "Ts" | "Og"
     return
   }
 
-  expect from_name(ion_table, compound.name(ion_table)).formula() == formula
+  expect name_lookup.find(ion_table, compound.name(ion_table)).formula() == formula
 }

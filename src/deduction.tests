@@ -1,9 +1,9 @@
-import ./compounds
+import ./formula_lookup
 import ./ion_file
 
 fn name_with(table_text: Str, formula: Str) -> Text {
   ion_table = ion_file.parse(table_text)
-  compounds.from_formula(ion_table, formula).name(ion_table) catch mistake { mistake.text() }
+  formula_lookup.find(ion_table, formula).name(ion_table) catch mistake { mistake.text() }
 }
 
 fn name_of(formula: Str) -> Text { name_with(ion_file.built_in_text(), formula) }

@@ -1,10 +1,10 @@
-import ./compounds
+import ./formula_lookup
 import ./ion_file
 
 fn refusal_of(formula: Str) -> Text {
   extra = "HCOO - formate\nH3O + hydronium"
   ion_table = ion_file.parse(ion_file.built_in_text() + extra)
-  _ = compounds.from_formula(ion_table, formula) catch mistake { return mistake.text() }
+  _ = formula_lookup.find(ion_table, formula) catch mistake { return mistake.text() }
   "named"
 }
 

@@ -1,8 +1,9 @@
 import ./ion_file
+import ./name_lookup
 
 fn marks(name: Str, answer: Str) -> List<Mistake> {
   ion_table = ion_file.parse(ion_file.built_in_text())
-  mark(ion_table, compounds.from_name(ion_table, name), answer)
+  mark(ion_table, name_lookup.find(ion_table, name), answer)
 }
 
 fn topics(name: Str, answer: Str) -> Text {
@@ -98,14 +99,14 @@ test "a right formula for the dry compound has no water, even if it ends in H2O"
     ("calcium first", "Ca(CH2O)2"),
     ("calcium second", "Ca(NH2O)2"),
   )
-  found = mark(ion_table, compounds.from_name(ion_table, "{name} dihydrate"), answer)
+  found = mark(ion_table, name_lookup.find(ion_table, "{name} dihydrate"), answer)
   expect found.map(mistake => mistake.message)
     == ["your answer has no water, but the compound has 2 H2O (dihydrate)"]
 }
 
 test "a second spelling is right, even if only its case sets it apart from the first" {
   ion_table = ion_file.parse("Na + sodium\nCoCO, COCo - carbonylcobaltate")
-  wanted = compounds.from_name(ion_table, "sodium carbonylcobaltate")
+  wanted = name_lookup.find(ion_table, "sodium carbonylcobaltate")
   expect mark(ion_table, wanted, each("NaCoCO", "NaCOCo")) == []
 }
 
@@ -150,7 +151,7 @@ test "a negative ion that begins with the compound's own metal is read as that m
 test "an acid's hydrogen is hydrogen at 1+, whatever the table lists" {
   listed = each("", "H + proton", "H3O + hydrogen", "H 2+ hydrogen", "H - hydrogen")
   ion_table = ion_file.parse("{listed}\nNa + sodium\nSO4 2- sulfate")
-  found = mark(ion_table, compounds.from_name(ion_table, "sulfuric acid"), "NaSO4")
+  found = mark(ion_table, name_lookup.find(ion_table, "sulfuric acid"), "NaSO4")
   expect found.map(mistake => mistake.message) == [
     "Na is sodium, but hydrogen is H",
     "the charges don't cancel: 1 Na at 1+ is 1+, but 1 SO4 at 2- is 2-",
@@ -159,7 +160,7 @@ test "an acid's hydrogen is hydrogen at 1+, whatever the table lists" {
 
 test "a spelling that begins with hydrogen takes none in front" {
   ion_table = ion_file.parse(each("HCOO - formate", "H + hydrogen\nHCOO - formate"))
-  wanted = compounds.from_name(ion_table, "formic acid")
+  wanted = name_lookup.find(ion_table, "formic acid")
   expect mark(ion_table, wanted, "HCOOH") == []
   expect mark(ion_table, wanted, "HHCOO").map(mistake => mistake.text())
     == ["ion: that spelling of formate begins with hydrogen, so it takes none in front"]

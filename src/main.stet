@@ -3,13 +3,14 @@ import cli
 import io
 import ./acids
 import ./capitals
-import ./compounds
 import ./deduction
+import ./formula_lookup
 import ./formula_marking
 import ./ion_file
 import ./ions { Table }
 import ./mistakes { Mistake }
 import ./molecules
+import ./name_lookup
 import ./name_marking
 import ./notation
 import ./roman
@@ -39,7 +40,7 @@ claim never uses mistakes.unsettled except [
   deduction.identify,
   acids.from_formula,
   acids.from_name,
-  compounds.check_name_comes_back,
+  formula_lookup.check_name_comes_back,
 ]
 
 // Translates between inorganic formulas and their names.
@@ -89,13 +90,13 @@ fn run(command: Command, loaded: LoadedTable) -> u8 {
     formula = capitals.put_in(loaded.ion_table, typed)
     io.printed() is some(out)
       and out.starts_with(
-        "{compounds.from_formula(loaded.ion_table, formula).name(loaded.ion_table)}\n"
+        "{formula_lookup.find(loaded.ion_table, formula).name(loaded.ion_table)}\n"
       )
   }
 
   claim if succeeds and command is :formula(words, _) {
     io.printed() is some(out)
-      and out.starts_with("{compounds.from_name(loaded.ion_table, words.join(" ")).formula()}\n")
+      and out.starts_with("{name_lookup.find(loaded.ion_table, words.join(" ")).formula()}\n")
   }
 
   // The exit code is 0 exactly when the answer has no mistakes. If not, the right one comes last.
@@ -109,7 +110,7 @@ fn run(command: Command, loaded: LoadedTable) -> u8 {
   }
 
   claim if succeeds and command is :check_formula(name, answer) {
-    wanted = compounds.from_name(loaded.ion_table, name)
+    wanted = name_lookup.find(loaded.ion_table, name)
     (result == 0) == formula_marking.mark(loaded.ion_table, wanted, answer).is_empty()
       and (result == 0
         or io.printed() is some(out) and out.ends_with("The formula is {wanted.formula()}\n"))
@@ -126,23 +127,23 @@ fn run(command: Command, loaded: LoadedTable) -> u8 {
     :name(typed, detail) => {
       formula = capitals.put_in(ion_table, typed)
       question = typed_formulas.parse(formula)
-      compound = compounds.identify(ion_table, question)
+      compound = formula_lookup.identify(ion_table, question)
       say_how_read(typed, formula)
       Console.print(compound.name(ion_table))
       if detail.explain { print_steps(working.toward_name(ion_table, compound)) }
 
       // An acid that's refused for a tie isn't mentioned.
-      in_water = compounds.with_aqueous(ion_table, question) catch _ { none }
+      in_water = formula_lookup.with_aqueous(ion_table, question) catch _ { none }
       if in_water is some(acid) and acid != compound {
         remark("in water, that would be {acid.name(ion_table)}")
       }
 
-      for ion in compounds.lone_ions(ion_table, question) {
+      for ion in formula_lookup.lone_ions(ion_table, question) {
         remark("with a charge of {ions.write_charge(ion.charge)}, that would be the {ion.name} ion")
       }
     }
     :formula(words, detail) => {
-      compound = compounds.from_name(ion_table, words.join(" "))
+      compound = name_lookup.find(ion_table, words.join(" "))
       Console.print(compound.formula())
       if detail.explain { print_steps(working.toward_formula(ion_table, compound)) }
     }
@@ -153,12 +154,12 @@ fn run(command: Command, loaded: LoadedTable) -> u8 {
       return print_marks(found, "The name is {wanted.name(ion_table)}")
     }
     :check_formula(name, answer) => {
-      wanted = compounds.from_name(ion_table, name)
+      wanted = name_lookup.find(ion_table, name)
       found = formula_marking.mark(ion_table, wanted, answer)
       return print_marks(found, "The formula is {wanted.formula()}")
     }
     :ions => for line in ion_file.lines(loaded.text) { Console.print(line) }
-    :acids => for acid in compounds.settled_acids(ion_table) {
+    :acids => for acid in name_lookup.settled_acids(ion_table) {
       Console.print("{acid.formula()} {acid.name(ion_table)}")
     }
   }

@@ -1,10 +1,11 @@
 // Reads every line that explains something, and checks the formulas and numerals in it.
 import sim
-import ./compounds
 import ./elements { Element }
+import ./formula_lookup
 import ./formula_marking
 import ./ion_file
 import ./model { Listing, Negative, Pair, Positive, Question, choices, counted }
+import ./name_lookup
 import ./name_marking
 import ./working
 
@@ -33,7 +34,7 @@ test "a mark or a refusal shows no formula but an ion's, and no numeral but a li
 ) {
   listing = question.listing()
   ion_table = ion_file.parse(listing.text())
-  wanted = compounds.from_name(ion_table, question.names()[0])
+  wanted = name_lookup.find(ion_table, question.names()[0])
   given = Pair {
     positive: sim.one_of([question.pair.positive, positive]),
     negative: sim.one_of([question.pair.negative, negative]),
@@ -47,7 +48,7 @@ test "a mark or a refusal shows no formula but an ion's, and no numeral but a li
     expect_only_ions(listing, mistake.message)
   }
 
-  _ = compounds.from_formula(ion_table, formula) catch mistake {
+  _ = formula_lookup.find(ion_table, formula) catch mistake {
     is_tie = mistake.message.starts_with("the table doesn't settle")
     expect_only_ions(listing, mistake.message, may_have_numerals: is_tie)
   }
@@ -58,14 +59,12 @@ test "a mark or a refusal shows no formula but an ion's, and no numeral but a li
     expect_only_ions(listing, mistake.message)
   }
 
-  _ = compounds.from_name(ion_table, name) catch mistake {
-    expect_only_ions(listing, mistake.message)
-  }
+  _ = name_lookup.find(ion_table, name) catch mistake { expect_only_ions(listing, mistake.message) }
 }
 
 test "the working shows no formula but the compound's own ions" (question: Question) {
   ion_table = ion_file.parse(question.listing().text())
-  compound = compounds.from_name(ion_table, question.names()[0])
+  compound = name_lookup.find(ion_table, question.names()[0])
   Pair { positive, negative } = question.pair
   allowed: List<Text> = [
     choices(positive.formulas)[0],
@@ -83,7 +82,7 @@ test "a refusal never says that a listed ion isn't in the table" (element: Eleme
   ion_table = ion_file.parse("{element.symbol} + {element.name}\nO 2- oxide\nSO4 2- sulfate")
   for start in ["{element.name}", "di{element.name}", "{element.name}(I)", "ammonium"] {
     for end in ["", "oxide", "dioxide", "nitride", "sulfate", "sulfat"] {
-      _ = compounds.from_name(ion_table, "{start} {end}") catch mistake {
+      _ = name_lookup.find(ion_table, "{start} {end}") catch mistake {
         (words, some(_)) = mistake.message.cut_text(" isn't a ") else continue
         expect words != element.name and words is not "oxide" | "sulfate"
       }

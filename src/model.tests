@@ -1,10 +1,11 @@
 // Compares the program with a plain model of the spec, on generated tables. The model works on
 // strings, and calls none of the program's code.
 import sim
-import ./compounds
+import ./formula_lookup
 import ./formula_marking
 import ./ion_file
 import ./mistakes { Mistake }
+import ./name_lookup
 import ./name_marking
 
 // As in the instructor's file, other formulas and names follow a comma.
@@ -155,7 +156,7 @@ fn expect_naming(listing: Listing, formula: Str, water: Hydrate) {
   ion_table = ion_file.parse(listing.text())
   meanings = listing.meanings(formula)
   names = meanings.map(pair => listing.names(pair)[0])
-  named = compounds.from_formula(ion_table, formula + water.draw_ending()) catch mistake {
+  named = formula_lookup.find(ion_table, formula + water.draw_ending()) catch mistake {
     expect names.size != 1
     readings = mistake.message.strip_prefix("the table doesn't settle whether this is ")
     expect (readings?.split_text(" or ").map(name => "{name}").sorted() else []) == names.sorted()
@@ -170,7 +171,7 @@ test "both directions agree with the model" (question: Question) {
   listing = question.listing()
   ion_table = ion_file.parse(listing.text())
   for name in question.names() {
-    compound = compounds.from_name(ion_table, name)
+    compound = name_lookup.find(ion_table, name)
     expect compound.formula() == question.pair.formulas()[0] + question.water.written
     expect compound.name(ion_table) == question.names()[0]
   }
@@ -197,7 +198,7 @@ fn draw_near(pair: Pair) -> Pair {
 test "the model's formulas are the only ones that are marked right" (question: Question) {
   listing = question.listing()
   ion_table = ion_file.parse(listing.text())
-  wanted = compounds.from_name(ion_table, sim.one_of(question.names()))
+  wanted = name_lookup.find(ion_table, sim.one_of(question.names()))
   right = question.pair.formulas()
   for formula in right {
     expect formula_marking.mark(ion_table, wanted, formula + question.water.draw_ending()) == []
@@ -222,11 +223,11 @@ test "the model's names are the only ones that are marked right" (question: Ques
   ion_table = ion_file.parse(listing.text())
   formula = sim.one_of(question.pair.formulas())
   [meant] = listing.meanings(formula) else {
-    expect compounds.from_formula(ion_table, formula) fails Mistake { topic: :ion, .. }
+    expect formula_lookup.find(ion_table, formula) fails Mistake { topic: :ion, .. }
     return
   }
 
-  wanted = compounds.from_formula(ion_table, formula + question.water.draw_ending())
+  wanted = formula_lookup.find(ion_table, formula + question.water.draw_ending())
   right = listing.names(meant)
   for name in right {
     expect name_marking.mark(ion_table, wanted, name + question.water.word) == []
@@ -270,10 +271,10 @@ test "no input makes the program panic" (pieces: List<Piece>, noise: Text, quest
   ion_table = ion_file.parse(question.listing().text())
   for text in [pieces.map(piece => piece.text).join(""), noise] {
     _ = ion_file.parse("{text} 2+ {text}") catch _ {}
-    _ = compounds.from_formula(ion_table, text).name(ion_table) catch _ {}
-    _ = compounds.from_name(ion_table, text).formula() catch _ {}
+    _ = formula_lookup.find(ion_table, text).name(ion_table) catch _ {}
+    _ = name_lookup.find(ion_table, text).formula() catch _ {}
     for name in [question.names()[0], "carbon dioxide monohydrate", "formic acid"] {
-      wanted = compounds.from_name(ion_table, name)
+      wanted = name_lookup.find(ion_table, name)
       _ = formula_marking.mark(ion_table, wanted, text)
       _ = name_marking.mark(ion_table, wanted, text)
     }

@@ -1,11 +1,12 @@
 // Compares the program with a plain model of molecules. Like the model of ionic compounds, it works
 // on strings, and calls none of the program's code.
 import sim
-import ./compounds
+import ./formula_lookup
 import ./formula_marking
 import ./ion_file
 import ./mistakes { Mistake }
 import ./model { Hydrate, Listing }
+import ./name_lookup
 import ./name_marking
 
 // Each case is named as the element is in the first place.
@@ -73,10 +74,10 @@ pub fn Binary.names(self) -> List<Text> {
 
 fn expect_translation(listing: Listing, molecule: Binary, water: Hydrate) {
   ion_table = ion_file.parse(listing.text())
-  named = compounds.from_formula(ion_table, molecule.formula() + water.draw_ending())
+  named = formula_lookup.find(ion_table, molecule.formula() + water.draw_ending())
   expect named.name(ion_table) == molecule.names()[0] + water.word
   for name in molecule.names() {
-    expect compounds.from_name(ion_table, name + water.word).formula()
+    expect name_lookup.find(ion_table, name + water.word).formula()
       == molecule.formula() + water.written
   }
 }
@@ -100,7 +101,7 @@ fn mostly<T: Copy>(kept: T, others: [T]) -> T {
 
 fn expect_marking(listing: Listing, molecule: Binary, water: Hydrate) {
   ion_table = ion_file.parse(listing.text())
-  wanted = compounds.from_formula(ion_table, molecule.formula() + water.written)
+  wanted = formula_lookup.find(ion_table, molecule.formula() + water.written)
   for (given, given_water) in [(molecule, water), (draw_near(molecule), water.draw_near())] {
     is_right = given == molecule and given_water == water
     formula = given.formula() + given_water.draw_ending()
@@ -141,11 +142,10 @@ test "a metalloid that the table makes a metal is in no molecule" (molecule: Bin
   ion_table = ion_file.parse("As 3+ arsenic\nSi 4+ silicon")
   is_ionic = [molecule.first, molecule.second].any(element => element is :arsenic | :silicon)
   if not is_ionic {
-    expect compounds.from_formula(ion_table, molecule.formula()).name(ion_table)
-      == molecule.names()[0]
+    expect formula_lookup.find(ion_table, molecule.formula()).name(ion_table) == molecule.names()[0]
     return
   }
 
-  expect compounds.from_formula(ion_table, molecule.formula()) fails Mistake { .. }
-  expect compounds.from_name(ion_table, sim.one_of(molecule.names())) fails Mistake { .. }
+  expect formula_lookup.find(ion_table, molecule.formula()) fails Mistake { .. }
+  expect name_lookup.find(ion_table, sim.one_of(molecule.names())) fails Mistake { .. }
 }

@@ -1,10 +1,12 @@
 // Says what's wrong with the name that a student wrote for a formula.
 import ./acids { Acid }
 import ./compounds { Compound, Substance }
+import ./formula_lookup
 import ./hydrates
 import ./ions { Ion, Table }
 import ./mistakes { Mistake }
 import ./molecules { Atoms, Molecule, Place }
+import ./name_lookup
 import ./prefixes
 import ./salt_names
 import ./salts { Salt }
@@ -17,12 +19,12 @@ pub fn mark_for_formula(ion_table: Table, formula: Str, answer: Str) -> (Compoun
   // acid and is right for the acid that `name` mentions.
   claim if succeeds {
     question = typed_formulas.parse(formula)
-    named = compounds.from_formula(ion_table, formula)
+    named = formula_lookup.find(ion_table, formula)
     is_right =
-      mark(ion_table, named, answer, compounds.without_aqueous(ion_table, question)).is_empty()
+      mark(ion_table, named, answer, formula_lookup.without_aqueous(ion_table, question)).is_empty()
     if not is_right
         and wording.has_word(answer, "acid")
-        and compounds.with_aqueous(ion_table, question) is some(acid) {
+        and formula_lookup.with_aqueous(ion_table, question) is some(acid) {
       result.0 == acid and result.1.is_empty() == mark(ion_table, acid, answer).is_empty()
     } else {
       result.0 == named and result.1.is_empty() == is_right
@@ -30,13 +32,13 @@ pub fn mark_for_formula(ion_table: Table, formula: Str, answer: Str) -> (Compoun
   }
 
   question = typed_formulas.parse(formula)
-  asked = compounds.identify(ion_table, question)
-  found = mark(ion_table, asked, answer, compounds.without_aqueous(ion_table, question))
+  asked = formula_lookup.identify(ion_table, question)
+  found = mark(ion_table, asked, answer, formula_lookup.without_aqueous(ion_table, question))
 
   // Without (aq), the acid's name is right too, and an attempt at it is marked against it.
   if not found.is_empty()
       and wording.has_word(answer, "acid")
-      and compounds.with_aqueous(ion_table, question) is some(acid) {
+      and formula_lookup.with_aqueous(ion_table, question) is some(acid) {
     return (acid, mark(ion_table, acid, answer))
   }
 
@@ -193,7 +195,8 @@ fn mark_molecule(ion_table: Table, molecule: Molecule, name: Wording) -> List<Mi
   claim if name.numeral is none and name.is_worded_as(molecule.name().bytes) { result.is_empty() }
 
   // This accepts the names that have no prefixes, such as water.
-  is_right = (compounds.substance_named(ion_table, name).formula() == molecule.formula()) catch _ {
+  is_right = (name_lookup.substance_named(ion_table, name).formula()
+      == molecule.formula()) catch _ {
     false
   }
 

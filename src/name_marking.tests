@@ -1,8 +1,9 @@
+import ./formula_lookup
 import ./ion_file
 
 fn marks(formula: Str, answer: Str) -> List<Mistake> {
   ion_table = ion_file.parse(ion_file.built_in_text())
-  mark(ion_table, compounds.from_formula(ion_table, formula), answer)
+  mark(ion_table, formula_lookup.find(ion_table, formula), answer)
 }
 
 fn topics(formula: Str, answer: Str) -> Text {
@@ -72,7 +73,7 @@ test "a usual name's first word is explained like its second" {
 
 test "the table's own name for a molecule with a usual name is right" {
   ion_table = ion_file.parse("H + hydrogen\nS 2- sulfide, sulphide")
-  expect mark(ion_table, compounds.from_formula(ion_table, "H2S"), "hydrogen sulphide") == []
+  expect mark(ion_table, formula_lookup.find(ion_table, "H2S"), "hydrogen sulphide") == []
 }
 
 test "a mistake shows how the charge is worked out" {

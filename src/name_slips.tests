@@ -7,6 +7,7 @@ import ./hydrates { Water }
 import ./ion_file
 import ./ions { Table }
 import ./model { Question, choices }
+import ./name_lookup
 import ./name_marking
 
 fn lines_for(ion_table: Table, wanted: Compound, answer: Str) -> List<Text> {
@@ -15,7 +16,7 @@ fn lines_for(ion_table: Table, wanted: Compound, answer: Str) -> List<Text> {
 
 // Returns the formula, or the refusal.
 fn outcome(ion_table: Table, name: Str) -> Text {
-  compounds.from_name(ion_table, name).formula() catch mistake { mistake.text() }
+  name_lookup.find(ion_table, name).formula() catch mistake { mistake.text() }
 }
 
 // Puts the text before, between or after the name's words.
@@ -52,7 +53,7 @@ test "a numeral anywhere in an answer for an acid adds the acid's line, and no o
 ) {
   ion_table = built_in()
   line = "charge: an acid's name takes no numeral"
-  listed = compounds.settled_acids(ion_table)
+  listed = name_lookup.settled_acids(ion_table)
   for dry in listed {
     wanted = Compound { ..dry, water }
     numeral = sim.one_of(["(VI)", "(i)", "( XL )", "V", "iii"])
@@ -92,7 +93,7 @@ test "a word before a salt's right positive ion gets one line, unless it names a
 ) {
   ion_table = ion_file.parse(question.listing().text())
   name = sim.one_of(question.names())
-  wanted = compounds.from_name(ion_table, name)
+  wanted = name_lookup.find(ion_table, name)
   word = sim.one_of(["hydrated", "solid", "tungsten", "pentahydrate"])
   metal = name.cut(' ').0.cut('(').0
   slip = "{metal}{sim.one_of(["", "(V)", " II"])} {sim.one_of(["", "oxide", "hydrate", "rust"])}"
@@ -146,7 +147,7 @@ test "hydrate after any positive ion gets the lines of any other unlisted word" 
   metal = sim.one_of(choices(sim.one_of(listing.positives).words))
   start = sim.one_of(["", "anhydrous "]) + metal + sim.one_of(["", "(II)", " (iii)"])
   for name in [question.names()[0], "formic acid{water.name_ending()}", "carbon dioxide"] {
-    wanted = compounds.from_name(ion_table, name)
+    wanted = name_lookup.find(ion_table, name)
     expect lines_for(ion_table, wanted, "{start} hydrate")
       == lines_for(ion_table, wanted, "{start} hydrite")
         .map(line => line.replace("hydrite", "hydrate"))

@@ -2,6 +2,7 @@
 import sim
 import ./advice { built_in, draw_compounds }
 import ./compounds { Compound }
+import ./formula_lookup
 import ./formula_marking
 import ./hydrates { Water }
 import ./ion_file
@@ -9,6 +10,7 @@ import ./ions { Table }
 import ./mistakes { Mistake, Topic }
 import ./model { Hydrate, Negative, Pair, Question, choices, counted }
 import ./molecule_model { Binary }
+import ./name_lookup
 import ./notation
 
 // One ion as a student writes it.
@@ -37,7 +39,7 @@ fn draw_right(pair: Pair) -> (Written, Written) {
 
 fn labels(question: Question, name: Str, dry_answer: Str) -> List<Topic> {
   ion_table = ion_file.parse(question.listing().text())
-  wanted = compounds.from_name(ion_table, name + question.water.word)
+  wanted = name_lookup.find(ion_table, name + question.water.word)
   found = formula_marking.mark(ion_table, wanted, dry_answer + question.water.draw_ending())
   found.map(mistake => mistake.topic)
 }
@@ -152,7 +154,7 @@ test "a slip gets the same lines whichever ion is first, if either may be" (ques
   negative = sim.one_of(Negative.all.filter(negative => negative.may_come_first()))
   asked = Question { ..question, pair: Pair { ..question.pair, negative } }
   ion_table = ion_file.parse(asked.listing().text())
-  wanted = compounds.from_name(ion_table, asked.names()[0])
+  wanted = name_lookup.find(ion_table, asked.names()[0])
 
   // The metal may have another charge, any count may be wrong, and the water may lack its dot.
   (positive_ion, negative_ion) = draw_right(sim.one_of([asked.pair] + with_other_charges(asked)))
@@ -182,7 +184,7 @@ test "a slip gets the same lines whichever ion is first, if either may be" (ques
 test "any other negative ion is told that it comes second" (question: Question) {
   if question.pair.negative.may_come_first() { return }
   ion_table = ion_file.parse(question.listing().text())
-  wanted = compounds.from_name(ion_table, question.names()[0])
+  wanted = name_lookup.find(ion_table, question.names()[0])
   (start, end) = draw_right(question.pair)
   answer = end.text() + start.text() + question.water.draw_ending()
   expect formula_marking.mark(ion_table, wanted, answer).map(mistake => mistake.text())
@@ -198,7 +200,7 @@ fn Written.unbracketed(self) -> List<Text> {
 
 // Returns none if the formula is named.
 fn refusal_of(ion_table: Table, formula: Str) -> Text? {
-  _ = compounds.from_formula(ion_table, formula) catch mistake { return mistake.message }
+  _ = formula_lookup.find(ion_table, formula) catch mistake { return mistake.message }
   none
 }
 
@@ -288,7 +290,7 @@ test "if a state or letter case is all that's wrong, my water isn't blamed" (wat
 test "a question in the wrong case is refused" (question: Question, molecule: Binary) {
   ion_table = ion_file.parse(question.listing().text())
   for formula in question.pair.formulas() + [molecule.formula()] {
-    expect compounds.from_formula(ion_table, draw_miscased(formula)) fails Mistake { .. }
+    expect formula_lookup.find(ion_table, draw_miscased(formula)) fails Mistake { .. }
   }
 }
 
@@ -296,7 +298,7 @@ test "two compounds that differ only in case stay different" {
   ion_table = ion_file.parse("Co 2+ cobalt\nCO 2+ carbonyl\nCl - chloride")
   (name, formula, other) =
     each(("cobalt chloride", "CoCl2", "COCl2"), ("carbonyl chloride", "COCl2", "CoCl2"))
-  wanted = compounds.from_formula(ion_table, formula)
+  wanted = formula_lookup.find(ion_table, formula)
   expect wanted.name(ion_table) == name
   expect formula_marking.mark(ion_table, wanted, formula) == []
   expect formula_marking.mark(ion_table, wanted, other).map(mistake => mistake.topic) == [:symbol]

@@ -4,8 +4,9 @@ import server/scenarios
 import ./acid_commands { prints, refuses, run }
 import ./acid_names
 import ./acids
-import ./compounds
+import ./formula_lookup
 import ./ion_file
+import ./name_lookup
 import ./name_marking
 import ./salt_names
 
@@ -30,9 +31,9 @@ test "every built-in name with sulf means the same with sulph" {
   of_acids =
     acids.all(ion_table).flat_map(acid => acid_names.of(acid.anion).map(name => "{name.words}"))
   for name in (of_salts + of_acids).filter(name => name.contains("sulf")) {
-    wanted = compounds.from_name(ion_table, name)
+    wanted = name_lookup.find(ion_table, name)
     respelled = name.replace("sulf", "sulph")
-    expect compounds.from_name(ion_table, respelled) == wanted
+    expect name_lookup.find(ion_table, respelled) == wanted
     expect name_marking.mark(ion_table, wanted, respelled) == []
     expect not wanted.name(ion_table).contains("sulph")
   }
@@ -40,7 +41,7 @@ test "every built-in name with sulf means the same with sulph" {
 
 test "a molecule's name gets the same labels in either spelling, right or wrong" (_seed: Int) {
   ion_table = ion_file.parse(sim.one_of(["", "H + hydrogen\nS 2- sulfide", "S 2- sulphide"]))
-  wanted = compounds.from_formula(ion_table, sim.one_of(["SO2", "S2Cl2", "CS2", "H2S", "H2S2"]))
+  wanted = formula_lookup.find(ion_table, sim.one_of(["SO2", "S2Cl2", "CS2", "H2S", "H2S2"]))
   first = sim.one_of(["", "mono", "di"]) + sim.one_of(["sulfur", "carbon", "hydrogen"])
   second = sim.one_of(["", "mono", "di"]) + sim.one_of(["sulfide", "sulfate", "oxide", "chloride"])
   answer = "{first} {second}"
