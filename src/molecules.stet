@@ -4,7 +4,7 @@ import ./ions { Table }
 import ./mistakes { Mistake }
 import ./notation { Part, Term }
 import ./prefixes { Prefixed }
-import ./wording { Wording }
+import ./wording { NameParts }
 
 pub data Atoms { element: Element, count: Prefixed }
 
@@ -90,7 +90,7 @@ pub fn Molecule.usual_name(self) -> Text? {
 
 pub fn Molecule.prefix_name(self) -> Text {
   // A word has no spaces, so the name can only be divided between its two words.
-  claim every name: Wording {
+  claim every name: NameParts {
     if name.is_worded_as(result.bytes) {
       name.first == word(:first, @first) and name.rest == word(:second, @second)
     }
@@ -158,7 +158,7 @@ pub fn read_word(place: Place, text: Str) -> Word? {
 }
 
 // Returns none if the name isn't meant as a molecule's.
-pub fn from_name(ion_table: Table, name: Wording) -> Molecule? {
+pub fn from_name(ion_table: Table, name: NameParts) -> Molecule? {
   // If the table itself has the name with sulph, it's the salt's, even if it's a usual name too.
   words = with_sulf(name.words())
   if words != name.words() and ion_table.has_ions_named(name.first, name.rest) { return none }

@@ -6,7 +6,7 @@ import ./formula_lookup
 import ./ions { Table }
 import ./molecules
 import ./salt_names
-import ./wording { Phrase, Wording }
+import ./wording { NameParts, TypedName }
 
 pub fn find(ion_table: Table, text: Str) -> Compound {
   // The compound has the name that was typed, and the water that was typed.
@@ -48,24 +48,24 @@ fn check_formula_comes_back(ion_table: Table, acid: Compound) {
 
 // Doesn't check that an acid's formula comes back, since looking that up reads the name again.
 pub fn read_name(ion_table: Table, text: Str) -> Compound {
-  phrase = wording.split(ion_table, text)
-  name = phrase.wording(ion_table) catch fault {
-    fail if is_acid_with_numeral(ion_table, phrase) { acids.numeral_mistake() } else { fault }
+  typed = wording.split(ion_table, text)
+  name = typed.parts(ion_table) catch fault {
+    fail if is_acid_with_numeral(ion_table, typed) { acids.numeral_mistake() } else { fault }
   }
 
   substance = acid_or_gas_named(ion_table, name) else substance_named(ion_table, name)
   Compound { substance, water: name.water }
 }
 
-fn is_acid_with_numeral(ion_table: Table, phrase: Phrase) -> Bool {
-  name = phrase.with_numeral_in_place().wording(ion_table) catch _ { return false }
+fn is_acid_with_numeral(ion_table: Table, typed: TypedName) -> Bool {
+  name = typed.with_numeral_in_place().parts(ion_table) catch _ { return false }
   name.numeral is not none
     and acid_names.ends_in_acid(name.words())
     and not ion_table.has_ions_named(name.first, name.rest)
 }
 
 // Returns none if the name is meant as a molecule's or a salt's.
-fn acid_or_gas_named(ion_table: Table, name: Wording) -> Substance? {
+fn acid_or_gas_named(ion_table: Table, name: NameParts) -> Substance? {
   // The table may list hydrogen and cyanide, or an ion whose first name ends in acid.
   if ion_table.has_ions_named(name.first, name.rest) { return none }
 
@@ -98,7 +98,7 @@ pub fn settled_acids(ion_table: Table) -> List<Compound> {
 }
 
 // Reads the name of a molecule or a salt.
-pub fn substance_named(ion_table: Table, name: Wording) -> Substance {
+pub fn substance_named(ion_table: Table, name: NameParts) -> Substance {
   match molecules.from_name(ion_table, name) {
     some(molecule) => :molecular(molecule)
     none => :ionic(salt_names.parse(ion_table, name))

@@ -11,7 +11,7 @@ import ./prefixes
 import ./salt_names
 import ./salts { Salt }
 import ./typed_formulas
-import ./wording { Phrase, Wording }
+import ./wording { NameParts, TypedName }
 
 // Returns the compound that the answer is marked against, and the mistakes.
 pub fn mark_for_formula(ion_table: Table, formula: Str, answer: Str) -> (Compound, List<Mistake>) {
@@ -90,29 +90,29 @@ pub fn mark(
 }
 
 // Fails with the one line that the answer gets, if its parts aren't to be marked.
-fn read_answer(ion_table: Table, wanted: Substance, answer: Str) -> Wording {
-  phrase = wording.split(ion_table, answer)
+fn read_answer(ion_table: Table, wanted: Substance, answer: Str) -> NameParts {
+  typed = wording.split(ion_table, answer)
   match wanted {
-    :ionic(salt) => read_salt(ion_table, salt, phrase)
-    :molecular(_) => phrase.wording(ion_table)
-    :acid(_, _) => phrase.with_numeral_in_place().wording(ion_table)
-    :hydrogen_cyanide(salt) => read_salt(salt.added_to(ion_table), salt, phrase)
+    :ionic(salt) => read_salt(ion_table, salt, typed)
+    :molecular(_) => typed.parts(ion_table)
+    :acid(_, _) => typed.with_numeral_in_place().parts(ion_table)
+    :hydrogen_cyanide(salt) => read_salt(salt.added_to(ion_table), salt, typed)
   }
 }
 
-fn read_salt(ion_table: Table, salt: Salt, phrase: Phrase) -> Wording {
-  if phrase.word_before(ion_table, salt.cation) is some(word) {
+fn read_salt(ion_table: Table, salt: Salt, typed: TypedName) -> NameParts {
+  if typed.word_before(ion_table, salt.cation) is some(word) {
     fail Mistake(:notation, "leave out the word {word}")
   }
 
-  phrase.wording(ion_table)
+  typed.parts(ion_table)
 }
 
-fn mark_salt(ion_table: Table, salt: Salt, name: Wording) -> List<Mistake> {
+fn mark_salt(ion_table: Table, salt: Salt, name: NameParts) -> List<Mistake> {
   mark_cation(ion_table, salt, name) + mark_anion(ion_table, salt.anion, name.rest)
 }
 
-fn mark_cation(ion_table: Table, salt: Salt, name: Wording) -> List<Mistake> {
+fn mark_cation(ion_table: Table, salt: Salt, name: NameParts) -> List<Mistake> {
   // Another ion's name never passes, and nor does a wrong numeral.
   claim if result.is_empty() { salt.cation.is_named(name.first) }
   claim if result.is_empty() and name.numeral is some(given) {
@@ -160,14 +160,14 @@ fn wrong_word(wanted: Ion, words: Str, given: Ion?) -> Mistake {
   Mistake(:ion, "{right}, not {words}")
 }
 
-fn mark_acid(ion_table: Table, acid: Acid, name: Wording, other: Substance?) -> List<Mistake> {
+fn mark_acid(ion_table: Table, acid: Acid, name: NameParts, other: Substance?) -> List<Mistake> {
   var found = List<Mistake>()
   if not acid.is_named(name.words()) { found.push(wrong_acid(ion_table, acid, name.bare(), other)) }
   if name.numeral is not none { found.push(acids.numeral_mistake()) }
   found
 }
 
-fn wrong_acid(ion_table: Table, wanted: Acid, name: Wording, other: Substance?) -> Mistake {
+fn wrong_acid(ion_table: Table, wanted: Acid, name: NameParts, other: Substance?) -> Mistake {
   if other is some(substance) and is_other_name(ion_table, substance, name) {
     return Mistake(:acid, "with (aq), it's named as an acid")
   }
@@ -181,7 +181,7 @@ fn wrong_acid(ion_table: Table, wanted: Acid, name: Wording, other: Substance?) 
   Mistake(:acid, "{right}, which {wanted.derivation()}")
 }
 
-fn is_other_name(ion_table: Table, other: Substance, name: Wording) -> Bool {
+fn is_other_name(ion_table: Table, other: Substance, name: NameParts) -> Bool {
   match other {
     :ionic(salt) => mark_salt(ion_table, salt, name).is_empty()
     :molecular(molecule) => mark_molecule(ion_table, molecule, name).is_empty()
@@ -190,7 +190,7 @@ fn is_other_name(ion_table: Table, other: Substance, name: Wording) -> Bool {
   }
 }
 
-fn mark_molecule(ion_table: Table, molecule: Molecule, name: Wording) -> List<Mistake> {
+fn mark_molecule(ion_table: Table, molecule: Molecule, name: NameParts) -> List<Mistake> {
   // The words of the name that's shown pass.
   claim if name.numeral is none and name.is_worded_as(molecule.name().bytes) { result.is_empty() }
 
@@ -213,7 +213,7 @@ fn mark_molecule(ion_table: Table, molecule: Molecule, name: Wording) -> List<Mi
   found
 }
 
-fn mark_prefix_name(molecule: Molecule, name: Wording) -> List<Mistake> {
+fn mark_prefix_name(molecule: Molecule, name: NameParts) -> List<Mistake> {
   claim if molecule.prefix_name() returns full and name.is_worded_as(full.bytes) {
     result.is_empty()
   }
@@ -221,7 +221,7 @@ fn mark_prefix_name(molecule: Molecule, name: Wording) -> List<Mistake> {
   mark_word(:first, molecule.first, name.first) + mark_word(:second, molecule.second, name.rest)
 }
 
-fn mark_usual_name(molecule: Molecule, usual: Str, name: Wording) -> List<Mistake> {
+fn mark_usual_name(molecule: Molecule, usual: Str, name: NameParts) -> List<Mistake> {
   proved require mistakes.is_words(usual.bytes)
   claim if name.is_worded_as(usual.bytes) { result.is_empty() }
 

@@ -3,7 +3,7 @@ import ./ions { Anion, Cation, Numeral, Table }
 import ./mistakes { Mistake }
 import ./roman
 import ./salts { Salt }
-import ./wording { Wording }
+import ./wording { NameParts }
 
 // The ion's name, and the charge on each atom if the table calls for a numeral.
 pub spec fn cation_text(ion_table: Table, cation: Cation) -> [u8] {
@@ -32,12 +32,12 @@ pub fn write(ion_table: Table, salt: Salt) -> Text {
 }
 
 // Whether the name is a right one for the salt, apart from its water.
-pub spec fn is_name_of(ion_table: Table, salt: Salt, name: Wording) -> Bool {
+pub spec fn is_name_of(ion_table: Table, salt: Salt, name: NameParts) -> Bool {
   ion_table.is_name_of(salt.cation, name.first.bytes, name.numeral)
     and salt.anion.answers_to(name.rest.bytes)
 }
 
-pub fn parse(ion_table: Table, name: Wording) -> Salt {
+pub fn parse(ion_table: Table, name: NameParts) -> Salt {
   // A name is understood exactly when it's right for a salt of the table, and it means only that
   // one.
   claim if succeeds {

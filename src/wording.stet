@@ -12,8 +12,9 @@ import ./salt_names
 
 const signs = ascii_set("+-")
 
-// The words are in small letters, and `rest` has one space between its words.
-pub type Wording {
+// A name whose parts are known: in iron(III) nitrate nonahydrate, `first` is iron, and `rest` is
+// nitrate. The words are in small letters, and `rest` has one space between its words.
+pub type NameParts {
   pub readonly first: Text,
   pub readonly numeral: Numeral?,
   pub readonly rest: Text,
@@ -23,19 +24,19 @@ pub type Wording {
   claim mistakes.is_words(@first.bytes) and mistakes.is_words(@rest.bytes)
 
 // Whether the text is these words, with a space after the first if there are more.
-pub spec fn Wording.is_worded_as(self, text: [u8]) -> Bool {
+pub spec fn NameParts.is_worded_as(self, text: [u8]) -> Bool {
   not @first.has(' ')
     and text == if @rest.is_empty() { @first.bytes } else { @first.bytes + [' '] + @rest.bytes }
 }
 
-pub fn Wording.words(self) -> Text {
+pub fn NameParts.words(self) -> Text {
   claim mistakes.is_words(result.bytes)
 
   if @rest.is_empty() { @first } else { "{@first} {@rest}" }
 }
 
 // Returns the words with no numeral and no water.
-pub fn Wording.bare(self) -> Wording { Wording { ..self, numeral: none, water: :dry } }
+pub fn NameParts.bare(self) -> NameParts { NameParts { ..self, numeral: none, water: :dry } }
 
 // This works even on a name that can't be taken apart.
 pub fn has_word(text: Str, word: Str) -> Bool {
@@ -44,14 +45,14 @@ pub fn has_word(text: Str, word: Str) -> Bool {
     .any(found => found.equals_no_case_ascii(word))
 }
 
-pub fn parse(ion_table: Table, text: Str) -> Wording { split(ion_table, text).wording(ion_table) }
+pub fn parse(ion_table: Table, text: Str) -> NameParts { split(ion_table, text).parts(ion_table) }
 
 // A name's words as they were typed, less an opening anhydrous, and its numeral wherever it was
 // put.
-pub type Phrase { words: List<Text>, numeral: Numeral?, words_before_numeral: Size }
+pub type TypedName { words: List<Text>, numeral: Numeral?, words_before_numeral: Size }
   claim every word in @words { mistakes.is_words(word.bytes) }
 
-pub fn split(ion_table: Table, text: Str) -> Phrase {
+pub fn split(ion_table: Table, text: Str) -> TypedName {
   if notation.ends_in_state(text) { fail notation.state_mistake() }
 
   (before, after) = text.cut('(')
@@ -65,13 +66,16 @@ pub fn split(ion_table: Table, text: Str) -> Phrase {
     words.append(parse_words(tail))
   }
 
-  if not says_anhydrous(ion_table, words) { return Phrase { words, numeral, words_before_numeral } }
+  if not says_anhydrous(ion_table, words) {
+    return TypedName { words, numeral, words_before_numeral }
+  }
+
   if words.any(word => hydrates.counts_water(word)) {
     fail Mistake(:water, "anhydrous says that there's no water, but another word counts some")
   }
 
   // A numeral that came before anhydrous is still before the first word.
-  Phrase { words: words[1..], numeral, words_before_numeral: max(words_before_numeral - 1, 0) }
+  TypedName { words: words[1..], numeral, words_before_numeral: max(words_before_numeral - 1, 0) }
 }
 
 // If one of the table's own names begins with that word, it's just a part of that name.
@@ -83,11 +87,11 @@ fn says_anhydrous(ion_table: Table, words: [Text]) -> Bool {
 }
 
 // An acid has no right place for a numeral, so it's read as if any were after the first word.
-pub fn Phrase.with_numeral_in_place(self) -> Phrase {
+pub fn TypedName.with_numeral_in_place(self) -> TypedName {
   numeral = (@numeral
       else @words.filter(is_bare_numeral).filter_map(word => roman.parse(word)).first())
     else return self
-  Phrase {
+  TypedName {
     words: @words.filter(word => not is_bare_numeral(word)),
     numeral,
     words_before_numeral: 1,
@@ -97,7 +101,7 @@ pub fn Phrase.with_numeral_in_place(self) -> Phrase {
 fn is_bare_numeral(word: Text) -> Bool { word.bytes.all(b => b is 'i' | 'v' | 'x') }
 
 // Returns the first word, if it names no ion and the positive ion follows it.
-pub fn Phrase.word_before(self, ion_table: Table, cation: Cation) -> Text? {
+pub fn TypedName.word_before(self, ion_table: Table, cation: Cation) -> Text? {
   [first, second, ..] = @words else return none
   if not cation.is_named(second) or is_bare_numeral(first) { return none }
   names_ion =
@@ -105,7 +109,7 @@ pub fn Phrase.word_before(self, ion_table: Table, cation: Cation) -> Text? {
   if names_ion { none } else { first }
 }
 
-pub fn Phrase.wording(self, ion_table: Table) -> Wording {
+pub fn TypedName.parts(self, ion_table: Table) -> NameParts {
   is_stray = @numeral is not none and @words_before_numeral != 1
   if is_stray and not @has_numeral_on_metal(ion_table) {
     fail Mistake(:charge, "a numeral goes right after the metal's name")
@@ -129,11 +133,11 @@ pub fn Phrase.wording(self, ion_table: Table) -> Wording {
 
   var words = @words
   if water != :dry { _ = words.pop() }
-  Wording { first: words[0], numeral: @numeral, rest: words[1..].join(" "), water }
+  NameParts { first: words[0], numeral: @numeral, rest: words[1..].join(" "), water }
 }
 
 // Any of the table's positive ions counts, and so does a metal that it lacks.
-fn Phrase.has_numeral_on_metal(self, ion_table: Table) -> Bool {
+fn TypedName.has_numeral_on_metal(self, ion_table: Table) -> Bool {
   word = @words[..@words_before_numeral].last() else return false
   ion_table.has_cation_named(word)
     or Element.all.any(element => element.kind == :metal and element.name == word)

@@ -10,7 +10,7 @@ fn topic_of(text: Str) -> Topic? {
 test "case and spacing mean nothing in a name" {
   text = each("iron(III) hydrogen sulfate", " Iron ( iii )Hydrogen\u{a0} SULFATE\n")
   expect parse(built_in(), text)
-    == Wording { first: "iron", numeral: 3, rest: "hydrogen sulfate", water: :dry }
+    == NameParts { first: "iron", numeral: 3, rest: "hydrogen sulfate", water: :dry }
 }
 
 test topic_of {
