@@ -1,7 +1,7 @@
 // Takes a name apart as it's worded. It only asks the table about words that could be read two
 // ways.
 import unicode
-import ./acids
+import ./anhydrous
 import ./elements { Element }
 import ./hydrates { Water }
 import ./ions { Cation, Numeral, Table }
@@ -48,42 +48,29 @@ pub fn has_word(text: Str, word: Str) -> Bool {
 pub fn parse(ion_table: Table, text: Str) -> NameParts { split(ion_table, text).parts(ion_table) }
 
 // A name's words as they were typed, less an opening anhydrous, and its numeral wherever it was
-// put.
-pub type TypedName { words: List<Text>, numeral: Numeral?, words_before_numeral: Size }
+// put. That place is counted from the end, so it stays the same when anhydrous is taken off.
+pub type TypedName { words: List<Text>, numeral: Numeral?, words_after_numeral: Size }
   claim every word in @words { mistakes.is_words(word.bytes) }
 
 pub fn split(ion_table: Table, text: Str) -> TypedName {
   if notation.ends_in_state(text) { fail notation.state_mistake() }
 
-  (before, after) = text.cut('(')
-  var words = parse_words(before), numeral: Numeral? = none
-  words_before_numeral = words.size
-  if after is some(bracketed) {
-    (inside, some(tail)) =
-      bracketed.cut(')') else fail Mistake(:brackets, "a bracket is opened and never closed")
-    is_expected = words.size == if words.first() == "anhydrous" { 2 } else { 1 }
-    numeral = parse_numeral(unicode.trim(inside), is_expected)
-    words.append(parse_words(tail))
+  (start, bracketed) = text.cut('(')
+  before = parse_words(start)
+  var numeral: Numeral? = none, after = List<Text>()
+  if bracketed is some(rest) {
+    (inside, some(end)) =
+      rest.cut(')') else fail Mistake(:brackets, "a bracket is opened and never closed")
+    numeral = parse_numeral(unicode.trim(inside), is_expected: anhydrous.skip(before).size == 1)
+    after = parse_words(end)
   }
 
-  if not says_anhydrous(ion_table, words) {
-    return TypedName { words, numeral, words_before_numeral }
+  words = before + after
+  TypedName {
+    words: anhydrous.take_off(ion_table, words),
+    numeral,
+    words_after_numeral: after.size,
   }
-
-  if words.any(word => hydrates.counts_water(word)) {
-    fail Mistake(:water, "anhydrous says that there's no water, but another word counts some")
-  }
-
-  // A numeral that came before anhydrous is still before the first word.
-  TypedName { words: words[1..], numeral, words_before_numeral: max(words_before_numeral - 1, 0) }
-}
-
-// If one of the table's own names begins with that word, it's just a part of that name.
-fn says_anhydrous(ion_table: Table, words: [Text]) -> Bool {
-  ["anhydrous", .., last] = words else return false
-  dry = if hydrates.counts_water(last) { words[..words.size - 1] } else { words }
-  not ion_table.has_ions_named(dry[0], dry[1..].join(" "))
-    and acids.with_name(ion_table, dry.join(" ")).is_empty()
 }
 
 // An acid has no right place for a numeral, so it's read as if any were after the first word.
@@ -91,11 +78,8 @@ pub fn TypedName.with_numeral_in_place(self) -> TypedName {
   numeral = (@numeral
       else @words.filter(is_bare_numeral).filter_map(word => roman.parse(word)).first())
     else return self
-  TypedName {
-    words: @words.filter(word => not is_bare_numeral(word)),
-    numeral,
-    words_before_numeral: 1,
-  }
+  words = @words.filter(word => not is_bare_numeral(word))
+  TypedName { words, numeral, words_after_numeral: max(words.size - 1, 0) }
 }
 
 fn is_bare_numeral(word: Text) -> Bool { word.bytes.all(b => b is 'i' | 'v' | 'x') }
@@ -110,7 +94,7 @@ pub fn TypedName.word_before(self, ion_table: Table, cation: Cation) -> Text? {
 }
 
 pub fn TypedName.parts(self, ion_table: Table) -> NameParts {
-  is_stray = @numeral is not none and @words_before_numeral != 1
+  is_stray = @numeral is not none and @words.size - @words_after_numeral != 1
   if is_stray and not @has_numeral_on_metal(ion_table) {
     fail Mistake(:charge, "a numeral goes right after the metal's name")
   }
@@ -138,7 +122,7 @@ pub fn TypedName.parts(self, ion_table: Table) -> NameParts {
 
 // Any of the table's positive ions counts, and so does a metal that it lacks.
 fn TypedName.has_numeral_on_metal(self, ion_table: Table) -> Bool {
-  word = @words[..@words_before_numeral].last() else return false
+  word = @words.get(@words.size - @words_after_numeral - 1) else return false
   ion_table.has_cation_named(word)
     or Element.all.any(element => element.kind == :metal and element.name == word)
 }
