@@ -45,6 +45,12 @@ pub Mistake is Shown {
   fn text(self) -> Text { "{@topic.name}: {@message}" }
 }
 
+pub fn unlisted_cation(word: Str) -> Mistake {
+  proved require is_words(word.bytes)
+
+  Mistake(:ion, "{word} isn't a positive ion in the table")
+}
+
 // Describes a character that has no place in the input, in a way that's safe for a terminal.
 pub fn stray(character: Char, place: Str) -> Mistake {
   proved require is_words(place.bytes)

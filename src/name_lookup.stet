@@ -6,7 +6,7 @@ import ./formula_lookup
 import ./ions { Table }
 import ./molecules
 import ./salt_names
-import ./wording { NameParts, TypedName }
+import ./wording { NameParts }
 
 pub fn find(ion_table: Table, text: Str) -> Compound {
   // The compound has the name that was typed, and the water that was typed.
@@ -50,36 +50,39 @@ fn check_formula_comes_back(ion_table: Table, acid: Compound) {
 pub fn read_name(ion_table: Table, text: Str) -> Compound {
   typed = wording.split(ion_table, text)
   name = typed.parts(ion_table) catch fault {
-    fail if is_acid_with_numeral(ion_table, typed) { acids.numeral_mistake() } else { fault }
+    // If the name can be read as an acid's, the fault was its numeral, which is to be left out.
+    is_acid = is_meant_as_acid(ion_table, typed.acid_parts(ion_table)) catch _ { false }
+    fail if is_acid { acids.numeral_mistake() } else { fault }
   }
 
-  substance = acid_or_gas_named(ion_table, name) else substance_named(ion_table, name)
+  substance = if is_meant_as_acid(ion_table, name) {
+    acid_named(ion_table, name)
+  } else {
+    gas_named(ion_table, name) else substance_named(ion_table, name)
+  }
+
   Compound { substance, water: name.water }
 }
 
-fn is_acid_with_numeral(ion_table: Table, typed: TypedName) -> Bool {
-  name = typed.with_numeral_in_place().parts(ion_table) catch _ { return false }
-  name.numeral is not none
-    and acid_names.ends_in_acid(name.words())
-    and not ion_table.has_ions_named(name.first, name.rest)
+// A salt keeps its name, even if its negative ion's ends in acid.
+fn is_meant_as_acid(ion_table: Table, name: NameParts) -> Bool {
+  acid_names.ends_in_acid(name.words()) and not ion_table.has_ions_named(name.first, name.rest)
 }
 
-// Returns none if the name is meant as a molecule's or a salt's.
-fn acid_or_gas_named(ion_table: Table, name: NameParts) -> Substance? {
-  // The table may list hydrogen and cyanide, or an ion whose first name ends in acid.
-  if ion_table.has_ions_named(name.first, name.rest) { return none }
+fn acid_named(ion_table: Table, name: NameParts) -> Substance {
+  acid = acids.from_name(ion_table, name.words())
+  if name.numeral is not none { fail acids.numeral_mistake() }
+  formula_lookup.acid_substance(ion_table, acid)
+}
 
-  words = name.words()
-  substance: Substance = if acid_names.ends_in_acid(words) {
-    formula_lookup.acid_substance(ion_table, acids.from_name(ion_table, words))
-  } else if words == compounds.hydrogen_cyanide_name and acids.has_hydrogen_cyanide(ion_table) {
-    :hydrogen_cyanide(acids.hydrogen_cyanide())
-  } else {
-    return none
-  }
-
-  if name.numeral is none { return substance }
-  fail if substance is :acid(_, _) { acids.numeral_mistake() } else { molecules.numeral_mistake() }
+// Returns none if the table itself lists hydrogen and cyanide.
+fn gas_named(ion_table: Table, name: NameParts) -> Substance? {
+  is_gas = name.words() == compounds.hydrogen_cyanide_name
+    and not ion_table.has_ions_named(name.first, name.rest)
+    and acids.has_hydrogen_cyanide(ion_table)
+  if not is_gas { return none }
+  if name.numeral is not none { fail molecules.numeral_mistake() }
+  :hydrogen_cyanide(acids.hydrogen_cyanide())
 }
 
 // Returns each acid that translates both ways, in the table's order.

@@ -95,17 +95,26 @@ fn read_answer(ion_table: Table, wanted: Substance, answer: Str) -> NameParts {
   match wanted {
     :ionic(salt) => read_salt(ion_table, salt, typed)
     :molecular(_) => typed.parts(ion_table)
-    :acid(_, _) => typed.with_numeral_in_place().parts(ion_table)
+    :acid(_, _) => typed.acid_parts(ion_table)
     :hydrogen_cyanide(salt) => read_salt(salt.added_to(ion_table), salt, typed)
   }
 }
 
 fn read_salt(ion_table: Table, salt: Salt, typed: TypedName) -> NameParts {
-  if typed.word_before(ion_table, salt.cation) is some(word) {
+  if word_before(ion_table, salt.cation, typed.words) is some(word) {
     fail Mistake(:notation, "leave out the word {word}")
   }
 
   typed.parts(ion_table)
+}
+
+// Returns the first word, if it names no ion and the positive ion follows it.
+fn word_before(ion_table: Table, cation: Ion, words: [Text]) -> Text? {
+  [first, second, ..] = words else return none
+  if not cation.is_named(second) or wording.is_bare_numeral(first) { return none }
+  names_ion =
+    ion_table.has_cation_named(first) or ion_table.anions.any(anion => anion.is_named(first))
+  if names_ion { none } else { first }
 }
 
 fn mark_salt(ion_table: Table, salt: Salt, name: NameParts) -> List<Mistake> {

@@ -83,7 +83,7 @@ pub fn find_cation(ion_table: Table, word: Str, numeral: Numeral?) -> Cation {
     }
   }
 
-  if named.is_empty() { fail unlisted_cation(word) }
+  if named.is_empty() { fail mistakes.unlisted_cation(word) }
 
   if named is [only] {
     if numeral is none { return only }
@@ -95,12 +95,6 @@ pub fn find_cation(ion_table: Table, word: Str, numeral: Numeral?) -> Cation {
     numeral else fail Mistake(:charge, "{word} can be {charges}, so it needs a roman numeral")
   named.first_where(cation => cation.charge_per_atom() == charge)
     else fail Mistake(:charge, "{word} can be {charges}, but not {ions.write_charge(charge)}")
-}
-
-pub fn unlisted_cation(word: Str) -> Mistake {
-  proved require mistakes.is_words(word.bytes)
-
-  Mistake(:ion, "{word} isn't a positive ion in the table")
 }
 
 pub fn find_anion(ion_table: Table, words: Str) -> Anion {

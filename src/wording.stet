@@ -1,14 +1,13 @@
-// Takes a name apart as it's worded. It only asks the table about words that could be read two
-// ways.
+// Takes a name apart as it's worded, first into a TypedName and then into its NameParts. It only
+// asks the table about words that could be read two ways.
 import unicode
 import ./anhydrous
 import ./elements { Element }
 import ./hydrates { Water }
-import ./ions { Cation, Numeral, Table }
+import ./ions { Numeral, Table }
 import ./mistakes { Mistake }
 import ./notation
 import ./roman
-import ./salt_names
 
 const signs = ascii_set("+-")
 
@@ -49,82 +48,93 @@ pub fn parse(ion_table: Table, text: Str) -> NameParts { split(ion_table, text).
 
 // A name's words as they were typed, less an opening anhydrous, and its numeral wherever it was
 // put. That place is counted from the end, so it stays the same when anhydrous is taken off.
-pub type TypedName { words: List<Text>, numeral: Numeral?, words_after_numeral: Size }
+pub type TypedName { pub readonly words: List<Text>, numeral: Numeral?, words_after_numeral: Size }
   claim every word in @words { mistakes.is_words(word.bytes) }
 
 pub fn split(ion_table: Table, text: Str) -> TypedName {
   if notation.ends_in_state(text) { fail notation.state_mistake() }
 
   (start, bracketed) = text.cut('(')
-  before = parse_words(start)
-  var numeral: Numeral? = none, after = List<Text>()
+  var words = parse_words(start), numeral: Numeral? = none
+  words_before_numeral = words.size
   if bracketed is some(rest) {
     (inside, some(end)) =
       rest.cut(')') else fail Mistake(:brackets, "a bracket is opened and never closed")
-    numeral = parse_numeral(unicode.trim(inside), is_expected: anhydrous.skip(before).size == 1)
-    after = parse_words(end)
+    numeral = parse_numeral(unicode.trim(inside), is_expected: anhydrous.skip(words).size == 1)
+    words.append(parse_words(end))
   }
 
-  words = before + after
-  TypedName {
-    words: anhydrous.take_off(ion_table, words),
-    numeral,
-    words_after_numeral: after.size,
-  }
+  words_after_numeral = words.size - words_before_numeral
+  TypedName { words: anhydrous.take_off(ion_table, words), numeral, words_after_numeral }
 }
 
-// An acid has no right place for a numeral, so it's read as if any were after the first word.
-pub fn TypedName.with_numeral_in_place(self) -> TypedName {
-  numeral = (@numeral
-      else @words.filter(is_bare_numeral).filter_map(word => roman.parse(word)).first())
-    else return self
-  words = @words.filter(word => not is_bare_numeral(word))
-  TypedName { words, numeral, words_after_numeral: max(words.size - 1, 0) }
-}
-
-fn is_bare_numeral(word: Text) -> Bool { word.bytes.all(b => b is 'i' | 'v' | 'x') }
-
-// Returns the first word, if it names no ion and the positive ion follows it.
-pub fn TypedName.word_before(self, ion_table: Table, cation: Cation) -> Text? {
-  [first, second, ..] = @words else return none
-  if not cation.is_named(second) or is_bare_numeral(first) { return none }
-  names_ion =
-    ion_table.has_cation_named(first) or ion_table.anions.any(anion => anion.is_named(first))
-  if names_ion { none } else { first }
-}
-
+// Fails if there's a numeral that isn't in brackets after the first word.
 pub fn TypedName.parts(self, ion_table: Table) -> NameParts {
-  is_stray = @numeral is not none and @words.size - @words_after_numeral != 1
-  if is_stray and not @has_numeral_on_metal(ion_table) {
-    fail Mistake(:charge, "a numeral goes right after the metal's name")
+  if @numeral_mistake(ion_table) is some(mistake) { fail mistake }
+  assemble(ion_table, @words, @numeral)
+}
+
+// An acid's name has no right place for a numeral, so one counts wherever it's put, with or without
+// its brackets.
+pub fn TypedName.acid_parts(self, ion_table: Table) -> NameParts {
+  bare_numerals = @words.filter(word => is_bare_numeral(word))
+  numeral = (@numeral else bare_numerals.filter_map(word => roman.parse(word)).first())
+    else return @parts(ion_table)
+  assemble(ion_table, @words.filter(word => not is_bare_numeral(word)), numeral)
+}
+
+// Whether the word looks like a numeral that lacks its brackets.
+pub fn is_bare_numeral(word: Str) -> Bool { word.bytes.all(b => b is 'i' | 'v' | 'x') }
+
+// Where the numeral in brackets was put.
+type NumeralPlace = nowhere | after_first_word | after_later_metal | elsewhere
+
+fn TypedName.numeral_place(self, ion_table: Table) -> NumeralPlace {
+  if @numeral is none { return :nowhere }
+  follows = @words.size - @words_after_numeral - 1
+  if follows == 0 { return :after_first_word }
+  word = @words.get(follows) else return :elsewhere
+
+  // Any of the table's positive ions counts, and so does a metal that it lacks.
+  is_metal = ion_table.has_cation_named(word)
+    or Element.all.any(element => element.kind == :metal and element.name == word)
+  if is_metal { :after_later_metal } else { :elsewhere }
+}
+
+// Only one fault is told, so the order of these cases matters.
+fn TypedName.numeral_mistake(self, ion_table: Table) -> Mistake? {
+  match @numeral_place(ion_table) {
+    // This comes first, since brackets around a second numeral wouldn't put this one right.
+    :elsewhere => Mistake(:charge, "a numeral goes right after the metal's name")
+
+    // This comes before the first word is blamed, since that word may be the numeral.
+    _ if @words.any(word => is_bare_numeral(word)) =>
+      Mistake(:brackets, "a numeral goes in round brackets")
+
+    // The numeral is on a metal, so the fault is in what comes before that.
+    :after_later_metal => if ion_table.has_cation_named(@words[0]) {
+      Mistake(:ion, "a name has just one positive ion, which comes first")
+    } else {
+      mistakes.unlisted_cation(@words[0])
+    }
+    :nowhere | :after_first_word => none
   }
+}
 
-  if @words.is_empty() { fail Mistake(:notation, "the name is empty") }
-  if @words.any(is_bare_numeral) { fail Mistake(:brackets, "a numeral goes in round brackets") }
+fn assemble(ion_table: Table, words: [Text], numeral: Numeral?) -> NameParts {
+  proved require every word in words { mistakes.is_words(word.bytes) }
 
-  // The numeral is on a metal, so the fault is in what comes before that.
-  if is_stray {
-    if not ion_table.has_cation_named(@words[0]) { fail salt_names.unlisted_cation(@words[0]) }
-    fail Mistake(:ion, "a name has just one positive ion, which comes first")
-  }
+  water: Water = match words {
+    [] => fail Mistake(:notation, "the name is empty")
 
-  water: Water = match @words {
     // In sodium hydrate, the word is a slip for hydroxide or hydride.
     [first, "hydrate"] if ion_table.has_cation_named(first) => :dry
     [_, .., last] => hydrates.parse_word(last) else :dry
-    else => :dry
+    [_] => :dry
   }
 
-  var words = @words
-  if water != :dry { _ = words.pop() }
-  NameParts { first: words[0], numeral: @numeral, rest: words[1..].join(" "), water }
-}
-
-// Any of the table's positive ions counts, and so does a metal that it lacks.
-fn TypedName.has_numeral_on_metal(self, ion_table: Table) -> Bool {
-  word = @words.get(@words.size - @words_after_numeral - 1) else return false
-  ion_table.has_cation_named(word)
-    or Element.all.any(element => element.kind == :metal and element.name == word)
+  dry = if water == :dry { words } else { words[..words.size - 1] }
+  NameParts { first: dry[0], numeral, rest: dry[1..].join(" "), water }
 }
 
 // Where no numeral is expected, what's in the brackets may not be meant as one.
