@@ -1,27 +1,7 @@
 // Asks about acids, by running the real main.
-import server/scenarios { CommandResult, run_command }
-import ./ion_file
-import ./main
-
-// Runs a command with the built-in table, or with the given lines in its place.
-pub fn run(command: Str, lines: Str = ion_file.built_in_text()) -> CommandResult {
-  var result = CommandResult {}
-  scenarios.run(main.main, autostart: false, files: [("table", lines.bytes)], () => {
-    result = run_command("--ions table {command}")
-  })
-
-  result
-}
-
-pub fn prints(line: Str) -> CommandResult { CommandResult { stdout: "{line}\n" } }
-
-pub fn refuses(message: Str) -> CommandResult {
-  CommandResult { exit_code: 2, stderr: "formulas: {message}\n" }
-}
-
-pub fn marks_wrong(lines: [Str], correction: Str) -> CommandResult {
-  marks = lines.map(line => "  {line}\n").join("")
-  CommandResult { exit_code: 1, stdout: "Wrong\n{marks}{correction}\n" }
+import server/scenarios { CommandResult }
+import ./command_helpers {
+  marks_wrong, prints, prints_with_acid, prints_with_remarks, refuses, run,
 }
 
 test "an acid is translated both ways, with (aq) only if its formula has another name"
@@ -110,10 +90,9 @@ test "an acid's name is refused if another acid has its formula" with scenarios 
 test "an acid's formula that's also an ion's is named, and the ion is mentioned" with scenarios {
   lines = "HPO3 2- phosphite\nPO3 - metaphosphate"
   expect run("name 'HPO3(aq)'", lines) == prints("metaphosphoric acid")
-  expect run("name HPO3", lines) == CommandResult {
-    stdout: "metaphosphoric acid\n",
-    stderr: "formulas: with a charge of 2-, that would be the phosphite ion\n",
-  }
+  expect run("name HPO3", lines) == prints_with_remarks("metaphosphoric acid", [
+    "with a charge of 2-, that would be the phosphite ion",
+  ])
 }
 
 test "--explain shows an acid's ion, its charges and the rule for its ending" with scenarios {
@@ -141,10 +120,6 @@ test "a wrong formula for an acid gets a salt's lines, and its (aq) isn't blamed
     == marks_wrong(["ion: ClO3 is chlorate, but chloride is Cl"], "The formula is HCl(aq)")
 }
 
-fn names_and_notes(name: Str, acid: Str) -> CommandResult {
-  CommandResult { stdout: "{name}\n", stderr: "formulas: in water, that would be {acid}\n" }
-}
-
 test "without (aq), a formula keeps its other name, and the acid is mentioned" with scenarios {
   (formula, name, acid) = each(
     ("HCl", "hydrogen chloride", "hydrochloric acid"),
@@ -153,7 +128,7 @@ test "without (aq), a formula keeps its other name, and the acid is mentioned" w
     ("HN3", "hydrogen trinitride", "hydrazoic acid"),
   )
   lines = "H + hydrogen\nCl - chloride\nNO3 - nitrate\nN3 - azide, hydrazoic acid"
-  expect run("name {formula}", lines) == names_and_notes(name, acid)
+  expect run("name {formula}", lines) == prints_with_acid(name, acid)
   expect run("check-name {formula} {each(name, acid)}", lines) == prints("Correct")
 }
 
@@ -231,7 +206,7 @@ test "a numeral gets the line of the compound that the answer is marked against"
 test "HCN is hydrogen cyanide whenever it's an acid's formula" with scenarios {
   lines = each("CN - cyanide", "H + hydrogen\nCN - cyanide", "CN - nitrile, hydrocyanic acid")
   (command, expected) = each(
-    ("name HCN", names_and_notes("hydrogen cyanide", "hydrocyanic acid")),
+    ("name HCN", prints_with_acid("hydrogen cyanide", "hydrocyanic acid")),
     ("name 'HCN(aq)'", prints("hydrocyanic acid")),
     ("formula hydrogen cyanide", prints("HCN")),
     ("formula hydrocyanic acid", prints("HCN(aq)")),
@@ -268,10 +243,14 @@ test "HCN has no name if it's no acid's formula" with scenarios {
 
 test "a salt of the table's keeps HCN, and only that spelling needs (aq)" with scenarios {
   (lines, command, expected) = each(
-    ("H + hydron\nCN - cyanide", "name HCN", names_and_notes("hydron cyanide", "hydrocyanic acid")),
+    (
+      "H + hydron\nCN - cyanide",
+      "name HCN",
+      prints_with_acid("hydron cyanide", "hydrocyanic acid"),
+    ),
     ("H3O + hydrogen\nCN - cyanide", "formula hydrogen cyanide", prints("H3OCN")),
     ("NC, CN - cyanide", "formula hydrocyanic acid", prints("HNC")),
-    ("NC, CN - cyanide", "name HCN", names_and_notes("hydrogen cyanide", "hydrocyanic acid")),
+    ("NC, CN - cyanide", "name HCN", prints_with_acid("hydrogen cyanide", "hydrocyanic acid")),
   )
   expect run(command, lines) == expected
 }

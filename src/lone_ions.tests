@@ -1,6 +1,6 @@
 // Looks up each ion of a drawn table, as a student would, by running the real main.
-import server/scenarios { CommandResult, run_command }
-import ./main
+import server/scenarios
+import ./command_helpers { prints, prints_with_remarks, refuses, run }
 import ./model { choices }
 
 // Every table has these, so that VO2 is also an oxide, and MnO4 nearly a peroxide.
@@ -29,38 +29,28 @@ table compound_name(formula: Str) -> Str? {
   else  => none
 }
 
-fn with_table(text: Str, scene: fn()) {
-  scenarios.run(main.main, autostart: false, files: [("table", text.bytes)], scene)
-}
-
-fn run(command: Str) -> CommandResult { run_command("--ions table {command}") }
-
-fn expect_lookup(formula: Str, matches: [Group]) {
+fn expect_lookup(lines: Str, formula: Str, matches: [Group]) {
   name = compound_name(formula) else {
-    stderr = "formulas: ion: that's the {matches[0].name} ion, and not a compound\n"
-    expect run("name {formula}") == CommandResult { exit_code: 2, stderr }
-    expect run("check-name {formula} {matches[0].name}") == CommandResult { exit_code: 2, stderr }
+    refusal = refuses("ion: that's the {matches[0].name} ion, and not a compound")
+    expect run("name {formula}", lines) == refusal
+    expect run("check-name {formula} {matches[0].name}", lines) == refusal
     return
   }
 
-  notes = matches.map(
-    ion => "formulas: with a charge of {ion.charge}, that would be the {ion.name} ion\n"
-  )
-  expect run("name {formula}") == CommandResult { stdout: "{name}\n", stderr: notes.join("") }
-  expect run("check-name {formula} {name}") == CommandResult { stdout: "Correct\n" }
+  remarks = matches.map(ion => "with a charge of {ion.charge}, that would be the {ion.name} ion")
+  expect run("name {formula}", lines) == prints_with_remarks(name, remarks)
+  expect run("check-name {formula} {name}", lines) == prints("Correct")
 
   // With water, the ion isn't the whole formula.
-  expect run("name {formula}.H2O") == CommandResult { stdout: "{name} monohydrate\n" }
+  expect run("name {formula}.H2O", lines) == prints("{name} monohydrate")
 }
 
 test "an ion that I look up is named, in the table's order" (drawn: List<Group>) with scenarios {
   listed = Set.of(drawn).keys()
-  lines = listed.map(ion => "{ion.formulas} {ion.charge} {ion.name}\n")
-  with_table(common_lines + lines.join(""), () => {
-    for formula in Set.of(listed.flat_map(ion => choices(ion.formulas))) {
-      expect_lookup(formula, listed.filter(ion => choices(ion.formulas).has(formula)))
-    }
-  })
+  lines = common_lines + listed.map(ion => "{ion.formulas} {ion.charge} {ion.name}\n").join("")
+  for formula in Set.of(listed.flat_map(ion => choices(ion.formulas))) {
+    expect_lookup(lines, formula, listed.filter(ion => choices(ion.formulas).has(formula)))
+  }
 }
 
 test "an ion of one element, or in brackets, isn't taken for a lone ion" with scenarios {
@@ -72,16 +62,13 @@ test "an ion of one element, or in brackets, isn't taken for a lone ion" with sc
     ("SCN.H2O", "ion: the formula doesn't begin with a positive ion from the table"),
     (" S₂CN ", "ion: that's the other ion, and not a compound"),
   )
-  with_table(common_lines + "NNN - azide\nSCN - thiocyanate\nS2CN - other", () => {
-    expect run("name '{formula}'")
-      == CommandResult { exit_code: 2, stderr: "formulas: {refusal}\n" }
-  })
+  lines = common_lines + "NNN - azide\nSCN - thiocyanate\nS2CN - other"
+  expect run("name '{formula}'", lines) == refuses(refusal)
 }
 
 test "an ion that's also two compounds is refused for the tie" with scenarios {
   lines = "Cu + copper\nCu 2+ copper\nMnO4 - permanganate\nMnO4 2- manganate\nCuMnO4 - odd"
-  with_table(lines, () => {
-    expect run("name CuMnO4").stderr
-      == "formulas: ion: the table doesn't settle whether this is copper(I) permanganate or copper(II) manganate\n"
-  })
+  expect run("name CuMnO4", lines) == refuses(
+    "ion: the table doesn't settle whether this is copper(I) permanganate or copper(II) manganate"
+  )
 }

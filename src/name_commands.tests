@@ -1,6 +1,6 @@
 // Gives names with a word, a numeral or a state too many, by running the real main.
 import server/scenarios
-import ./acid_commands { marks_wrong, prints, refuses, run }
+import ./command_helpers { marks_wrong, prints, refuses, run }
 
 test "a name that ends in a state is told to leave it out" with scenarios {
   line = "notation: leave out the state, such as (aq)"

@@ -1,6 +1,6 @@
 // Asks questions in small letters, by running the real main.
 import server/scenarios { CommandResult }
-import ./acid_commands { marks_wrong, prints, refuses, run }
+import ./command_helpers { marks_wrong, prints, refuses, run }
 
 fn read_as(formula: Str, result: CommandResult) -> CommandResult {
   CommandResult { ..result, stderr: "formulas: read as {formula}\n{result.stderr}" }

@@ -1,9 +1,9 @@
 // Names that are spelled with sulph in place of sulf.
 import sim
 import server/scenarios
-import ./acid_commands { prints, refuses, run }
 import ./acid_names
 import ./acids
+import ./command_helpers { prints, refuses, run }
 import ./formula_lookup
 import ./ion_file
 import ./name_lookup

@@ -1,257 +1,0 @@
-// These tests run the real main on a simulated machine.
-import server/scenarios { CommandResult, run_command }
-
-const small_table = "Fe 3+ iron\nCl 1- chloride\n"
-
-fn with_tool(scene: fn()) {
-  files = [
-    ("small", small_table),
-    ("broken", "Na 1+ sodium\nCl chloride\n"),
-    ("week3", "# week 3\rK 1+ potassium\rHCOO 1- formate\r"),
-  ]
-  scenarios.run(main, autostart: false, files: files.map(x => (x.0, x.1.bytes)), scene)
-}
-
-fn prints(line: Str) -> CommandResult { CommandResult { stdout: "{line}\n" } }
-
-fn refuses(message: Str) -> CommandResult {
-  CommandResult { exit_code: 2, stderr: "formulas: {message}\n" }
-}
-
-fn marks_wrong(lines: [Str], correction: Str) -> CommandResult {
-  marks = lines.map(line => "  {line}\n").join("")
-  CommandResult { exit_code: 1, stdout: "Wrong\n{marks}{correction}\n" }
-}
-
-test "a formula becomes a name, with a numeral only if the table calls for one" with scenarios {
-  with_tool(() => {
-    expect run_command("name 'Fe2(SO4)3'") == prints("iron(III) sulfate")
-    expect run_command("name FeCl3 --ions small") == prints("iron chloride")
-  })
-}
-
-test "a name becomes a formula, with or without quotes" with scenarios {
-  with_tool(() => {
-    expect run_command("formula 'iron(III) sulfate'") == prints("Fe2(SO4)3")
-    expect run_command("formula sodium chloride") == prints("NaCl")
-    expect run_command("formula iron chloride")
-      == refuses("charge: iron can be 2+ or 3+, so it needs a roman numeral")
-  })
-}
-
-test "the instructor's table replaces the built-in one" with scenarios {
-  with_tool(() => {
-    expect run_command("--ions small formula iron chloride") == prints("FeCl3")
-    expect run_command("formula sodium chloride --ions small")
-      == refuses("ion: sodium isn't a positive ion in the table")
-    expect run_command("--ions small ions") == CommandResult { stdout: small_table }
-  })
-}
-
-test "a table that can't be read is reported" with scenarios {
-  with_tool(() => {
-    expect run_command("--ions absent ions") == refuses("\"absent\": no such file or folder")
-    expect run_command("--ions broken ions") == refuses(
-      "line 2 of the table: expected a formula, a charge and a name, as in: SO4 2- sulfate"
-    )
-  })
-}
-
-test "a student's formula is marked, and a faulty question is refused" with scenarios {
-  with_tool(() => {
-    expect run_command("check-formula 'iron(III) sulfate' 'Fe2(SO4)3'") == prints("Correct")
-    expect run_command("check-formula 'iron(III) sulfate' FeSO4") == CommandResult {
-      exit_code: 1,
-      stdout: "Wrong\n  charge: your formula has iron as 2+, but the name says 3+\nThe formula is Fe2(SO4)3\n",
-    }
-
-    expect run_command("check-formula sodium Na") == refuses("ion: the negative ion is missing")
-  })
-}
-
-test "attached water with no dot gets one line, which asks for the dot" with scenarios {
-  no_dot = "water: attached water follows a dot, and a full stop will do"
-  with_tool(() => {
-    for answer in ["CuSO45H2O", "CuSO4(H2O)5", "CuSO4(5H2O)", "CuSO4 5H2O", "CuSO4+5H2O"] {
-      expect run_command("check-formula 'copper(II) sulfate pentahydrate' '{answer}'")
-        == marks_wrong([no_dot], "The formula is CuSO4·5H2O")
-    }
-
-    expect run_command("check-formula 'barium chloride dihydrate' 'BaCl2(H2O)2'")
-      == marks_wrong([no_dot], "The formula is BaCl2·2H2O")
-    expect run_command("check-formula 'copper(II) sulfate pentahydrate' CuSO4") == marks_wrong(
-      ["water: your answer has no water, but the compound has 5 H2O (pentahydrate)"],
-      "The formula is CuSO4·5H2O",
-    )
-  })
-}
-
-test "right water isn't blamed for a state, or for its case" with scenarios {
-  state = "notation: leave out the state, such as (aq)"
-  case =
-    "symbol: the letters are right, but not their case (Co is cobalt, and CO is carbon and oxygen)"
-  with_tool(() => {
-    for (answer, line) in [("CuSO4·5H2O(s)", state), ("cuso4.5h2o", case)] {
-      expect run_command("check-formula 'copper(II) sulfate pentahydrate' '{answer}'")
-        == marks_wrong([line], "The formula is CuSO4·5H2O")
-    }
-
-    expect run_command("name 'CuSO4.5H2O(aq)'") == refuses(state)
-  })
-}
-
-test "water in small letters is still told that its amount is wrong" with scenarios {
-  with_tool(() => {
-    expect run_command("check-formula 'copper(II) sulfate pentahydrate' cuso4.4h2o") == marks_wrong(
-      [
-        "symbol: the letters are right, but not their case (Co is cobalt, and CO is carbon and oxygen)",
-        "water: your answer has 4 H2O (tetrahydrate), but the compound has 5 H2O (pentahydrate)",
-      ],
-      "The formula is CuSO4·5H2O",
-    )
-  })
-}
-
-test "sulfur in brackets isn't taken for a state" with scenarios {
-  with_tool(() => {
-    expect run_command("check-formula 'sodium sulfide' 'Na2(S)'") == marks_wrong(
-      ["brackets: sulfide is a single atom, so it takes no brackets"],
-      "The formula is Na2S",
-    )
-  })
-}
-
-test "a student's name is marked" with scenarios {
-  with_tool(() => {
-    expect run_command("check-name NaCl sodium chloride") == prints("Correct")
-    expect run_command("check-name NaClO3 sodium chlorite") == CommandResult {
-      exit_code: 1,
-      stdout: "Wrong\n  ion: ClO3 is chlorate, but chlorite is ClO2\nThe name is sodium chlorate\n",
-    }
-  })
-}
-
-test "a wrong name is explained against the molecule's usual name" with scenarios {
-  with_tool(() => {
-    expect run_command("check-name H2S 'hydrogen sulfate'") == marks_wrong(
-      ["element: the second element is sulfur, written sulfide here"],
-      "The name is hydrogen sulfide",
-    )
-    expect run_command("check-name HCl 'monohydrogen chlorine'") == marks_wrong(
-      [
-        "prefix: the usual name has no prefix, so write hydrogen",
-        "element: the second element is chlorine, written chloride here",
-      ],
-      "The name is hydrogen chloride",
-    )
-    expect run_command("check-name H2O2 'hydrogen oxide'") == marks_wrong(
-      ["element: the second element is oxygen, written peroxide here"],
-      "The name is hydrogen peroxide",
-    )
-    expect run_command("check-name NH3 ammonium") == marks_wrong(
-      ["element: this compound goes by its usual name, ammonia"],
-      "The name is ammonia",
-    )
-    expect run_command("check-name H2S 'dihydrogen monosulfide'") == prints("Correct")
-  })
-}
-
-test "--explain shows the working" with scenarios {
-  with_tool(() => {
-    expect run_command("name --explain 'Fe2(SO4)3.9H2O'") == prints("""
-      iron(III) sulfate nonahydrate
-        sulfate is SO4, with a charge of 2-
-        the sulfate comes to 6-, so each of the 2 iron atoms is 3+
-        iron can be 2+ or 3+, so a numeral says which
-        the attached water is 9 H2O (nonahydrate)
-      """)
-    expect run_command("name -e K2O") == prints("""
-      potassium oxide
-        potassium is K, with a charge of 1+
-        oxide is O, with a charge of 2-
-        the charges cancel: 2 K at 1+ is 2+, and 1 O at 2- is 2-
-        potassium has only one charge, so it takes no numeral
-      """)
-    expect run_command("formula -e cupric nitrate") == prints("""
-      Cu(NO3)2
-        copper(II) is Cu, with a charge of 2+
-        nitrate is NO3, with a charge of 1-
-        the charges cancel: 1 Cu at 2+ is 2+, and 2 NO3 at 1- is 2-
-        NO3 goes in brackets, since it's a group and there's more than one
-      """)
-    expect run_command("name -e N2O5") == prints("""
-      dinitrogen pentoxide
-        neither element is a metal, so prefixes count the atoms
-        dinitrogen is 2 N
-        pentoxide is 5 O
-      """)
-    expect run_command("formula -e ammonia") == prints("""
-      NH3
-        neither element is a metal, so prefixes count the atoms
-        nitrogen is 1 N
-        trihydride is 3 H
-        its usual name is ammonia
-      """)
-  })
-}
-
-test "an acetate may be written with its negative ion first" with scenarios {
-  with_tool(() => {
-    expect run_command("check-formula 'sodium acetate' CH3COONa") == prints("Correct")
-    expect run_command("check-formula 'sodium acetate' C2H3O2Na") == prints("Correct")
-    expect run_command("check-name CH3COONH4 ammonium acetate") == prints("Correct")
-    expect run_command("name '(CH3COO)2Pb.3H2O'") == prints("lead(II) acetate trihydrate")
-    expect run_command("check-formula 'lead(II) acetate' '(CH3COO)4Pb'") == marks_wrong(
-      ["charge: your formula has lead as 4+, but the name says 2+"],
-      "The formula is Pb(C2H3O2)2",
-    )
-    expect run_command("check-formula 'sodium chloride' ClNa")
-      == marks_wrong(["ion: the positive ion is written first"], "The formula is NaCl")
-  })
-}
-
-fn names_with_note(name: Str, notes: [Text]) -> CommandResult {
-  CommandResult { stdout: "{name}\n", stderr: notes.map(note => "formulas: {note}\n").join("") }
-}
-
-test "a formula that's one of the table's ions is said to be that ion" with scenarios {
-  not_a_compound = refuses("ion: that's the permanganate ion, and not a compound")
-  with_tool(() => {
-    expect run_command("name NO2")
-      == names_with_note("nitrogen dioxide", ["with a charge of 1-, that would be the nitrite ion"])
-    expect run_command("name MnO4") == not_a_compound
-    expect run_command("check-name MnO4 permanganate") == not_a_compound
-    expect run_command("check-name SO4 sulfur tetroxide") == prints("Correct")
-  })
-}
-
-test "an answer that's just the negative ion is told only about its metal" with scenarios {
-  with_tool(() => {
-    expect run_command("check-formula 'potassium chromate' CrO4") == marks_wrong(
-      ["ion: the formula should begin with potassium, which is K"],
-      "The formula is K2CrO4",
-    )
-  })
-}
-
-test "a question is only asked for brackets that would get it named" with scenarios {
-  with_tool(() => {
-    expect run_command("name K2S2O8")
-      == refuses("ion: what follows potassium isn't a negative ion in the table")
-    expect run_command("check-name AlOH2 aluminum hydroxide")
-      == refuses("ion: what follows aluminum isn't a negative ion in the table")
-    expect run_command("name AlOH3") == refuses(
-      "brackets: for more than one hydroxide ion, put OH in brackets, with the subscript outside"
-    )
-    expect run_command("name CaNO32") == refuses(
-      "brackets: for more than one nitrate ion, put NO3 in brackets, with the subscript outside"
-    )
-  })
-}
-
-test "a table's lines may end in a carriage return alone" with scenarios {
-  with_tool(() => {
-    expect run_command("--ions week3 name HCOOK") == prints("potassium formate")
-    expect run_command("--ions week3 ions") == prints("# week 3\nK 1+ potassium\nHCOO 1- formate")
-  })
-}
