@@ -4,6 +4,7 @@ import sim
 import ./compounds
 import ./formula_lookup
 import ./formula_marking
+import ./helpers { refusal_of }
 import ./ion_file
 import ./ions { Table }
 import ./model { Hydrate, choices, counted }
@@ -186,11 +187,6 @@ fn draw_slip(ion: Source) -> Text {
   spelling = sim.one_of(choices(ion.formulas) + choices(ion.formulas) + ["SO5", "BrO"])
   end = counted(spelling, sim.one_of([1, 1, 2]), Sim.below(3) == 0)
   sim.one_of([start + end, start + end, end + start])
-}
-
-fn refusal_of(ion_table: Table, formula: Str) -> Text? {
-  _ = formula_lookup.find(ion_table, formula) catch mistake { return mistake.text() }
-  none
 }
 
 test "a slip in an acid's formula gets the lines that it would in hydrogen's salt" (

@@ -1,48 +1,13 @@
 // Checks that the marks agree with the right answer that's shown below them, whatever the compound.
 import sim
 import ./compounds { Compound }
-import ./elements { Element }
-import ./formula_lookup
+import ./draw_helpers { draw_compounds }
 import ./formula_marking
+import ./helpers { built_in, formula_marks }
 import ./hydrates { Water }
-import ./ion_file
-import ./ions { Table }
-import ./name_lookup
 import ./name_marking
 import ./notation
 import ./salts { Salt }
-
-const usual_formulas: List<Text> = [
-  "H2O", "NH3", "CH4", "H2O2", "HF", "HCl", "HBr", "HI", "H2S", "H2Se", "H2Te", "BN", "SiC",
-]
-
-pub fn built_in() -> Table { ion_file.parse(ion_file.built_in_text()) }
-
-fn draw_nonmetal() -> Text {
-  element = sim.one_of(Element.all.filter(element => element.kind != :metal))
-  "{element.symbol}{notation.subscript(1 + Sim.below(5))}"
-}
-
-// Returns each molecule that has a usual name, and a drawn molecule, salt and acid.
-pub fn draw_compounds(ion_table: Table, water: Water) -> List<Compound> {
-  salt = Salt(sim.one_of(ion_table.cations), sim.one_of(ion_table.anions))
-  acid = sim.one_of(name_lookup.settled_acids(ion_table))
-  var drawn: List<Compound> = [
-    Compound { substance: :ionic(salt), water },
-    Compound { ..acid, water },
-  ]
-  for formula in usual_formulas + [draw_nonmetal() + draw_nonmetal()] {
-    dry = formula_lookup.find(ion_table, formula) catch mistake {
-      // The same element was drawn twice, or a noble gas came second.
-      expect mistake.topic == :element
-      continue
-    }
-
-    drawn.push(Compound { ..dry, water })
-  }
-
-  drawn
-}
 
 // A name's words, without its numeral.
 fn words_of(name: Str) -> List<Text> { name.words().map(word => "{word.cut('(').0}") }
@@ -180,7 +145,7 @@ test "a hydrate's water with no dot gets that line alone, whatever comes before 
   for wanted in drawn {
     start = sim.one_of([wanted, sim.one_of(drawn)]).substance.formula()
     answer = "{start}{sim.one_of(["", " ", "+", " - ", ",", "x"])}{draw_water_ending()}"
-    lines = formula_marking.mark(ion_table, wanted, answer).map(mistake => mistake.text())
+    lines = formula_marks(ion_table, wanted, answer)
     no_dot = "water: attached water follows a dot, and a full stop will do"
     if water == :dry {
       expect not lines.is_empty() and not lines.has(no_dot)
@@ -201,13 +166,13 @@ test "a right formula for the dry compound is told just that it has no water" (w
 
 test "if I leave out the positive ion, my negative ion isn't blamed" (water: Water, given: Water) {
   // With hydrogen listed, HSO4 looks like a salt too, and OH like one that's backwards.
-  ion_table = ion_file.parse(ion_file.built_in_text() + sim.one_of(["", "H + hydrogen"]))
+  ion_table = built_in(sim.one_of(["", "H + hydrogen"]))
   cation = sim.one_of(ion_table.cations)
   for anion in ion_table.anions {
     wanted = Compound { substance: :ionic(Salt(cation, anion)), water }
     for spelling in anion.spellings() {
       answer = notation.write_terms(spelling) + given.formula_ending()
-      lines = formula_marking.mark(ion_table, wanted, answer).map(mistake => mistake.text())
+      lines = formula_marks(ion_table, wanted, answer)
       line = "ion: the formula should begin with {cation.name}, which is {cation.formula()}"
       if spelling[0].element.name == cation.name {
         expect not lines.is_empty() and not lines.has(line)

@@ -1,8 +1,7 @@
+import ./helpers { built_in }
 import ./ion_file
 import ./name_lookup
 import ./salts { Salt }
-
-fn built_in() -> Table { ion_file.parse(ion_file.built_in_text()) }
 
 // Returns none if I'm asked to type the capitals.
 fn read_back(ion_table: Table, formula: Str) -> Text? {

@@ -4,6 +4,7 @@ import sim
 import ./capitals
 import ./elements { Element }
 import ./formula_lookup
+import ./helpers { name_or_refusal }
 import ./ion_file
 import ./ions { Table }
 import ./model { Hydrate, counted }
@@ -77,12 +78,9 @@ fn every_casing(formula: Str) -> List<Text> {
   found.filter(casing => (not notation.parse(casing).is_empty()) catch _ { false })
 }
 
-// Returns the name, or the refusal.
-fn outcome(ion_table: Table, formula: Str) -> Text {
-  formula_lookup.find(ion_table, formula).name(ion_table) catch mistake { mistake.text() }
+fn is_named(ion_table: Table, formula: Str) -> Bool {
+  not name_or_refusal(ion_table, formula).has(':')
 }
-
-fn is_named(ion_table: Table, formula: Str) -> Bool { not outcome(ion_table, formula).has(':') }
 
 fn is_molecule(ion_table: Table, formula: Str) -> Bool {
   (formula_lookup.find(ion_table, formula).substance is :molecular(_)) catch _ { false }
@@ -101,7 +99,7 @@ test "the capitals are those that trying every casing finds" (listing: Listing, 
     ways = every_casing(dry).map(casing => casing + ending)
     meant = ways.filter(way => capitals.means_something(ion_table, way))
     left = if meant.is_empty() { ways } else { meant }
-    outcomes = Set.of(left.map(way => outcome(ion_table, way)))
+    outcomes = Set.of(left.map(way => name_or_refusal(ion_table, way)))
     may_be_salt = left.any(way => is_molecule(ion_table, way))
       and every_casing(dry).any(casing => listing.is_metal_and_anion(casing))
     is_settled = not may_be_salt and (left.size == 1 or (meant.is_empty() and outcomes.size == 1))
@@ -127,7 +125,7 @@ test "no formula that I might have meant is passed over for another" (listing: L
     for other in every_casing(dry).map(casing => casing + state).filter(way => way != formula) {
       expect not is_named(ion_table, other)
       if is_named(ion_table, formula) {
-        refusal = outcome(ion_table, other)
+        refusal = name_or_refusal(ion_table, other)
         expect not refusal.contains("settle") and not refusal.contains(" ion, and not a compound")
         expect not refusal.starts_with("brackets") and not refusal.starts_with("charge")
       }
@@ -170,7 +168,7 @@ test "brackets that are asked for get a formula in small letters named" (listing
     for anion in ion_table.anions.filter(anion => not anion.is_single_atom()) {
       (start, count) = (cation.formula(), sim.one_of([2, 3]))
       slip = read_as(ion_table, "{start}{anion.formula()}{count}".lower_ascii()) else continue
-      if outcome(ion_table, slip).contains("put {anion.formula()} in brackets") {
+      if name_or_refusal(ion_table, slip).contains("put {anion.formula()} in brackets") {
         mended = read_as(ion_table, "{start}({anion.formula()}){count}".lower_ascii())
         expect mended is some(formula) and is_named(ion_table, formula)
       }

@@ -1,12 +1,11 @@
 import sim
 import ./elements { Element }
 import ./formula_lookup
+import ./helpers { built_in }
 import ./ion_file
 import ./mistakes { Mistake }
 import ./name_lookup
 import ./prefixes { Prefixed }
-
-fn built_in() -> Table { ion_file.parse(ion_file.built_in_text()) }
 
 fn expect_pair(ion_table: Table, formula: Str, name: Str) {
   expect formula_lookup.find(ion_table, formula).name(ion_table) == name

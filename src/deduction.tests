@@ -1,12 +1,11 @@
-import ./formula_lookup
+import ./helpers { built_in, name_or_refusal }
 import ./ion_file
 
 fn name_with(table_text: Str, formula: Str) -> Text {
-  ion_table = ion_file.parse(table_text)
-  formula_lookup.find(ion_table, formula).name(ion_table) catch mistake { mistake.text() }
+  name_or_refusal(ion_file.parse(table_text), formula)
 }
 
-fn name_of(formula: Str) -> Text { name_with(ion_file.built_in_text(), formula) }
+fn name_of(formula: Str) -> Text { name_or_refusal(built_in(), formula) }
 
 test name_of {
   "Fe2(SO4)3"   => "iron(III) sulfate"

@@ -1,14 +1,10 @@
-import ./formula_lookup
-import ./ion_file
+import ./helpers { built_in, refusal_of }
 
-fn refusal_of(formula: Str) -> Text {
-  extra = "HCOO - formate\nH3O + hydronium"
-  ion_table = ion_file.parse(ion_file.built_in_text() + extra)
-  _ = formula_lookup.find(ion_table, formula) catch mistake { return mistake.text() }
-  "named"
+fn answer_to(formula: Str) -> Text {
+  refusal_of(built_in("HCOO - formate\nH3O + hydronium"), formula) else "named"
 }
 
-test refusal_of {
+test answer_to {
   "H3SO4"      => "charge: the sulfate comes to 2-, which can't be shared evenly among 3 hydrogen ions"
   "H3SO4(aq)"  => "charge: the sulfate comes to 2-, which can't be shared evenly among 3 hydrogen ions"
   "HS(aq)"     => "charge: the sulfide comes to 2-, so hydrogen would be 2+, but it can only be 1+"

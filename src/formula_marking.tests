@@ -1,8 +1,9 @@
+import ./helpers { built_in }
 import ./ion_file
 import ./name_lookup
 
 fn marks(name: Str, answer: Str) -> List<Mistake> {
-  ion_table = ion_file.parse(ion_file.built_in_text())
+  ion_table = built_in()
   mark(ion_table, name_lookup.find(ion_table, name), answer)
 }
 

@@ -1,8 +1,9 @@
 import ./formula_lookup
+import ./helpers { built_in }
 import ./ion_file
 
 fn marks(formula: Str, answer: Str) -> List<Mistake> {
-  ion_table = ion_file.parse(ion_file.built_in_text())
+  ion_table = built_in()
   mark(ion_table, formula_lookup.find(ion_table, formula), answer)
 }
 

@@ -1,30 +1,14 @@
 // Makes a slip in the wording of a name, whatever the compound, and checks that just that is
 // blamed.
 import sim
-import ./advice { built_in, draw_compounds }
 import ./compounds { Compound }
+import ./draw_helpers { draw_compounds, draw_insertion }
+import ./helpers { built_in, formula_or_refusal, name_marks }
 import ./hydrates { Water }
 import ./ion_file
-import ./ions { Table }
 import ./model { Question, choices }
 import ./name_lookup
 import ./name_marking
-
-fn lines_for(ion_table: Table, wanted: Compound, answer: Str) -> List<Text> {
-  name_marking.mark(ion_table, wanted, answer).map(mistake => mistake.text())
-}
-
-// Returns the formula, or the refusal.
-fn outcome(ion_table: Table, name: Str) -> Text {
-  name_lookup.find(ion_table, name).formula() catch mistake { mistake.text() }
-}
-
-// Puts the text before, between or after the name's words.
-fn draw_insertion(name: Str, text: Str) -> Text {
-  var words = name.words().map(word => "{word}")
-  words.insert(Sim.below(words.size + 1), text)
-  words.join(" ")
-}
 
 test "any name that ends in a state is told only that" (water: Water, noise: Text) {
   ion_table = built_in()
@@ -32,8 +16,8 @@ test "any name that ends in a state is told only that" (water: Water, noise: Tex
   for wanted in draw_compounds(ion_table, water) {
     state = sim.one_of(["(s)", " (l)", " (g) ", " (aq)", "(AQ)", " ( s )\u{a0}"])
     name = sim.one_of([wanted.name(ion_table), noise]) + state
-    expect lines_for(ion_table, wanted, name) == [line]
-    expect outcome(ion_table, name) == line
+    expect name_marks(ion_table, wanted, name) == [line]
+    expect formula_or_refusal(ion_table, name) == line
   }
 }
 
@@ -42,9 +26,11 @@ test "I'm never told where a numeral goes if my brackets hold something else" (w
   for wanted in draw_compounds(ion_table, water) {
     aside = sim.one_of(["(s)", "(l)", "(aq)", "(solid)", "(table salt)", "()", "("])
     name = draw_insertion(wanted.name(ion_table), aside)
-    lines = lines_for(ion_table, wanted, name)
+    lines = name_marks(ion_table, wanted, name)
     expect lines.size == 1 or aside == "(l)"  // After the first word, that's a numeral for 50.
-    expect (lines + [outcome(ion_table, name)]).all(line => not line.contains("numeral goes"))
+    expect (lines + [formula_or_refusal(ion_table, name)]).all(
+      line => not line.contains("numeral goes")
+    )
   }
 }
 
@@ -57,12 +43,12 @@ test "a numeral anywhere in an answer for an acid adds the acid's line, and no o
   for dry in listed {
     wanted = Compound { ..dry, water }
     numeral = sim.one_of(["(VI)", "(i)", "( XL )", "V", "iii"])
-    expect outcome(ion_table, draw_insertion(wanted.name(ion_table), numeral)) == line
+    expect formula_or_refusal(ion_table, draw_insertion(wanted.name(ion_table), numeral)) == line
 
     name = sim.one_of([wanted, dry, sim.one_of(listed)]).name(ion_table)
     answer = sim.one_of([name, name, "hydrogen sulfate"])
-    expect lines_for(ion_table, wanted, draw_insertion(answer, numeral)).sorted()
-      == (lines_for(ion_table, wanted, answer) + [line]).sorted()
+    expect name_marks(ion_table, wanted, draw_insertion(answer, numeral)).sorted()
+      == (name_marks(ion_table, wanted, answer) + [line]).sorted()
   }
 }
 
@@ -73,8 +59,8 @@ test "anhydrous changes nothing about a name that counts no water, right or wron
     right = Compound { ..sim.one_of([wanted, sim.one_of(drawn)]), water: :dry }.name(ion_table)
     slip = draw_insertion(right, sim.one_of(["(II)", "(2)", "(IIII)", "(l)", "II", "oxide"]))
     name = sim.one_of([right, slip])
-    expect lines_for(ion_table, wanted, "Anhydrous {name}") == lines_for(ion_table, wanted, name)
-    expect outcome(ion_table, "anhydrous {name}") == outcome(ion_table, name)
+    expect name_marks(ion_table, wanted, "Anhydrous {name}") == name_marks(ion_table, wanted, name)
+    expect formula_or_refusal(ion_table, "anhydrous {name}") == formula_or_refusal(ion_table, name)
   }
 }
 
@@ -84,7 +70,7 @@ test "anhydrous with a word that counts water is a slip of water" (water: Water,
   for wanted in draw_compounds(ion_table, sim.one_of([given, water])) {
     name = "anhydrous {Compound { ..wanted, water: given }.name(ion_table)}"
     expect name_marking.mark(ion_table, wanted, name).map(mistake => mistake.topic) == [:water]
-    expect outcome(ion_table, name).starts_with("water: ")
+    expect formula_or_refusal(ion_table, name).starts_with("water: ")
   }
 }
 
@@ -97,11 +83,12 @@ test "a word before a salt's right positive ion gets one line, unless it names a
   word = sim.one_of(["hydrated", "solid", "tungsten", "pentahydrate"])
   metal = name.cut(' ').0.cut('(').0
   slip = "{metal}{sim.one_of(["", "(V)", " II"])} {sim.one_of(["", "oxide", "hydrate", "rust"])}"
-  expect lines_for(ion_table, wanted, "{word} {sim.one_of([name, slip])}")
+  expect name_marks(ion_table, wanted, "{word} {sim.one_of([name, slip])}")
     == ["notation: leave out the word {word}"]
-  expect outcome(ion_table, "{word} {name}") == "ion: {word} isn't a positive ion in the table"
+  expect formula_or_refusal(ion_table, "{word} {name}")
+    == "ion: {word} isn't a positive ion in the table"
 
-  lines = lines_for(ion_table, wanted, "{sim.one_of([metal, "oxide"])} {name}")
+  lines = name_marks(ion_table, wanted, "{sim.one_of([metal, "oxide"])} {name}")
   expect not lines.is_empty() and lines.all(line => not line.contains("leave out"))
 }
 
@@ -130,8 +117,8 @@ test "I'm only told where a numeral goes if I have one, and it isn't right after
     var pieces = List.filled_by(Sim.below(5), _ => sim.one_of(Piece.all))
     if Sim.below(4) > 0 { pieces.insert(Sim.below(pieces.size + 1), :numeral) }
     name = pieces.map(piece => piece.text).join(" ")
-    lines =
-      drawn.flat_map(wanted => lines_for(ion_table, wanted, name)) + [outcome(ion_table, name)]
+    lines = drawn.flat_map(wanted => name_marks(ion_table, wanted, name))
+      + [formula_or_refusal(ion_table, name)]
     if lines.any(line => line.contains("numeral goes")) {
       expect pieces.find(:numeral) is some(at) and (at == 0 or not pieces[at - 1].is_metal)
     }
@@ -148,11 +135,11 @@ test "hydrate after any positive ion gets the lines of any other unlisted word" 
   start = sim.one_of(["", "anhydrous "]) + metal + sim.one_of(["", "(II)", " (iii)"])
   for name in [question.names()[0], "formic acid{water.name_ending()}", "carbon dioxide"] {
     wanted = name_lookup.find(ion_table, name)
-    expect lines_for(ion_table, wanted, "{start} hydrate")
-      == lines_for(ion_table, wanted, "{start} hydrite")
+    expect name_marks(ion_table, wanted, "{start} hydrate")
+      == name_marks(ion_table, wanted, "{start} hydrite")
         .map(line => line.replace("hydrite", "hydrate"))
   }
 
-  expect outcome(ion_table, "{start} hydrate")
-    == outcome(ion_table, "{start} hydrite").replace("hydrite", "hydrate")
+  expect formula_or_refusal(ion_table, "{start} hydrate")
+    == formula_or_refusal(ion_table, "{start} hydrite").replace("hydrite", "hydrate")
 }

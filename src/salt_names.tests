@@ -1,7 +1,7 @@
-import ./ion_file
+import ./helpers { built_in }
 
 fn formula_of(name: Str) -> Text {
-  ion_table = ion_file.parse(ion_file.built_in_text())
+  ion_table = built_in()
   parse(ion_table, wording.parse(ion_table, name)).formula() catch mistake { mistake.text() }
 }
 

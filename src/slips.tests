@@ -1,12 +1,12 @@
 // Makes one kind of slip in a right formula, and checks that it gets that label and no other.
 import sim
-import ./advice { built_in, draw_compounds }
 import ./compounds { Compound }
+import ./draw_helpers { draw_compounds, draw_miscased }
 import ./formula_lookup
 import ./formula_marking
+import ./helpers { built_in, formula_marks, refusal_of }
 import ./hydrates { Water }
 import ./ion_file
-import ./ions { Table }
 import ./mistakes { Mistake, Topic }
 import ./model { Hydrate, Negative, Pair, Question, choices, counted }
 import ./molecule_model { Binary }
@@ -187,8 +187,7 @@ test "any other negative ion is told that it comes second" (question: Question) 
   wanted = name_lookup.find(ion_table, question.names()[0])
   (start, end) = draw_right(question.pair)
   answer = end.text() + start.text() + question.water.draw_ending()
-  expect formula_marking.mark(ion_table, wanted, answer).map(mistake => mistake.text())
-    == ["ion: the positive ion is written first"]
+  expect formula_marks(ion_table, wanted, answer) == ["ion: the positive ion is written first"]
 }
 
 // Returns the ways to write several of a group without brackets around just the group.
@@ -198,19 +197,13 @@ fn Written.unbracketed(self) -> List<Text> {
   ["{@formula}{@count}", "({@formula}{@count})", multiplied, "({multiplied})"]
 }
 
-// Returns none if the formula is named.
-fn refusal_of(ion_table: Table, formula: Str) -> Text? {
-  _ = formula_lookup.find(ion_table, formula) catch mistake { return mistake.message }
-  none
-}
-
 test "if a refusal asks for brackets around my negative ion, they get it named" (
   question: Question,
 ) {
   ion_table = ion_file.parse(question.listing().text())
   negative = question.pair.negative
   if not negative.is_group { return }
-  advice = "for more than one {choices(negative.words)[0]} ion"
+  advice = "brackets: for more than one {choices(negative.words)[0]} ion"
   (positive_ion, negative_ion) = draw_right(question.pair)
   start = Written { ..positive_ion, count: sim.one_of([positive_ion.count, 1 + Sim.below(4)]) }
   is_negative_first = negative.may_come_first() and Sim.below(2) == 0
@@ -238,26 +231,10 @@ test "if a refusal asks for brackets around my negative ion, they get it named" 
   }
 }
 
-// Changes the case of one letter, and of each of the others one time in four.
-fn draw_miscased(formula: Str) -> Text {
-  letters = List.filled_by(formula.size, at => at).filter(at => formula[at].is_letter())
-  chosen = sim.one_of(letters)
-  var bytes = copy formula.bytes
-  for at in letters {
-    if at == chosen or Sim.below(4) == 0 { bytes[at] ^= 0x20 }
-  }
-
-  bytes.into_text() else panic("only ASCII letters were changed")
-}
-
 test "a letter in the wrong case is a slip of symbol" (question: Question, molecule: Binary) {
   answer = draw_miscased(sim.one_of(question.pair.formulas()))
   expect salt_labels(question, answer) == [:symbol]
   expect labels(question, molecule.names()[0], draw_miscased(molecule.formula())) == [:symbol]
-}
-
-fn lines_for(ion_table: Table, wanted: Compound, answer: Str) -> List<Text> {
-  formula_marking.mark(ion_table, wanted, answer).map(mistake => mistake.text())
 }
 
 test "a state or a slip of case gets the same lines in a hydrate as in the dry compound" (
@@ -269,9 +246,10 @@ test "a state or a slip of case gets the same lines in a hydrate as in the dry c
     whole = formula + water.draw_ending()
     wanted = Compound { ..dry, water: hydrates.split_formula(whole).1 }
     state = sim.one_of(["(s)", " (l)", "(g) ", "(aq)", "(aq)(aq)"])
-    expect lines_for(ion_table, wanted, whole + state) == lines_for(ion_table, dry, formula + state)
-    expect lines_for(ion_table, wanted, draw_miscased(whole))
-      == lines_for(ion_table, dry, draw_miscased(formula))
+    expect formula_marks(ion_table, wanted, whole + state)
+      == formula_marks(ion_table, dry, formula + state)
+    expect formula_marks(ion_table, wanted, draw_miscased(whole))
+      == formula_marks(ion_table, dry, draw_miscased(formula))
   }
 }
 
@@ -282,7 +260,7 @@ test "if a state or letter case is all that's wrong, my water isn't blamed" (wat
     (formula, ending) = (wanted.substance.formula(), water.formula_ending())
     right = sim.one_of([formula + ending + state, formula + state + ending])
     slip = sim.one_of([right, draw_miscased(right), right.lower_ascii(), right.upper_ascii()])
-    lines = lines_for(ion_table, wanted, slip) + [refusal_of(ion_table, slip) else ""]
+    lines = formula_marks(ion_table, wanted, slip) + [refusal_of(ion_table, slip) else ""]
     expect lines.all(line => not line.starts_with("water"))
   }
 }

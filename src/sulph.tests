@@ -5,6 +5,7 @@ import ./acid_names
 import ./acids
 import ./command_helpers { prints, refuses, run }
 import ./formula_lookup
+import ./helpers { built_in }
 import ./ion_file
 import ./name_lookup
 import ./name_marking
@@ -22,7 +23,7 @@ test "a name may be spelled with sulph, and is still written with sulf" with sce
 }
 
 test "every built-in name with sulf means the same with sulph" {
-  ion_table = ion_file.parse(ion_file.built_in_text())
+  ion_table = built_in()
   of_salts = ion_table.cations.flat_map(cation => {
     start = salt_names.cation_name(ion_table, cation)
     ion_table.anions.flat_map(anion => anion.names().map(end => "{start} {end}"))

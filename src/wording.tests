@@ -1,4 +1,4 @@
-import ./advice { built_in }
+import ./helpers { built_in }
 import ./mistakes { Topic }
 
 fn topic_of(text: Str) -> Topic? {
