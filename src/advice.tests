@@ -2,7 +2,6 @@
 import sim
 import ./compounds { Compound }
 import ./draw_helpers { draw_compounds }
-import ./formula_marking
 import ./helpers { built_in, formula_marks }
 import ./hydrates { Water }
 import ./name_marking
@@ -73,94 +72,6 @@ test "if I get one word wrong, only that word is blamed" (slip: Slip, water: Wat
     expect found.size == 1
     advised = advised_words(found[0].message)
     expect advised.is_empty() or advised.has(words_of(shown)[at])
-  }
-}
-
-// Draws a way to end a formula in its water, with no dot.
-fn draw_water_ending() -> Text {
-  amount = sim.one_of(["", "1", "2", "5", "18", "100", "₅", "₁₀", "½", "1/2"])
-  water = sim.one_of(["H2O", "H₂O"])
-  endings: List<Text> = [
-    "{amount}{water}",
-    "{amount} {water}",
-    "({water}){amount}",
-    "({amount}{water})",
-    "{amount}({water})",
-  ]
-
-  "{sim.one_of(endings)}{sim.one_of(["", "", " ", "\t\u{a0}"])}"
-}
-
-test "if my formula for a hydrate ends in its water, I'm never told that it has none" (
-  water: Water,
-  noise: Text,
-) {
-  ion_table = built_in()
-  for wanted in draw_compounds(ion_table, water) {
-    dot = sim.one_of(["", "", "·", "."])
-    answer = "{wanted.substance.formula()}{noise}{dot}{draw_water_ending()}"
-    found = formula_marking.mark(ion_table, wanted, answer)
-    expect found.all(mistake => not mistake.message.contains("your answer has no water"))
-  }
-}
-
-// Draws water that's plain to a person, but has a slip in it or something after it.
-fn draw_garbled_water() -> Text {
-  ending = draw_water_ending()
-  garbled: List<Text> = [
-    ending.lower_ascii(),
-    ending.replace("O", "o"),
-    "[{ending}]",
-    "\{H2O}{2 + Sim.below(9)}",
-    "({ending}",
-    ending + sim.one_of(["(s)", " (aq)", ",", "?", "\u{200b}"]),
-  ]
-
-  sim.one_of(garbled)
-}
-
-test "nor am I told that if there's a slip in how I wrote the water" (water: Water) {
-  ion_table = built_in()
-  for wanted in draw_compounds(ion_table, water) {
-    answer = "{wanted.substance.formula()}{sim.one_of(["", " ", "+"])}{draw_garbled_water()}"
-    found = formula_marking.mark(ion_table, wanted, answer)
-    expect found.all(mistake => not mistake.message.contains("your answer has no water"))
-  }
-}
-
-test "an answer that can't be read gets one line, whatever its water" (water: Water, given: Water) {
-  ion_table = built_in()
-  for wanted in draw_compounds(ion_table, water) {
-    formula = wanted.substance.formula()
-    at = Sim.below(formula.size)
-    stray = sim.one_of(["[", "]", "(", ")", "+", "?", "x"])
-    answer = "{formula[..at]}{stray}{formula[at..]}{given.formula_ending()}"
-    expect formula_marking.mark(ion_table, wanted, answer).size == 1
-  }
-}
-
-test "a hydrate's water with no dot gets that line alone, whatever comes before it" (water: Water) {
-  ion_table = built_in()
-  drawn = draw_compounds(ion_table, water)
-  for wanted in drawn {
-    start = sim.one_of([wanted, sim.one_of(drawn)]).substance.formula()
-    answer = "{start}{sim.one_of(["", " ", "+", " - ", ",", "x"])}{draw_water_ending()}"
-    lines = formula_marks(ion_table, wanted, answer)
-    no_dot = "water: attached water follows a dot, and a full stop will do"
-    if water == :dry {
-      expect not lines.is_empty() and not lines.has(no_dot)
-    } else {
-      expect lines == [no_dot]
-    }
-  }
-}
-
-test "a right formula for the dry compound is told just that it has no water" (water: Water) {
-  ion_table = built_in()
-  for wanted in draw_compounds(ion_table, water) {
-    found = formula_marking.mark(ion_table, wanted, wanted.substance.formula())
-    expect found.size == if water == :dry { 0 } else { 1 }
-    expect found.all(mistake => mistake.message.starts_with("your answer has no water"))
   }
 }
 

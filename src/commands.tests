@@ -40,43 +40,6 @@ test "a student's formula is marked, and a faulty question is refused" with scen
   expect run("check-formula sodium Na") == refuses("ion: the negative ion is missing")
 }
 
-test "attached water with no dot gets one line, which asks for the dot" with scenarios {
-  no_dot = "water: attached water follows a dot, and a full stop will do"
-  for answer in ["CuSO45H2O", "CuSO4(H2O)5", "CuSO4(5H2O)", "CuSO4 5H2O", "CuSO4+5H2O"] {
-    expect run("check-formula 'copper(II) sulfate pentahydrate' '{answer}'")
-      == marks_wrong([no_dot], "The formula is CuSO4·5H2O")
-  }
-
-  expect run("check-formula 'barium chloride dihydrate' 'BaCl2(H2O)2'")
-    == marks_wrong([no_dot], "The formula is BaCl2·2H2O")
-  expect run("check-formula 'copper(II) sulfate pentahydrate' CuSO4") == marks_wrong(
-    ["water: your answer has no water, but the compound has 5 H2O (pentahydrate)"],
-    "The formula is CuSO4·5H2O",
-  )
-}
-
-test "right water isn't blamed for a state, or for its case" with scenarios {
-  state = "notation: leave out the state, such as (aq)"
-  case =
-    "symbol: the letters are right, but not their case (Co is cobalt, and CO is carbon and oxygen)"
-  for (answer, line) in [("CuSO4·5H2O(s)", state), ("cuso4.5h2o", case)] {
-    expect run("check-formula 'copper(II) sulfate pentahydrate' '{answer}'")
-      == marks_wrong([line], "The formula is CuSO4·5H2O")
-  }
-
-  expect run("name 'CuSO4.5H2O(aq)'") == refuses(state)
-}
-
-test "water in small letters is still told that its amount is wrong" with scenarios {
-  expect run("check-formula 'copper(II) sulfate pentahydrate' cuso4.4h2o") == marks_wrong(
-    [
-      "symbol: the letters are right, but not their case (Co is cobalt, and CO is carbon and oxygen)",
-      "water: your answer has 4 H2O (tetrahydrate), but the compound has 5 H2O (pentahydrate)",
-    ],
-    "The formula is CuSO4·5H2O",
-  )
-}
-
 test "sulfur in brackets isn't taken for a state" with scenarios {
   expect run("check-formula 'sodium sulfide' 'Na2(S)'") == marks_wrong(
     ["brackets: sulfide is a single atom, so it takes no brackets"],

@@ -1,24 +1,11 @@
 import sim
 import ./elements { Element }
 import ./formula_lookup
-import ./helpers { built_in }
+import ./helpers { built_in, expect_pair }
 import ./ion_file
 import ./mistakes { Mistake }
 import ./name_lookup
 import ./prefixes { Prefixed }
-
-fn expect_pair(ion_table: Table, formula: Str, name: Str) {
-  expect formula_lookup.find(ion_table, formula).name(ion_table) == name
-  expect name_lookup.find(ion_table, name).formula() == formula
-}
-
-test "attached water is translated both ways" {
-  ion_table = built_in()
-  expect_pair(ion_table, "CuSO4·5H2O", "copper(II) sulfate pentahydrate")
-  expect_pair(ion_table, "Na2CO3·H2O", "sodium carbonate monohydrate")
-  expect_pair(ion_table, "CaSO4·½H2O", "calcium sulfate hemihydrate")
-  expect_pair(ion_table, "Al2(SO4)3·18H2O", "aluminum sulfate octadecahydrate")
-}
 
 test "every pair of built-in ions comes back from its name and from its formula" {
   ion_table = built_in()

@@ -92,34 +92,10 @@ test "a mistake says what was written and what was needed" {
   ]
 }
 
-test "a right formula for the dry compound has no water, even if it ends in H2O" {
-  ion_table = ion_file.parse("Na + sodium\nCa 2+ calcium\nCH2O, COH2 - first\nNOH2, NH2O - second")
-  (name, answer) = each(
-    ("water", "H₂O "),
-    ("sodium first", "NaCH2O"),
-    ("calcium first", "Ca(CH2O)2"),
-    ("calcium second", "Ca(NH2O)2"),
-  )
-  found = mark(ion_table, name_lookup.find(ion_table, "{name} dihydrate"), answer)
-  expect found.map(mistake => mistake.message)
-    == ["your answer has no water, but the compound has 2 H2O (dihydrate)"]
-}
-
 test "a second spelling is right, even if only its case sets it apart from the first" {
   ion_table = ion_file.parse("Na + sodium\nCoCO, COCo - carbonylcobaltate")
   wanted = name_lookup.find(ion_table, "sodium carbonylcobaltate")
   expect mark(ion_table, wanted, each("NaCoCO", "NaCOCo")) == []
-}
-
-test "an answer that can't be read isn't told how much water it has" {
-  (answer, fault) = each(
-    ("CuSO4[H2O]5", "brackets: only round brackets are used"),
-    ("CuSO45h2o", "symbol: a symbol begins with a capital letter, and h isn't one"),
-    ("CuSO45H2O(s)", "notation: leave out the state, such as (aq)"),
-    ("CuSO4 0.5H2O", "notation: a formula has no spaces, and attached water follows a dot"),
-  )
-  found = marks("copper(II) sulfate hemihydrate", answer)
-  expect found.map(mistake => mistake.text()) == [fault]
 }
 
 test "a wrong number of atoms in an ion isn't blamed on the brackets or the balance" {

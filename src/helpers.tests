@@ -33,3 +33,9 @@ pub fn formula_marks(ion_table: Table, wanted: Compound, answer: Str) -> List<Te
 pub fn name_marks(ion_table: Table, wanted: Compound, answer: Str) -> List<Text> {
   name_marking.mark(ion_table, wanted, answer).map(mistake => mistake.text())
 }
+
+// Expects the formula and the name to translate into each other.
+pub fn expect_pair(ion_table: Table, formula: Str, name: Str) {
+  expect formula_lookup.find(ion_table, formula).name(ion_table) == name
+  expect name_lookup.find(ion_table, name).formula() == formula
+}

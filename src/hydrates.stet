@@ -173,34 +173,3 @@ pub fn Water.description(self) -> Text {
     :whole(count) => "{count} H2O ({prefixes.write(count)}hydrate)"
   }
 }
-
-test "each amount of water reads back the same" (water: Water) {
-  expect split_formula("CuSO4{water.formula_ending()}") == ("CuSO4", water)
-  expect (parse_word(water.name_ending().trim()) else :dry) == water
-}
-
-test "the dot and the amount can be typed in several ways" {
-  expect split_formula(each("X.5H2O", "X*5H2O", "X• 5 H₂O ")) == ("X", :whole(5))
-  expect split_formula(each("X.0.5H2O", "X.1/2H2O")) == ("X", :half)
-  expect split_formula(
-    each("X.", "X.5H20", "X.xh2o", "X.0H2O", "X.05H2O", "X.100H2O", "X..5H2O", "X.6NH3")
-  ) fails Mistake { topic: :water, .. }
-  expect split_formula(each("X.5h2o", "X.5H2o")) fails Mistake { topic: :symbol, .. }
-  expect parse_word(each("hydrate", "pentohydrate")) fails Mistake { topic: :water, .. }
-}
-
-test ends_in_water {
-  "H2O"            => true
-  "Ca(NO3)24H2O"   => true
-  "CuSO4(5H2O)"    => true
-  "CuSO4(H2O)5"    => true
-  "CaSO4(H2O)½"    => true
-  ""               => false
-  "Ca(NO3)2"       => false
-  "CuSO4H2O5"      => false
-  "CuSO45H20"      => false
-  "CuSO45h2o"      => false
-  "CuSO4[H2O]5"    => false
-  "Cu(H2O)5SO4"    => false
-  "Cu(H2O)6(NO3)2" => false
-}

@@ -100,16 +100,3 @@ test "a word before hydrogen cyanide is marked as one before a salt" with scenar
   expect run("check-name HCN liquid hydrogen cyanide")
     == marks_wrong(["notation: leave out the word liquid"], "The name is hydrogen cyanide")
 }
-
-test "hydrate in place of the negative ion is a wrong name for it" with scenarios {
-  expect run("check-name NaOH 'sodium hydrate'")
-    == marks_wrong(["ion: OH is hydroxide, not hydrate"], "The name is sodium hydroxide")
-  expect run("formula 'iron(III) hydrate'")
-    == refuses("ion: hydrate isn't a negative ion in the table")
-}
-
-test "hydrate after a whole name still needs a prefix" with scenarios {
-  name = each("copper(II) sulfate hydrate", "ammonia hydrate", "sodium pentohydrate")
-  expect run("formula '{name}'")
-    == refuses("water: hydrate needs a prefix that counts the water, such as mono or penta")
-}

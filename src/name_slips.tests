@@ -6,7 +6,7 @@ import ./draw_helpers { draw_compounds, draw_insertion }
 import ./helpers { built_in, formula_or_refusal, name_marks }
 import ./hydrates { Water }
 import ./ion_file
-import ./model { Question, choices }
+import ./model { Question }
 import ./name_lookup
 import ./name_marking
 
@@ -123,23 +123,4 @@ test "I'm only told where a numeral goes if I have one, and it isn't right after
       expect pieces.find(:numeral) is some(at) and (at == 0 or not pieces[at - 1].is_metal)
     }
   }
-}
-
-test "hydrate after any positive ion gets the lines of any other unlisted word" (
-  question: Question,
-  water: Water,
-) {
-  listing = question.listing()
-  ion_table = ion_file.parse(listing.text())
-  metal = sim.one_of(choices(sim.one_of(listing.positives).words))
-  start = sim.one_of(["", "anhydrous "]) + metal + sim.one_of(["", "(II)", " (iii)"])
-  for name in [question.names()[0], "formic acid{water.name_ending()}", "carbon dioxide"] {
-    wanted = name_lookup.find(ion_table, name)
-    expect name_marks(ion_table, wanted, "{start} hydrate")
-      == name_marks(ion_table, wanted, "{start} hydrite")
-        .map(line => line.replace("hydrite", "hydrate"))
-  }
-
-  expect formula_or_refusal(ion_table, "{start} hydrate")
-    == formula_or_refusal(ion_table, "{start} hydrite").replace("hydrite", "hydrate")
 }

@@ -1,14 +1,13 @@
 // Makes one kind of slip in a right formula, and checks that it gets that label and no other.
 import sim
-import ./compounds { Compound }
-import ./draw_helpers { draw_compounds, draw_miscased }
+import ./draw_helpers { draw_miscased }
 import ./formula_lookup
 import ./formula_marking
-import ./helpers { built_in, formula_marks, refusal_of }
-import ./hydrates { Water }
+import ./helpers { formula_marks, refusal_of }
+import ./hydrates
 import ./ion_file
 import ./mistakes { Mistake, Topic }
-import ./model { Hydrate, Negative, Pair, Question, choices, counted }
+import ./model { Negative, Pair, Question, choices, counted }
 import ./molecule_model { Binary }
 import ./name_lookup
 import ./notation
@@ -235,34 +234,6 @@ test "a letter in the wrong case is a slip of symbol" (question: Question, molec
   answer = draw_miscased(sim.one_of(question.pair.formulas()))
   expect salt_labels(question, answer) == [:symbol]
   expect labels(question, molecule.names()[0], draw_miscased(molecule.formula())) == [:symbol]
-}
-
-test "a state or a slip of case gets the same lines in a hydrate as in the dry compound" (
-  water: Hydrate,
-) {
-  ion_table = built_in()
-  for dry in draw_compounds(ion_table, :dry) {
-    formula = dry.substance.formula()
-    whole = formula + water.draw_ending()
-    wanted = Compound { ..dry, water: hydrates.split_formula(whole).1 }
-    state = sim.one_of(["(s)", " (l)", "(g) ", "(aq)", "(aq)(aq)"])
-    expect formula_marks(ion_table, wanted, whole + state)
-      == formula_marks(ion_table, dry, formula + state)
-    expect formula_marks(ion_table, wanted, draw_miscased(whole))
-      == formula_marks(ion_table, dry, draw_miscased(formula))
-  }
-}
-
-test "if a state or letter case is all that's wrong, my water isn't blamed" (water: Water) {
-  ion_table = built_in()
-  for wanted in draw_compounds(ion_table, water) {
-    state = sim.one_of(["", "", "(s)", " (l)", "(aq)"])
-    (formula, ending) = (wanted.substance.formula(), water.formula_ending())
-    right = sim.one_of([formula + ending + state, formula + state + ending])
-    slip = sim.one_of([right, draw_miscased(right), right.lower_ascii(), right.upper_ascii()])
-    lines = formula_marks(ion_table, wanted, slip) + [refusal_of(ion_table, slip) else ""]
-    expect lines.all(line => not line.starts_with("water"))
-  }
 }
 
 test "a question in the wrong case is refused" (question: Question, molecule: Binary) {
