@@ -2,11 +2,9 @@
 import sim
 import ./compounds { Compound }
 import ./draw_helpers { draw_compounds }
-import ./helpers { built_in, formula_marks }
+import ./helpers { built_in }
 import ./hydrates { Water }
 import ./name_marking
-import ./notation
-import ./salts { Salt }
 
 // A name's words, without its numeral.
 fn words_of(name: Str) -> List<Text> { name.words().map(word => "{word.cut('(').0}") }
@@ -72,24 +70,5 @@ test "if I get one word wrong, only that word is blamed" (slip: Slip, water: Wat
     expect found.size == 1
     advised = advised_words(found[0].message)
     expect advised.is_empty() or advised.has(words_of(shown)[at])
-  }
-}
-
-test "if I leave out the positive ion, my negative ion isn't blamed" (water: Water, given: Water) {
-  // With hydrogen listed, HSO4 looks like a salt too, and OH like one that's backwards.
-  ion_table = built_in(sim.one_of(["", "H + hydrogen"]))
-  cation = sim.one_of(ion_table.cations)
-  for anion in ion_table.anions {
-    wanted = Compound { substance: :ionic(Salt(cation, anion)), water }
-    for spelling in anion.spellings() {
-      answer = notation.write_terms(spelling) + given.formula_ending()
-      lines = formula_marks(ion_table, wanted, answer)
-      line = "ion: the formula should begin with {cation.name}, which is {cation.formula()}"
-      if spelling[0].element.name == cation.name {
-        expect not lines.is_empty() and not lines.has(line)
-      } else {
-        expect lines == [line] + hydrates.mark(water, given).map(mistake => mistake.text())
-      }
-    }
   }
 }

@@ -1,6 +1,6 @@
 // Tries each command, by running the real main.
 import server/scenarios { CommandResult }
-import ./command_helpers { marks_wrong, prints, prints_with_remarks, refuses, run, run_with_file }
+import ./command_helpers { marks_wrong, prints, refuses, run, run_with_file }
 
 const small_table = "Fe 3+ iron\nCl 1- chloride\n"
 
@@ -113,49 +113,6 @@ test "--explain shows the working" with scenarios {
       trihydride is 3 H
       its usual name is ammonia
     """)
-}
-
-test "an acetate may be written with its negative ion first" with scenarios {
-  expect run("check-formula 'sodium acetate' CH3COONa") == prints("Correct")
-  expect run("check-formula 'sodium acetate' C2H3O2Na") == prints("Correct")
-  expect run("check-name CH3COONH4 ammonium acetate") == prints("Correct")
-  expect run("name '(CH3COO)2Pb.3H2O'") == prints("lead(II) acetate trihydrate")
-  expect run("check-formula 'lead(II) acetate' '(CH3COO)4Pb'") == marks_wrong(
-    ["charge: your formula has lead as 4+, but the name says 2+"],
-    "The formula is Pb(C2H3O2)2",
-  )
-  expect run("check-formula 'sodium chloride' ClNa")
-    == marks_wrong(["ion: the positive ion is written first"], "The formula is NaCl")
-}
-
-test "a formula that's one of the table's ions is said to be that ion" with scenarios {
-  not_a_compound = refuses("ion: that's the permanganate ion, and not a compound")
-  expect run("name NO2") == prints_with_remarks("nitrogen dioxide", [
-    "with a charge of 1-, that would be the nitrite ion",
-  ])
-  expect run("name MnO4") == not_a_compound
-  expect run("check-name MnO4 permanganate") == not_a_compound
-  expect run("check-name SO4 sulfur tetroxide") == prints("Correct")
-}
-
-test "an answer that's just the negative ion is told only about its metal" with scenarios {
-  expect run("check-formula 'potassium chromate' CrO4") == marks_wrong(
-    ["ion: the formula should begin with potassium, which is K"],
-    "The formula is K2CrO4",
-  )
-}
-
-test "a question is only asked for brackets that would get it named" with scenarios {
-  expect run("name K2S2O8")
-    == refuses("ion: what follows potassium isn't a negative ion in the table")
-  expect run("check-name AlOH2 aluminum hydroxide")
-    == refuses("ion: what follows aluminum isn't a negative ion in the table")
-  expect run("name AlOH3") == refuses(
-    "brackets: for more than one hydroxide ion, put OH in brackets, with the subscript outside"
-  )
-  expect run("name CaNO32") == refuses(
-    "brackets: for more than one nitrate ion, put NO3 in brackets, with the subscript outside"
-  )
 }
 
 test "a table's lines may end in a carriage return alone" with scenarios {

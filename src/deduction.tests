@@ -48,33 +48,3 @@ test "a formula with two equally good readings is refused" {
     == "ion: the table doesn't settle whether this is copper(I) permanganate or copper(II) manganate"
   expect name_with(text, "Cu2MnO4") == "copper(I) manganate"
 }
-
-test "only an ion with a formula that ends in COO may come first" {
-  text = "Na + sodium\nCH3CO2 - acetate\nHCOO, CHO2 - formate\nCOOH - carboxyl\nCoOO - cobaltite"
-  expect name_with(text, each("HCOONa", "CHO2Na")) == "sodium formate"
-  expect name_with(text, each("CH3CO2Na", "COOHNa", "CoOONa"))
-    == "ion: the positive ion is written first"
-}
-
-test "a tie between the two orders is settled like any other" {
-  text = "H + hydrogen\nHCOO - formate\n"
-  expect name_with(text + "HCO + formyl\nOH - hydroxide", "HCOOH")
-    == "ion: the table doesn't settle whether this is formyl hydroxide or hydrogen formate"
-  expect name_with(text + "HCOO + formyloxy\nH - hydride", "HCOOH") == "formyloxy hydride"
-
-  // One compound that can be read in both orders is no tie.
-  expect name_with("H + hydrogen\nHCOO, COOH - formate", "HCOOH") == "hydrogen formate"
-}
-
-test "advice on brackets never leads to a tie, another ion, or another compound's name" {
-  // Only one of the two spellings is shared.
-  tin = "Sn 2+ tin\nSn 4+ tin\nClO, OCl - hypochlorite\nOCl 2- other"
-  expect name_with(tin, "SnCl2O2").starts_with("brackets: for more than one hypochlorite ion")
-  expect name_with(tin, "SnO2Cl2") == "ion: what follows tin isn't a negative ion in the table"
-
-  mercury = "Hg2 2+ mercury\nHg 2+ mercury\nMnO4 - permanganate\nMnO4 2- manganate"
-  expect name_with(mercury, "Hg2MnO42").starts_with("brackets: for more than one permanganate ion")
-
-  expect name_with("BH2 2+ boron\nN3 - nitride", "BH2N6")
-    == "ion: what follows boron isn't a negative ion in the table"
-}

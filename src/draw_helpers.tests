@@ -5,6 +5,7 @@ import ./elements { Element }
 import ./formula_lookup
 import ./hydrates { Water }
 import ./ions { Table }
+import ./model { Pair, Question, choices, counted }
 import ./name_lookup
 import ./notation
 import ./salts { Salt }
@@ -56,4 +57,71 @@ pub fn draw_insertion(name: Str, text: Str) -> Text {
   var words = name.words().map(word => "{word}")
   words.insert(Sim.below(words.size + 1), text)
   words.join(" ")
+}
+
+// One ion as a student writes it.
+pub data Written { formula: Text, count: Int, is_group: Bool }
+
+pub fn Written.needs_brackets(self) -> Bool { @is_group and @count > 1 }
+
+pub fn Written.text(self) -> Text { counted(@formula, @count, @needs_brackets()) }
+
+// Writes a compound rightly, in any of its spellings.
+pub fn draw_right(pair: Pair) -> (Written, Written) {
+  Pair { positive, negative } = pair
+  (positives, negatives) = pair.counts()
+  (
+    Written {
+      formula: sim.one_of(choices(positive.formulas)),
+      count: positives,
+      is_group: positive.is_group,
+    },
+    Written {
+      formula: sim.one_of(choices(negative.formulas)),
+      count: negatives,
+      is_group: negative.is_group,
+    },
+  )
+}
+
+// Returns the compounds that differ from the question's only in the metal's charge.
+pub fn with_other_charges(question: Question) -> List<Pair> {
+  metal = choices(question.pair.positive.words)[0]
+  question.listing().positives
+    .filter(ion => ion != question.pair.positive and choices(ion.words)[0] == metal)
+    .map(positive => Pair { ..question.pair, positive })
+}
+
+// Returns the group with each of its subscripts changed, in turn, to each number up to 9.
+pub fn miscounted(group: Str) -> List<Text> {
+  var ways = List<Text>()
+  for at in 1..group.size {
+    if not group[at].is_digit() { continue }
+    for count in 1..=9 {
+      ways.push(counted(group[..at], count, false) + group[at + 1..])
+    }
+  }
+
+  ways
+}
+
+// Returns each way to bracket an ion wrongly, while keeping its atoms.
+pub fn Written.misbracketed(self) -> List<Text> {
+  digits = counted("", @count, false)
+  var ways: List<Text> = [
+    "[{@formula}]{digits}",
+    "({@formula}{digits}",
+    "{@formula}){digits}",
+    "(({@formula})){digits}",
+  ]
+  ways.push(counted(@formula, @count, not @needs_brackets()))
+  if @count > 1 { ways.push("({@formula}{digits})") }
+  ways
+}
+
+// Returns the ways to write several of a group without brackets around just the group.
+pub fn Written.unbracketed(self) -> List<Text> {
+  terms = notation.parse(@formula).flat_map(part => part.terms())
+  multiplied = terms.map(term => "{term.element.symbol}{term.count * @count}").join("")
+  ["{@formula}{@count}", "({@formula}{@count})", multiplied, "({multiplied})"]
 }

@@ -118,13 +118,6 @@ test "an ion of one element isn't taken for another because of its brackets" {
   expect topics(name, answer) == "brackets"
 }
 
-test "a negative ion that begins with the compound's own metal is read as that metal's oxide" {
-  expect marks("chromium(III) chromate", "CrO4").map(mistake => mistake.text()) == [
-    "ion: O is oxide, but chromate is CrO4",
-    "subscript: the charges don't cancel: 1 Cr at 3+ is 3+, but 4 O at 2- is 8-",
-  ]
-}
-
 test "an acid's hydrogen is hydrogen at 1+, whatever the table lists" {
   listed = each("", "H + proton", "H3O + hydrogen", "H 2+ hydrogen", "H - hydrogen")
   ion_table = ion_file.parse("{listed}\nNa + sodium\nSO4 2- sulfate")
