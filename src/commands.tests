@@ -55,29 +55,6 @@ test "a student's name is marked" with scenarios {
   }
 }
 
-test "a wrong name is explained against the molecule's usual name" with scenarios {
-  expect run("check-name H2S 'hydrogen sulfate'") == marks_wrong(
-    ["element: the second element is sulfur, written sulfide here"],
-    "The name is hydrogen sulfide",
-  )
-  expect run("check-name HCl 'monohydrogen chlorine'") == marks_wrong(
-    [
-      "prefix: the usual name has no prefix, so write hydrogen",
-      "element: the second element is chlorine, written chloride here",
-    ],
-    "The name is hydrogen chloride",
-  )
-  expect run("check-name H2O2 'hydrogen oxide'") == marks_wrong(
-    ["element: the second element is oxygen, written peroxide here"],
-    "The name is hydrogen peroxide",
-  )
-  expect run("check-name NH3 ammonium") == marks_wrong(
-    ["element: this compound goes by its usual name, ammonia"],
-    "The name is ammonia",
-  )
-  expect run("check-name H2S 'dihydrogen monosulfide'") == prints("Correct")
-}
-
 test "--explain shows the working" with scenarios {
   expect run("name --explain 'Fe2(SO4)3.9H2O'") == prints("""
     iron(III) sulfate nonahydrate

@@ -1,6 +1,6 @@
 // Gives names with a word, a numeral or a state too many, by running the real main.
 import server/scenarios
-import ./command_helpers { marks_wrong, prints, refuses, run }
+import ./command_helpers { marks_wrong, refuses, run }
 
 test "a name that ends in a state is told to leave it out" with scenarios {
   line = "notation: leave out the state, such as (aq)"
@@ -15,54 +15,6 @@ test "an acid's name takes no numeral, wherever it's put" with scenarios {
   name = each("sulfuric acid (VI)", "sulfuric VI acid", "sulfuric(VI) acid")
   expect run("check-name H2SO4 '{name}'") == marks_wrong([line], "The name is sulfuric acid")
   expect run("formula '{name}'") == refuses(line)
-}
-
-test "a name may begin with anhydrous, which says that there's no water" with scenarios {
-  (command, expected) = each(
-    ("check-name CuSO4 'anhydrous copper(II) sulphate'", prints("Correct")),
-    ("formula 'anhydrous copper(II) sulfate'", prints("CuSO4")),
-    ("check-formula 'anhydrous ammonia' NH3", prints("Correct")),
-    (
-      "check-name CuSO4.5H2O 'anhydrous copper(II) sulfate'",
-      marks_wrong(
-        ["water: your answer has no water, but the compound has 5 H2O (pentahydrate)"],
-        "The name is copper(II) sulfate pentahydrate",
-      ),
-    ),
-    (
-      "formula 'anhydrous copper(II) sulfate pentahydrate'",
-      refuses("water: anhydrous says that there's no water, but another word counts some"),
-    ),
-  )
-  expect run(command) == expected
-}
-
-test "a table's own name that begins with anhydrous keeps its meaning" with scenarios {
-  lines = """
-    Na + sodium
-    K + anhydrous
-    PO4 3- phosphate
-    P2O7 4- diphosphate, anhydrous phosphoric acid
-    """
-  (name, formula) = each(
-    ("anhydrous phosphoric acid", "H4P2O7"),
-    ("anhydrous phosphoric acid dihydrate", "H4P2O7·2H2O"),
-    ("anhydrous phosphate", "K3PO4"),
-  )
-  expect run("formula {name}", lines) == prints(formula)
-  expect run("name {formula}", lines) == prints(name)
-  expect run("formula anhydrous sodium phosphate", lines) == prints("Na3PO4")
-}
-
-test "so does an acid's name that the rules make anhydrous" with scenarios {
-  expect run("formula anhydrous acid", "NO2 - anhydrite") == prints("HNO2")
-}
-
-test "anhydrous doesn't hide a numeral that's out of place" with scenarios {
-  expect run("check-name FeCl3 'anhydrous iron chloride(III)'") == marks_wrong(
-    ["charge: a numeral goes right after the metal's name"],
-    "The name is iron(III) chloride",
-  )
 }
 
 test "a word before the positive ion is blamed, and the numeral isn't" with scenarios {

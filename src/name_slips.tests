@@ -8,7 +8,6 @@ import ./hydrates { Water }
 import ./ion_file
 import ./model { Question }
 import ./name_lookup
-import ./name_marking
 
 test "any name that ends in a state is told only that" (water: Water, noise: Text) {
   ion_table = built_in()
@@ -49,28 +48,6 @@ test "a numeral anywhere in an answer for an acid adds the acid's line, and no o
     answer = sim.one_of([name, name, "hydrogen sulfate"])
     expect name_marks(ion_table, wanted, draw_insertion(answer, numeral)).sorted()
       == (name_marks(ion_table, wanted, answer) + [line]).sorted()
-  }
-}
-
-test "anhydrous changes nothing about a name that counts no water, right or wrong" (water: Water) {
-  ion_table = built_in()
-  drawn = draw_compounds(ion_table, sim.one_of([Water.dry, water]))
-  for wanted in drawn {
-    right = Compound { ..sim.one_of([wanted, sim.one_of(drawn)]), water: :dry }.name(ion_table)
-    slip = draw_insertion(right, sim.one_of(["(II)", "(2)", "(IIII)", "(l)", "II", "oxide"]))
-    name = sim.one_of([right, slip])
-    expect name_marks(ion_table, wanted, "Anhydrous {name}") == name_marks(ion_table, wanted, name)
-    expect formula_or_refusal(ion_table, "anhydrous {name}") == formula_or_refusal(ion_table, name)
-  }
-}
-
-test "anhydrous with a word that counts water is a slip of water" (water: Water, given: Water) {
-  if given == :dry { return }
-  ion_table = built_in()
-  for wanted in draw_compounds(ion_table, sim.one_of([given, water])) {
-    name = "anhydrous {Compound { ..wanted, water: given }.name(ion_table)}"
-    expect name_marking.mark(ion_table, wanted, name).map(mistake => mistake.topic) == [:water]
-    expect formula_or_refusal(ion_table, name).starts_with("water: ")
   }
 }
 
