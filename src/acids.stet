@@ -116,16 +116,6 @@ pub fn from_name(ion_table: Table, words: Str) -> Acid {
   found.first() else fail Mistake(:acid, "no ion in the table gives that acid")
 }
 
-// Its ions needn't be the table's.
-pub fn hydrogen_cyanide() -> Salt {
-  Salt(hydrogen, Ion { spelling: acid_names.cyanide_spelling, charge: -1, name: "cyanide" })
-}
-
-// HCN has that name whenever it's an acid's formula.
-pub fn has_hydrogen_cyanide(ion_table: Table) -> Bool {
-  not with_formula(ion_table, "HCN").is_empty()
-}
-
 pub fn numeral_mistake() -> Mistake { Mistake(:charge, "an acid's name takes no numeral") }
 
 fn tie(readings: [Text]) -> Mistake {

@@ -1,6 +1,7 @@
 // What a formula or a name stands for, and how its formula and its name are written.
 import ./acids { Acid }
 import ./hydrates { Water }
+import ./hydrogen_cyanide
 import ./ions { Table }
 import ./molecules { Molecule }
 import ./notation
@@ -14,8 +15,6 @@ pub type Substance =
   | hydrogen_cyanide(Salt)         // explained as a salt, though it's none of the table's
 
 pub data Compound { substance: Substance, water: Water }
-
-pub const hydrogen_cyanide_name = "hydrogen cyanide"
 
 // Whether the text is the substance's formula, in any spelling and order that the table accepts.
 pub spec fn Substance.is_written_as(self, text: [u8]) -> Bool {
@@ -83,7 +82,7 @@ pub fn Compound.name(self, ion_table: Table) -> Text {
     :ionic(salt) => salt_names.write(ion_table, salt)
     :molecular(molecule) => molecule.name()
     :acid(acid, _) => acid.name.words
-    :hydrogen_cyanide(_) => hydrogen_cyanide_name
+    :hydrogen_cyanide(_) => hydrogen_cyanide.name
   }
 
   dry + @water.name_ending()

@@ -4,6 +4,7 @@ import ./compounds { Compound, Substance }
 import ./deduction
 import ./faulty_acids
 import ./hydrates { Water }
+import ./hydrogen_cyanide
 import ./ions { Ion, Table }
 import ./mistakes { Mistake }
 import ./molecules
@@ -76,12 +77,7 @@ fn molecule_or_salt(ion_table: Table, parts: [Part]) -> Substance? {
   found = molecules.from_parts(ion_table, parts) catch _ { return none }
   if found is some(molecule) { return :molecular(molecule) }
   if deduction.identify(ion_table, parts) is some(salt) { return :ionic(salt) }
-  gas = acids.hydrogen_cyanide()
-  if parts == gas.parts() and acids.has_hydrogen_cyanide(ion_table) {
-    :hydrogen_cyanide(gas)
-  } else {
-    none
-  }
+  :hydrogen_cyanide(try hydrogen_cyanide.from_parts(ion_table, parts))
 }
 
 // A formula counts even if the table doesn't settle which salt it is.

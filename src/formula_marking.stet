@@ -4,6 +4,7 @@ import ./acids { Acid }
 import ./compounds { Compound, Substance }
 import ./elements { Element }
 import ./hydrates
+import ./hydrogen_cyanide
 import ./ions { Ion, Table }
 import ./mistakes { Mistake }
 import ./molecules { Atoms, Molecule }
@@ -100,7 +101,7 @@ fn mark_substance(ion_table: Table, wanted: Substance, answer: Str) -> List<Mist
     :ionic(salt) => mark_salt(ion_table, salt, parts)
     :molecular(molecule) => mark_molecule(molecule, parts)
     :acid(acid, _) => mark_acid(ion_table, acid, parts)
-    :hydrogen_cyanide(salt) => mark_salt(salt.added_to(ion_table), salt, parts)
+    :hydrogen_cyanide(salt) => mark_salt(hydrogen_cyanide.marking_table(ion_table), salt, parts)
   }
 }
 

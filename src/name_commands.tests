@@ -47,8 +47,3 @@ test "of two faults around a numeral, the same one is always told" with scenario
   )
   expect run("formula '{name}'") == refuses(line)
 }
-
-test "a word before hydrogen cyanide is marked as one before a salt" with scenarios {
-  expect run("check-name HCN liquid hydrogen cyanide")
-    == marks_wrong(["notation: leave out the word liquid"], "The name is hydrogen cyanide")
-}

@@ -3,6 +3,7 @@ import ./acid_names
 import ./acids
 import ./compounds { Compound, Substance }
 import ./formula_lookup
+import ./hydrogen_cyanide
 import ./ions { Table }
 import ./molecules
 import ./salt_names
@@ -55,10 +56,12 @@ pub fn read_name(ion_table: Table, text: Str) -> Compound {
     fail if is_acid { acids.numeral_mistake() } else { fault }
   }
 
-  substance = if is_meant_as_acid(ion_table, name) {
+  substance: Substance = if is_meant_as_acid(ion_table, name) {
     acid_named(ion_table, name)
+  } else if hydrogen_cyanide.from_name(ion_table, name) is some(salt) {
+    :hydrogen_cyanide(salt)
   } else {
-    gas_named(ion_table, name) else substance_named(ion_table, name)
+    substance_named(ion_table, name)
   }
 
   Compound { substance, water: name.water }
@@ -73,16 +76,6 @@ fn acid_named(ion_table: Table, name: NameParts) -> Substance {
   acid = acids.from_name(ion_table, name.words())
   if name.numeral is not none { fail acids.numeral_mistake() }
   formula_lookup.acid_substance(ion_table, acid)
-}
-
-// Returns none if the table itself lists hydrogen and cyanide.
-fn gas_named(ion_table: Table, name: NameParts) -> Substance? {
-  is_gas = name.words() == compounds.hydrogen_cyanide_name
-    and not ion_table.has_ions_named(name.first, name.rest)
-    and acids.has_hydrogen_cyanide(ion_table)
-  if not is_gas { return none }
-  if name.numeral is not none { fail molecules.numeral_mistake() }
-  :hydrogen_cyanide(acids.hydrogen_cyanide())
 }
 
 // Returns each acid that translates both ways, in the table's order.

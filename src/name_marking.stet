@@ -2,7 +2,8 @@
 import ./acids { Acid }
 import ./compounds { Compound, Substance }
 import ./formula_lookup
-import ./hydrates
+import ./hydrates { Water }
+import ./hydrogen_cyanide
 import ./ions { Ion, Table }
 import ./mistakes { Mistake }
 import ./molecules { Atoms, Molecule, Place }
@@ -78,34 +79,44 @@ pub fn mark(
         and name.water == wanted.water)
   }
 
-  name = read_answer(ion_table, wanted.substance, answer) catch mistake { return [mistake] }
-  found = match wanted.substance {
-    :ionic(salt) => mark_salt(ion_table, salt, name)
-    :molecular(molecule) => mark_molecule(ion_table, molecule, name)
-    :acid(acid, _) => mark_acid(ion_table, acid, name, other)
-    :hydrogen_cyanide(salt) => mark_salt(salt.added_to(ion_table), salt, name)
+  (found, water) = mark_words(ion_table, wanted.substance, answer, other) catch mistake {
+    return [mistake]
   }
 
-  found + hydrates.mark(wanted.water, name.water)
+  found + hydrates.mark(wanted.water, water)
 }
 
-// Fails with the one line that the answer gets, if its parts aren't to be marked.
-fn read_answer(ion_table: Table, wanted: Substance, answer: Str) -> NameParts {
+// Returns the mistakes in all but the answer's water, and that water. Fails with the one line that
+// the answer gets, if its parts aren't to be marked.
+fn mark_words(
+  ion_table: Table,
+  wanted: Substance,
+  answer: Str,
+  other: Substance?,
+) -> (List<Mistake>, Water) {
   typed = wording.split(ion_table, answer)
   match wanted {
-    :ionic(salt) => read_salt(ion_table, salt, typed)
-    :molecular(_) => typed.parts(ion_table)
-    :acid(_, _) => typed.acid_parts(ion_table)
-    :hydrogen_cyanide(salt) => read_salt(salt.added_to(ion_table), salt, typed)
+    :ionic(salt) => mark_typed_salt(ion_table, salt, typed)
+    :molecular(molecule) => {
+      name = typed.parts(ion_table)
+      (mark_molecule(ion_table, molecule, name), name.water)
+    }
+    :acid(acid, _) => {
+      name = typed.acid_parts(ion_table)
+      (mark_acid(ion_table, acid, name, other), name.water)
+    }
+    :hydrogen_cyanide(salt) =>
+      mark_typed_salt(hydrogen_cyanide.marking_table(ion_table), salt, typed)
   }
 }
 
-fn read_salt(ion_table: Table, salt: Salt, typed: TypedName) -> NameParts {
+fn mark_typed_salt(ion_table: Table, salt: Salt, typed: TypedName) -> (List<Mistake>, Water) {
   if word_before(ion_table, salt.cation, typed.words) is some(word) {
     fail Mistake(:notation, "leave out the word {word}")
   }
 
-  typed.parts(ion_table)
+  name = typed.parts(ion_table)
+  (mark_salt(ion_table, salt, name), name.water)
 }
 
 // Returns the first word, if it names no ion and the positive ion follows it.
@@ -195,7 +206,7 @@ fn is_other_name(ion_table: Table, other: Substance, name: NameParts) -> Bool {
     :ionic(salt) => mark_salt(ion_table, salt, name).is_empty()
     :molecular(molecule) => mark_molecule(ion_table, molecule, name).is_empty()
     :acid(_, _) => false
-    :hydrogen_cyanide(salt) => mark_salt(salt.added_to(ion_table), salt, name).is_empty()
+    :hydrogen_cyanide(_) => name.words() == hydrogen_cyanide.name
   }
 }
 

@@ -46,11 +46,6 @@ pub spec fn Salt.is_in(self, ion_table: Table) -> Bool {
   ion_table.cations.has(@cation) and ion_table.anions.has(@anion)
 }
 
-// Returns a copy of the table that lists both of the salt's ions.
-pub fn Salt.added_to(self, ion_table: Table) -> Table {
-  ion_table.with_ion(@cation).with_ion(@anion)
-}
-
 spec fn atoms_in_terms(terms: [Term], element: Element) -> Int {
   terms.sum(term => if term.element == element { term.count } else { 0 })
 }

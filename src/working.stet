@@ -17,7 +17,7 @@ pub fn toward_name(ion_table: Table, compound: Compound) -> List<Text> {
     :ionic(salt) => naming_steps(ion_table, salt)
     :molecular(molecule) => molecule_steps(molecule)
     :acid(acid, _) => acid_steps(acid)
-    :hydrogen_cyanide(salt) => ion_steps(salt)
+    :hydrogen_cyanide(salt) => hydrogen_cyanide_steps(salt)
   }
 
   steps + water_steps(compound.water)
@@ -37,7 +37,7 @@ pub fn toward_formula(ion_table: Table, compound: Compound) -> List<Text> {
     :ionic(salt) => balancing_steps(ion_table, salt)
     :molecular(molecule) => molecule_steps(molecule)
     :acid(acid, _) => acid_steps(acid)
-    :hydrogen_cyanide(salt) => ion_steps(salt)
+    :hydrogen_cyanide(salt) => hydrogen_cyanide_steps(salt)
   }
 
   steps + water_steps(compound.water)
@@ -125,7 +125,8 @@ fn molecule_steps(molecule: Molecule) -> List<Text> {
   steps
 }
 
-fn ion_steps(salt: Salt) -> List<Text> {
+// These are a salt's steps, less the one on its numeral, since its ions needn't be the table's.
+fn hydrogen_cyanide_steps(salt: Salt) -> List<Text> {
   claim every step in result { not step.has('(') }
 
   [introduce(salt.cation.name, salt.cation), introduce(salt.anion.name, salt.anion), balance(salt)]
