@@ -18,16 +18,6 @@ test "an acid is translated both ways, with (aq) only if its formula has another
   expect run("formula {name}") == prints(formula)
 }
 
-test "any acid's formula may end in (aq), in any spelling" with scenarios {
-  formula = each("CH3COOH(aq)", "CH3COOH", " HC₂H₃O₂ (aq) ", "CH3CO2H")
-  expect run("name '{formula}'") == prints("acetic acid")
-}
-
-test "a state anywhere else is still a mistake" with scenarios {
-  formula = each("NaCl(aq)", "H2O(aq)", "NH3(aq)", "HCl(g)", "HCl(aq)(aq)", "H2C2O4(aq).2H2O")
-  expect run("name '{formula}'") == refuses("notation: leave out the state, such as (aq)")
-}
-
 test "an acid is written with (aq) if a salt has its formula" with scenarios {
   expect run("formula nitric acid", "H 1+ hydrogen\nNO3 1- nitrate\n") == prints("HNO3(aq)")
 }

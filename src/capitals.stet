@@ -8,6 +8,7 @@ import ./ions { Table }
 import ./mistakes { Mistake }
 import ./notation
 import ./splitting
+import ./states
 import ./typed_formulas
 
 const small_symbols: Set<Text> = Set.of(Element.all.map(element => element.symbol.lower_ascii()))
@@ -34,9 +35,9 @@ pub fn put_in(ion_table: Table, text: Str) -> Text {
   if text.chars.any(c => unicode.is_letter(c) and c is not 'a'..='z') { return text }
 
   (before, after) = hydrates.cut_at_dot(text)
-  dry = notation.before_states(before)
+  dry = states.strip_all(before)
   water = after else ""
-  in_water = symbol_starts(notation.before_states(water), short_first) else return text
+  in_water = symbol_starts(states.strip_all(water), short_first) else return text
   with_water = with_capitals(text, in_water.map(at => text.size - water.size + at))
 
   // There can be too many ways to list, but these two only agree if there's no other.

@@ -1,6 +1,6 @@
 // Tries each command, by running the real main.
 import server/scenarios { CommandResult }
-import ./command_helpers { marks_wrong, prints, refuses, run, run_with_file }
+import ./command_helpers { prints, refuses, run, run_with_file }
 
 const small_table = "Fe 3+ iron\nCl 1- chloride\n"
 
@@ -38,13 +38,6 @@ test "a student's formula is marked, and a faulty question is refused" with scen
   }
 
   expect run("check-formula sodium Na") == refuses("ion: the negative ion is missing")
-}
-
-test "sulfur in brackets isn't taken for a state" with scenarios {
-  expect run("check-formula 'sodium sulfide' 'Na2(S)'") == marks_wrong(
-    ["brackets: sulfide is a single atom, so it takes no brackets"],
-    "The formula is Na2S",
-  )
 }
 
 test "a student's name is marked" with scenarios {

@@ -10,6 +10,7 @@ import ./mistakes { Mistake }
 import ./molecules
 import ./name_lookup
 import ./notation { Part }
+import ./states
 import ./typed_formulas { TypedFormula }
 
 pub fn find(ion_table: Table, text: Str) -> Compound {
@@ -20,7 +21,7 @@ pub fn find(ion_table: Table, text: Str) -> Compound {
         and result.substance.is_written_as(notation.tidied(dry).bytes)
         and result.water == water)
       or (result.substance is :acid(acid, _)
-        and notation.strip_aqueous(text) is some(rest)
+        and states.strip_aqueous(text) is some(rest)
         and hydrates.split_formula(rest) returns (dry, water)
         and acid.is_written_as(notation.tidied(dry).bytes)
         and result.water == water)
@@ -114,10 +115,10 @@ fn why_refused(ion_table: Table, formula: TypedFormula) -> Mistake {
 // with (aq) it was meant as an acid.
 fn why_no_acid(ion_table: Table, parts: [Part]) -> Mistake {
   if is_molecule_or_salt(ion_table, parts) and not faulty_acids.has_ions_of_acid(ion_table, parts) {
-    return notation.state_mistake()
+    return states.mistake()
   }
 
-  faulty_acids.why_refused(ion_table, parts) else notation.state_mistake()
+  faulty_acids.why_refused(ion_table, parts) else states.mistake()
 }
 
 // Whether the formula is named as a molecule or a salt. Fails if it's one, but is refused.

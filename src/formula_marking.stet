@@ -11,6 +11,7 @@ import ./molecules { Atoms, Molecule }
 import ./notation { Part }
 import ./salts { Salt }
 import ./splitting { Reading }
+import ./states
 
 // Returns no mistakes if the answer is right.
 pub fn mark(ion_table: Table, wanted: Compound, answer: Str) -> List<Mistake> {
@@ -62,7 +63,7 @@ pub fn mark(ion_table: Table, wanted: Compound, answer: Str) -> List<Mistake> {
 fn without_allowed_state(wanted: Compound, answer: Str) -> Str {
   from answer
 
-  if wanted.substance is :acid(_, _) { notation.strip_aqueous(answer) else answer } else { answer }
+  if wanted.substance is :acid(_, _) { states.strip_aqueous(answer) else answer } else { answer }
 }
 
 // Marks cuso4.5h2o as it would cuso4.5H2O. Returns none if the letters aren't the compound's.

@@ -3,6 +3,7 @@ import unicode
 import ./mistakes { Mistake }
 import ./notation
 import ./prefixes { Prefixed }
+import ./states
 
 pub type Water = dry | half | whole(Prefixed)
 
@@ -74,7 +75,7 @@ fn parse_ending(text: Str) -> Water {
 }
 
 fn why_not_water(ending: Str) -> Mistake {
-  if notation.ends_in_state(ending) { return notation.state_mistake() }
+  if states.is_at_end(ending, :after_water) { return states.mistake() }
   if is_water(ending.upper_ascii()) {
     return Mistake(:symbol, "H2O is written in capitals (letter case matters)")
   }

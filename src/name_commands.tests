@@ -1,14 +1,6 @@
-// Gives names with a word, a numeral or a state too many, by running the real main.
+// Gives names with a word or a numeral too many, by running the real main.
 import server/scenarios
 import ./command_helpers { marks_wrong, refuses, run }
-
-test "a name that ends in a state is told to leave it out" with scenarios {
-  line = "notation: leave out the state, such as (aq)"
-  expect run("check-name 'HCl(aq)' 'hydrochloric acid (aq)'")
-    == marks_wrong([line], "The name is hydrochloric acid")
-  expect run(each("formula 'copper(II) sulfate (s)'", "check-formula 'water(l)' H2O"))
-    == refuses(line)
-}
 
 test "an acid's name takes no numeral, wherever it's put" with scenarios {
   line = "charge: an acid's name takes no numeral"

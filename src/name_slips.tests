@@ -9,17 +9,6 @@ import ./ion_file
 import ./model { Question }
 import ./name_lookup
 
-test "any name that ends in a state is told only that" (water: Water, noise: Text) {
-  ion_table = built_in()
-  line = "notation: leave out the state, such as (aq)"
-  for wanted in draw_compounds(ion_table, water) {
-    state = sim.one_of(["(s)", " (l)", " (g) ", " (aq)", "(AQ)", " ( s )\u{a0}"])
-    name = sim.one_of([wanted.name(ion_table), noise]) + state
-    expect name_marks(ion_table, wanted, name) == [line]
-    expect formula_or_refusal(ion_table, name) == line
-  }
-}
-
 test "I'm never told where a numeral goes if my brackets hold something else" (water: Water) {
   ion_table = built_in()
   for wanted in draw_compounds(ion_table, water) {

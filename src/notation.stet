@@ -5,6 +5,7 @@ import scan
 import unicode
 import ./elements { Element }
 import ./mistakes { Mistake }
+import ./states
 
 // Nine digits, so that a subscript times a subscript or a charge always fits in an Int.
 pub const max_count = 999_999_999
@@ -82,7 +83,6 @@ spec fn capitals_in(text: [u8]) -> Int { text.count(b => b is 'A'..='Z') }
 
 const digits = ascii_set("0123456789")
 const small_letters = ascii_set_where(c => c is 'a'..='z')
-const states: List<Text> = ["(s)", "(l)", "(g)", "(aq)"]
 
 pub fn parse(text: Str) -> List<Part> { parse_plain(tidied(text)) }
 
@@ -91,34 +91,6 @@ pub fn tidied(text: Str) -> Text {
 
   with_plain_digits(unicode.trim(text))
 }
-
-// Returns what comes before (aq), or none if the text doesn't end in it.
-pub fn strip_aqueous(text: Str) -> Str? {
-  claim if result is some(rest) and has_capital(rest.bytes) { has_capital(text.bytes) }
-
-  unicode.trim(text).strip_suffix("(aq)")
-}
-
-// Returns what comes before any states, such as (s), that the text ends in.
-pub fn before_states(text: Str) -> Str {
-  var rest = text
-  loop {
-    (trimmed, _) = unicode.split_suffix_where(rest, c => c.is_space())
-    state = states.first_where(state => trimmed.ends_with(state)) else return rest
-    rest = trimmed.trim_suffix(state)
-  }
-}
-
-// Whether the inside of a pair of brackets is a state, in either case. That's only for where the
-// brackets can't hold symbols, since (S) is also sulfur.
-pub fn is_state(inside: Str) -> Bool { states.has("({unicode.trim(inside).lower_ascii()})") }
-
-pub fn ends_in_state(text: Str) -> Bool {
-  (_, some(last)) = unicode.trim(text).cut_last('(') else return false
-  last.strip_suffix(")") is some(inside) and is_state(inside)
-}
-
-pub fn state_mistake() -> Mistake { Mistake(:notation, "leave out the state, such as (aq)") }
 
 // Reads a formula that has been trimmed, and has plain digits.
 pub fn parse_plain(plain: Str) -> List<Part> {
@@ -130,7 +102,7 @@ pub fn parse_plain(plain: Str) -> List<Part> {
   claim if fails Mistake { message, .. } { capitals_in(message.bytes) <= 1 }
 
   if plain.is_empty() { fail Mistake(:notation, "the formula is empty") }
-  if states.any(state => plain.ends_with(state)) { fail state_mistake() }
+  if states.is_at_end(plain, :in_formula) { fail states.mistake() }
 
   var input = scan.new(plain), parts = List<Part>()
   while not input.is_at_end() {

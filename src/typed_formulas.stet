@@ -1,6 +1,7 @@
 // Takes a question's formula apart, without asking the table what it means.
 import ./hydrates { Water }
 import ./notation { Part }
+import ./states
 
 pub type TypedFormula {
   pub readonly text: Text,         // what comes before the water and the state, tidied
@@ -14,7 +15,7 @@ pub type TypedFormula {
 pub fn parse(text: Str) -> TypedFormula {
   claim if succeeds { notation.has_capital(text.bytes) }
 
-  before_state = notation.strip_aqueous(text)
+  before_state = states.strip_aqueous(text)
   (dry, water) = hydrates.split_formula(before_state else text)
   plain = notation.tidied(dry)
   parts = notation.parse_plain(plain)

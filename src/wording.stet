@@ -6,8 +6,8 @@ import ./elements { Element }
 import ./hydrates { Water }
 import ./ions { Numeral, Table }
 import ./mistakes { Mistake }
-import ./notation
 import ./roman
+import ./states
 
 const signs = ascii_set("+-")
 
@@ -52,7 +52,7 @@ pub type TypedName { pub readonly words: List<Text>, numeral: Numeral?, words_af
   claim every word in @words { mistakes.is_words(word.bytes) }
 
 pub fn split(ion_table: Table, text: Str) -> TypedName {
-  if notation.ends_in_state(text) { fail notation.state_mistake() }
+  if states.is_at_end(text, :in_name) { fail states.mistake() }
 
   (start, bracketed) = text.cut('(')
   var words = parse_words(start), numeral: Numeral? = none
@@ -140,7 +140,7 @@ fn assemble(ion_table: Table, words: [Text], numeral: Numeral?) -> NameParts {
 // Where no numeral is expected, what's in the brackets may not be meant as one.
 fn parse_numeral(inside: Str, is_expected: Bool) -> Numeral {
   // This comes first, since (l) is also the numeral for 50.
-  if not is_expected and notation.is_state(inside) { fail notation.state_mistake() }
+  if not is_expected and states.read(inside, :in_name) is not none { fail states.mistake() }
   if roman.parse(inside) is some(numeral) { return numeral }
   if is_expected or inside.trim_chars(signs).parse_digits(10) is not none {
     fail Mistake(:charge, "the charge has to be a roman numeral")
