@@ -70,22 +70,20 @@ fn parse_ending(text: Str) -> Water {
   }
 
   ending = unicode.trim(text)
-  amount = ending.strip_suffix("H2O") else fail why_not_water(ending)
-  parse_amount(unicode.trim(amount))
+  parse_water(ending) else fail why_not_water(ending)
 }
+
+// Returns none unless the text ends in H2O, and fails if what's before that is no amount.
+fn parse_water(text: Str) -> Water? { parse_amount(unicode.trim(try text.strip_suffix("H2O"))) }
 
 fn why_not_water(ending: Str) -> Mistake {
   if states.is_at_end(ending, :after_water) { return states.mistake() }
-  if is_water(ending.upper_ascii()) {
+  in_capitals = parse_water(ending.upper_ascii()) catch _ { none }
+  if in_capitals is not none {
     return Mistake(:symbol, "H2O is written in capitals (letter case matters)")
   }
 
   Mistake(:water, "only H2O, with the letter O, can follow the dot")
-}
-
-fn is_water(ending: Str) -> Bool {
-  amount = ending.strip_suffix("H2O") else return false
-  (parse_amount(unicode.trim(amount)) != :dry) catch _ { false }
 }
 
 // Few keyboards have the raised dot.
