@@ -102,7 +102,7 @@ pub fn from_formula(ion_table: Table, formula: Str) -> Acid? {
   }
 
   found = with_formula(ion_table, formula)
-  if found.size > 1 { fail tie(found.map(acid => acid.name.words)) }
+  if found.size > 1 { fail mistakes.tie(found.map(acid => acid.name.words)) }
   found.first()
 }
 
@@ -112,12 +112,11 @@ pub fn from_name(ion_table: Table, words: Str) -> Acid {
   }
 
   found = with_name(ion_table, words)
-  if found.size > 1 { fail tie(found.map(acid => "the acid of {acid.anion.name}")) }
+  if found.size > 1 {
+    fail mistakes.tie(found.map(acid => "the acid of {acid.anion.name}"))
+  }
+
   found.first() else fail Mistake(:acid, "no ion in the table gives that acid")
 }
 
 pub fn numeral_mistake() -> Mistake { Mistake(:charge, "an acid's name takes no numeral") }
-
-fn tie(readings: [Text]) -> Mistake {
-  mistakes.unsettled("the table doesn't settle whether this is", readings)
-}

@@ -49,8 +49,7 @@ pub fn identify(ion_table: Table, parts: [Part]) -> Salt? {
 
   // PbO2 also balances as lead(II) peroxide, but chemists read it as an oxide.
   if found.filter(salt => salt.anion.is_single_atom()) is [simplest] { return simplest }
-  names = found.map(salt => salt_names.write(ion_table, salt))
-  fail mistakes.unsettled("the table doesn't settle whether this is", names)
+  fail mistakes.tie(found.map(salt => salt_names.write(ion_table, salt)))
 }
 
 // Whether the reading has the salt's own ions and counts, rightly bracketed.

@@ -41,6 +41,11 @@ pub fn unsettled(lead: Str, names: [Text]) -> Mistake {
   Mistake { topic: :ion, message: "{lead} {names.join(" or ")}" }
 }
 
+// Refuses a formula or a name that several compounds share.
+pub fn tie(readings: [Text]) -> Mistake {
+  unsettled("the table doesn't settle whether this is", readings)
+}
+
 pub Mistake is Shown {
   fn text(self) -> Text { "{@topic.name}: {@message}" }
 }
