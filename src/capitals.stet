@@ -29,7 +29,11 @@ pub fn put_in(ion_table: Table, text: Str) -> Text {
   claim if succeeds { is_capitalized_from(result.bytes, text.bytes) }
   claim if notation.has_capital(text.bytes) { succeeds and result == text }
 
-  if text.bytes.any(b => b is 'A'..='Z') { return text }
+  if text.bytes.any(b => b is 'A'..='Z') { text } else { from_small_letters(ion_table, text) }
+}
+
+fn from_small_letters(ion_table: Table, text: Str) -> Text {
+  claim if succeeds { is_capitalized_from(result.bytes, text.bytes) }
 
   // A letter such as é is in no symbol.
   if text.chars.any(c => unicode.is_letter(c) and c is not 'a'..='z') { return text }
