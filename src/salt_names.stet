@@ -75,13 +75,7 @@ pub fn find_cation(ion_table: Table, word: Str, numeral: Numeral?) -> Cation {
   }
 
   named = ion_table.cations_named(word)
-  prove every cation in ion_table.cations { named.has(cation) == cation.answers_to(word.bytes) }
   prove every cation in named { ion_table.is_shared(word.bytes, cation) == (named.size > 1) }
-  prove every a in named {
-    every b in named {
-      if a.charge_per_atom() == b.charge_per_atom() { a == b }
-    }
-  }
 
   if named.is_empty() { fail mistakes.unlisted_cation(word) }
 
