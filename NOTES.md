@@ -30,7 +30,7 @@ These are the rules that neither SPEC.md nor README.md gives.
 - If a wrong answer can be read in several ways, the reading with the fewest mistakes is reported. Its subscripts are judged by the ions that the student used. Slips of case and of brackets get those labels in any of the table's spellings, so NaCH3CoO is told about its case.
 - An answer is only taken to have several of a wrong ion, with their brackets left out, if they balance the right other ion. So for calcium nitrate, CaNO22 is told about its ion and its brackets, and for potassium perchlorate, KClO5 only about its ion.
 - An answer that's just the compound's negative ion, once and in any spelling, is told only to begin with the positive ion, and then about its water. That's unless it already begins with the positive ion's only element, as CrO4 does for chromium(III) chromate, or HSO4 if the positive ion is hydrogen.
-- A formula with an acetate first gets the same marks and refusals as in the usual order, for slips of charge, subscript, brackets, case and water, and for a miscounted atom, as in CH4COONa. No line is reworded for that order, so CH3COO3Pb is told that what follows lead isn't a negative ion, and an answer whose symbols spell no listed ion is told how the usual formula begins and ends. A tie is judged on the formula as it's typed, so one order may have a tie that the other lacks.
+- A formula with an acetate first gets the same marks and refusals as in the usual order, for slips of charge, subscript, brackets, case and water, and for a miscounted atom, as in CH4COONa. No line is reworded for that order, so CH3COO3Pb is told that what follows lead isn't a negative ion, and an answer whose symbols spell no listed ion is told how the usual formula begins and ends. In a tie, that order counts like any other reading of the formula as it's typed, so one order may have a tie that the other lacks.
 
 ### Small letters
 - The "read as" line comes first, and has my own spaces, dots and subscripts. A refusal has no such line.
