@@ -9,17 +9,17 @@ pub fn skip(words: [Text]) -> [Text] {
   if words.first() == "anhydrous" { words[1..] } else { words }
 }
 
-// Returns a whole name's words, without anhydrous unless that's a part of the name itself.
-pub fn take_off(ion_table: Table, words: [Text]) -> [Text] {
-  from words
+// Removes anhydrous from a whole name's words, unless it's a part of the name itself.
+pub fn take_off(ion_table: Table, edit words: List<Text>) {
+  claim every word in words { (old words).has(word) }
 
   rest = skip(words)
-  if rest.size == words.size or rest.is_empty() or is_table_name(ion_table, words) { return words }
+  if rest.size == words.size or rest.is_empty() or is_table_name(ion_table, words) { return }
   if rest.any(word => hydrates.counts_water(word)) {
     fail Mistake(:water, "anhydrous says that there's no water, but another word counts some")
   }
 
-  rest
+  _ = words.remove(0)
 }
 
 // Whether the words, apart from their water, name one of the table's salts or acids. An acid's name

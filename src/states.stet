@@ -18,12 +18,10 @@ pub type Place =
 
 // Returns the state that the inside of a pair of brackets stands for.
 pub fn read(inside: Str, place: Place) -> State? {
-  letters: Text = match place {
-    :in_formula => inside
-    :in_name | :after_water => unicode.trim(inside).lower_ascii()
-  }
-
-  State.all.first_where(state => state.letters == letters)
+  State.all.first_where(state => match place {
+    :in_formula => inside == state.letters
+    :in_name | :after_water => unicode.trim(inside).equals_no_case_ascii(state.letters)
+  })
 }
 
 // Returns what comes before the state that the text ends in, and that state. Spaces may follow it.

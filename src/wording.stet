@@ -65,7 +65,8 @@ pub fn split(ion_table: Table, text: Str) -> TypedName {
   }
 
   words_after_numeral = words.size - words_before_numeral
-  TypedName { words: anhydrous.take_off(ion_table, words), numeral, words_after_numeral }
+  anhydrous.take_off(ion_table, edit words)
+  TypedName { words, numeral, words_after_numeral }
 }
 
 // Fails if there's a numeral that isn't in brackets after the first word.
@@ -77,10 +78,16 @@ pub fn TypedName.parts(self, ion_table: Table) -> NameParts {
 // An acid's name has no right place for a numeral, so one counts wherever it's put, with or without
 // its brackets.
 pub fn TypedName.acid_parts(self, ion_table: Table) -> NameParts {
-  bare_numerals = @words.filter(word => is_bare_numeral(word))
-  numeral = (@numeral else bare_numerals.filter_map(word => roman.parse(word)).first())
-    else return @parts(ion_table)
+  numeral = @numeral else @first_bare_numeral() else return @parts(ion_table)
   assemble(ion_table, @words.filter(word => not is_bare_numeral(word)), numeral)
+}
+
+fn TypedName.first_bare_numeral(self) -> Numeral? {
+  for word in @words {
+    if is_bare_numeral(word) and roman.parse(word) is some(numeral) { return numeral }
+  }
+
+  none
 }
 
 // Whether the word looks like a numeral that lacks its brackets.
